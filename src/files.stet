@@ -4,11 +4,16 @@ import uuid { Uuid }
 import server/http { Request, SignedIn }
 import server/verbs { Verbs }
 import ./access
-import ./state { database }
+import ./state { database, Listing, State }
 
 pub fn add_routes(edit router: http.Router<Text>) { router.read("GET /files", list) }
 
-data FileView is Json { id: Uuid, name: Text, uploaded_at: Moment }
+pub data FileView is Json { id: Uuid, name: Text, size: Int, uploaded_at: Moment }
+
+pub fn view_of(state: State, id: Uuid, listing: Listing) -> FileView {
+  stored = state.files.get(id) else panic("a listed file has checksums")
+  FileView { id, name: listing.name, size: stored.manifest.size, uploaded_at: listing.uploaded_at }
+}
 
 data FilePage { files: List<FileView>, next: Text? }
 FilePage is Json { writes_null = true }
@@ -21,8 +26,7 @@ fn list(caller: SignedIn<Text>, request: Request, wanted: PageWanted) -> FilePag
     viewer = access.viewer_for(caller)
     rows = state.listings.all().under(viewer.member())
     page = rows.page(wanted.from, wanted.limit, ((_, id), stored) => {
-      listing = try access.read_listing(viewer, stored)
-      FileView { id, name: listing.name, uploaded_at: listing.uploaded_at }
+      view_of(state, id, try access.read_listing(viewer, stored))
     })
 
     FilePage { files: page.items, next: page.next }

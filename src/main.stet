@@ -12,7 +12,9 @@ import server/saved_state
 import ./access
 import ./accounts
 import ./files
+import ./setup
 import ./state { database }
+import ./uploads
 
 // With the claims in access.stet, this means that a listing is only read for its owner.
 claim never uses private_rows.read_as except [access.viewer_for]
@@ -20,6 +22,7 @@ claim never uses private_rows.read_as except [access.viewer_for]
 fn add_routes(edit router: http.Router<Text>) {
   accounts.add_routes(edit router)
   files.add_routes(edit router)
+  uploads.add_routes(edit router)
   router.health("/healthz", () => true)
 }
 
@@ -31,11 +34,12 @@ fn main() {
   system.private_file_modes()  // so that this machine's other users can't read what it saves
   host = settings.host("HOST") else "127.0.0.1"
   port = settings.port("PORT") else 8080
+  chosen = setup.read()
   http_config = http.Config { max_body: 65_536, logged_params: ["id"] }
 
   // Check the settings first, since opening the data may upgrade it, and that can't be undone.
   http_config.validate(host)
-  with saved_state.Store = database.open() {
+  with saved_state.Store = database.open(), settings.Given = settings.give(chosen) {
     cores.each(config.core_count(port), _ => {
       http.serve(
         host,

@@ -1,8 +1,16 @@
 // Helpers for the tests that run the real server on a simulated network, disk and clock.
-import server/scenarios { TestClient, anonymous, as_user }
+import server/scenarios { Reply, TestClient, anonymous, as_user, read_file_bytes }
 import ./main
 
-pub fn with_server(scene: fn()) { scenarios.run(main.main, scene) }
+pub const folders: List<Text> = ["a", "b", "c"]
+
+pub fn with_server(scene: fn()) { with_settings([], scene) }
+
+pub fn with_settings(more: [Str], scene: fn()) {
+  var all: List<Str> = ["--mirror=a", "--mirror=b", "--mirror=c"]
+  all.extend(more)
+  scenarios.run(main.main, settings: all, scene)
+}
 
 pub fn sign_up(name: Str) -> TestClient {
   as_user(name).with_login(anonymous().post("/join", "name={name}&password={name}+password", :form))
@@ -11,4 +19,21 @@ pub fn sign_up(name: Str) -> TestClient {
 pub fn log_in(name: Str) -> TestClient {
   as_user(name)
     .with_login(anonymous().post("/login", "name={name}&password={name}+password", :form))
+}
+
+pub fn send_file(client: TestClient, contents: [u8]) -> Reply {
+  client.call_with_bytes("POST", "/files?name=sample", contents)
+}
+
+// Returns the file's id.
+pub fn upload(client: TestClient, contents: [u8]) -> Text {
+  reply = send_file(client, contents)
+  expect reply.status() == 201
+  reply.text_at("id")
+}
+
+pub fn copy_in(folder: Str, id: Str) -> List<u8>? { read_file_bytes("{folder}/{id}") }
+
+pub fn is_whole_everywhere(id: Str, contents: [u8]) -> Bool {
+  folders.all(folder => copy_in(folder, id) is some(bytes) and bytes == contents)
 }

@@ -3,36 +3,67 @@ import uuid { Uuid }
 import server/private_rows { Private }
 import server/saved_state { Tx }
 import server/store
+import ./blocks { Manifest }
 
 pub type FileName = Text where 1 <= it.size <= 255
 
 // What only a file's owner may see.
 pub data Listing { name: FileName, uploaded_at: Moment }
 
+pub data StoredFile { owner: Text, manifest: Manifest }
+
+pub data FileIndexes { owner: store.Index<Text> }
+
+pub FileIndexes is store.Indexes<Uuid, StoredFile> {
+  fn add_keys(edit self, _id: Uuid, file: StoredFile) {
+    @owner.add_amount(file.owner, file.manifest.size)
+  }
+}
+
 pub type State {
   pub listings: store.Table<(Text, Uuid), Private<Listing>> = store.Table(),  // by owner and file
+  pub files: store.Table<Uuid, StoredFile, store.InMemory, FileIndexes> = store.Table(),
 }
 
 pub State is store.Tables
 
 pub const database = saved_state.Database<State>.new()
 
+pub fn State.add_file(edit self, owner: Str, id: Uuid, listing: Listing, manifest: Manifest) {
+  @listings.insert((owner, id), Private(owner, listing))
+  @files.insert(id, StoredFile { owner, manifest })
+}
+
 // Deletes a removed member's files. The library calls it as that member.
 pub fn State.remove_member(edit self, edit tx: Tx, _member_id: Str) {
-  State { listings: _ } = self  // A new table won't compile until it's listed here.
-  _ = @listings.remove_range(:under(tx.user_id))
+  for ((_, id), _) in @listings.remove_range(:under(tx.user_id)) { @files.remove(id) }
 }
 
 pub State is saved_state.Stored {
   keeps_members = true
 
   fn rules(before: State, after: State, edit tx: Tx) {
-    State { listings } = after  // A new table won't compile until it's listed here.
+    State { listings, files } = after  // A new table won't compile until it's listed here.
 
     only_own = listings.all_changes(before.listings, ((owner, _), _, _) => owner == tx.user_id)
     tx.guard_rule("a member can change only their own files", only_own)
 
     true_owner = listings.all_new_values(before.listings, row => row.owner, id => id == tx.user_id)
     tx.guard_rule("a file belongs to the member who uploaded it", true_owner)
+
+    // Were a checksum ever replaced, a damaged block could pass it.
+    is_fixed = files.all_changes(before.files, (_, was, now) => was is none or now is none)
+    tx.guard_rule("a file's checksums never change", is_fixed)
+
+    in_step = listings.all_changes(
+      before.listings,
+      ((_, id), _, now) => files.has(id) == (now is not none),
+    )
+      and files.all_changes(
+        before.files,
+        (id, _, now) => listings.has((tx.user_id, id)) == (now is not none)
+          and before.listings.has((tx.user_id, id)) == before.files.has(id),
+      )
+    tx.guard_rule("a file has checksums for as long as it's listed", in_step)
   }
 }

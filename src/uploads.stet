@@ -1,0 +1,55 @@
+// Receiving a file. It's listed only once every mirror has it on disk.
+import error
+import uuid { Uuid }
+import server/http { Created, Reply, Request, SignedIn }
+import server/slots
+import server/verbs { Verbs }
+import ./blocks
+import ./files
+import ./mirrors
+import ./setup
+import ./state { database, FileName, Listing, State }
+
+const max_files_per_member = 100_000
+
+// Files that are still arriving don't count toward the quota, so this bounds what they can take.
+const uploads_per_member = slots.Limit { name: "uploads", max_per_key: 16 }
+
+pub fn add_routes(edit router: http.Router<Text>) {
+  options = http.Options { max_body: blocks.max_file_size, stream_body: true, time_limit: 6h }
+  router.with(options, group => group.write_stream("POST /files", receive))
+}
+
+data NewFile is http.Query { name: FileName }
+
+fn receive(caller: SignedIn<Text>, edit out: http.Stream, request: Request, new: NewFile) {
+  response = slots.try_run(uploads_per_member, caller.id, () => {
+    id = uuid.v7(Clock.now(), Random.bytes(16))
+    var received = 0
+    manifest = mirrors.write_copies(setup.current().mirrors, id, () => {
+      chunk = try out.next_chunk(request)
+      received += chunk.size
+      require_room(database.state(), caller.id, received)
+      chunk
+    })
+
+    database.write(request, caller, (state, tx) => {
+      require_room(state, tx.user_id, manifest.size)
+      listing = Listing { name: new.name, uploaded_at: tx.now }
+      state.add_file(tx.user_id, id, listing, manifest)
+      Created(files.view_of(state, id, listing)).respond()
+    })
+  })
+
+  out.send(
+    response else fail error.new(429, "Wait for your other uploads.", code: "too_many_uploads")
+  )
+}
+
+fn require_room(state: State, member: Str, size: Int) {
+  is_within_quota = state.files.sum_by(it => it.owner, member) + size <= setup.current().quota
+    and state.listings.count_under(member) < max_files_per_member
+  if not is_within_quota {
+    fail error.new(413, "You have no room for this file.", code: "over_quota")
+  }
+}

@@ -1,0 +1,39 @@
+import tasks
+import server/scenarios { anonymous, power_loss, start }
+import ./blocks { block_size }
+import ./samples { sample }
+import ./scenes { is_whole_everywhere, send_file, sign_up, upload, with_server, with_settings }
+
+test "an upload is in every mirror, even if the power fails right after it" with scenarios {
+  with_server(() => {
+    ann = sign_up("ann")
+    contents = sample(each(0, 2 * block_size + 100))
+    id = upload(ann, contents)
+    power_loss()
+    start([])
+
+    expect is_whole_everywhere(id, contents)
+    listed = ann.get("/files")
+    expect listed.text_at("files.0.id") == id and listed.int_at("files.0.size") == contents.size
+  })
+}
+
+test "an upload needs a member and a name" with scenarios {
+  with_server(() => {
+    ann = sign_up("ann")
+    expect send_file(anonymous(), "hi").status() == 401
+    for query in ["", "?name=", "?name={"n".repeat(256)}"] {
+      expect ann.call_with_bytes("POST", "/files{query}", "hi").status() == 400
+    }
+  })
+}
+
+test "uploads at the same time can't pass the quota together" with scenarios {
+  with_settings(["QUOTA=100"], () => {
+    ann = sign_up("ann")
+    statuses =
+      simulate(only: [], () => tasks.map_index(3, _ => send_file(ann, sample(50)).status()))
+    expect statuses.sorted() == [201, 201, 413]
+    expect send_file(sign_up("bo"), sample(100)).status() == 201
+  })
+}
