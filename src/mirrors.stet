@@ -1,5 +1,6 @@
 // The folders that hold the copies. A copy is a plain file, named by its file's id.
 import io
+import tasks
 import uuid { Uuid }
 import ./blocks { Manifest, ManifestBuilder }
 
@@ -32,4 +33,28 @@ pub fn write_copies<E>(mirrors: [Mirror], file: Uuid, source: fn() -> List<u8>? 
 
   for each_copy in copies { each_copy.sync() }
   builder.finish()
+}
+
+// The only way to read a mirror, so that counting these calls counts every byte that's read.
+pub port Copies {
+  // `unreadable` is the copy's fault. `not_now` is the server's, and says nothing about the copy.
+  read(mirror: Mirror, file: Uuid, offset: Size, size: Size) readonly within forever
+    -> bytes(List<u8>) | unreadable | not_now
+}
+
+default Copies = CopiesOnDisk {}
+
+pub data CopiesOnDisk {}
+
+pub CopiesOnDisk is Copies {
+  fn read(self, mirror: Mirror, file: Uuid, offset: Size, size: Size) -> Copies.read {
+    if not tasks.yield_now() { return :not_now }
+    var bytes = List.filled(size, u8(0))
+    count = io.open(mirror.path_of(file)).read_at(offset, edit bytes) catch e {
+      return if tasks.is_canceled() or e.reason is :too_many { :not_now } else { :unreadable }
+    }
+
+    bytes.truncate(count)
+    :bytes(bytes)
+  }
 }

@@ -1,0 +1,16 @@
+// Mirrors in memory, which hold one file.
+import uuid { Uuid }
+import ./mirrors { Copies, Mirror }
+
+pub const file = Uuid { high: 1, low: 2 }
+
+pub fn three_mirrors() -> List<Mirror> { [Mirror("a"), Mirror("b"), Mirror("c")] }
+
+pub data FakeCopies { by_mirror: Map<Text, List<u8>> = Map() }
+
+pub FakeCopies is Copies {
+  fn read(self, mirror: Mirror, _file: Uuid, offset: Size, size: Size) -> Copies.read {
+    bytes = @by_mirror.get(mirror.name) else return :unreadable
+    :bytes(copy bytes[min(offset, bytes.size)..].first_items(size))
+  }
+}

@@ -1,0 +1,74 @@
+// Looking through the mirrors for a good copy of one block. Downloads and sweeps both read this
+// way.
+import uuid { Uuid }
+import ./blocks { block_size, GoodBlock, Manifest, passes }
+import ./mirrors { Copies, Mirror }
+
+pub type Outcome =
+  | good(GoodBlock)
+  | lost         // Every mirror's copy of the block has failed.
+  | over_budget  // The next read would cost more than is left.
+  | interrupted
+
+pub spec fn bytes_read() -> Int { Copies.read.calls.sum(call => call.args.size) }
+
+// Tries the mirrors in order, and adds to `failed` the name of each whose copy is bad. It skips
+// those that are there already, so a search that was cut short can go on later. Every read is paid
+// for from `budget` before it's made, whether or not it works.
+pub fn find_block(
+  order: [Mirror],
+  file: Uuid,
+  manifest: Manifest,
+  index: Size,
+  edit failed: List<Text>,
+  edit budget: Size,
+) -> Outcome {
+  require index < manifest.block_count()
+  claim bytes_read() == old budget - budget
+  claim if result is :good(block) {
+    block.index == index and passes(manifest, index, block.bytes)
+  }
+
+  claim if result is :over_budget { budget < manifest.size_of(index) }
+
+  // A block is only given up once every copy has failed, and a good copy is never passed over.
+  claim if result is :lost {
+    every mirror in order { failed.has(mirror.name) }
+  }
+
+  claim every name in failed {
+    (old failed).has(name) or was_read_bad(name, file, manifest, index)
+  }
+
+  claim every Copies.read returned answer {
+    if answer is :bytes(bytes) and passes(manifest, index, bytes) { result is :good(_) }
+  }
+
+  size = manifest.size_of(index)
+  for mirror in order {
+    if failed.has(mirror.name) { continue }
+    if budget < size { return :over_budget }
+    budget -= size
+    match take Copies.read(mirror, file, index * block_size, size) {
+      :bytes(bytes) => if manifest.verify(index, bytes) is some(block) { return :good(block) }
+      :unreadable => {}
+      :not_now | :timed_out | :canceled | :malformed => return :interrupted
+    }
+
+    failed.push(mirror.name)
+  }
+
+  :lost
+}
+
+// The whole of that block was asked of the mirror with that name, and what came back didn't pass.
+spec fn was_read_bad(name: Str, file: Uuid, manifest: Manifest, index: Size) -> Bool {
+  any Copies.read(mirror, id, offset, size) returned answer {
+    mirror.name == name
+      and id == file
+      and offset == index * block_size
+      and offset + size == min(offset + block_size, manifest.size)
+      and (answer is :unreadable
+        or (answer is :bytes(bytes) and not passes(manifest, index, bytes)))
+  }
+}
