@@ -1,7 +1,9 @@
 // Who may see what. A member may do anything with their own files, and nothing with another's.
+import error
+import uuid { Uuid }
 import server/http
 import server/private_rows { Private, Reader }
-import ./state { Listing }
+import ./state { Listing, State }
 
 // The field is private, so that a handler can't read a row for someone else.
 pub check Viewer { reader: Reader }
@@ -19,4 +21,10 @@ pub fn read_listing(viewer: Viewer, stored: Private<Listing>) -> Listing? {
   claim if result is not none { stored.owner == viewer.reader.owner }
 
   stored.read(viewer.reader)
+}
+
+// Someone else's file gets 404, as if it didn't exist.
+pub fn listing(state: State, viewer: Viewer, id: Uuid) -> Listing {
+  stored = error.found(state.listings.get((viewer.member(), id)))
+  error.found(read_listing(viewer, stored))
 }

@@ -11,8 +11,7 @@ pub fn add_routes(edit router: http.Router<Text>) { router.read("GET /files", li
 pub data FileView is Json { id: Uuid, name: Text, size: Int, uploaded_at: Moment }
 
 pub fn view_of(state: State, id: Uuid, listing: Listing) -> FileView {
-  stored = state.files.get(id) else panic("a listed file has checksums")
-  FileView { id, name: listing.name, size: stored.manifest.size, uploaded_at: listing.uploaded_at }
+  FileView { id, name: listing.name, size: state.size_of(id), uploaded_at: listing.uploaded_at }
 }
 
 data FilePage { files: List<FileView>, next: Text? }

@@ -11,6 +11,7 @@ import server/private_rows
 import server/saved_state
 import ./access
 import ./accounts
+import ./downloads
 import ./files
 import ./setup
 import ./state { database }
@@ -23,6 +24,7 @@ fn add_routes(edit router: http.Router<Text>) {
   accounts.add_routes(edit router)
   files.add_routes(edit router)
   uploads.add_routes(edit router)
+  downloads.add_routes(edit router)
   router.health("/healthz", () => true)
 }
 

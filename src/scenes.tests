@@ -1,5 +1,6 @@
 // Helpers for the tests that run the real server on a simulated network, disk and clock.
-import server/scenarios { Reply, TestClient, anonymous, as_user, read_file_bytes }
+import server/scenarios { Reply, TestClient, anonymous, as_user, read_file_bytes, write_file }
+import ./blocks { block_size }
 import ./main
 
 pub const folders: List<Text> = ["a", "b", "c"]
@@ -37,3 +38,12 @@ pub fn copy_in(folder: Str, id: Str) -> List<u8>? { read_file_bytes("{folder}/{i
 pub fn is_whole_everywhere(id: Str, contents: [u8]) -> Bool {
   folders.all(folder => copy_in(folder, id) is some(bytes) and bytes == contents)
 }
+
+// Flips one bit of that block in one copy.
+pub fn damage(folder: Str, id: Str, block: Size) {
+  var bytes = copy_in(folder, id) else panic("there's no such copy")
+  bytes[block * block_size] ^= 1
+  write_file("{folder}/{id}", bytes)
+}
+
+pub fn download(client: TestClient, id: Str) -> Reply { client.get("/files/{id}/content") }

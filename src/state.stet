@@ -29,6 +29,13 @@ pub State is store.Tables
 
 pub const database = saved_state.Database<State>.new()
 
+// Returns none if the file has been deleted. This copies every checksum, which `size_of` doesn't.
+pub fn State.manifest_of(self, id: Uuid) -> Manifest? { @files.read(id, file => file.manifest) }
+
+pub fn State.size_of(self, id: Uuid) -> Size {
+  @files.read(id, file => file.manifest.size) else panic("a listed file has checksums")
+}
+
 pub fn State.add_file(edit self, owner: Str, id: Uuid, listing: Listing, manifest: Manifest) {
   @listings.insert((owner, id), Private(owner, listing))
   @files.insert(id, StoredFile { owner, manifest })

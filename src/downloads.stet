@@ -1,0 +1,76 @@
+// Sending a file, or a range of it. Each block comes from the first mirror whose copy of it passes.
+import error
+import uuid { Uuid }
+import server/http { Request, SignedIn }
+import server/verbs { Verbs }
+import ./access
+import ./blocks { block_size, GoodBlock, Manifest, passes }
+import ./search
+import ./setup
+import ./state { database }
+
+pub fn add_routes(edit router: http.Router<Text>) { router.stream("GET /files/:id/content", send) }
+
+fn send(caller: SignedIn<Text>, edit out: http.Stream, request: Request, id: Uuid) {
+  claim never uses http.BodyWriter.add except [send_range]
+
+  (name, manifest) = database.read(request, state => {
+    listing = access.listing(state, access.viewer_for(caller), id)
+    (copy listing.name, state.manifest_of(id) else panic("a listed file has checksums"))
+  })
+
+  // A file never changes, so its id will do for its version.
+  version = http.Version { tag: "{id}", size: manifest.size }
+  wanted = request.check_preconditions(version)
+  (first, upto) = match wanted {
+    :full => (0, manifest.size)
+    :partial(from, to) => (from, to)
+    :unsatisfiable => fail http.range_error(manifest.size)
+    :not_modified | :precondition_failed => return out.send(wanted.empty_response(version))
+  }
+
+  head = http.download(name, []).header("etag", version.etag()).header("accept-ranges", "bytes")
+  out.send_with(head, to => {
+    if wanted is :full {
+      to.set_length(manifest.size)
+    } else {
+      to.set_range(first, upto, manifest.size)
+    }
+
+    send_range(edit to, id, manifest, first, upto)
+  })
+}
+
+// If this fails once the reply has begun, the client gets fewer bytes than it was promised.
+fn send_range(edit to: http.BodyWriter, id: Uuid, manifest: Manifest, first: Size, upto: Size) {
+  require first <= upto <= manifest.size
+  claim before http.BodyWriter.add(_, bytes) {
+    last read_block returned block
+      and passes(manifest, block.index, block.bytes)
+      and bytes == part_within(block, first, upto)
+  }
+
+  for index in first / block_size..upto.ceil_div(block_size) {
+    block = read_block(id, manifest, index)
+    to.add(part_within(block, first, upto))
+  }
+}
+
+// The bytes of the block that are in that range of its file.
+fn part_within(block: GoodBlock, first: Size, upto: Size) -> [u8] {
+  rest = block.bytes[(first - block.offset()).clamp(0, block.bytes.size)..]
+  rest.first_items(max(upto - max(first, block.offset()), 0))
+}
+
+fn read_block(id: Uuid, manifest: Manifest, index: Size) -> GoodBlock {
+  require index < manifest.block_count()
+
+  order = setup.current().mirrors
+  var failed = List<Text>(), budget: Size = order.size * block_size
+  match take search.find_block(order, id, manifest, index, edit failed, edit budget) {
+    :good(block) => block
+    :lost => fail error.new(500, "no mirror has a good copy of block {index}", code: "lost_bytes")
+    :interrupted => fail error.unavailable("a read was interrupted")
+    :over_budget => panic("the budget covers a read of every mirror")
+  }
+}

@@ -1,0 +1,68 @@
+import server/scenarios { Reply, TestClient, remove_file }
+import ./samples { sample }
+import ./scenes { damage, download, folders, sign_up, upload, with_server }
+
+fn get_range(client: TestClient, id: Str, first: Int, upto: Int) -> Reply {
+  download(client.with_header("range", "bytes={first}-{upto - 1}"), id)
+}
+
+test "a file comes back as it was sent, and only to its owner" with scenarios {
+  with_server(() => {
+    ann = sign_up("ann")
+    for size in [0, 1, block_size, 2 * block_size + 1] {
+      id = upload(ann, sample(size))
+      reply = download(ann, id)
+      expect reply.status() == 200 and reply.bytes() == sample(size)
+      expect download(ann.with_header("if-none-match", reply.header("etag")), id).status() == 304
+    }
+
+    expect download(sign_up("bo"), upload(ann, "secret")).status() == 404
+  })
+}
+
+test "a file is served whole though no copy is" with scenarios {
+  with_server(() => {
+    ann = sign_up("ann")
+    contents = sample(3 * block_size + 9)
+    id = upload(ann, contents)
+    remove_file("a/{id}")
+    for block in [0, 2] { damage("b", id, block) }
+    for block in [1, 3] { damage("c", id, block) }
+    expect download(ann, id).bytes() == contents
+  })
+}
+
+test "a range is exactly the bytes that were asked for" with scenarios {
+  with_server(() => {
+    ann = sign_up("ann")
+    contents = sample(2 * block_size + 9)
+    id = upload(ann, contents)
+    edges = [0, 1, block_size - 1, block_size, block_size + 1, contents.size - 1, contents.size]
+    for at, first in edges {
+      for upto in edges[at + 1..] {
+        reply = get_range(ann, id, first, upto)
+        expect reply.status() == 206 and reply.bytes() == contents[first..upto]
+      }
+    }
+
+    expect get_range(ann, id, contents.size, contents.size + 1).status() == 416
+  })
+}
+
+test "a lost block is never sent, and the rest can be fetched by range" with scenarios {
+  with_server(() => {
+    ann = sign_up("ann")
+    contents = sample(4 * block_size)
+    id = upload(ann, contents)
+    for folder in folders { damage(folder, id, 2) }
+
+    broken_off = download(ann, id)
+    expect broken_off.end is not :status(_)
+    expect contents[..2 * block_size].starts_with(broken_off.bytes())
+
+    refused = get_range(ann, id, 2 * block_size + 5, 2 * block_size + 6)
+    expect refused.status() == 500 and refused.text_at("error") == "lost_bytes"
+    expect get_range(ann, id, 0, 2 * block_size).bytes() == contents[..2 * block_size]
+    expect get_range(ann, id, 3 * block_size, 4 * block_size).bytes() == contents[3 * block_size..]
+  })
+}
