@@ -69,6 +69,7 @@ fn read_block(id: Uuid, manifest: Manifest, index: Size) -> GoodBlock {
   var failed = List<Text>(), budget: Size = order.size * block_size
   match take search.find_block(order, id, manifest, index, edit failed, edit budget) {
     :good(block) => block
+    :lost if not database.state().files.has(id) => fail error.not_found()  // It was just deleted.
     :lost => fail error.new(500, "no mirror has a good copy of block {index}", code: "lost_bytes")
     :interrupted => fail error.unavailable("a read was interrupted")
     :over_budget => panic("the budget covers a read of every mirror")

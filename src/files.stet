@@ -1,12 +1,17 @@
 // The routes by which members keep their files.
 import json { Json }
 import uuid { Uuid }
-import server/http { Request, SignedIn }
+import server/http { Request, Response, SignedIn }
 import server/verbs { Verbs }
 import ./access
+import ./janitor
 import ./state { database, Listing, State }
 
-pub fn add_routes(edit router: http.Router<Text>) { router.read("GET /files", list) }
+pub fn add_routes(edit router: http.Router<Text>) {
+  router.read("GET /files", list)
+  router.read("GET /files/:id", show)
+  router.write("DELETE /files/:id", delete)
+}
 
 pub data FileView is Json { id: Uuid, name: Text, size: Int, uploaded_at: Moment }
 
@@ -30,4 +35,24 @@ fn list(caller: SignedIn<Text>, request: Request, wanted: PageWanted) -> FilePag
 
     FilePage { files: page.items, next: page.next }
   })
+}
+
+fn show(caller: SignedIn<Text>, request: Request, id: Uuid) -> FileView {
+  database.read(
+    request,
+    state => view_of(state, id, access.listing(state, access.viewer_for(caller), id)),
+  )
+}
+
+fn delete(caller: SignedIn<Text>, request: Request, id: Uuid) -> Response {
+  response = database.write(request, caller, (state, tx) => {
+    // This fails unless it's the caller's.
+    _ = access.listing(state, access.viewer_for(caller), id)
+    state.remove_file(tx.user_id, id)
+    tx.allow_when_full()
+    http.empty(204)
+  })
+
+  janitor.wake()
+  response
 }

@@ -13,6 +13,7 @@ import ./access
 import ./accounts
 import ./downloads
 import ./files
+import ./janitor
 import ./setup
 import ./state { database }
 import ./uploads
@@ -25,6 +26,7 @@ fn add_routes(edit router: http.Router<Text>) {
   files.add_routes(edit router)
   uploads.add_routes(edit router)
   downloads.add_routes(edit router)
+  router.background(janitor.run)
   router.health("/healthz", () => true)
 }
 

@@ -35,6 +35,8 @@ pub fn write_copies<E>(mirrors: [Mirror], file: Uuid, source: fn() -> List<u8>? 
   builder.finish()
 }
 
+pub fn Mirror.remove(self, file: Uuid) { io.remove(@path_of(file)) }
+
 // The only way to read a mirror, so that counting these calls counts every byte that's read.
 pub port Copies {
   // `unreadable` is the copy's fault. `not_now` is the server's, and says nothing about the copy.

@@ -1,5 +1,7 @@
 // Helpers for the tests that run the real server on a simulated network, disk and clock.
-import server/scenarios { Reply, TestClient, anonymous, as_user, read_file_bytes, write_file }
+import server/scenarios {
+  Reply, TestClient, anonymous, as_user, main_host, read_file_bytes, write_file,
+}
 import ./blocks { block_size }
 import ./main
 
@@ -47,3 +49,10 @@ pub fn damage(folder: Str, id: Str, block: Size) {
 }
 
 pub fn download(client: TestClient, id: Str) -> Reply { client.get("/files/{id}/content") }
+
+// Counts the files in all of the mirrors.
+pub fn copy_count() -> Int {
+  main_host().edit_disk(disk => {
+    disk.files.count((path, _) => folders.any(folder => path.starts_with("{folder}/")))
+  })
+}

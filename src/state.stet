@@ -20,9 +20,13 @@ pub FileIndexes is store.Indexes<Uuid, StoredFile> {
   }
 }
 
+// Why the mirrors may hold bytes under an id that isn't a stored file's.
+pub type Loose = arriving | discarded
+
 pub type State {
   pub listings: store.Table<(Text, Uuid), Private<Listing>> = store.Table(),  // by owner and file
   pub files: store.Table<Uuid, StoredFile, store.InMemory, FileIndexes> = store.Table(),
+  pub loose: store.Table<Uuid, Loose> = store.Table(),
 }
 
 pub State is store.Tables
@@ -37,20 +41,30 @@ pub fn State.size_of(self, id: Uuid) -> Size {
 }
 
 pub fn State.add_file(edit self, owner: Str, id: Uuid, listing: Listing, manifest: Manifest) {
+  @loose.remove(id)
   @listings.insert((owner, id), Private(owner, listing))
   @files.insert(id, StoredFile { owner, manifest })
 }
 
-// Deletes a removed member's files. The library calls it as that member.
-pub fn State.remove_member(edit self, edit tx: Tx, _member_id: Str) {
-  for ((_, id), _) in @listings.remove_range(:under(tx.user_id)) { @files.remove(id) }
+// The janitor removes its copies afterward.
+pub fn State.remove_file(edit self, owner: Str, id: Uuid) {
+  @listings.remove((owner, id))
+  @files.remove(id)
+  @loose.insert(id, :discarded)
+}
+
+// Deletes some of a removed member's files, and returns whether any are left. The library calls it
+// as that member.
+pub fn State.remove_some_files(edit self, edit tx: Tx, _member_id: Str) -> Bool {
+  for (owner, id) in @listings.all().under(tx.user_id).limit(500).keys() { @remove_file(owner, id) }
+  @listings.count_under(tx.user_id) > 0
 }
 
 pub State is saved_state.Stored {
   keeps_members = true
 
   fn rules(before: State, after: State, edit tx: Tx) {
-    State { listings, files } = after  // A new table won't compile until it's listed here.
+    State { listings, files, loose } = after  // A new table won't compile until it's listed here.
 
     only_own = listings.all_changes(before.listings, ((owner, _), _, _) => owner == tx.user_id)
     tx.guard_rule("a member can change only their own files", only_own)
@@ -72,5 +86,12 @@ pub State is saved_state.Stored {
           and before.listings.has((tx.user_id, id)) == before.files.has(id),
       )
     tx.guard_rule("a file has checksums for as long as it's listed", in_step)
+
+    never_loose = loose.all_changes(before.loose, (id, _, now) => now is none or not files.has(id))
+      and files.all_changes(before.files, (id, _, now) => {
+        now is none or (before.loose.get(id) is some(:arriving) and not loose.has(id))
+      })
+
+    tx.guard_rule("the janitor never gets a stored file's copies", never_loose)
   }
 }

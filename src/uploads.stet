@@ -1,11 +1,12 @@
 // Receiving a file. It's listed only once every mirror has it on disk.
 import error
 import uuid { Uuid }
-import server/http { Created, Reply, Request, SignedIn }
+import server/http { Created, Reply, Request, Response, SignedIn }
 import server/slots
 import server/verbs { Verbs }
 import ./blocks
 import ./files
+import ./janitor
 import ./mirrors
 import ./setup
 import ./state { database, FileName, Listing, State }
@@ -23,27 +24,47 @@ pub fn add_routes(edit router: http.Router<Text>) {
 data NewFile is http.Query { name: FileName }
 
 fn receive(caller: SignedIn<Text>, edit out: http.Stream, request: Request, new: NewFile) {
+  id = uuid.v7(Clock.now(), Random.bytes(16))
   response = slots.try_run(uploads_per_member, caller.id, () => {
-    id = uuid.v7(Clock.now(), Random.bytes(16))
-    var received = 0
-    manifest = mirrors.write_copies(setup.current().mirrors, id, () => {
-      chunk = try out.next_chunk(request)
-      received += chunk.size
-      require_room(database.state(), caller.id, received)
-      chunk
-    })
-
-    database.write(request, caller, (state, tx) => {
-      require_room(state, tx.user_id, manifest.size)
-      listing = Listing { name: new.name, uploaded_at: tx.now }
-      state.add_file(tx.user_id, id, listing, manifest)
-      Created(files.view_of(state, id, listing)).respond()
-    })
-  })
+    janitor.with_copies_held(id, 0s, () => store_file(caller, edit out, request, id, new.name))
+      else fail error.unavailable("the upload was interrupted")
+  }) catch e {
+    janitor.wake()
+    fail e
+  }
 
   out.send(
     response else fail error.new(429, "Wait for your other uploads.", code: "too_many_uploads")
   )
+}
+
+fn store_file(
+  caller: SignedIn<Text>,
+  edit out: http.Stream,
+  request: Request,
+  id: Uuid,
+  name: FileName,
+) -> Response {
+  // The id is saved before any copy exists, so that the janitor finds whatever a failure leaves.
+  database.change(caller, (state, tx) => {
+    require_room(state, tx.user_id, 0)
+    state.loose.insert(id, :arriving)
+  })
+
+  var received = 0
+  manifest = mirrors.write_copies(setup.current().mirrors, id, () => {
+    chunk = try out.next_chunk(request)
+    received += chunk.size
+    require_room(database.state(), caller.id, received)
+    chunk
+  })
+
+  database.write(request, caller, (state, tx) => {
+    require_room(state, tx.user_id, manifest.size)
+    listing = Listing { name, uploaded_at: tx.now }
+    state.add_file(tx.user_id, id, listing, manifest)
+    Created(files.view_of(state, id, listing)).respond()
+  })
 }
 
 fn require_room(state: State, member: Str, size: Int) {

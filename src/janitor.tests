@@ -1,0 +1,68 @@
+import server/scenarios { power_loss, read_file, start, wait, write_file }
+import ./samples { sample }
+import ./scenes {
+  copy_count, download, is_whole_everywhere, send_file, sign_up, upload, with_server, with_settings,
+}
+
+test "deleting a file removes its copies and frees its room, and touches nothing else"
+    with scenarios {
+  with_settings(["QUOTA=8"], () => {
+    ann = sign_up("ann")
+    (gone, kept) = (upload(ann, "gone"), upload(ann, "kept"))
+    write_file("a/readme", "not ours")
+    expect sign_up("bo").delete("/files/{gone}").status() == 404
+    expect ann.delete("/files/{gone}").status() == 204
+    expect ann.get("/files/{gone}").status() == 404 and download(ann, gone).status() == 404
+
+    wait(1s)
+    expect copy_count() == 4 and is_whole_everywhere(kept, "kept")
+    expect read_file("a/readme") == "not ours"
+    expect send_file(ann, "more").status() == 201
+  })
+}
+
+test "a refused upload, and a member who has left, leave no copies" with scenarios {
+  with_settings(["QUOTA=8"], () => {
+    (ann, bo) = (sign_up("ann"), sign_up("bo"))
+    (_, kept) = (upload(ann, "ann's"), upload(bo, "bo's"))
+    expect send_file(bo, "too much").status() == 413
+    expect ann.delete("/me").status() == 204
+
+    wait(2m)
+    expect copy_count() == 3 and is_whole_everywhere(kept, "bo's")
+  })
+}
+
+test "the janitor leaves a slow upload alone" with scenarios {
+  with_server(() => {
+    slow = sign_up("ann").with_slow_body(3m).with_timeout(5m)
+    expect is_whole_everywhere(upload(slow, sample(100)), sample(100))
+  })
+}
+
+test "whatever fails, an acknowledged upload is kept, and nothing else is left" with scenarios {
+  set_time_limit(5m)
+  with_server(() => {
+    ann = sign_up("ann")
+    doomed = upload(ann, "doomed")
+    replies = simulate(() => {
+      sent = tasks.map_index(2, _ => send_file(ann, "contents"))
+      _ = ann.delete("/files/{doomed}")
+      wait(1s)
+      sent
+    })
+
+    power_loss()
+    start([])
+    _ = ann.delete("/files/{doomed}")
+    wait(2m)
+
+    // An upload that got no reply may have been stored too, but only whole.
+    listed = ann.get("/files")
+    ids = List.filled_by(listed.int_at("files.size"), at => listed.text_at("files.{at}.id"))
+    expect ids.all(id => is_whole_everywhere(id, "contents")) and copy_count() == 3 * ids.size
+    for reply in replies {
+      if reply.end is :status(201) { expect ids.has(reply.text_at("id")) }
+    }
+  })
+}
