@@ -12,6 +12,7 @@ import server/saved_state
 import ./access
 import ./accounts
 import ./downloads
+import ./enrollment
 import ./files
 import ./janitor
 import ./setup
@@ -44,6 +45,7 @@ fn main() {
   // Check the settings first, since opening the data may upgrade it, and that can't be undone.
   http_config.validate(host)
   with saved_state.Store = database.open(), settings.Given = settings.give(chosen) {
+    enrollment.enroll(setup.current().mirrors.map(mirror => mirror.name))
     cores.each(config.core_count(port), _ => {
       http.serve(
         host,

@@ -4,6 +4,7 @@ import server/private_rows { Private }
 import server/saved_state { Tx }
 import server/store
 import ./blocks { Manifest }
+import ./patrol { Patrol }
 
 pub type FileName = Text where 1 <= it.size <= 255
 
@@ -27,6 +28,7 @@ pub type State {
   pub listings: store.Table<(Text, Uuid), Private<Listing>> = store.Table(),  // by owner and file
   pub files: store.Table<Uuid, StoredFile, store.InMemory, FileIndexes> = store.Table(),
   pub loose: store.Table<Uuid, Loose> = store.Table(),
+  pub patrol: Patrol = Patrol.new(),
 }
 
 pub State is store.Tables
@@ -44,12 +46,14 @@ pub fn State.add_file(edit self, owner: Str, id: Uuid, listing: Listing, manifes
   @loose.remove(id)
   @listings.insert((owner, id), Private(owner, listing))
   @files.insert(id, StoredFile { owner, manifest })
+  @patrol.add_file(id, listing.uploaded_at)
 }
 
 // The janitor removes its copies afterward.
 pub fn State.remove_file(edit self, owner: Str, id: Uuid) {
   @listings.remove((owner, id))
   @files.remove(id)
+  @patrol.remove_file(id)
   @loose.insert(id, :discarded)
 }
 
@@ -64,7 +68,8 @@ pub State is saved_state.Stored {
   keeps_members = true
 
   fn rules(before: State, after: State, edit tx: Tx) {
-    State { listings, files, loose } = after  // A new table won't compile until it's listed here.
+    // A new table won't compile until it's listed here.
+    State { listings, files, loose, patrol: _ } = after
 
     only_own = listings.all_changes(before.listings, ((owner, _), _, _) => owner == tx.user_id)
     tx.guard_rule("a member can change only their own files", only_own)
@@ -93,5 +98,9 @@ pub State is saved_state.Stored {
       })
 
     tx.guard_rule("the janitor never gets a stored file's copies", never_loose)
+
+    is_patrolled =
+      files.all_changes(before.files, (id, _, now) => now is none or after.patrol.covers(id))
+    tx.guard_rule("every copy of a new file is due a check", is_patrolled)
   }
 }
