@@ -6,7 +6,7 @@ pub const file = Uuid { high: 1, low: 2 }
 
 pub fn three_mirrors() -> List<Mirror> { [Mirror("a"), Mirror("b"), Mirror("c")] }
 
-pub data FakeCopies { by_mirror: Map<Text, List<u8>> = Map() }
+pub shared type FakeCopies { pub by_mirror: Map<Text, List<u8>> = Map() }
 
 pub FakeCopies is Copies {
   fn read(self, mirror: Mirror, _file: Uuid, offset: Size, size: Size) -> Copies.read {

@@ -1,0 +1,67 @@
+// Checks a stretch of one copy, and finds a good block elsewhere for each bad one. It only reads.
+import uuid { Uuid }
+import ./blocks { GoodBlock, Manifest, passes }
+import ./mirrors { Mirror }
+import ./search { bytes_read }
+
+// A stretch is checked, repaired and saved as one step, so this bounds both the good blocks that
+// are held in memory and the work that a crash can waste.
+const blocks_per_stretch = 64
+
+// Where a check has got to. `failed` names the mirrors whose copy of that block was found bad
+// before the budget ran out, so that any budget of a block or more makes progress.
+pub data Position { block: Size = 0, failed: List<Text> = [] }
+
+pub type Finding = sound | bad(good: GoodBlock, in_mirrors: List<Text>) | lost
+
+pub type Stop = end_of_copy | end_of_stretch | over_budget | interrupted
+
+// There's a finding for each block from `first` up to `next`.
+pub data Survey { first: Size, findings: List<Finding>, next: Position, stop: Stop }
+
+// The copy that's checked is the one in the first mirror of `order`.
+pub fn survey(
+  order: [Mirror],
+  file: Uuid,
+  manifest: Manifest,
+  from: Position,
+  edit budget: Size,
+) -> Survey {
+  require from.block <= manifest.block_count()
+  claim bytes_read() == old budget - budget
+  claim result.first == from.block and result.next.block == from.block + result.findings.size
+  claim result.next.block <= manifest.block_count()
+  claim (result.stop is :end_of_copy) == (result.next.block == manifest.block_count())
+  claim if result.stop is :over_budget { budget < manifest.size_of(result.next.block) }
+  claim every at, finding in result.findings {
+    if finding is :bad(good, _) {
+      good.index == from.block + at and passes(manifest, good.index, good.bytes)
+    }
+  }
+
+  var findings = List<Finding>(), failed = copy from.failed, stop = Stop.end_of_copy
+  for index in from.block..manifest.block_count() {
+    if findings.size == blocks_per_stretch {
+      stop = :end_of_stretch
+      break
+    }
+
+    match take search.find_block(order, file, manifest, index, edit failed, edit budget) {
+      :good(block) => findings.push(if failed.is_empty() { :sound } else { :bad(block, failed) })
+      :lost => findings.push(:lost)
+      :over_budget => {
+        stop = :over_budget
+        break
+      }
+      :interrupted => {
+        stop = :interrupted
+        break
+      }
+    }
+
+    failed.clear()
+  }
+
+  next = Position { block: from.block + findings.size, failed }
+  Survey { first: from.block, findings, next, stop }
+}
