@@ -2,7 +2,7 @@
 import io
 import tasks
 import uuid { Uuid }
-import ./blocks { Manifest, ManifestBuilder }
+import ./blocks { block_size, GoodBlock, Manifest, ManifestBuilder, passes }
 
 // The name is the folder's path as the operator wrote it. The catalog knows a mirror by that name.
 pub type Mirror { pub readonly name: Text, folder: Path }
@@ -10,6 +10,12 @@ pub type Mirror { pub readonly name: Text, folder: Path }
 pub fn Mirror.new(folder: Path) -> Mirror { Mirror { name: folder.display(), folder } }
 
 fn Mirror.path_of(self, file: Uuid) -> Path { "{@folder}/{file}" }
+
+// Creates the copy if it's missing, and the mirror's folder too, as after a disk was replaced.
+fn Mirror.open_to_write(self, file: Uuid) -> io.File {
+  io.make_folders(@folder)
+  io.open_to_write(@path_of(file))
+}
 
 // Whether the two would share copies, so that they'd only be one mirror.
 pub fn Mirror.overlaps(self, other: Mirror) -> Bool {
@@ -20,11 +26,7 @@ pub fn Mirror.overlaps(self, other: Mirror) -> Bool {
 // this succeeds, every copy is on disk. If it fails, parts of copies may be left.
 pub fn write_copies<E>(mirrors: [Mirror], file: Uuid, source: fn() -> List<u8>? fails E) -> Manifest
     fails E | io.Error {
-  copies = mirrors.map(mirror => {
-    io.make_folders(mirror.folder)
-    io.open_to_write(mirror.path_of(file))
-  })
-
+  copies = mirrors.map(mirror => mirror.open_to_write(file))
   var builder = ManifestBuilder.new()
   while source() is some(chunk) {
     for each_copy in copies { each_copy.write_at_yielding(builder.size, chunk) }
@@ -33,6 +35,35 @@ pub fn write_copies<E>(mirrors: [Mirror], file: Uuid, source: fn() -> List<u8>? 
 
   for each_copy in copies { each_copy.sync() }
   builder.finish()
+}
+
+// Writes the blocks in place. Replacing the whole copy instead could destroy the only good copy of
+// some other block.
+pub fn Mirror.patch(self, file: Uuid, manifest: ProofOnly<Manifest>, blocks: [GoodBlock]) {
+  proved require every block in blocks { passes(manifest, block.index, block.bytes) }
+  claim before io.File.write_at(_, offset, bytes) {
+    offset % block_size == 0 and passes(manifest, offset / block_size, bytes)
+  }
+  claim if succeeds {
+    every block in blocks { io.File.write_at(_, block.offset(), block.bytes) returned _ }
+  }
+  claim if succeeds { after io.File.write_at returned _ { io.File.sync returned _ } }
+
+  opened = @open_to_write(file)
+  for block in blocks { opened.write_at(block.offset(), block.bytes) }
+  opened.sync()
+}
+
+// Whether the copy is wrong in a way that no block shows: it goes on past the file's end, or the
+// file is empty and the copy is missing. This reads none of its bytes.
+pub fn Mirror.has_wrong_end(self, file: Uuid, size: Size) -> Bool {
+  if io.stat(@path_of(file)) is some(found) { found.kind is not :file or found.size > size } else { size == 0 }
+}
+
+pub fn Mirror.set_end(self, file: Uuid, size: Size) {
+  opened = @open_to_write(file)
+  opened.resize(size)
+  opened.sync()
 }
 
 pub fn Mirror.remove(self, file: Uuid) { io.remove(@path_of(file)) }

@@ -1,0 +1,55 @@
+// Writes what a survey found to the copies that need it. A mirror that can't be written is counted
+// and logged, and doesn't keep the others from being repaired.
+import json { Json }
+import uuid { Uuid }
+import ./blocks { GoodBlock, Manifest, passes }
+import ./mirrors { Mirror }
+import ./survey { Finding }
+
+// A repair is of one block in one copy, or of a copy's end.
+pub data Repairs is Json { made: Int = 0, failed: Int = 0 }
+
+pub fn Repairs.total(self) -> Int { @made + @failed }
+
+pub fn Repairs.add(edit self, more: Repairs) {
+  @made += more.made
+  @failed += more.failed
+}
+
+pub fn mend_blocks(mirror: Mirror, file: Uuid, manifest: Manifest, findings: [Finding]) -> Repairs {
+  proved require every finding in findings {
+    if finding is :bad(good, _) { passes(manifest, good.index, good.bytes) }
+  }
+
+  blocks = blocks_needed_by(mirror.name, findings)
+  if blocks.is_empty() { return Repairs {} }
+  mirror.patch(file, proof_only(manifest), blocks) catch e {
+    Log.line("can't repair a copy: {e}")
+    return Repairs { failed: blocks.size }
+  }
+
+  Repairs { made: blocks.size }
+}
+
+fn blocks_needed_by(mirror: Str, findings: [Finding]) -> List<GoodBlock> {
+  claim every finding in findings {
+    if finding is :bad(good, bad_in) and bad_in.has(mirror) { result.has(good) }
+  }
+
+  findings.filter_map(finding => {
+    :bad(good, bad_in) = finding else return none
+    if bad_in.has(mirror) { copy good } else { none }
+  })
+}
+
+pub fn mend_end(mirror: Mirror, file: Uuid, size: Size) -> Repairs {
+  {
+    if not mirror.has_wrong_end(file, size) { return Repairs {} }
+    mirror.set_end(file, size)
+  } catch e {
+    Log.line("can't repair a copy: {e}")
+    return Repairs { failed: 1 }
+  }
+
+  Repairs { made: 1 }
+}
