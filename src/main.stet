@@ -17,16 +17,20 @@ import ./files
 import ./janitor
 import ./setup
 import ./state { database }
+import ./sweeps
 import ./uploads
 
 // With the claims in access.stet, this means that a listing is only read for its owner.
 claim never uses private_rows.read_as except [access.viewer_for]
+
+const operator_role = 1
 
 fn add_routes(edit router: http.Router<Text>) {
   accounts.add_routes(edit router)
   files.add_routes(edit router)
   uploads.add_routes(edit router)
   downloads.add_routes(edit router)
+  sweeps.add_routes(edit router)
   router.background(janitor.run)
   router.health("/healthz", () => true)
 }
@@ -40,11 +44,12 @@ fn main() {
   host = settings.host("HOST") else "127.0.0.1"
   port = settings.port("PORT") else 8080
   chosen = setup.read()
-  http_config = http.Config { max_body: 65_536, logged_params: ["id"] }
+  http_config = http.Config { max_body: 65_536, logged_params: ["id"], staff_role: operator_role }
 
   // Check the settings first, since opening the data may upgrade it, and that can't be undone.
   http_config.validate(host)
   with saved_state.Store = database.open(), settings.Given = settings.give(chosen) {
+    members.add_admin_from_env("OPERATOR_NAME", "OPERATOR_PASSWORD", database, operator_role)
     enrollment.enroll(setup.current().mirrors.map(mirror => mirror.name))
     cores.each(config.core_count(port), _ => {
       http.serve(

@@ -44,10 +44,14 @@ pub fn Mirror.patch(self, file: Uuid, manifest: ProofOnly<Manifest>, blocks: [Go
   claim before io.File.write_at(_, offset, bytes) {
     offset % block_size == 0 and passes(manifest, offset / block_size, bytes)
   }
+
   claim if succeeds {
     every block in blocks { io.File.write_at(_, block.offset(), block.bytes) returned _ }
   }
-  claim if succeeds { after io.File.write_at returned _ { io.File.sync returned _ } }
+
+  claim if succeeds {
+    after io.File.write_at returned _ { io.File.sync returned _ }
+  }
 
   opened = @open_to_write(file)
   for block in blocks { opened.write_at(block.offset(), block.bytes) }
@@ -57,7 +61,11 @@ pub fn Mirror.patch(self, file: Uuid, manifest: ProofOnly<Manifest>, blocks: [Go
 // Whether the copy is wrong in a way that no block shows: it goes on past the file's end, or the
 // file is empty and the copy is missing. This reads none of its bytes.
 pub fn Mirror.has_wrong_end(self, file: Uuid, size: Size) -> Bool {
-  if io.stat(@path_of(file)) is some(found) { found.kind is not :file or found.size > size } else { size == 0 }
+  if io.stat(@path_of(file)) is some(found) {
+    found.kind is not :file or found.size > size
+  } else {
+    size == 0
+  }
 }
 
 pub fn Mirror.set_end(self, file: Uuid, size: Size) {

@@ -1,15 +1,27 @@
 // The part of the catalog that remembers when each copy was checked, and how each mirror has fared.
 import uuid { Uuid }
 import server/store
+import ./repair { Repairs }
 import ./schedule { Candidate }
+import ./survey { Position }
 
 pub data Health {
   faults: Int = 0,  // bad blocks, and copies of the wrong length
   last_fault_at: Moment? = none,
+  repairs: Repairs = Repairs {},
 }
 
 // When a copy was uploaded, or its last whole check began. One in a new mirror has had neither.
 pub data LastCheck { turn: Size = 0, at: Moment? = none }
+
+// A check of one copy, which may take several sweeps. It has no `began` until it has read
+// something.
+pub data Check {
+  file: Uuid,
+  mirror: Text,
+  position: Position = Position {},
+  began: LastCheck? = none,
+}
 
 pub data CopyIndexes { queue: store.Index<(Text, Int)> }
 
@@ -22,6 +34,7 @@ pub type Patrol {
   // By file and mirror.
   copies: store.Table<(Uuid, Text), LastCheck, store.InMemory, CopyIndexes> = store.Table(),
   pub readonly turn: Size = 0,  // the last one that was taken
+  under_way: Check? = none,
 }
 
 pub Patrol is store.Tables
@@ -38,7 +51,10 @@ pub fn Patrol.add_file(edit self, file: Uuid, now: Moment) {
   for mirror in @mirrors.all().keys() { @copies.insert((file, mirror), uploaded) }
 }
 
-pub fn Patrol.remove_file(edit self, file: Uuid) { _ = @copies.remove_range(:under(file)) }
+pub fn Patrol.remove_file(edit self, file: Uuid) {
+  _ = @copies.remove_range(:under(file))
+  if @under_way?.file == file { @under_way = none }
+}
 
 // Whether each mirror has a place in its queue for the file.
 pub fn Patrol.covers(self, file: Uuid) -> Bool {
@@ -54,7 +70,10 @@ pub fn Patrol.queue_in(edit self, mirror: Str, files: [Uuid]) {
 pub fn Patrol.add_mirror(edit self, mirror: Str) { @mirrors.insert(mirror, Health {}) }
 
 // Its queue stays until each file is deleted, and is begun afresh if the mirror comes back.
-pub fn Patrol.remove_mirror(edit self, mirror: Str) { @mirrors.remove(mirror) }
+pub fn Patrol.remove_mirror(edit self, mirror: Str) {
+  @mirrors.remove(mirror)
+  if @under_way?.mirror == mirror { @under_way = none }
+}
 
 // The copy in that mirror that has gone unchecked the longest.
 pub fn Patrol.first_in(self, mirror: Str) -> (Uuid, LastCheck)? {
@@ -63,7 +82,7 @@ pub fn Patrol.first_in(self, mirror: Str) -> (Uuid, LastCheck)? {
 }
 
 // Leaves out the copies that were uploaded, or whose check began, after the turn `due_by`.
-pub fn Patrol.next_copy(self, due_by: Size, now: Moment) -> Candidate? {
+fn Patrol.next_copy(self, due_by: Size, now: Moment) -> Candidate? {
   candidates = @mirrors.all().to_list().filter_map(((mirror, health)) => {
     (file, last) = try @first_in(mirror)
     if last.turn > due_by { return none }
@@ -72,4 +91,47 @@ pub fn Patrol.next_copy(self, due_by: Size, now: Moment) -> Candidate? {
   })
 
   schedule.choose(candidates)
+}
+
+// A check that's under way always comes first.
+pub fn Patrol.next_check(self, due_by: Size, now: Moment) -> Check? {
+  claim if @under_way is not none { result == @under_way }
+
+  if @under_way is some(check) { return check }
+  Candidate { file, mirror, .. } = try @next_copy(due_by, now)
+  Check { file, mirror }
+}
+
+// A finished check counts from when it began, since its first block has gone unchecked since then.
+pub fn Patrol.record_progress(edit self, check: Check, next: Position, is_done: Bool, now: Moment) {
+  claim if not is_done {
+    @under_way is some(saved)
+      and saved.file == check.file
+      and saved.mirror == check.mirror
+      and saved.position == next
+  }
+
+  if is_done {
+    began = check.began else @take_turn(now)
+    @copies.put((check.file, check.mirror), began)
+    @under_way = none
+  } else if next == check.position {
+    @under_way = check
+  } else {
+    @under_way = Check { ..check, position: next, began: check.began else @take_turn(now) }
+  }
+}
+
+pub fn Patrol.record_faults(edit self, mirror: Str, count: Int, now: Moment) {
+  if count == 0 { return }
+  _ = @mirrors.update(mirror, health => {
+    health.faults += count
+    health.last_fault_at = now
+  })
+}
+
+pub fn Patrol.record_repairs(edit self, mirror: Str, repairs: Repairs, now: Moment) {
+  if repairs.total() == 0 { return }
+  @record_faults(mirror, repairs.total(), now)
+  _ = @mirrors.update(mirror, health => health.repairs.add(repairs))
 }

@@ -11,6 +11,7 @@ pub fn with_server(scene: fn()) { with_settings([], scene) }
 
 pub fn with_settings(more: [Str], scene: fn()) {
   var all: List<Str> = ["--mirror=a", "--mirror=b", "--mirror=c"]
+  all.extend(["OPERATOR_NAME=otto", "OPERATOR_PASSWORD=otto password"])
   all.extend(more)
   scenarios.run(main.main, settings: all, scene)
 }
@@ -55,4 +56,12 @@ pub fn copy_count() -> Int {
   main_host().edit_disk(disk => {
     disk.files.count((path, _) => folders.any(folder => path.starts_with("{folder}/")))
   })
+}
+
+pub fn operator() -> TestClient { log_in("otto") }
+
+pub const plenty = 1 << 40
+
+pub fn sweep_with(client: TestClient, budget: Int) -> Reply {
+  client.post("/sweeps", "\{\"budget_bytes\":{budget}}")
 }

@@ -1,0 +1,103 @@
+// A sweep checks one copy after another, until its budget runs out or it has checked them all. It
+// saves its place after each stretch, so one that's cut short is resumed like any other.
+import error
+import json { Json }
+import tasks
+import uuid { Uuid }
+import server/http { Staff }
+import server/slots
+import server/verbs { Verbs }
+import ./blocks { block_size }
+import ./janitor
+import ./patrol { Check }
+import ./repair { Repairs }
+import ./search { bytes_read }
+import ./setup
+import ./state { database }
+import ./survey { Survey }
+
+const one_at_a_time = slots.Limit { name: "sweeps", max_per_key: 1 }
+
+pub fn add_routes(edit router: http.Router<Text>) {
+  options = http.Options { time_limit: forever, cancel_on_disconnect: true }
+  router.with(options, group => group.write("POST /sweeps", run))
+}
+
+data NewSweep is Json { budget_bytes: Size }
+
+data Place is Json { file: Uuid, mirror: Text, offset: Int }
+
+data Summary {
+  spent_bytes: Int = 0,
+  copies_finished: Int = 0,
+  repairs: Repairs = Repairs {},
+  lost_blocks: Int = 0,
+  resumes_at: Place? = none,  // none if it has checked every copy
+}
+
+Summary is Json { writes_null = true }
+
+fn run(operator: Staff<Text>, new: NewSweep) -> Summary {
+  claim bytes_read() <= new.budget_bytes
+  claim if succeeds { result.spent_bytes == bytes_read() }
+
+  slots.try_run(one_at_a_time, "", () => sweep(operator, new.budget_bytes))
+    else fail error.conflict("Another sweep is running.", code: "sweep_running")
+}
+
+fn sweep(operator: Staff<Text>, budget: Size) -> Summary {
+  var summary = Summary {}, left = budget
+  due_by = database.state().patrol.turn
+  while summary.resumes_at is none {
+    check = database.state().patrol.next_check(due_by, Clock.now()) else break
+
+    // Without the hold, a repair could bring back a copy that the janitor has just removed.
+    janitor.with_copies_held(check.file, 1m, () => {
+      scrub_stretch(operator, check, edit left, edit summary)
+    }) else fail interrupted()
+  }
+
+  summary.spent_bytes = budget - left
+  summary
+}
+
+fn interrupted() -> error.Error { error.unavailable("the sweep was interrupted") }
+
+fn scrub_stretch(operator: Staff<Text>, check: Check, edit budget: Size, edit summary: Summary) {
+  manifest = database.state().manifest_of(check.file) else return  // It was just deleted.
+  order = setup.current().mirrors.sorted_by(mirror => mirror.name != check.mirror)
+  found = survey.survey(order, check.file, manifest, check.position, edit budget)
+  if found.stop is :interrupted { fail interrupted() }
+
+  var repairs =
+    order.map(mirror => repair.mend_blocks(mirror, check.file, manifest, found.findings))
+  if found.stop is :end_of_copy {
+    repairs[0].add(repair.mend_end(order[0], check.file, manifest.size))
+  }
+
+  // A cancel makes repairs fail too, and those mustn't be saved as faults and passed by.
+  if tasks.is_canceled() { fail interrupted() }
+  database.change(operator, (state, tx) => {
+    if not state.files.has(check.file) { return }
+    for at, mirror in order {
+      state.patrol.record_repairs(mirror.name, repairs[at], tx.now)
+    }
+
+    state.patrol.record_progress(check, found.next, found.stop is :end_of_copy, tx.now)
+  })
+
+  summary.add(check, found, repairs)
+}
+
+fn Summary.add(edit self, check: Check, found: Survey, repairs: [Repairs]) {
+  for in_one_mirror in repairs { @repairs.add(in_one_mirror) }
+  @lost_blocks += found.findings.count(finding => finding is :lost)
+  if found.stop is :end_of_copy { @copies_finished += 1 }
+  if found.stop is :over_budget {
+    @resumes_at = Place {
+      file: check.file,
+      mirror: check.mirror,
+      offset: found.next.block * block_size,
+    }
+  }
+}

@@ -1,0 +1,65 @@
+import server/scenarios { anonymous, kill, remove_file, start, write_file }
+import ./samples { sample }
+import ./scenes {
+  copy_in, damage, is_whole_everywhere, operator, plenty, sign_up, sweep_with, upload, with_server,
+}
+
+test "only an operator can sweep, and a budget can't be negative" with scenarios {
+  with_server(() => {
+    expect sweep_with(anonymous(), 1).status() == 401
+    expect sweep_with(sign_up("ann"), 1).status() == 403
+    expect sweep_with(operator(), -1).status() == 400
+    expect sweep_with(operator(), 0).json_at("resumes_at") == "null"
+  })
+}
+
+test "one sweep restores a file though no copy is whole" with scenarios {
+  with_server(() => {
+    (ann, otto, contents) = (sign_up("ann"), operator(), sample(3 * block_size + 9))
+    (id, empty) = (upload(ann, contents), upload(ann, ""))
+    remove_file("a/{id}")
+    remove_file("b/{empty}")
+    write_file("b/{id}", contents[..2 * block_size + 1])
+    write_file("c/{id}", concat([contents, "extra"]))
+    for block in [0, 1] { damage("c", id, block) }
+
+    swept = sweep_with(otto, plenty)
+    expect is_whole_everywhere(id, contents) and is_whole_everywhere(empty, "")
+    expect swept.int_at("repairs.made") == 4 + 2 + 3 + 1 and swept.int_at("copies_finished") == 6
+
+    again = sweep_with(otto, plenty)
+    expect again.int_at("repairs.made") == 0 and again.int_at("spent_bytes") == 3 * contents.size
+  })
+}
+
+test "a sweep resumes where the last one stopped, even after a crash" with scenarios {
+  with_server(() => {
+    (otto, contents) = (operator(), sample(3 * block_size))
+    id = upload(sign_up("ann"), contents)
+    first = sweep_with(otto, 2 * block_size + 100)
+    expect first.int_at("spent_bytes") == 2 * block_size
+    expect first.text_at("resumes_at.mirror") == "a"
+      and first.int_at("resumes_at.offset") == 2 * block_size
+    expect sweep_with(otto, block_size - 1).json_at("resumes_at") == first.json_at("resumes_at")
+
+    kill()
+    start([])
+    for block in [0, 2] { damage("a", id, block) }
+    expect sweep_with(otto, 2 * block_size).int_at("repairs.made") == 1
+    expect copy_in("a", id) is some(bytes)
+      and bytes[0] != contents[0]
+      and bytes[1..] == contents[1..]
+  })
+}
+
+test "a sweep with enough budget also goes back over the start of the copy that it resumed"
+    with scenarios {
+  with_server(() => {
+    (otto, contents) = (operator(), sample(2 * block_size))
+    id = upload(sign_up("ann"), contents)
+    _ = sweep_with(otto, block_size)
+    damage("a", id, 0)
+    expect sweep_with(otto, plenty).json_at("resumes_at") == "null"
+    expect is_whole_everywhere(id, contents)
+  })
+}
