@@ -5,6 +5,7 @@ import server/http { Request, Response, SignedIn }
 import server/verbs { Verbs }
 import ./access
 import ./janitor
+import ./losses { ByteRange }
 import ./state { database, Listing, State }
 
 pub fn add_routes(edit router: http.Router<Text>) {
@@ -13,17 +14,30 @@ pub fn add_routes(edit router: http.Router<Text>) {
   router.write("DELETE /files/:id", delete)
 }
 
-pub data FileView is Json { id: Uuid, name: Text, size: Int, uploaded_at: Moment }
+pub data FileView is Json {
+  id: Uuid,
+  name: Text,
+  size: Int,
+  uploaded_at: Moment,
+  lost: List<ByteRange>,
+}
 
 pub fn view_of(state: State, id: Uuid, listing: Listing) -> FileView {
-  FileView { id, name: listing.name, size: state.size_of(id), uploaded_at: listing.uploaded_at }
+  lost = state.losses.get(id).map(losses => losses.ranges()) else []
+  FileView {
+    id,
+    name: listing.name,
+    size: state.size_of(id),
+    uploaded_at: listing.uploaded_at,
+    lost,
+  }
 }
 
 data FilePage { files: List<FileView>, next: Text? }
 FilePage is Json { writes_null = true }
 
-type PageSize = Int where 1 <= it <= 200
-data PageWanted is http.Query { from: Text = "", limit: PageSize = 50 }
+pub type PageSize = Int where 1 <= it <= 200
+pub data PageWanted is http.Query { from: Text = "", limit: PageSize = 50 }
 
 fn list(caller: SignedIn<Text>, request: Request, wanted: PageWanted) -> FilePage {
   database.read(request, state => {

@@ -15,6 +15,7 @@ import ./downloads
 import ./enrollment
 import ./files
 import ./janitor
+import ./report
 import ./setup
 import ./state { database }
 import ./sweeps
@@ -31,6 +32,7 @@ fn add_routes(edit router: http.Router<Text>) {
   uploads.add_routes(edit router)
   downloads.add_routes(edit router)
   sweeps.add_routes(edit router)
+  report.add_routes(edit router)
   router.background(janitor.run)
   router.health("/healthz", () => true)
 }

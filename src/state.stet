@@ -3,8 +3,10 @@ import uuid { Uuid }
 import server/private_rows { Private }
 import server/saved_state { Tx }
 import server/store
-import ./blocks { Manifest }
+import ./blocks { FileSize, Manifest }
+import ./losses { Losses }
 import ./patrol { Patrol }
+import ./survey { Survey }
 
 pub type FileName = Text where 1 <= it.size <= 255
 
@@ -28,6 +30,7 @@ pub type State {
   pub listings: store.Table<(Text, Uuid), Private<Listing>> = store.Table(),  // by owner and file
   pub files: store.Table<Uuid, StoredFile, store.InMemory, FileIndexes> = store.Table(),
   pub loose: store.Table<Uuid, Loose> = store.Table(),
+  pub losses: store.Table<Uuid, Losses> = store.Table(),  // only for the files that have any
   pub patrol: Patrol = Patrol.new(),
 }
 
@@ -38,8 +41,22 @@ pub const database = saved_state.Database<State>.new()
 // Returns none if the file has been deleted. This copies every checksum, which `size_of` doesn't.
 pub fn State.manifest_of(self, id: Uuid) -> Manifest? { @files.read(id, file => file.manifest) }
 
-pub fn State.size_of(self, id: Uuid) -> Size {
+pub fn State.size_of(self, id: Uuid) -> FileSize {
   @files.read(id, file => file.manifest.size) else panic("a listed file has checksums")
+}
+
+pub fn State.owner_of(self, id: Uuid) -> Text {
+  @files.read(id, file => file.owner) else panic("a listed file has checksums")
+}
+
+// Returns how many blocks are newly lost.
+pub fn State.record_losses(edit self, id: Uuid, found: Survey) -> Int {
+  before = @losses.get(id) else Losses.none_in(@size_of(id))
+  var after = copy before
+  newly_lost = after.record(found.first, found.findings)
+  if after == before { return 0 }
+  if after.is_lost.has(true) { @losses.put(id, after) } else { @losses.remove(id) }
+  newly_lost
 }
 
 pub fn State.add_file(edit self, owner: Str, id: Uuid, listing: Listing, manifest: Manifest) {
@@ -53,6 +70,7 @@ pub fn State.add_file(edit self, owner: Str, id: Uuid, listing: Listing, manifes
 pub fn State.remove_file(edit self, owner: Str, id: Uuid) {
   @listings.remove((owner, id))
   @files.remove(id)
+  @losses.remove(id)
   @patrol.remove_file(id)
   @loose.insert(id, :discarded)
 }
@@ -69,7 +87,7 @@ pub State is saved_state.Stored {
 
   fn rules(before: State, after: State, edit tx: Tx) {
     // A new table won't compile until it's listed here.
-    State { listings, files, loose, patrol: _ } = after
+    State { listings, files, loose, losses: _, patrol: _ } = after
 
     only_own = listings.all_changes(before.listings, ((owner, _), _, _) => owner == tx.user_id)
     tx.guard_rule("a member can change only their own files", only_own)

@@ -31,8 +31,8 @@ data Summary {
   spent_bytes: Int = 0,
   copies_finished: Int = 0,
   repairs: Repairs = Repairs {},
-  lost_blocks: Int = 0,
-  resumes_at: Place? = none,  // none if it has checked every copy
+  files_with_losses: Int = 0,  // in the whole store, as the report would list them
+  resumes_at: Place? = none,   // none if it has checked every copy
 }
 
 Summary is Json { writes_null = true }
@@ -58,6 +58,7 @@ fn sweep(operator: Staff<Text>, budget: Size) -> Summary {
   }
 
   summary.spent_bytes = budget - left
+  summary.files_with_losses = database.state().losses.size()
   summary
 }
 
@@ -79,7 +80,11 @@ fn scrub_stretch(operator: Staff<Text>, check: Check, edit budget: Size, edit su
   if tasks.is_canceled() { fail interrupted() }
   database.change(operator, (state, tx) => {
     if not state.files.has(check.file) { return }
+
+    // A block that's still lost isn't a fault again, or every mirror would stay suspect for good.
+    newly_lost = state.record_losses(check.file, found)
     for at, mirror in order {
+      state.patrol.record_faults(mirror.name, newly_lost, tx.now)
       state.patrol.record_repairs(mirror.name, repairs[at], tx.now)
     }
 
@@ -91,7 +96,6 @@ fn scrub_stretch(operator: Staff<Text>, check: Check, edit budget: Size, edit su
 
 fn Summary.add(edit self, check: Check, found: Survey, repairs: [Repairs]) {
   for in_one_mirror in repairs { @repairs.add(in_one_mirror) }
-  @lost_blocks += found.findings.count(finding => finding is :lost)
   if found.stop is :end_of_copy { @copies_finished += 1 }
   if found.stop is :over_budget {
     @resumes_at = Place {

@@ -1,0 +1,55 @@
+// The operator's report: how each mirror has fared, and which bytes are lost.
+import json { Json }
+import uuid { Uuid }
+import server/http { Request, Staff }
+import server/verbs { Verbs }
+import ./files { PageWanted }
+import ./losses { ByteRange }
+import ./repair { Repairs }
+import ./schedule
+import ./state { database, State }
+
+pub fn add_routes(edit router: http.Router<Text>) { router.read("GET /report", show) }
+
+data MirrorView {
+  name: Text,
+  is_suspect: Bool,
+  faults: Int,
+  last_fault_at: Moment?,
+  repairs: Repairs,
+  oldest_check_at: Moment?,  // none if it has no copies, or one that has never been checked
+}
+
+MirrorView is Json { writes_null = true }
+
+data LostView is Json { file: Uuid, owner: Text, size: Int, ranges: List<ByteRange> }
+
+data Report { mirrors: List<MirrorView>, files_with_losses: Int, lost: List<LostView>, next: Text? }
+Report is Json { writes_null = true }
+
+fn show(_: Staff<Text>, request: Request, wanted: PageWanted) -> Report {
+  now = Clock.now()
+  database.read(request, state => {
+    page = state.losses.all().page(wanted.from, wanted.limit, (file, losses) => {
+      LostView { file, owner: state.owner_of(file), size: losses.size, ranges: losses.ranges() }
+    })
+
+    Report {
+      mirrors: mirror_views(state, now),
+      files_with_losses: state.losses.size(),
+      lost: page.items,
+      next: page.next,
+    }
+  })
+}
+
+fn mirror_views(state: State, now: Moment) -> List<MirrorView> {
+  state.patrol.mirrors.all().to_list().map(((name, health)) => MirrorView {
+    name,
+    is_suspect: schedule.is_suspect(health.last_fault_at, now),
+    faults: health.faults,
+    last_fault_at: health.last_fault_at,
+    repairs: health.repairs,
+    oldest_check_at: if state.patrol.first_in(name) is some((_, last)) { last.at } else { none },
+  })
+}

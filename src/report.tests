@@ -1,0 +1,68 @@
+import server/scenarios { day, move_clock, remove_file, write_file }
+import ./blocks { block_size }
+import ./samples { sample }
+import ./scenes {
+  copy_in, damage, folders, is_whole_everywhere, operator, plenty, sign_up, sweep_with, upload,
+  with_server,
+}
+
+test "lost bytes are reported to the operator and the owner until a good copy turns up"
+    with scenarios {
+  with_server(() => {
+    (ann, otto, contents) = (sign_up("ann"), operator(), sample(3 * block_size + 9))
+    id = upload(ann, contents)
+    for folder in folders {
+      for block in [0, 1, 3] { damage(folder, id, block) }
+    }
+
+    lost_only = copy_in("a", id)
+    damage("a", id, 2)
+
+    expect sweep_with(otto, plenty).int_at("files_with_losses") == 1
+    expect copy_in("a", id) == lost_only
+    ranges = `[{"start":0,"end":131072},{"start":196608,"end":196617}]`
+    report = otto.get("/report")
+    expect report.text_at("lost.0.file") == id and report.json_at("lost.0.ranges") == ranges
+    expect ann.get("/files/{id}").json_at("lost") == ranges
+    expect ann.get("/report").status() == 403
+
+    write_file("c/{id}", contents)
+    _ = sweep_with(otto, plenty)
+    expect is_whole_everywhere(id, contents) and otto.get("/report").json_at("lost") == "[]"
+  })
+}
+
+test "a lost block is one fault for each mirror, however often it's looked for" with scenarios {
+  with_server(() => {
+    id = upload(sign_up("ann"), "contents")
+    for folder in folders { remove_file("{folder}/{id}") }
+    _ = sweep_with(operator(), plenty)
+    expect operator().get("/report").json_at("mirrors.0.is_suspect") == "true"
+
+    move_clock(day * 8)
+    _ = sweep_with(operator(), plenty)
+    report = operator().get("/report")
+    for at in 0..3 {
+      expect report.int_at("mirrors.{at}.faults") == 1
+      expect report.json_at("mirrors.{at}.is_suspect") == "false"
+    }
+  })
+}
+
+test "the report comes in pages, and leaves out a file once it's deleted" with scenarios {
+  with_server(() => {
+    (ann, otto) = (sign_up("ann"), operator())
+    ids = [upload(ann, "one"), upload(ann, "two")].sorted()
+    for id in ids {
+      for folder in folders { damage(folder, id, 0) }
+    }
+
+    _ = sweep_with(otto, plenty)
+
+    first = otto.get("/report?limit=1")
+    expect first.int_at("files_with_losses") == 2 and first.text_at("lost.0.file") == ids[0]
+    expect otto.get("/report?from={first.text_at("next")}").text_at("lost.0.file") == ids[1]
+    expect ann.delete("/files/{ids[0]}").status() == 204
+    expect otto.get("/report").int_at("lost.size") == 1
+  })
+}
