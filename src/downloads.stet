@@ -4,7 +4,9 @@ import uuid { Uuid }
 import server/http { Request, SignedIn }
 import server/verbs { Verbs }
 import ./access
+import ./alarms { Alarms }
 import ./blocks { block_size, GoodBlock, Manifest, passes }
+import ./mirrors { Mirror }
 import ./search
 import ./setup
 import ./state { database }
@@ -29,6 +31,7 @@ fn send(caller: SignedIn<Text>, edit out: http.Stream, request: Request, id: Uui
     :not_modified | :precondition_failed => return out.send(wanted.empty_response(version))
   }
 
+  refuse_if_lost(id, manifest, first, upto)
   head = http.download(name, []).header("etag", version.etag()).header("accept-ranges", "bytes")
   out.send_with(head, to => {
     if wanted is :full {
@@ -65,13 +68,39 @@ fn part_within(block: GoodBlock, first: Size, upto: Size) -> [u8] {
 fn read_block(id: Uuid, manifest: Manifest, index: Size) -> GoodBlock {
   require index < manifest.block_count()
 
-  order = setup.current().mirrors
+  order = soundest_first()
   var failed = List<Text>(), budget: Size = order.size * block_size
-  match take search.find_block(order, id, manifest, index, edit failed, edit budget) {
-    :good(block) => block
-    :lost if not database.state().files.has(id) => fail error.not_found()  // It was just deleted.
+  outcome = search.find_block(order, id, manifest, index, edit failed, edit budget)
+
+  // The copies of a file that was deleted meanwhile are rightly missing.
+  if not failed.is_empty() and not database.state().files.has(id) { fail error.not_found() }
+  match take outcome {
+    :good(block) => {
+      for mirror in failed { Alarms.raise(mirror) }
+      block
+    }
     :lost => fail error.new(500, "no mirror has a good copy of block {index}", code: "lost_bytes")
     :interrupted => fail error.unavailable("a read was interrupted")
     :over_budget => panic("the budget covers a read of every mirror")
+  }
+}
+
+// A failing disk can take long over each read, so it's asked last.
+fn soundest_first() -> List<Mirror> {
+  state = database.state()
+  setup.current().mirrors.sorted_by(mirror => {
+    state.patrol.mirrors.get(mirror.name)?.last_fault_at else Moment.epoch()
+  })
+}
+
+// Fails with a status, where the reply would otherwise break off partway, if a sweep has found part
+// of the range lost. It looks again first, since the operator may have put a copy back.
+fn refuse_if_lost(id: Uuid, manifest: Manifest, first: Size, upto: Size) {
+  losses = database.state().losses.get(id) else return
+  for index in first / block_size..upto.ceil_div(block_size) {
+    if losses.is_lost[index] {
+      _ = read_block(id, manifest, index)
+      return
+    }
   }
 }

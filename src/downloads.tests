@@ -1,6 +1,8 @@
-import server/scenarios { Reply, TestClient, remove_file }
+import server/scenarios { Reply, TestClient, remove_file, wait, write_file }
 import ./samples { sample }
-import ./scenes { damage, download, folders, sign_up, upload, with_server }
+import ./scenes {
+  damage, download, folders, operator, plenty, sign_up, sweep_with, upload, with_server,
+}
 
 fn get_range(client: TestClient, id: Str, first: Int, upto: Int) -> Reply {
   download(client.with_header("range", "bytes={first}-{upto - 1}"), id)
@@ -64,5 +66,36 @@ test "a lost block is never sent, and the rest can be fetched by range" with sce
     expect refused.status() == 500 and refused.text_at("error") == "lost_bytes"
     expect get_range(ann, id, 0, 2 * block_size).bytes() == contents[..2 * block_size]
     expect get_range(ann, id, 3 * block_size, 4 * block_size).bytes() == contents[3 * block_size..]
+  })
+}
+
+test "a download that meets a bad copy makes that mirror suspect" with scenarios {
+  with_server(() => {
+    (ann, otto) = (sign_up("ann"), operator())
+    id = upload(ann, "contents")
+    for folder in ["a", "b"] {
+      damage(folder, id, 0)
+      expect download(ann, id).body == "contents"
+      wait(1s)
+    }
+
+    report = otto.get("/report")
+    expect [0, 1, 2].map(at => report.json_at("mirrors.{at}.is_suspect"))
+      == ["true", "true", "false"]
+  })
+}
+
+test "a file that's known to have lost bytes is refused at once, until a copy is put back"
+    with scenarios {
+  with_server(() => {
+    (ann, contents) = (sign_up("ann"), sample(4 * block_size))
+    id = upload(ann, contents)
+    for folder in folders { damage(folder, id, 3) }
+    _ = sweep_with(operator(), plenty)
+    expect download(ann, id).text_at("error") == "lost_bytes"
+    expect get_range(ann, id, 0, 3 * block_size).bytes() == contents[..3 * block_size]
+
+    write_file("b/{id}", contents)
+    expect download(ann, id).bytes() == contents
   })
 }

@@ -11,6 +11,7 @@ import server/private_rows
 import server/saved_state
 import ./access
 import ./accounts
+import ./alarms { Alarms }
 import ./downloads
 import ./enrollment
 import ./files
@@ -33,6 +34,7 @@ fn add_routes(edit router: http.Router<Text>) {
   downloads.add_routes(edit router)
   sweeps.add_routes(edit router)
   report.add_routes(edit router)
+  router.background(alarms.run)
   router.background(janitor.run)
   router.health("/healthz", () => true)
 }
@@ -50,7 +52,9 @@ fn main() {
 
   // Check the settings first, since opening the data may upgrade it, and that can't be undone.
   http_config.validate(host)
-  with saved_state.Store = database.open(), settings.Given = settings.give(chosen) {
+  with saved_state.Store = database.open(),
+      settings.Given = settings.give(chosen),
+      Alarms = alarms.Pending.new() {
     members.add_admin_from_env("OPERATOR_NAME", "OPERATOR_PASSWORD", database, operator_role)
     enrollment.enroll(setup.current().mirrors.map(mirror => mirror.name))
     cores.each(config.core_count(port), _ => {

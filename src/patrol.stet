@@ -122,6 +122,11 @@ pub fn Patrol.record_progress(edit self, check: Check, next: Position, is_done: 
   }
 }
 
+// For a fault that a download met. The sweep that comes to it will count it.
+pub fn Patrol.suspect(edit self, mirror: Str, now: Moment) {
+  _ = @mirrors.update(mirror, health => health.last_fault_at = now)
+}
+
 pub fn Patrol.record_faults(edit self, mirror: Str, count: Int, now: Moment) {
   if count == 0 { return }
   _ = @mirrors.update(mirror, health => {
