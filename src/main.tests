@@ -1,0 +1,170 @@
+// The promises of SPEC.md, tried on the whole server with generated damage, races and failures.
+import tasks
+import server/scenarios { kill, power_loss, remove_file, start, wait, write_file }
+import ./blocks { block_size }
+import ./samples { sample }
+import ./scenes {
+  copy_count, copy_in, damage, download, folders, is_whole_everywhere, operator, plenty, sign_up,
+  sweep_with, upload, with_server,
+}
+
+const sample_size = 2 * block_size + 1000
+
+type Offset = Int where 0 <= it < 1000
+type BlockIndex = Int where 0 <= it < 3
+type Harm = flip(BlockIndex, Offset) | cut(BlockIndex, Offset) | swap_blocks | extend | remove
+
+fn harmed(contents: [u8], harms: [Harm]) -> List<u8>? {
+  var bytes = copy contents
+  for harm in harms {
+    match harm {
+      :flip(block, offset) => if block * block_size + offset < bytes.size {
+        bytes[block * block_size + offset] ^= 1
+      }
+      :cut(block, offset) => bytes.truncate(block * block_size + offset)
+      :swap_blocks => if bytes.size >= 2 * block_size {
+        for at in 0..block_size { bytes.swap(at, at + block_size) }
+      }
+      :extend => bytes.extend("more")
+      :remove => return none
+    }
+  }
+
+  bytes
+}
+
+// The model knows the true bytes, so it needs no checksums.
+fn holds_part(held: List<u8>?, contents: [u8], start: Size, end: Size) -> Bool {
+  held is some(bytes) and bytes.size >= end and bytes[start..end] == contents[start..end]
+}
+
+type SpareBytes = Int where 0 <= it <= 4 * 65_536
+
+test "small sweeps restore every block that survives somewhere, and report the others" (
+  harms: [[Harm; 2]; 3],
+  spare: SpareBytes,
+) with scenarios {
+  set_time_limit(2m)
+  with_server(() => {
+    (ann, otto, contents) = (sign_up("ann"), operator(), sample(sample_size))
+    id = upload(ann, contents)
+    copies = harms.map(two => harmed(contents, two))
+    for at, folder in folders {
+      if copies[at] is some(bytes) {
+        write_file("{folder}/{id}", bytes)
+      } else {
+        remove_file("{folder}/{id}")
+      }
+    }
+
+    // Each sweep makes a read or more, a check takes nine at most, and a copy is due within twelve
+    // checks, even if both other mirrors are suspect.
+    wait(1s)
+    uploaded_at = ann.get("/files/{id}").text_at("uploaded_at")
+    var sweep_count = 0
+    while otto.get("/report").contains(uploaded_at) {
+      sweep_count += 1
+      expect sweep_count <= 9 * 12
+      expect sweep_with(otto, block_size + spare).int_at("spent_bytes") <= block_size + spare
+    }
+
+    var lost = List<(Int, Int)>()
+    for start in 0..sample_size by block_size {
+      end = min(start + block_size, sample_size)
+      survives = copies.any(held => holds_part(held, contents, start, end))
+      for folder in folders {
+        expect holds_part(copy_in(folder, id), contents, start, end) == survives
+      }
+
+      if survives { continue }
+      lost.push(
+        if lost.last()?.1 == start {
+          ((lost.pop() else panic("it has one")).0, end)
+        } else {
+          (start, end)
+        }
+      )
+    }
+
+    ranges = lost.map(((start, end)) => "\{\"start\":{start},\"end\":{end}}").join(",")
+    expect ann.get("/files/{id}").json_at("lost") == "[{ranges}]"
+    if lost.is_empty() { expect download(ann, id).bytes() == contents }
+  })
+}
+
+test "a mirror with a recent fault is checked more often, and the others still get their turns"
+    with scenarios {
+  with_server(() => {
+    (ann, otto) = (sign_up("ann"), operator())
+    ids = List.filled_by(4, _ => upload(ann, "x"))
+    damage("b", ids[0], 0)
+    _ = sweep_with(otto, plenty)
+
+    // Each sweep can pay for one copy, and says which is next.
+    var turns = Map<(Text, Text), Int>()
+    for _ in 0..90 {
+      swept = sweep_with(otto, 1)
+      turns.increment((swept.text_at("resumes_at.mirror"), swept.text_at("resumes_at.file")))
+    }
+
+    for id in ids {
+      for sound in ["a", "c"] {
+        expect turns[(sound, id)] >= 2 and turns[("b", id)] >= 2 * turns[(sound, id)]
+      }
+    }
+  })
+}
+
+test "sweeps, a download and a deletion at the same time leave no damage and no deleted copy"
+    with scenarios {
+  set_time_limit(2m)
+  with_server(() => {
+    (ann, otto) = (sign_up("ann"), operator())
+    (doomed, kept) = (upload(ann, "doomed"), upload(ann, "kept"))
+    for id in [doomed, kept] { remove_file("a/{id}") }
+    replies = simulate(only: [], () => tasks.map_index(5, number => match number {
+      0 | 1 => sweep_with(otto, plenty)
+      2 => download(ann, kept)
+      3 => download(ann, doomed)
+      else => ann.delete("/files/{doomed}")
+    }))
+
+    expect [replies[0].status(), replies[1].status()].sorted() is [200, 200 | 409]
+    expect replies[2].body == "kept" and replies[4].status() == 204
+    expect replies[3].status() == 404 or replies[3].body == "doomed"
+    wait(2m)
+    expect is_whole_everywhere(kept, "kept") and copy_count() == 3
+    expect otto.get("/report").int_at("files_with_losses") == 0
+  })
+}
+
+test "whatever fails during a sweep, no good block is destroyed" with scenarios {
+  set_time_limit(5m)
+  with_server(() => {
+    (otto, contents) = (operator(), sample(block_size + 10))
+    id = upload(sign_up("ann"), contents)
+    remove_file("a/{id}")
+    damage("b", id, 0)
+    damage("c", id, 1)
+    _ = simulate(() => sweep_with(otto, plenty))
+
+    power_loss()
+    start([])
+    expect sweep_with(otto, plenty).int_at("files_with_losses") == 0
+    expect is_whole_everywhere(id, contents)
+  })
+}
+
+test "a mirror that's swapped for a new one is filled by the next sweep" with scenarios {
+  with_server(() => {
+    (otto, contents) = (operator(), sample(2 * block_size))
+    id = upload(sign_up("ann"), contents)
+    expect sweep_with(otto, block_size).text_at("resumes_at.mirror") == "a"
+
+    kill()
+    start(["--mirror=b", "--mirror=c", "--mirror=d"])
+    expect otto.get("/report").json_at("mirrors.2.oldest_check_at") == "null"
+    expect sweep_with(otto, 4 * block_size).int_at("repairs.made") == 2
+    expect copy_in("d", id) == contents and otto.get("/report").int_at("mirrors.size") == 3
+  })
+}
