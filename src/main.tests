@@ -1,11 +1,11 @@
 // The promises of SPEC.md, tried on the whole server with generated damage, races and failures.
 import tasks
-import server/scenarios { kill, power_loss, remove_file, start, wait, write_file }
+import server/scenarios { kill, main_host, power_loss, remove_file, start, wait, write_file }
 import ./blocks { block_size }
 import ./samples { sample }
 import ./scenes {
-  copy_count, copy_in, damage, download, folders, is_whole_everywhere, operator, plenty, sign_up,
-  sweep_with, upload, with_server,
+  copy_count, copy_in, damage, download, folders, is_whole_everywhere, operator, plenty, send_file,
+  sign_up, sweep_with, upload, with_server,
 }
 
 const sample_size = 2 * block_size + 1000
@@ -166,5 +166,29 @@ test "a mirror that's swapped for a new one is filled by the next sweep" with sc
     expect otto.get("/report").json_at("mirrors.2.oldest_check_at") == "null"
     expect sweep_with(otto, 4 * block_size).int_at("repairs.made") == 2
     expect copy_in("d", id) == contents and otto.get("/report").int_at("mirrors.size") == 3
+  })
+}
+
+fn set_denied(paths: List<Text>) { main_host().edit_disk(disk => disk.denied = paths) }
+
+test "a failed mirror stops uploads, but not downloads or the others' repairs" with scenarios {
+  with_server(() => {
+    (ann, otto) = (sign_up("ann"), operator())
+    (kept, doomed) = (upload(ann, "kept"), upload(ann, "doomed"))
+    damage("b", kept, 0)
+    set_denied(["a", "a/{kept}", "a/{doomed}"])
+    kill()
+    start([])
+
+    expect send_file(ann, "new").status() == 500
+    expect ann.delete("/files/{doomed}").status() == 204
+    expect download(ann, kept).body == "kept"
+    swept = sweep_with(otto, plenty)
+    expect swept.int_at("repairs.made") == 1 and swept.int_at("repairs.failed") > 0
+    expect swept.int_at("files_with_losses") == 0
+
+    set_denied([])
+    wait(2m)
+    expect is_whole_everywhere(kept, "kept") and copy_count() == 3
   })
 }

@@ -1,0 +1,54 @@
+// The routes never break a rule, so these do, to show that each is enforced.
+import ./samples { manifest_of }
+
+const stored = Uuid { high: 0, low: 1 }
+const arriving = Uuid { high: 0, low: 2 }
+const listing = Listing { name: "diary", uploaded_at: Moment.epoch() }
+
+// The rule that the edit breaks, in a State where Ann has one file and another is arriving.
+fn broken_by(user_id: Str, make_edit: fn(edit State)) -> Text? {
+  var before = State {}
+  before.patrol.add_mirror("a")
+  before.add_file("ann", stored, listing, manifest_of("dear diary"))
+  before.loose.insert(arriving, :arriving)
+  var after = copy before, tx = saved_state.fake_tx(user_id, Moment.epoch())
+  make_edit(edit after)
+  saved_state.run_rules(before, after, edit tx)
+  tx.broken_rule.map(failure => "{failure}")
+}
+
+fn breaks(rule: Str, user_id: Str, make_edit: fn(edit State)) -> Bool {
+  broken_by(user_id, make_edit) is some(broken) and broken.contains(rule)
+}
+
+fn add_arriving(edit state: State) { state.add_file("ann", arriving, listing, manifest_of("new")) }
+
+test "only its owner adds or removes a file" {
+  expect broken_by("ann", add_arriving) is none
+  expect broken_by("ann", state => state.remove_file("ann", stored)) is none
+  expect breaks("only their own", "bo", add_arriving)
+  expect breaks("only their own", "bo", state => state.remove_file("ann", stored))
+  expect breaks(
+    "belongs to",
+    "ann",
+    state => state.listings.put(("ann", stored), Private("bo", listing)),
+  )
+}
+
+test "a listed file keeps its checksums" {
+  other = StoredFile { owner: "ann", manifest: manifest_of("other") }
+  expect breaks("never change", "ann", state => state.files.put(stored, other))
+  expect breaks("as long as it's listed", "ann", state => state.files.remove(stored))
+}
+
+test "a stored file is never loose, and is always patrolled" {
+  expect breaks("janitor", "", state => state.loose.put(stored, :discarded))
+  expect breaks("janitor", "ann", state => {
+    state.add_file("ann", Uuid { high: 0, low: 3 }, listing, manifest_of("never announced"))
+  })
+
+  expect breaks("due a check", "ann", state => {
+    add_arriving(edit state)
+    state.patrol.remove_file(arriving)
+  })
+}
