@@ -1,0 +1,111 @@
+#!/usr/bin/env python3
+"""Takes the largest file through the built server: upload, damage, download, sweeps and deletion."""
+import hashlib
+import http.client
+import json
+import os
+import random
+import shutil
+import subprocess
+import sys
+import time
+
+BLOCK = 65_536
+SIZE = 1 << 30
+PIECE = 1 << 20
+PASSWORD = "a long password"
+
+if shutil.disk_usage(".").free < 3 * SIZE:
+    with open(os.environ["SKIP_FILE"], "w") as reason:
+        reason.write("this needs 3 GiB of free disk")
+    sys.exit(0)
+
+
+def start():
+    settings = dict(os.environ, OPERATOR_NAME="otto", OPERATOR_PASSWORD=PASSWORD)
+    command = [os.environ["PROGRAM"], "--mirror", "a", "--mirror", "b"]
+    started = subprocess.Popen(command, env=settings, stdout=subprocess.PIPE)
+    assert started.stdout.readline(), "the server didn't start"
+    return started
+
+
+def send(method, path, token=None, body=None, headers={}):
+    connection = http.client.HTTPConnection("127.0.0.1", int(os.environ["PORT"]), timeout=300)
+    login = {"authorization": f"Bearer {token}"} if token else {}
+    connection.request(method, path, body, {**login, **headers})
+    return connection.getresponse()
+
+
+def call(method, path, token=None, body=None):
+    reply = send(method, path, token, body and json.dumps(body), {"content-type": "application/json"})
+    assert reply.status < 300, (path, reply.status, reply.read())
+    return json.loads(reply.read() or "null")
+
+
+def pieces():
+    noise = random.Random(1).randbytes(PIECE + SIZE // PIECE)
+    return (noise[at:at + PIECE] for at in range(SIZE // PIECE))
+
+
+def digest(chunks):
+    total = hashlib.sha256()
+    for chunk in chunks:
+        total.update(chunk)
+    return total.digest()
+
+
+def digest_of(reader):
+    with reader:
+        return digest(iter(lambda: reader.read(PIECE), b""))
+
+
+def damage(mirror, blocks):
+    with open(f"{mirror}/{file}", "r+b") as copy:
+        for block in blocks:
+            copy.seek(block * BLOCK + 7)
+            copy.write(b"rot")
+
+
+def sweep(budget):
+    summary = call("POST", "/sweeps", otto, {"budget_bytes": budget})
+    assert summary["spent_bytes"] <= budget
+    return summary
+
+
+server = start()
+try:
+    ann = call("POST", "/join", body={"name": "ann", "password": PASSWORD})["token"]
+    otto = call("POST", "/login", body={"name": "otto", "password": PASSWORD})["token"]
+    too_large = send("POST", "/files?name=large", ann, headers={"content-length": str(SIZE + 1)})
+    assert too_large.status == 413
+    file = json.load(send("POST", "/files?name=large", ann, pieces()))["id"]
+    expected = digest(pieces())
+
+    # Neither copy is whole, and the server is killed between two sweeps.
+    count = SIZE // BLOCK
+    damage("a", range(0, count, 16))
+    damage("b", range(1, count, 16))
+    assert digest_of(send("GET", f"/files/{file}/content", ann)) == expected
+    first = sweep(SIZE // 2)
+    server.kill()
+    server.wait()
+    server = start()
+    assert sweep(0)["resumes_at"] == first["resumes_at"]
+    assert first["repairs"]["made"] + sweep(4 * SIZE)["repairs"]["made"] == count // 8
+    assert all(digest_of(open(f"{mirror}/{file}", "rb")) == expected for mirror in "ab")
+
+    for mirror in "ab":
+        damage(mirror, [count - 1])
+    assert sweep(4 * SIZE)["resumes_at"] is None
+    assert call("GET", "/report", otto)["lost"][0]["ranges"] == [{"start": SIZE - BLOCK, "end": SIZE}]
+
+    call("DELETE", f"/files/{file}", ann)
+    deadline = time.monotonic() + 120
+    while os.listdir("a") or os.listdir("b"):
+        assert time.monotonic() < deadline, "the copies weren't removed"
+        time.sleep(0.1)
+
+    server.terminate()
+    assert server.wait(30) == 0
+finally:
+    server.kill()
