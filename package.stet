@@ -6,3 +6,7 @@ limits src/main.stet
   may read $BACKUP_SENT
   // `including` lets an operator link a subfolder to another disk, which they name in MORE_DATA.
   may edit ($DATA or data) including $MORE_DATA, each $--mirror
+  // The proofs about reading and repairing are about these modules, so there's no way around them.
+  only src/main, src/mirrors may use files
+  only src/search may use src/mirrors.Copies.read
+  only src/downloads may use http.BodyWriter.add

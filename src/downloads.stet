@@ -61,6 +61,10 @@ fn send_range(edit to: http.BodyWriter, id: Uuid, manifest: Manifest, first: Siz
 
 // The bytes of the block that are in that range of its file.
 fn part_within(block: GoodBlock, first: Size, upto: Size) -> [u8] {
+  claim every at, byte in result {
+    block.bytes.get(max(first - block.index * block_size, 0) + at) == byte
+  }
+
   rest = block.bytes[(first - block.offset()).clamp(0, block.bytes.size)..]
   rest.first_items(max(upto - max(first, block.offset()), 0))
 }

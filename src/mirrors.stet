@@ -89,6 +89,10 @@ pub data CopiesOnDisk {}
 
 pub CopiesOnDisk is Copies {
   fn read(self, mirror: Mirror, file: Uuid, offset: Size, size: Size) -> Copies.read {
+    claim io.File.read_at.calls.size <= 1
+    claim before io.File.read_at(_, at, into) { at == offset and into.size == size }
+    claim never uses files except [io.open, io.File.read_at]
+
     if not tasks.yield_now() { return :not_now }
     var bytes = List.filled(size, u8(0))
     count = io.open(mirror.path_of(file)).read_at(offset, edit bytes) catch e {

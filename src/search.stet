@@ -62,7 +62,7 @@ pub fn find_block(
 }
 
 // The whole of that block was asked of the mirror with that name, and what came back didn't pass.
-spec fn was_read_bad(name: Str, file: Uuid, manifest: Manifest, index: Size) -> Bool {
+pub spec fn was_read_bad(name: Str, file: Uuid, manifest: Manifest, index: Size) -> Bool {
   any Copies.read(mirror, id, offset, size) returned answer {
     mirror.name == name
       and id == file

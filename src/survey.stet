@@ -2,7 +2,7 @@
 import uuid { Uuid }
 import ./blocks { GoodBlock, Manifest, passes }
 import ./mirrors { Mirror }
-import ./search { bytes_read }
+import ./search { bytes_read, was_read_bad }
 
 // A stretch is checked, repaired and saved as one step, so this bounds both the good blocks that
 // are held in memory and the work that a crash can waste.
@@ -39,8 +39,22 @@ pub fn survey(
     }
   }
 
+  // A block is only called lost if each mirror's copy was read and failed, now or in the last
+  // sweep.
+  claim every at, finding in result.findings {
+    if finding is :lost {
+      every mirror in order {
+        was_read_bad(mirror.name, file, manifest, from.block + at)
+          or (at == 0 and from.failed.has(mirror.name))
+      }
+    }
+  }
+
   var findings = List<Finding>(), failed = copy from.failed, stop = Stop.end_of_copy
   for index in from.block..manifest.block_count() {
+    invariant index == from.block + findings.size
+    invariant every name in failed { index == from.block and from.failed.has(name) }
+
     if findings.size == blocks_per_stretch {
       stop = :end_of_stretch
       break

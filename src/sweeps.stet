@@ -5,10 +5,12 @@ import json { Json }
 import tasks
 import uuid { Uuid }
 import server/http { Staff }
+import server/saved_state
 import server/slots
 import server/verbs { Verbs }
 import ./blocks { block_size }
 import ./janitor
+import ./mirrors { Copies, Mirror }
 import ./patrol { Check }
 import ./repair { Repairs }
 import ./search { bytes_read }
@@ -19,8 +21,10 @@ import ./survey { Survey }
 const one_at_a_time = slots.Limit { name: "sweeps", max_per_key: 1 }
 
 pub fn add_routes(edit router: http.Router<Text>) {
+  // A large sweep hashes for hours, far past any CPU limit that a request can have. Only an
+  // operator can start one, its budget bounds it, and it lets other requests run before each read.
   options = http.Options { time_limit: forever, cancel_on_disconnect: true }
-  router.with(options, group => group.write("POST /sweeps", run))
+  router.any_cpu(unlimited => unlimited.with(options, group => group.write("POST /sweeps", run)))
 }
 
 data NewSweep is Json { budget_bytes: Size }
@@ -40,6 +44,13 @@ Summary is Json { writes_null = true }
 fn run(operator: Staff<Text>, new: NewSweep) -> Summary {
   claim bytes_read() <= new.budget_bytes
   claim if succeeds { result.spent_bytes == bytes_read() }
+  claim never uses files except [
+    Copies.read,
+    Mirror.patch,
+    Mirror.has_wrong_end,
+    Mirror.set_end,
+    saved_state.Database.change,
+  ]
 
   slots.try_run(one_at_a_time, "", () => sweep(operator, new.budget_bytes))
     else fail error.conflict("Another sweep is running.", code: "sweep_running")

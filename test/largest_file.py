@@ -91,13 +91,15 @@ try:
     server.wait()
     server = start()
     assert sweep(0)["resumes_at"] == first["resumes_at"]
-    assert first["repairs"]["made"] + sweep(4 * SIZE)["repairs"]["made"] == count // 8
+    rest = sweep(4 * SIZE)
+    assert rest["resumes_at"] is None
+    assert first["repairs"]["made"] + rest["repairs"]["made"] == count // 8
     assert all(digest_of(open(f"{mirror}/{file}", "rb")) == expected for mirror in "ab")
 
     for mirror in "ab":
-        damage(mirror, [count - 1])
-    assert sweep(4 * SIZE)["resumes_at"] is None
-    assert call("GET", "/report", otto)["lost"][0]["ranges"] == [{"start": SIZE - BLOCK, "end": SIZE}]
+        damage(mirror, [0])
+    assert sweep(2 * BLOCK)["files_with_losses"] == 1
+    assert call("GET", "/report", otto)["lost"][0]["ranges"] == [{"start": 0, "end": BLOCK}]
 
     call("DELETE", f"/files/{file}", ann)
     deadline = time.monotonic() + 120
