@@ -83,7 +83,7 @@ fn read_block(id: Uuid, manifest: Manifest, index: Size) -> GoodBlock {
       for mirror in failed { Alarms.raise(mirror) }
       block
     }
-    :lost => fail error.new(500, "no mirror has a good copy of block {index}", code: "lost_bytes")
+    :lost => fail lost_bytes(index)
     :interrupted => fail error.unavailable("a read was interrupted")
     :over_budget => panic("the budget covers a read of every mirror")
   }
@@ -107,4 +107,9 @@ fn refuse_if_lost(id: Uuid, manifest: Manifest, first: Size, upto: Size) {
       return
     }
   }
+}
+
+fn lost_bytes(index: Size) -> error.Error {
+  failure = error.new(500, "no mirror has a good copy of block {index}", code: "lost_bytes")
+  error.with_client_message(failure, "Part of this file is lost. The rest can be fetched by range.")
 }

@@ -50,6 +50,11 @@ pub fn survey(
     }
   }
 
+  claim every name in result.next.failed {
+    was_read_bad(name, file, manifest, result.next.block)
+      or (result.findings.is_empty() and from.failed.has(name))
+  }
+
   var findings = List<Finding>(), failed = copy from.failed, stop = Stop.end_of_copy
   for index in from.block..manifest.block_count() {
     invariant index == from.block + findings.size
