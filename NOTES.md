@@ -16,3 +16,38 @@
 5. The report lists exactly the bytes that sweeps found in no copy.
 6. Once my upload is acknowledged, it is on disk in every mirror until I delete it.
 7. No other member can see, read or delete my files.
+
+## Other rules
+### Sweeps
+- A sweep checks one copy of one file at a time, and first finishes the one that was under way.
+- Next is the copy that has waited longest, counted in uploads and checks since its own. The wait
+  counts four times over in a mirror that had a fault in the last seven days.
+- Each read costs its block's size, even if the copy turns out to be missing. A sweep stops at the
+  first read that it can't pay for, so a budget under 64 KiB may do nothing.
+- A sweep begins each copy at most once, and leaves out files that are uploaded while it runs.
+- Only one sweep runs at a time, and another gets 409. If its caller hangs up or the server stops,
+  the next one goes on from at most 64 blocks earlier.
+- A missing, short or unreadable block is a bad one. A missing copy or mirror directory is made
+  again, even if the cause is a disk that isn't mounted. A copy that's too long is cut.
+- A lost block is left as it is in every copy, and looked for again at each check. It counts as one
+  fault for each mirror, when it's first lost.
+- A repair that can't be written is counted as failed, and tried again at that copy's next check.
+
+### Mirrors
+- There have to be at least two, and none may be inside another.
+- A mirror is known by its path as it's written. A new one is filled by sweeps, ahead of other work,
+  and each block that it lacks counts as a fault.
+- A mirror that's taken off the list is left as it is, including files that are deleted later.
+- The service never removes a file that it didn't put in a mirror.
+
+### Files
+- A file never changes. Names are 1 to 255 bytes, and needn't be unique.
+- A member may have 100,000 files (413 past that or the quota), and 16 uploads at once (429).
+- An upload may take six hours, and can't have an `idempotency-key`. Sent twice, it's two files.
+- A download repairs nothing, but a bad copy that it gets past counts as a recent fault of that
+  mirror. It asks the mirror whose last fault is oldest first.
+- A download that includes a lost block gets 500 `lost_bytes`. If no sweep has found the loss yet,
+  the reply may instead break off before that block. The rest can be fetched by range.
+- The copies of a deleted file or a failed upload are removed in the background, normally within a
+  minute. A mirror that fails is tried again each minute.
+- An operator sees a damaged file's id, owner and size, but not its name or its contents.
