@@ -2,7 +2,9 @@
 import sha256 { Sha256 }
 import server/store
 
+// The saved checksums depend on this, so changing it takes a migration.
 pub const block_size = 65_536
+
 pub const max_file_size = 1 << 30
 
 pub type FileSize = Int where 0 <= it <= max_file_size
