@@ -11,7 +11,11 @@ import ./search
 import ./setup
 import ./state { database }
 
-pub fn add_routes(edit router: http.Router<Text>) { router.stream("GET /files/:id/content", send) }
+pub fn add_routes(edit router: http.Router<Text>) {
+  // `refuse_if_lost` may hash the whole file before a byte is sent. That takes a loss and a copy
+  // that's put back, which no member can arrange, and it lets other requests run before each read.
+  router.with(http.Options { cpu: 60s }, group => group.stream("GET /files/:id/content", send))
+}
 
 fn send(caller: SignedIn<Text>, edit out: http.Stream, request: Request, id: Uuid) {
   claim never uses http.BodyWriter.add except [send_range]
@@ -102,10 +106,7 @@ fn soundest_first() -> List<Mirror> {
 fn refuse_if_lost(id: Uuid, manifest: Manifest, first: Size, upto: Size) {
   losses = database.state().losses.get(id) else return
   for index in first / block_size..upto.ceil_div(block_size) {
-    if losses.is_lost[index] {
-      _ = read_block(id, manifest, index)
-      return
-    }
+    if losses.is_lost[index] { _ = read_block(id, manifest, index) }
   }
 }
 

@@ -99,3 +99,20 @@ test "a file that's known to have lost bytes is refused at once, until a copy is
     expect download(ann, id).bytes() == contents
   })
 }
+
+test "a file with two known losses is still refused at once when only the first is put back"
+    with scenarios {
+  with_server(() => {
+    (ann, contents) = (sign_up("ann"), sample(5 * block_size))
+    id = upload(ann, contents)
+    for folder in folders {
+      for block in [0, 4] { damage(folder, id, block) }
+    }
+
+    _ = sweep_with(operator(), plenty)
+    write_file("b/{id}", contents[..block_size])
+    refused = download(ann, id)
+    expect refused.end is :status(500) and refused.text_at("error") == "lost_bytes"
+    expect get_range(ann, id, 0, 4 * block_size).bytes() == contents[..4 * block_size]
+  })
+}

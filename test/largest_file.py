@@ -96,6 +96,14 @@ try:
     assert first["repairs"]["made"] + rest["repairs"]["made"] == count // 8
     assert all(digest_of(open(f"{mirror}/{file}", "rb")) == expected for mirror in "ab")
 
+    # A download looks again for every block that's listed as lost before it sends anything.
+    os.remove(f"a/{file}")
+    os.rename(f"b/{file}", "backup")
+    assert sweep(4 * SIZE)["files_with_losses"] == 1
+    os.rename("backup", f"b/{file}")
+    assert digest_of(send("GET", f"/files/{file}/content", ann)) == expected
+    assert sweep(4 * SIZE)["files_with_losses"] == 0
+
     for mirror in "ab":
         damage(mirror, [0])
     assert sweep(2 * BLOCK)["files_with_losses"] == 1
