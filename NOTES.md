@@ -31,6 +31,9 @@
   again, even if the cause is a disk that isn't mounted. A copy that's too long is cut.
 - A lost block is left as it is in every copy, and looked for again at each check. It counts as one
   fault for each mirror, when it's first lost.
+- If a budget ends partway through the search for a block, the next sweep doesn't read again the
+  copies that have failed. So if one is put right in between, the block may be listed as lost until
+  the next check of any of the file's copies. It can be downloaded meanwhile.
 - A repair that can't be written is counted as failed, and tried again at that copy's next check.
 
 ### Mirrors

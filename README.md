@@ -55,8 +55,9 @@ as `?from=`, and up to 200 as `?limit=`. NOTES.md has the finer rules.
   the right file's, that they're taken correctly at upload, and that a download sends all of its
   range in order, are only tested.
 - **A block is only called lost after every mirror's copy of it was read and failed,** and a good
-  copy that was read is never passed over. That sweeps ask all of the mirrors, save what they find
-  and make every copy whole is only tested.
+  copy that was read is never passed over. Some of those reads may be an earlier sweep's, so a copy
+  that was put right since then is missed until the next check. That sweeps ask all of the mirrors,
+  save what they find and make every copy whole is only tested.
 - **The ranges that are listed cover exactly the blocks that are recorded as lost.**
 - **When a sweep picks its next copy, an older one only waits for one in a mirror with a recent
   fault,** and not once it's more than four times as old. Finding each mirror's oldest copy, and its

@@ -2,8 +2,8 @@ import server/scenarios { day, move_clock, remove_file, write_file }
 import ./blocks { block_size }
 import ./samples { sample }
 import ./scenes {
-  copy_in, damage, folders, is_whole_everywhere, operator, plenty, sign_up, sweep_with, upload,
-  with_server,
+  copy_in, damage, download, folders, is_whole_everywhere, operator, plenty, sign_up, sweep_with,
+  upload, with_server,
 }
 
 test "lost bytes are reported to the operator and the owner until a good copy turns up"
@@ -64,5 +64,22 @@ test "the report comes in pages, and leaves out a file once it's deleted" with s
     expect otto.get("/report?from={first.text_at("next")}").text_at("lost.0.file") == ids[1]
     expect ann.delete("/files/{ids[0]}").status() == 204
     expect otto.get("/report").int_at("lost.size") == 1
+  })
+}
+
+test "a copy that's put right while the search for a block is paused is only seen at the next check"
+    with scenarios {
+  with_server(() => {
+    (ann, otto, contents) = (sign_up("ann"), operator(), sample(block_size))
+    id = upload(ann, contents)
+    for folder in folders { damage(folder, id, 0) }
+    expect sweep_with(otto, 2 * block_size).int_at("files_with_losses") == 0
+
+    write_file("a/{id}", contents)
+    expect sweep_with(otto, block_size).int_at("files_with_losses") == 1
+    expect copy_in("a", id) == contents and download(ann, id).bytes() == contents
+
+    expect sweep_with(otto, plenty).int_at("files_with_losses") == 0
+    expect is_whole_everywhere(id, contents)
   })
 }
