@@ -30,6 +30,7 @@ pub fn find_block(
   }
 
   claim if result is :over_budget { budget < manifest.size_of(index) }
+  claim if result is :over_budget and old budget >= block_size { failed.size > old failed.size }
 
   // A block is only given up once every copy has failed, and a good copy is never passed over.
   claim if result is :lost {
@@ -42,6 +43,20 @@ pub fn find_block(
 
   claim every Copies.read returned answer {
     if answer is :bytes(bytes) and passes(manifest, index, bytes) { result is :good(_) }
+  }
+
+  // The good block came from the first mirror that hasn't failed.
+  claim if result is :good(_) {
+    order.first_where(mirror => not failed.has(mirror.name)) is some(source)
+      and was_read_good(source.name, file, manifest, index)
+  }
+
+  // No failure is forgotten, and no other block is read.
+  claim every name in old failed { failed.has(name) }
+  claim every Copies.read(mirror, id, offset, _) returned answer {
+    id == file
+      and offset == index * block_size
+      and (failed.has(mirror.name) or not is_bad(answer, manifest, index))
   }
 
   size = manifest.size_of(index)
@@ -61,6 +76,11 @@ pub fn find_block(
   :lost
 }
 
+// Whether an answer shows that a copy of that block is bad. An interrupted read shows nothing.
+pub spec fn is_bad(answer: Copies.read, manifest: Manifest, index: Int) -> Bool {
+  answer is :unreadable or (answer is :bytes(bytes) and not passes(manifest, index, bytes))
+}
+
 // The whole of that block was asked of the mirror with that name, and what came back didn't pass.
 pub spec fn was_read_bad(name: Str, file: Uuid, manifest: Manifest, index: Size) -> Bool {
   any Copies.read(mirror, id, offset, size) returned answer {
@@ -68,7 +88,17 @@ pub spec fn was_read_bad(name: Str, file: Uuid, manifest: Manifest, index: Size)
       and id == file
       and offset == index * block_size
       and offset + size == min(offset + block_size, manifest.size)
-      and (answer is :unreadable
-        or (answer is :bytes(bytes) and not passes(manifest, index, bytes)))
+      and is_bad(answer, manifest, index)
+  }
+}
+
+// That block was asked of the mirror with that name, and what came back passed.
+pub spec fn was_read_good(name: Str, file: Uuid, manifest: Manifest, index: Size) -> Bool {
+  any Copies.read(mirror, id, offset, _) returned answer {
+    mirror.name == name
+      and id == file
+      and offset == index * block_size
+      and answer is :bytes(bytes)
+      and passes(manifest, index, bytes)
   }
 }

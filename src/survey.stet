@@ -1,8 +1,8 @@
 // Checks a stretch of one copy, and finds a good block elsewhere for each bad one. It only reads.
 import uuid { Uuid }
-import ./blocks { GoodBlock, Manifest, passes }
-import ./mirrors { Mirror }
-import ./search { bytes_read, was_read_bad }
+import ./blocks { block_size, GoodBlock, Manifest, passes }
+import ./mirrors { Copies, Mirror }
+import ./search { bytes_read, is_bad, was_read_bad, was_read_good }
 
 // A stretch is checked, repaired and saved as one step, so this bounds both the good blocks that
 // are held in memory and the work that a crash can waste.
@@ -18,6 +18,16 @@ pub type Stop = end_of_copy | end_of_stretch | over_budget | interrupted
 
 // There's a finding for each block from `first` up to `next`.
 pub data Survey { first: Size, findings: List<Finding>, next: Position, stop: Stop }
+
+// Whether the survey says that this mirror's copy of that block failed.
+spec fn Survey.holds_against(self, mirror: Str, block: Int) -> Bool {
+  match @findings.get(block - @first) {
+    some(:sound) => false
+    some(:bad(_, bad_in)) => bad_in.has(mirror)
+    some(:lost) => true
+    none => block == @next.block and @next.failed.has(mirror)
+  }
+}
 
 // The copy that's checked is the one in the first mirror of `order`.
 pub fn survey(
@@ -38,6 +48,44 @@ pub fn survey(
       good.index == from.block + at and passes(manifest, good.index, good.bytes)
     }
   }
+
+  // A budget of a block or more always gets further.
+  claim if old budget >= block_size and result.stop is :over_budget | :end_of_stretch {
+    not result.findings.is_empty() or result.next.failed.size > from.failed.size
+  }
+
+  // A block is only called sound if it was read from the copy under check, and passed.
+  claim every at, finding in result.findings {
+    if finding is :sound {
+      order.first() is some(checked)
+        and was_read_good(checked.name, file, manifest, from.block + at)
+    }
+  }
+
+  // A bad block names the copy under check, unless that passed.
+  claim every at, finding in result.findings {
+    if finding is :bad(_, bad_in) and order.first() is some(checked) {
+      bad_in.has(checked.name) or was_read_good(checked.name, file, manifest, from.block + at)
+    }
+  }
+
+  // A bad block names only mirrors whose copy was read and failed, now or in an earlier sweep.
+  claim every at, finding in result.findings {
+    if finding is :bad(_, bad_in) {
+      every name in bad_in {
+        was_read_bad(name, file, manifest, from.block + at) or (at == 0 and from.failed.has(name))
+      }
+    }
+  }
+
+  // It names every one of those, and no block that failed is called sound.
+  claim every Copies.read(mirror, _, offset, _) returned answer {
+    if is_bad(answer, manifest, offset / block_size) {
+      result.holds_against(mirror.name, offset / block_size)
+    }
+  }
+
+  claim every name in from.failed { result.holds_against(name, from.block) }
 
   // A block is only called lost if each mirror's copy was read and failed, now or in the last
   // sweep.
