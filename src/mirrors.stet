@@ -11,8 +11,15 @@ pub fn Mirror.new(folder: Path) -> Mirror { Mirror { name: folder.display(), fol
 
 fn Mirror.path_of(self, file: Uuid) -> Path { "{@folder}/{file}" }
 
+// Whether that open file is this mirror's copy of `file`.
+pub spec fn Mirror.is_copy(self, opened: io.File, file: Uuid) -> Bool {
+  opened.name == @path_of(file).display()
+}
+
 // Creates the copy if it's missing, and the mirror's folder too, as after a disk was replaced.
 fn Mirror.open_to_write(self, file: Uuid) -> io.File {
+  claim never uses files except [io.make_folders, io.open_to_write]
+
   io.make_folders(@folder)
   io.open_to_write(@path_of(file))
 }
@@ -50,17 +57,34 @@ pub fn Mirror.patch(self, file: Uuid, manifest: ProofOnly<Manifest>, blocks: [Go
   }
 
   claim if succeeds {
+    every block in blocks { was_restored(self, file, manifest, block.index) }
+  }
+
+  claim if succeeds {
     after io.File.write_at returned _ { io.File.sync returned _ }
   }
+
+  claim before io.File.write_at(opened, _, _) { @is_copy(opened, file) }
+  claim before io.File.sync(opened) { @is_copy(opened, file) }
+  claim never uses files except [Mirror.open_to_write, io.File.write_at, io.File.sync]
 
   opened = @open_to_write(file)
   for block in blocks { opened.write_at(block.offset(), block.bytes) }
   opened.sync()
 }
 
+// Bytes that pass as that block were written at its offset in that mirror's copy.
+pub spec fn was_restored(mirror: Mirror, file: Uuid, manifest: Manifest, index: Size) -> Bool {
+  any io.File.write_at(opened, offset, bytes) returned _ {
+    mirror.is_copy(opened, file) and offset == index * block_size and passes(manifest, index, bytes)
+  }
+}
+
 // Whether the copy is wrong in a way that no block shows: it goes on past the file's end, or the
 // file is empty and the copy is missing. This reads none of its bytes.
 pub fn Mirror.has_wrong_end(self, file: Uuid, size: Size) -> Bool {
+  claim never uses files except [io.stat]
+
   if io.stat(@path_of(file)) is some(found) {
     found.kind is not :file or found.size > size
   } else {
@@ -69,6 +93,8 @@ pub fn Mirror.has_wrong_end(self, file: Uuid, size: Size) -> Bool {
 }
 
 pub fn Mirror.set_end(self, file: Uuid, size: Size) {
+  claim never uses files except [Mirror.open_to_write, io.File.resize, io.File.sync]
+
   opened = @open_to_write(file)
   opened.resize(size)
   opened.sync()
@@ -90,7 +116,10 @@ pub data CopiesOnDisk {}
 pub CopiesOnDisk is Copies {
   fn read(self, mirror: Mirror, file: Uuid, offset: Size, size: Size) -> Copies.read {
     claim io.File.read_at.calls.size <= 1
-    claim before io.File.read_at(_, at, into) { at == offset and into.size == size }
+    claim before io.File.read_at(opened, at, into) {
+      mirror.is_copy(opened, file) and at == offset and into.size == size
+    }
+
     claim never uses files except [io.open, io.File.read_at]
 
     if not tasks.yield_now() { return :not_now }

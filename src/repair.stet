@@ -3,7 +3,7 @@
 import json { Json }
 import uuid { Uuid }
 import ./blocks { GoodBlock, Manifest, passes }
-import ./mirrors { Mirror }
+import ./mirrors { Mirror, was_restored }
 import ./survey { Finding }
 
 // A repair is of one block in one copy, or of a copy's end.
@@ -16,10 +16,28 @@ pub fn Repairs.add(edit self, more: Repairs) {
   @failed += more.failed
 }
 
+// Each block that's bad in that mirror was put right, or else a failure is counted.
+pub spec fn is_accounted_for(
+  mirror: Mirror,
+  file: Uuid,
+  manifest: Manifest,
+  findings: [Finding],
+  repairs: Repairs,
+) -> Bool {
+  repairs.failed > 0
+    or (repairs.failed == 0 and every finding in findings {
+      if finding is :bad(good, bad_in) and bad_in.has(mirror.name) {
+        was_restored(mirror, file, manifest, good.index)
+      }
+    })
+}
+
 pub fn mend_blocks(mirror: Mirror, file: Uuid, manifest: Manifest, findings: [Finding]) -> Repairs {
   proved require every finding in findings {
     if finding is :bad(good, _) { passes(manifest, good.index, good.bytes) }
   }
+
+  claim is_accounted_for(mirror, file, manifest, findings, result)
 
   blocks = blocks_needed_by(mirror.name, findings)
   if blocks.is_empty() { return Repairs {} }
@@ -34,6 +52,12 @@ pub fn mend_blocks(mirror: Mirror, file: Uuid, manifest: Manifest, findings: [Fi
 fn blocks_needed_by(mirror: Str, findings: [Finding]) -> List<GoodBlock> {
   claim every finding in findings {
     if finding is :bad(good, bad_in) and bad_in.has(mirror) { result.has(good) }
+  }
+
+  claim every block in result {
+    any finding in findings {
+      finding is :bad(good, bad_in) and good == block and bad_in.has(mirror)
+    }
   }
 
   findings.filter_map(finding => {

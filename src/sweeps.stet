@@ -13,6 +13,7 @@ import ./janitor
 import ./mirrors { Copies, Mirror }
 import ./patrol { Check }
 import ./repair { Repairs }
+import ./scrub { Scrubbed }
 import ./search { bytes_read }
 import ./setup
 import ./state { database }
@@ -77,15 +78,8 @@ fn interrupted() -> error.Error { error.unavailable("the sweep was interrupted")
 
 fn scrub_stretch(operator: Staff<Text>, check: Check, edit budget: Size, edit summary: Summary) {
   manifest = database.state().manifest_of(check.file) else return  // It was just deleted.
-  order = setup.current().mirrors.sorted_by(mirror => mirror.name != check.mirror)
-  found = survey.survey(order, check.file, manifest, check.position, edit budget)
-  if found.stop is :interrupted { fail interrupted() }
-
-  var repairs =
-    order.map(mirror => repair.mend_blocks(mirror, check.file, manifest, found.findings))
-  if found.stop is :end_of_copy {
-    repairs[0].add(repair.mend_end(order[0], check.file, manifest.size))
-  }
+  Scrubbed { order, found, repairs } =
+    scrub.scrub(setup.current().mirrors, check, manifest, edit budget) else fail interrupted()
 
   // A cancel makes repairs fail too, and those mustn't be saved as faults and passed by.
   if tasks.is_canceled() { fail interrupted() }

@@ -1,0 +1,94 @@
+// Checks and repairs one stretch of a copy. This is all that a sweep does to the mirrors.
+import io
+import ./blocks { block_size, Manifest, passes }
+import ./mirrors { Mirror, was_restored }
+import ./patrol { Check }
+import ./repair { is_accounted_for, Repairs }
+import ./search { bytes_read, was_read_bad, was_read_good }
+import ./survey { Survey }
+
+// `repairs[at]` is what was done in `order[at]`, and the copy that was checked is in `order[0]`.
+pub data Scrubbed { order: List<Mirror>, found: Survey, repairs: List<Repairs> }
+
+// Returns none, having repaired nothing, if a read was interrupted.
+pub fn scrub(mirrors: [Mirror], check: Check, manifest: Manifest, edit budget: Size) -> Scrubbed? {
+  require mirrors.any(mirror => mirror.name == check.mirror)
+  claim bytes_read() == old budget - budget
+
+  // A repair only goes to a copy of this file in which that very block was found bad.
+  claim before io.File.write_at(opened, offset, bytes) {
+    offset % block_size == 0
+      and passes(manifest, offset / block_size, bytes)
+      and any mirror in mirrors {
+        mirror.is_copy(opened, check.file)
+          and has_failed(mirror.name, check, manifest, offset / block_size)
+      }
+  }
+
+  // Only the copy under check is cut, and never by a byte of the file.
+  claim before io.File.resize(opened, size) {
+    size == manifest.size and any mirror in mirrors {
+      mirror.name == check.mirror and mirror.is_copy(opened, check.file)
+    }
+  }
+
+  // The check only moves past a block of its copy that passed, was put right or is lost, unless it
+  // counts a failed repair.
+  claim if result is some(Scrubbed { order, found, repairs }) and repairs[0].failed == 0 {
+    every at, finding in found.findings {
+      finding is :lost
+        or was_read_good(check.mirror, check.file, manifest, found.first + at)
+        or was_restored(order[0], check.file, manifest, found.first + at)
+    }
+  }
+
+  // The bad blocks that it met in the other mirrors are put right too.
+  claim if result is some(Scrubbed { order, found, repairs }) {
+    is_permutation(order, mirrors) and repairs.size == order.size and every at, mirror in order {
+      is_accounted_for(mirror, check.file, manifest, found.findings, repairs[at])
+    }
+  }
+
+  // A block is only lost if it failed in all of the mirrors.
+  claim if result is some(Scrubbed { found, .. }) {
+    every at, finding in found.findings {
+      if finding is :lost {
+        every mirror in mirrors { has_failed(mirror.name, check, manifest, found.first + at) }
+      }
+    }
+  }
+
+  // It skips no block, and only finishes at the file's end.
+  claim if result is some(Scrubbed { order, found, .. }) {
+    order[0].name == check.mirror
+      and found.first == check.position.block
+      and found.next.block == found.first + found.findings.size
+      and (found.stop is :end_of_copy) == (found.next.block == manifest.block_count())
+  }
+
+  order = mirrors.sorted_by(mirror => mirror.name != check.mirror)
+  found = survey.survey(order, check.file, manifest, check.position, edit budget)
+  if found.stop is :interrupted { return none }
+
+  var repairs = List<Repairs>()
+  for done, mirror in order {
+    invariant repairs.size == done
+    invariant every at in 0..done {
+      is_accounted_for(order[at], check.file, manifest, found.findings, repairs[at])
+    }
+
+    repairs.push(repair.mend_blocks(mirror, check.file, manifest, found.findings))
+  }
+
+  if found.stop is :end_of_copy {
+    repairs[0].add(repair.mend_end(order[0], check.file, manifest.size))
+  }
+
+  Scrubbed { order, found, repairs }
+}
+
+// That mirror's copy of the block was read and failed, now or before this check was paused.
+spec fn has_failed(mirror: Str, check: Check, manifest: Manifest, index: Size) -> Bool {
+  was_read_bad(mirror, check.file, manifest, index)
+    or (index == check.position.block and check.position.failed.has(mirror))
+}
