@@ -34,7 +34,7 @@ pub type Patrol {
   // By file and mirror.
   copies: store.Table<(Uuid, Text), LastCheck, store.InMemory, CopyIndexes> = store.Table(),
   pub readonly turn: Size = 0,  // the last one that was taken
-  under_way: Check? = none,
+  pub readonly under_way: Check? = none,
 }
 
 pub Patrol is store.Tables

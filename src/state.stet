@@ -5,7 +5,8 @@ import server/saved_state { Tx }
 import server/store
 import ./blocks { FileSize, Manifest }
 import ./losses { Losses }
-import ./patrol { Patrol }
+import ./patrol { Check, Patrol }
+import ./scrub { Scrubbed }
 import ./survey { Survey }
 
 pub type FileName = Text where 1 <= it.size <= 255
@@ -39,7 +40,11 @@ pub State is store.Tables
 pub const database = saved_state.Database<State>.new()
 
 // Returns none if the file has been deleted. This copies every checksum, which `size_of` doesn't.
-pub fn State.manifest_of(self, id: Uuid) -> Manifest? { @files.read(id, file => file.manifest) }
+pub fn State.manifest_of(self, id: Uuid) -> Manifest? {
+  claim result == @files.row(id)?.manifest
+
+  @files.read(id, file => file.manifest)
+}
 
 pub fn State.size_of(self, id: Uuid) -> FileSize {
   @files.read(id, file => file.manifest.size) else panic("a listed file has checksums")
@@ -49,8 +54,49 @@ pub fn State.owner_of(self, id: Uuid) -> Text {
   @files.read(id, file => file.owner) else panic("a listed file has checksums")
 }
 
+// Whether that block of the file is recorded as lost.
+pub spec fn State.is_lost(self, id: Uuid, index: Int) -> Bool {
+  @losses.row(id) is some(losses) and losses.is_lost.get(index) == true
+}
+
+// Saves what a sweep found and did in one stretch, unless the file was deleted meanwhile.
+pub fn State.record_stretch(edit self, check: Check, scrubbed: Scrubbed, now: Moment) {
+  // The blocks of the stretch are lost just if they were found to be, and no others change.
+  claim if (old self).files.has(check.file) {
+    every index: Size {
+      @is_lost(check.file, index)
+        == match scrubbed.found.findings.get(index - scrubbed.found.first) {
+          some(finding) => finding is :lost
+          none => (old self).is_lost(check.file, index)
+        }
+    }
+  }
+
+  claim @losses.differs_only_at(old @losses, check.file)
+
+  // The next stretch begins where this one ended.
+  claim if (old self).files.has(check.file) and scrubbed.found.stop is not :end_of_copy {
+    @patrol.under_way is some(saved)
+      and saved.file == check.file
+      and saved.mirror == check.mirror
+      and saved.position == scrubbed.found.next
+  }
+
+  if not @files.has(check.file) { return }
+  Scrubbed { order, found, repairs } = scrubbed
+
+  // A block that's still lost isn't a fault again, or every mirror would stay suspect for good.
+  newly_lost = @record_losses(check.file, found)
+  for at, mirror in order {
+    @patrol.record_faults(mirror.name, newly_lost, now)
+    @patrol.record_repairs(mirror.name, repairs[at], now)
+  }
+
+  @patrol.record_progress(check, found.next, found.stop is :end_of_copy, now)
+}
+
 // Returns how many blocks are newly lost.
-pub fn State.record_losses(edit self, id: Uuid, found: Survey) -> Int {
+fn State.record_losses(edit self, id: Uuid, found: Survey) -> Int {
   before = @losses.get(id) else Losses.none_in(@size_of(id))
   var after = copy before
   newly_lost = after.record(found.first, found.findings)

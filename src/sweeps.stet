@@ -13,10 +13,10 @@ import ./janitor
 import ./mirrors { Copies, Mirror }
 import ./patrol { Check }
 import ./repair { Repairs }
-import ./scrub { Scrubbed }
+import ./scrub
 import ./search { bytes_read }
 import ./setup
-import ./state { database }
+import ./state { database, State }
 import ./survey { Survey }
 
 const one_at_a_time = slots.Limit { name: "sweeps", max_per_key: 1 }
@@ -77,26 +77,32 @@ fn sweep(operator: Staff<Text>, budget: Size) -> Summary {
 fn interrupted() -> error.Error { error.unavailable("the sweep was interrupted") }
 
 fn scrub_stretch(operator: Staff<Text>, check: Check, edit budget: Size, edit summary: Summary) {
+  // It scrubs with the catalog's checksums for that file, and with all of the mirrors.
+  claim before scrub.scrub(mirrors, scrubbing, manifest, _) {
+    scrubbing == check
+      and (any State.manifest_of(_, id) returned some(saved) {
+        id == check.file and saved == manifest
+      })
+      and any setup.current returned chosen { chosen.mirrors == mirrors }
+  }
+
+  // It saves what it found, and nothing else.
+  claim before State.record_stretch(_, saving, scrubbed, _) {
+    saving == check and any scrub.scrub returned some(found) { found == scrubbed }
+  }
+
+  claim if succeeds {
+    scrub.scrub never called or saved_state.Database.change returned _
+  }
+
   manifest = database.state().manifest_of(check.file) else return  // It was just deleted.
-  Scrubbed { order, found, repairs } =
+  scrubbed =
     scrub.scrub(setup.current().mirrors, check, manifest, edit budget) else fail interrupted()
 
   // A cancel makes repairs fail too, and those mustn't be saved as faults and passed by.
   if tasks.is_canceled() { fail interrupted() }
-  database.change(operator, (state, tx) => {
-    if not state.files.has(check.file) { return }
-
-    // A block that's still lost isn't a fault again, or every mirror would stay suspect for good.
-    newly_lost = state.record_losses(check.file, found)
-    for at, mirror in order {
-      state.patrol.record_faults(mirror.name, newly_lost, tx.now)
-      state.patrol.record_repairs(mirror.name, repairs[at], tx.now)
-    }
-
-    state.patrol.record_progress(check, found.next, found.stop is :end_of_copy, tx.now)
-  })
-
-  summary.add(check, found, repairs)
+  database.change(operator, (state, tx) => state.record_stretch(check, scrubbed, tx.now))
+  summary.add(check, scrubbed.found, scrubbed.repairs)
 }
 
 fn Summary.add(edit self, check: Check, found: Survey, repairs: [Repairs]) {
