@@ -10,3 +10,4 @@ limits src/main.stet
   only src/main, src/mirrors may use files
   only src/search may use src/mirrors.Copies.read
   only src/downloads may use http.BodyWriter.add
+  nobody may use saved_state.Tx.skip_proof

@@ -47,6 +47,8 @@ fn Patrol.take_turn(edit self, now: Moment) -> LastCheck {
 }
 
 pub fn Patrol.add_file(edit self, file: Uuid, now: Moment) {
+  claim @covers(file)
+
   uploaded = @take_turn(now)
   for mirror in @mirrors.all().keys() { @copies.insert((file, mirror), uploaded) }
 }

@@ -73,6 +73,11 @@ pub fn State.record_stretch(edit self, check: Check, scrubbed: Scrubbed, now: Mo
   }
 
   claim @losses.differs_only_at(old @losses, check.file)
+  claim identical(self, State { ..old self, losses: @losses, patrol: @patrol })
+  claim if not (old self).files.has(check.file) { identical(self, old self) }
+  claim if @losses.row(check.file) is some(losses) {
+    losses.size == ((old @losses).row(check.file)?.size else @files.row(check.file)?.manifest.size)
+  }
 
   // The next stretch begins where this one ended.
   claim if (old self).files.has(check.file) and scrubbed.found.stop is not :end_of_copy {
@@ -114,6 +119,8 @@ pub fn State.add_file(edit self, owner: Str, id: Uuid, listing: Listing, manifes
 
 // The janitor removes its copies afterward.
 pub fn State.remove_file(edit self, owner: Str, id: Uuid) {
+  require @listings.has((owner, id))
+
   @listings.remove((owner, id))
   @files.remove(id)
   @losses.remove(id)
@@ -133,17 +140,21 @@ pub State is saved_state.Stored {
 
   fn rules(before: State, after: State, edit tx: Tx) {
     // A new table won't compile until it's listed here.
-    State { listings, files, loose, losses: _, patrol: _ } = after
+    State { listings, files, loose, losses, patrol: _ } = after
 
     only_own = listings.all_changes(before.listings, ((owner, _), _, _) => owner == tx.user_id)
-    tx.guard_rule("a member can change only their own files", only_own)
+    kept_only_own = tx.keeps_rule("a member can change only their own files", only_own)
+    proved require kept_only_own
 
     true_owner = listings.all_new_values(before.listings, row => row.owner, id => id == tx.user_id)
-    tx.guard_rule("a file belongs to the member who uploaded it", true_owner)
+      and files.all_new_values(before.files, file => file.owner, id => id == tx.user_id)
+    kept_true_owner = tx.keeps_rule("a file belongs to the member who uploaded it", true_owner)
+    proved require kept_true_owner
 
     // Were a checksum ever replaced, a damaged block could pass it.
     is_fixed = files.all_changes(before.files, (_, was, now) => was is none or now is none)
-    tx.guard_rule("a file's checksums never change", is_fixed)
+    kept_is_fixed = tx.keeps_rule("a file's checksums never change", is_fixed)
+    proved require kept_is_fixed
 
     in_step = listings.all_changes(
       before.listings,
@@ -154,17 +165,31 @@ pub State is saved_state.Stored {
         (id, _, now) => listings.has((tx.user_id, id)) == (now is not none)
           and before.listings.has((tx.user_id, id)) == before.files.has(id),
       )
-    tx.guard_rule("a file has checksums for as long as it's listed", in_step)
+    kept_in_step = tx.keeps_rule("a file has checksums for as long as it's listed", in_step)
+    proved require kept_in_step
 
     never_loose = loose.all_changes(before.loose, (id, _, now) => now is none or not files.has(id))
       and files.all_changes(before.files, (id, _, now) => {
         now is none or (before.loose.get(id) is some(:arriving) and not loose.has(id))
       })
 
+    // This can't be proved, since it's what stops an upload whose random id is taken, or one that
+    // the janitor has given up.
     tx.guard_rule("the janitor never gets a stored file's copies", never_loose)
+
+    // Otherwise the report could list bytes that no file has.
+    losses_fit = losses.all_changes(before.losses, (id, was, now) => {
+      size = was?.size else files.read(id, file => file.manifest.size)
+      now is none or (files.has(id) and now?.size == size)
+    }) and files.all_changes(before.files, (id, _, now) => now is not none or not losses.has(id))
+
+    kept_losses_fit =
+      tx.keeps_rule("losses are only listed for a stored file, at its size", losses_fit)
+    proved require kept_losses_fit
 
     is_patrolled =
       files.all_changes(before.files, (id, _, now) => now is none or after.patrol.covers(id))
-    tx.guard_rule("every copy of a new file is due a check", is_patrolled)
+    kept_is_patrolled = tx.keeps_rule("every copy of a new file is due a check", is_patrolled)
+    proved require kept_is_patrolled
   }
 }

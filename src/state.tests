@@ -52,3 +52,16 @@ test "a stored file is never loose, and is always patrolled" {
     state.patrol.remove_file(arriving)
   })
 }
+
+test "losses go with their file" {
+  expect broken_by("", state => state.losses.put(stored, Losses.none_in(10))) is none
+  expect breaks("at its size", "", state => state.losses.put(stored, Losses.none_in(11)))
+  expect breaks("a stored file", "", state => state.losses.put(arriving, Losses.none_in(10)))
+}
+
+test "a file counts against its uploader's quota, and no one else's" {
+  expect breaks("belongs to", "ann", state => {
+    add_arriving(edit state)
+    state.files.put(arriving, StoredFile { owner: "bo", manifest: manifest_of("new") })
+  })
+}
