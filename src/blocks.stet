@@ -1,5 +1,5 @@
 // A file is checked in blocks, each with a SHA-256 checksum that's taken as the file arrives.
-import sha256 { Sha256 }
+import sha256 { Sha256, sha256_of }
 import server/store
 
 // The saved checksums depend on this, so changing it takes a migration.
@@ -47,33 +47,76 @@ pub fn Manifest.verify(self, index: Size, take bytes: List<u8>) -> GoodBlock? {
   GoodBlock { index, bytes }
 }
 
+// Whether this is the manifest of those bytes: it has their size, and each of their blocks passes.
+pub spec fn describes(manifest: Manifest, contents: [u8]) -> Bool {
+  manifest.size == contents.size and every index in 0..manifest.checksums.size {
+    passes(manifest, index, block_of(contents, index))
+  }
+}
+
+spec fn block_of(contents: [u8], index: Int) -> [u8] {
+  start = (index * block_size).clamp(0, contents.size)
+  contents[start..min(start + block_size, contents.size)]
+}
+
 // Makes a file's manifest from its bytes, which may come in chunks of any size.
 pub type ManifestBuilder {
   pub readonly size: FileSize = 0,
   checksums: List<Checksum> = [],
   open_block: Sha256 = Sha256.new(),
+  pub readonly contents: ProofOnly<List<u8>> = proof_only([]),
 }
+  claim @size == @contents.size and @checksums.size == @size / block_size
+  claim every index, checksum in @checksums { checksum == sha256_of(block_of(@contents, index)) }
+  claim @open_block.has_input(block_of(@contents, @checksums.size))
 
-pub fn ManifestBuilder.new() -> ManifestBuilder { ManifestBuilder {} }
+pub fn ManifestBuilder.new() -> ManifestBuilder {
+  claim result.contents.is_empty()
+
+  ManifestBuilder {}
+}
 
 pub fn ManifestBuilder.add(edit self, chunk: [u8]) {
   require @size + chunk.size <= max_file_size
+  claim @contents == old @contents + chunk
 
   var rest = chunk
   while not rest.is_empty() {
-    piece = rest.first_items(block_size - @size % block_size)
-    @open_block.add(piece)
-    @size += piece.size
-    if @size % block_size == 0 {
-      @checksums.push(replace(edit @open_block, Sha256.new()).digest())
-    }
+    invariant @contents + rest == old @contents + chunk
 
+    piece = rest.first_items(block_size - @size % block_size)
+    @add_within_block(piece)
     rest = rest[piece.size..]
   }
 }
 
+fn ManifestBuilder.add_within_block(edit self, piece: [u8]) {
+  require @size + piece.size <= max_file_size
+  require 0 < piece.size <= block_size - @size % block_size
+  claim @contents == old @contents + piece
+
+  spec was = @open_block
+  spec begun = block_of(@contents, @checksums.size)
+  @open_block.add(piece)
+  proof @open_block.add_appends_input(was, begun, piece)
+  @size += piece.size
+  @contents = proof_only(@contents + piece)
+  prove block_of(@contents, @checksums.size) == begun + piece
+  prove every index in 0..@checksums.size {
+    block_of(@contents, index) == block_of(old @contents, index)
+  }
+
+  if @size % block_size == 0 {
+    proof @open_block.digest_matches_spec(begun + piece)
+    @checksums.push(replace(edit @open_block, Sha256.new()).digest())
+  }
+}
+
 pub fn ManifestBuilder.finish(self) -> Manifest {
+  claim describes(result, @contents)
+
   var checksums = copy @checksums
+  proof @open_block.digest_matches_spec(block_of(@contents, @checksums.size))
   if @size % block_size != 0 { checksums.push(@open_block.digest()) }
   Manifest { size: @size, checksums }
 }
