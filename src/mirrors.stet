@@ -2,7 +2,7 @@
 import io
 import tasks
 import uuid { Uuid }
-import ./blocks { block_size, GoodBlock, Manifest, ManifestBuilder, passes }
+import ./blocks { block_size, describes, GoodBlock, Manifest, ManifestBuilder, passes }
 
 // The name is the folder's path as the operator wrote it. The catalog knows a mirror by that name.
 pub type Mirror { pub readonly name: Text, folder: Path }
@@ -18,6 +18,7 @@ pub spec fn Mirror.is_copy(self, opened: io.File, file: Uuid) -> Bool {
 
 // Creates the copy if it's missing, and the mirror's folder too, as after a disk was replaced.
 fn Mirror.open_to_write(self, file: Uuid) -> io.File {
+  claim if succeeds { @is_copy(result, file) }
   claim never uses files except [io.make_folders, io.open_to_write]
 
   io.make_folders(@folder)
@@ -33,15 +34,91 @@ pub fn Mirror.overlaps(self, other: Mirror) -> Bool {
 // this succeeds, every copy is on disk. If it fails, parts of copies may be left.
 pub fn write_copies<E>(mirrors: [Mirror], file: Uuid, source: fn() -> List<u8>? fails E) -> Manifest
     fails E | io.Error {
+  // The checksums are those of the bytes that arrived.
+  claim if succeeds {
+    describes(result, received()) and last next_chunk returned none
+  }
+
+  // Each mirror's copy gets every one of those bytes in its place, and no others.
+  claim if succeeds {
+    every mirror in mirrors { was_written_up_to(mirror, file, result.size) }
+  }
+
+  claim if succeeds { has_only_written(received()) }
+  claim before io.File.write_at_yielding(opened, _, _) {
+    any mirror in mirrors { mirror.is_copy(opened, file) }
+  }
+
+  // Then each copy is synced.
+  claim before io.File.write_at_yielding { io.File.sync never called }
+  claim if succeeds {
+    every mirror in mirrors {
+      any io.File.sync(opened) returned _ { mirror.is_copy(opened, file) }
+    }
+  }
+
   copies = mirrors.map(mirror => mirror.open_to_write(file))
+  prove every at, mirror in mirrors { mirror.is_copy(copies[at], file) }
   var builder = ManifestBuilder.new()
-  while source() is some(chunk) {
-    for each_copy in copies { each_copy.write_at_yielding(builder.size, chunk) }
+  while next_chunk(source) is some(chunk) {
+    invariant builder.contents == received()
+    invariant has_only_written(builder.contents)
+    invariant every mirror in mirrors { was_written_up_to(mirror, file, builder.size) }
+
+    write_to_each(copies, builder.size, chunk)
+    prove every index in 0..mirrors.size {
+      any io.File.write_at_yielding(opened, at, bytes) returned _ {
+        opened.name == copies[index].name and at == builder.size and bytes == chunk
+      }
+    }
+
     builder.add(chunk)
   }
 
-  for each_copy in copies { each_copy.sync() }
+  sync_each(copies)
   builder.finish()
+}
+
+fn write_to_each(copies: [io.File], offset: Size, chunk: [u8]) {
+  claim every io.File.write_at_yielding(_, at, bytes) returned _ { at == offset and bytes == chunk }
+  claim if succeeds {
+    every each_copy in copies {
+      any io.File.write_at_yielding(opened, at, bytes) returned _ {
+        opened.name == each_copy.name and at == offset and bytes == chunk
+      }
+    }
+  }
+
+  for each_copy in copies { each_copy.write_at_yielding(offset, chunk) }
+}
+
+fn sync_each(copies: [io.File]) {
+  claim if succeeds {
+    every each_copy in copies {
+      any io.File.sync(opened) returned _ { opened.name == each_copy.name }
+    }
+  }
+
+  for each_copy in copies { each_copy.sync() }
+}
+
+// A claim can ask about this function's calls, but not about a parameter's.
+fn next_chunk<E>(source: fn() -> List<u8>? fails E) -> List<u8>? fails E { source() }
+
+spec fn received() -> [u8] {
+  next_chunk.calls.flat_map(call => if call.result is some(some(chunk)) { chunk } else { [] })
+}
+
+spec fn was_written_up_to(mirror: Mirror, file: Uuid, size: Int) -> Bool {
+  every position in 0..size {
+    any io.File.write_at_yielding(opened, at, bytes) returned _ {
+      mirror.is_copy(opened, file) and at <= position < at + bytes.size
+    }
+  }
+}
+
+spec fn has_only_written(contents: [u8]) -> Bool {
+  every io.File.write_at_yielding(_, at, bytes) returned _ { appears_at(contents, bytes, at) }
 }
 
 // Writes the blocks in place. Replacing the whole copy instead could destroy the only good copy of

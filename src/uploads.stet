@@ -45,6 +45,16 @@ fn store_file(
   id: Uuid,
   name: FileName,
 ) -> Response {
+  // A file is only listed once it's been written to all of the mirrors, with the checksums that
+  // were taken then.
+  claim before State.add_file(_, _, file, _, manifest) {
+    any mirrors.write_copies(written_to, written, _) returned taken {
+      written == file
+        and taken == manifest
+        and any setup.current returned chosen { chosen.mirrors == written_to }
+    }
+  }
+
   // The id is saved before any copy exists, so that the janitor finds whatever a failure leaves.
   database.change(caller, (state, tx) => {
     require_room(state, tx.user_id, 0)
@@ -53,6 +63,12 @@ fn store_file(
 
   var received = 0
   manifest = mirrors.write_copies(setup.current().mirrors, id, () => {
+    claim if succeeds {
+      http.Stream.next_chunk.calls.size == 1
+        and last http.Stream.next_chunk returned sent
+        and sent == result
+    }
+
     chunk = try out.next_chunk(request)
     received += chunk.size
     require_room(database.state(), caller.id, received)
