@@ -5,6 +5,7 @@ import tasks
 import uuid { Uuid }
 import server/rules
 import server/slots
+import ./mirrors { Mirror }
 import ./setup
 import ./state { database }
 
@@ -43,13 +44,10 @@ fn clear_all() -> Bool {
 
 // An upload holds its copies until it ends, so one that's still `arriving` here has been given up.
 fn clear(id: Uuid) {
-  // That is saved first, in case the upload's own last change had an unknown outcome.
-  if not database.change(rules.no_caller(), (state, tx) => {
-    tx.allow_when_full()
-    state.loose.update(id, status => status = :discarded)
-  }) {
-    return
-  }
+  // It only removes the copies of an id that the catalog has given up.
+  claim before Mirror.remove(_, file) { file == id and give_up(id) returned true }
+
+  if not give_up(id) { return }
 
   var failure: io.Error? = none
   for mirror in setup.current().mirrors {
@@ -58,4 +56,16 @@ fn clear(id: Uuid) {
 
   if failure is some(e) { fail e }
   database.change(rules.no_caller(), (state, _) => state.loose.remove(id))
+}
+
+// Returns false if the id isn't loose after all. This is saved before anything is removed, in case
+// an upload's own last change had an unknown outcome.
+fn give_up(id: Uuid) -> Bool {
+  database.change(rules.no_caller(), (state, tx) => {
+    claim result == (old state).loose.has(id)
+    claim if result { state.loose.row(id) is some(:discarded) }
+
+    tx.allow_when_full()
+    state.loose.update(id, status => status = :discarded)
+  })
 }

@@ -16,14 +16,27 @@ import ./downloads
 import ./enrollment
 import ./files
 import ./janitor
+import ./mirrors { Mirror }
 import ./report
+import ./scrub
 import ./setup
-import ./state { database }
+import ./state { database, State }
 import ./sweeps
 import ./uploads
 
 // With the claims in access.stet, this means that a listing is only read for its owner.
 claim never uses private_rows.read_as except [access.viewer_for]
+
+// A copy is only written, cut or removed by these, whose claims say when.
+claim never uses mirrors.write_copies except [uploads.store_file]
+claim never uses Mirror.patch except [scrub.scrub]
+claim never uses Mirror.set_end except [scrub.scrub]
+claim never uses Mirror.remove except [janitor.clear]
+claim never uses scrub.scrub except [sweeps.scrub_stretch]
+
+// Only these add a file to the catalog, or record its losses.
+claim never uses State.add_file except [uploads.store_file]
+claim never uses State.record_stretch except [sweeps.scrub_stretch]
 
 const operator_role = 1
 

@@ -49,6 +49,8 @@ pub fn write_copies<E>(mirrors: [Mirror], file: Uuid, source: fn() -> List<u8>? 
     any mirror in mirrors { mirror.is_copy(opened, file) }
   }
 
+  claim never uses files except [Mirror.open_to_write, io.File.write_at_yielding, io.File.sync]
+
   // Then each copy is synced.
   claim before io.File.write_at_yielding { io.File.sync never called }
   claim if succeeds {
@@ -177,7 +179,12 @@ pub fn Mirror.set_end(self, file: Uuid, size: Size) {
   opened.sync()
 }
 
-pub fn Mirror.remove(self, file: Uuid) { io.remove(@path_of(file)) }
+pub fn Mirror.remove(self, file: Uuid) {
+  claim before io.remove(path, _) { path == @path_of(file) }
+  claim never uses files except [io.remove]
+
+  io.remove(@path_of(file))
+}
 
 // The only way to read a mirror, so that counting these calls counts every byte that's read.
 pub port Copies {
