@@ -25,6 +25,8 @@ pub fn read_listing(viewer: Viewer, stored: Private<Listing>) -> Listing? {
 
 // Someone else's file gets 404, as if it didn't exist.
 pub fn listing(state: State, viewer: Viewer, id: Uuid) -> Listing {
+  claim succeeds == (state.listings.row((viewer.member(), id))?.owner == viewer.member())
+
   stored = error.found(state.listings.get((viewer.member(), id)))
   error.found(read_listing(viewer, stored))
 }

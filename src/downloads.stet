@@ -6,10 +6,10 @@ import server/verbs { Verbs }
 import ./access
 import ./alarms { Alarms }
 import ./blocks { block_size, GoodBlock, Manifest, passes }
-import ./mirrors { Mirror }
+import ./mirrors { Copies, Mirror }
 import ./search
 import ./setup
-import ./state { database }
+import ./state { database, State }
 
 pub fn add_routes(edit router: http.Router<Text>) {
   // `refuse_if_lost` may hash the whole file before a byte is sent. That takes a loss and a copy
@@ -19,6 +19,24 @@ pub fn add_routes(edit router: http.Router<Text>) {
 
 fn send(caller: SignedIn<Text>, edit out: http.Stream, request: Request, id: Uuid) {
   claim never uses http.BodyWriter.add except [send_range]
+
+  // It sends the range that was asked for, checked against that file's own checksums.
+  claim before send_range(_, file, manifest, first, upto) {
+    file == id
+      and (any State.manifest_of(_, looked_up) returned some(saved) {
+        looked_up == id and saved == manifest
+      })
+      and any Request.check_preconditions returned wanted {
+        (wanted is :full and first == 0 and upto == manifest.size)
+          or (wanted is :partial(from, to) and first == from and upto == to)
+      }
+  }
+
+  // It only reads the copies of that file, and only once it's known to be the caller's.
+  claim before Copies.read(_, file, _, _) { file == id }
+  claim before Copies.read {
+    any access.listing(_, viewer, file) returned _ { file == id and viewer.member() == caller.id }
+  }
 
   (name, manifest) = database.read(request, state => {
     listing = access.listing(state, access.viewer_for(caller), id)
@@ -57,7 +75,20 @@ fn send_range(edit to: http.BodyWriter, id: Uuid, manifest: Manifest, first: Siz
       and bytes == part_within(block, first, upto)
   }
 
+  // It sends the range's blocks in order, and all of them.
+  claim before http.BodyWriter.add {
+    last read_block returned block
+      and block.index == first / block_size + http.BodyWriter.add.calls.size
+  }
+
+  claim if succeeds {
+    http.BodyWriter.add.calls.size == upto.ceil_div(block_size) - first / block_size
+      and http.BodyWriter.add never failed
+  }
+
   for index in first / block_size..upto.ceil_div(block_size) {
+    invariant http.BodyWriter.add.calls.size == index - first / block_size
+
     block = read_block(id, manifest, index)
     to.add(part_within(block, first, upto))
   }
@@ -68,6 +99,11 @@ fn part_within(block: GoodBlock, first: Size, upto: Size) -> [u8] {
   claim every at, byte in result {
     block.bytes.get(max(first - block.index * block_size, 0) + at) == byte
   }
+
+  claim result.size == max(
+    min(upto, block.index * block_size + block.bytes.size) - max(first, block.index * block_size),
+    0,
+  )
 
   rest = block.bytes[(first - block.offset()).clamp(0, block.bytes.size)..]
   rest.first_items(max(upto - max(first, block.offset()), 0))
