@@ -1,8 +1,11 @@
 // These find each route by themselves, including any that's added later.
 import server/access_test { Customer }
 import server/request_search
-import server/scenarios
-import ./scenes { log_in, operator, sign_up, sweep_with, upload, with_server }
+import server/scenarios { anonymous }
+import server/two_worlds
+import ./scenes {
+  damage, folders, plenty, send_file, log_in, operator, sign_up, sweep_with, upload, with_server,
+}
 
 fn set_up_customer(name: Str) -> Customer {
   (owner, spare, otto) = (sign_up(name), log_in(name), operator())
@@ -30,5 +33,37 @@ test "an operator can't read or delete a member's file" with scenarios {
     id = upload(sign_up("ann"), "private")
     expect operator().get("/files/{id}/content").status() == 404
     expect operator().delete("/files/{id}").status() == 404
+  })
+}
+
+test "another member can't tell that Ann has a file, even one that's lost" with scenarios {
+  two_worlds.run(with_server, worlds => {
+    (ann, bo, otto) = (sign_up("ann"), sign_up("bo"), operator())
+    _ = upload(bo, "bo's own")
+    _ = worlds.secretly(owner: ann, outsiders: [bo, anonymous()], () => {
+      sent = send_file(ann, "dear diary")
+      for folder in folders { damage(folder, sent.text_at("id"), 0) }
+      _ = sweep_with(otto, plenty)
+      sent
+    })
+
+    worlds.also_get(["/files?limit=1"])
+  })
+}
+
+test "no one else, not even an operator, can tell what a file is called or what's in it"
+    with scenarios {
+  lost_in = each(0, 1, 3)
+  two_worlds.run(with_server, worlds => {
+    (ann, bo, otto) = (sign_up("ann"), sign_up("bo"), operator())
+    sent = worlds.secretly_either(
+      owner: ann,
+      outsiders: [otto, bo, anonymous()],
+      () => ann.call_with_bytes("POST", "/files?name=diary", "dear diary"),
+      () => ann.call_with_bytes("POST", "/files?name=shopping", "milk, eggs"),
+    )
+
+    for folder in folders[..lost_in] { damage(folder, sent.text_at("id"), 0) }
+    _ = sweep_with(otto, plenty)
   })
 }

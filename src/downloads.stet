@@ -3,7 +3,7 @@ import error
 import uuid { Uuid }
 import server/http { Request, SignedIn }
 import server/verbs { Verbs }
-import ./access
+import ./access { Viewer }
 import ./alarms { Alarms }
 import ./blocks { block_size, GoodBlock, Manifest, passes }
 import ./mirrors { Copies, Mirror }
@@ -38,10 +38,8 @@ fn send(caller: SignedIn<Text>, edit out: http.Stream, request: Request, id: Uui
     any access.listing(_, viewer, file) returned _ { file == id and viewer.member() == caller.id }
   }
 
-  (name, manifest) = database.read(request, state => {
-    listing = access.listing(state, access.viewer_for(caller), id)
-    (copy listing.name, state.manifest_of(id) else panic("a listed file has checksums"))
-  })
+  (name, manifest) =
+    database.read(request, state => name_and_manifest(state, access.viewer_for(caller), id))
 
   // A file never changes, so its id will do for its version.
   version = http.Version { tag: "{id}", size: manifest.size }
@@ -64,6 +62,11 @@ fn send(caller: SignedIn<Text>, edit out: http.Stream, request: Request, id: Uui
 
     send_range(edit to, id, manifest, first, upto)
   })
+}
+
+pub fn name_and_manifest(state: State, viewer: Viewer, id: Uuid) -> (Text, Manifest) {
+  listing = access.listing(state, viewer, id)
+  (copy listing.name, state.manifest_of(id) else panic("a listed file has checksums"))
 }
 
 // If this fails once the reply has begun, the client gets fewer bytes than it was promised.

@@ -3,7 +3,7 @@ import json { Json }
 import uuid { Uuid }
 import server/http { Request, Response, SignedIn }
 import server/verbs { Verbs }
-import ./access
+import ./access { Viewer }
 import ./janitor
 import ./losses { ByteRange }
 import ./state { database, Listing, State }
@@ -40,22 +40,31 @@ pub type PageSize = Int where 1 <= it <= 200
 pub data PageWanted is http.Query { from: Text = "", limit: PageSize = 50 }
 
 fn list(caller: SignedIn<Text>, request: Request, wanted: PageWanted) -> FilePage {
-  database.read(request, state => {
-    viewer = access.viewer_for(caller)
-    rows = state.listings.all().under(viewer.member())
-    page = rows.page(wanted.from, wanted.limit, ((_, id), stored) => {
-      view_of(state, id, try access.read_listing(viewer, stored))
-    })
+  database.read(request, state => own_page(state, access.viewer_for(caller), wanted))
+}
 
-    FilePage { files: page.items, next: page.next }
+fn own_page(state: State, viewer: Viewer, wanted: PageWanted) -> FilePage {
+  claim if succeeds {
+    every file in result.files { state.listings.row((viewer.member(), file.id)) is not none }
+  }
+
+  rows = state.listings.all().under(viewer.member())
+  page = rows.page(wanted.from, wanted.limit, ((_, id), stored) => {
+    (id, try access.read_listing(viewer, stored))
   })
+
+  FilePage {
+    files: page.items.map(((id, listing)) => view_of(state, id, listing)),
+    next: page.next,
+  }
 }
 
 fn show(caller: SignedIn<Text>, request: Request, id: Uuid) -> FileView {
-  database.read(
-    request,
-    state => view_of(state, id, access.listing(state, access.viewer_for(caller), id)),
-  )
+  database.read(request, state => own_view(state, access.viewer_for(caller), id))
+}
+
+pub fn own_view(state: State, viewer: Viewer, id: Uuid) -> FileView {
+  view_of(state, id, access.listing(state, viewer, id))
 }
 
 fn delete(caller: SignedIn<Text>, request: Request, id: Uuid) -> Response {

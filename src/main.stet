@@ -17,6 +17,7 @@ import ./enrollment
 import ./files
 import ./janitor
 import ./mirrors { Mirror }
+import ./privacy
 import ./report
 import ./scrub
 import ./setup
