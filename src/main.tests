@@ -192,3 +192,20 @@ test "a failed mirror stops uploads, but not downloads or the others' repairs" w
     expect is_whole_everywhere(kept, "kept") and copy_count() == 3
   })
 }
+
+test "a mirror that comes back gets the files that it missed, and is checked again" with scenarios {
+  with_server(() => {
+    (ann, otto) = (sign_up("ann"), operator())
+    earlier = upload(ann, "earlier")
+    kill()
+    start(["--mirror=a", "--mirror=b"])
+    missed = upload(ann, "missed")
+    damage("c", earlier, 0)
+    expect sweep_with(otto, plenty).int_at("repairs.made") == 0 and copy_in("c", missed) is none
+
+    kill()
+    start(["--mirror=a", "--mirror=b", "--mirror=c"])
+    expect sweep_with(otto, plenty).int_at("repairs.made") == 2
+    expect is_whole_everywhere(earlier, "earlier") and is_whole_everywhere(missed, "missed")
+  })
+}

@@ -1,4 +1,4 @@
-import server/scenarios { anonymous, kill, remove_file, start, write_file }
+import server/scenarios { anonymous, kill, remove_file, set_disk_fault, start, wait, write_file }
 import ./samples { sample }
 import ./scenes {
   copy_in, damage, is_whole_everywhere, operator, plenty, sign_up, sweep_with, upload, with_server,
@@ -59,6 +59,37 @@ test "a sweep with enough budget also goes back over the start of the copy that 
     id = upload(sign_up("ann"), contents)
     _ = sweep_with(otto, block_size)
     damage("a", id, 0)
+    expect sweep_with(otto, plenty).json_at("resumes_at") == "null"
+    expect is_whole_everywhere(id, contents)
+  })
+}
+
+test "a second sweep is refused while the first runs" with scenarios {
+  with_server(() => {
+    otto = operator()
+    _ = upload(sign_up("ann"), "contents")
+    set_disk_fault(:slow(1s))
+    expect tasks.map_index(2, _ => sweep_with(otto, plenty).status()).sorted() == [200, 409]
+  })
+}
+
+test "a sweep whose caller hangs up blames no sound mirror, and leaves no damage behind"
+    with scenarios {
+  patience = each(1..9) * 700ms  // Left alone, the sweep takes 6 s.
+  with_server(() => {
+    (otto, contents) = (operator(), sample(block_size + 10))
+    id = upload(sign_up("ann"), contents)
+    for block in [0, 1] { damage("a", id, block) }
+
+    set_disk_fault(:slow(1s))
+    expect sweep_with(otto.with_timeout(patience), plenty).end is not :status(_)
+    wait(10s)
+    set_disk_fault(:ok)
+    report = otto.get("/report")
+    expect report.int_at("files_with_losses") == 0
+      and report.int_at("mirrors.0.repairs.failed") == 0
+    expect report.int_at("mirrors.1.faults") == 0 and report.int_at("mirrors.2.faults") == 0
+
     expect sweep_with(otto, plenty).json_at("resumes_at") == "null"
     expect is_whole_everywhere(id, contents)
   })

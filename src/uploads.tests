@@ -37,3 +37,16 @@ test "uploads at the same time can't pass the quota together" with scenarios {
     expect send_file(sign_up("bo"), sample(100)).status() == 201
   })
 }
+
+test "a member may have sixteen uploads at once, whatever others are doing" with scenarios {
+  with_server(() => {
+    (ann, bo) = (sign_up("ann").with_slow_body(20s), sign_up("bo").with_slow_body(20s))
+    statuses = tasks.map_index(
+      18,
+      number => send_file(if number == 0 { bo } else { ann }, sample(100)).status(),
+    )
+    expect statuses[0] == 201
+      and statuses.count(status => status == 201) == 17
+      and statuses.has(429)
+  })
+}
