@@ -1,6 +1,8 @@
 // The promises of SPEC.md, tried on the whole server with generated damage, races and failures.
 import tasks
-import server/scenarios { kill, main_host, power_loss, remove_file, start, wait, write_file }
+import server/scenarios {
+  TestClient, kill, main_host, power_loss, remove_file, start, wait, write_file,
+}
 import ./blocks { block_size }
 import ./samples { sample }
 import ./scenes {
@@ -89,6 +91,91 @@ test "small sweeps restore every block that survives somewhere, and report the o
     ranges = lost.map(((start, end)) => "\{\"start\":{start},\"end\":{end}}").join(",")
     expect ann.get("/files/{id}").json_at("lost") == "[{ranges}]"
     if lost.is_empty() { expect download(ann, id).bytes() == contents }
+  })
+}
+
+type Slot = Int where 0 <= it < 2
+type Folder = Int where 0 <= it < 3
+type Block = Int where 0 <= it < 2
+type Reads = Int where 0 <= it <= 5
+
+type Event =
+  | spoil(Slot, Block, in_folders: [Bool; 3])
+  | put_back(Slot, Folder)
+  | replace_file(Slot)
+  | sweep(Reads)
+  | power_cut
+
+type Events = List<Event> where it.size <= 12
+
+data Kept { id: Text, contents: List<u8> }
+
+// The number gives each file other contents.
+fn keep_file(client: TestClient, number: Size) -> Kept {
+  contents = sample(block_size + 10 + number)
+  Kept { id: upload(client, contents), contents }
+}
+
+// For each block, whether that mirror's copy has the true bytes.
+fn Kept.good_in(self, folder: Str) -> List<Bool> {
+  held = copy_in(folder, @id)
+  [
+    holds_part(held, @contents, 0, block_size),
+    holds_part(held, @contents, block_size, @contents.size),
+  ]
+}
+
+fn Kept.survivors(self) -> List<Bool> {
+  List.filled_by(2, block => folders.any(folder => @good_in(folder)[block]))
+}
+
+test "whatever happens between sweeps, none spoils a block, and a full one restores all that's left" (
+  events: Events,
+) with scenarios {
+  set_time_limit(2m)
+  with_server(() => {
+    (ann, otto) = (sign_up("ann"), operator())
+    var kept = [keep_file(ann, 0), keep_file(ann, 1)]
+    for number, event in events {
+      match event {
+        :spoil(slot, block, in_folders) => for at, folder in folders {
+          if in_folders[at] and kept[slot].good_in(folder)[block] {
+            damage(folder, kept[slot].id, block)
+          }
+        }
+        :put_back(slot, at) => write_file("{folders[at]}/{kept[slot].id}", kept[slot].contents)
+        :replace_file(slot) => {
+          expect ann.delete("/files/{kept[slot].id}").status() == 204
+          kept[slot] = keep_file(ann, 2 + number)
+        }
+        :sweep(reads) => {
+          were_good = kept.flat_map(file => folders.flat_map(folder => file.good_in(folder)))
+          expect sweep_with(otto, reads * block_size).int_at("spent_bytes") <= reads * block_size
+          are_good = kept.flat_map(file => folders.flat_map(folder => file.good_in(folder)))
+          for at, was_good in were_good { expect are_good[at] or not was_good }
+        }
+        :power_cut => {
+          power_loss()
+          start([])
+        }
+      }
+    }
+
+    survivors = kept.map(file => file.survivors())
+    swept = sweep_with(otto, plenty)
+    expect swept.int_at("files_with_losses") == survivors.count(blocks => blocks.has(false))
+    for slot, file in kept {
+      for folder in folders { expect file.good_in(folder) == survivors[slot] }
+      (start, end) = (
+        if survivors[slot][0] { block_size } else { 0 },
+        if survivors[slot][1] { block_size } else { file.contents.size },
+      )
+      expect ann.get("/files/{file.id}").json_at("lost")
+        == if start == end { "[]" } else { "[\{\"start\":{start},\"end\":{end}}]" }
+    }
+
+    wait(2m)
+    expect copy_count() == 6
   })
 }
 
