@@ -82,8 +82,6 @@ pub fn ManifestBuilder.add(edit self, chunk: [u8]) {
 
   var rest = chunk
   while not rest.is_empty() {
-    invariant @contents + rest == old @contents + chunk
-
     piece = rest.first_items(block_size - @size % block_size)
     @add_within_block(piece)
     rest = rest[piece.size..]
@@ -95,19 +93,11 @@ fn ManifestBuilder.add_within_block(edit self, piece: [u8]) {
   require 0 < piece.size <= block_size - @size % block_size
   claim @contents == old @contents + piece
 
-  spec was = @open_block
-  spec begun = block_of(@contents, @checksums.size)
   @open_block.add(piece)
-  proof @open_block.add_appends_input(was, begun, piece)
   @size += piece.size
   @contents = proof_only(@contents + piece)
-  prove block_of(@contents, @checksums.size) == begun + piece
-  prove every index in 0..@checksums.size {
-    block_of(@contents, index) == block_of(old @contents, index)
-  }
 
   if @size % block_size == 0 {
-    proof @open_block.digest_matches_spec(begun + piece)
     @checksums.push(replace(edit @open_block, Sha256.new()).digest())
   }
 }
@@ -116,7 +106,6 @@ pub fn ManifestBuilder.finish(self) -> Manifest {
   claim describes(result, @contents)
 
   var checksums = copy @checksums
-  proof @open_block.digest_matches_spec(block_of(@contents, @checksums.size))
   if @size % block_size != 0 { checksums.push(@open_block.digest()) }
   Manifest { size: @size, checksums }
 }

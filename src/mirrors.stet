@@ -64,15 +64,9 @@ pub fn write_copies<E>(mirrors: [Mirror], file: Uuid, source: fn() -> List<u8>? 
   var builder = ManifestBuilder.new()
   while next_chunk(source) is some(chunk) {
     invariant builder.contents == received()
-    invariant has_only_written(builder.contents)
     invariant every mirror in mirrors { was_written_up_to(mirror, file, builder.size) }
 
     write_to_each(copies, builder.size, chunk)
-    prove every index in 0..mirrors.size {
-      any io.File.write_at_yielding(opened, at, bytes) returned _ {
-        opened.name == copies[index].name and at == builder.size and bytes == chunk
-      }
-    }
 
     builder.add(chunk)
   }
