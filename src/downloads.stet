@@ -54,6 +54,8 @@ fn send(caller: SignedIn<Text>, edit out: http.Stream, request: Request, id: Uui
   refuse_if_lost(id, manifest, first, upto)
   head = http.download(name, []).header("etag", version.etag()).header("accept-ranges", "bytes")
   out.send_with(head, to => {
+    claim if succeeds { send_range.calls.size == 1 and send_range returned _ }
+
     if wanted is :full {
       to.set_length(manifest.size)
     } else {
