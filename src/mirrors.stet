@@ -67,7 +67,6 @@ pub fn write_copies<E>(mirrors: [Mirror], file: Uuid, source: fn() -> List<u8>? 
     invariant every mirror in mirrors { was_written_up_to(mirror, file, builder.size) }
 
     write_to_each(copies, builder.size, chunk)
-
     builder.add(chunk)
   }
 
@@ -199,6 +198,13 @@ pub CopiesOnDisk is Copies {
     }
 
     claim never uses files except [io.open, io.File.read_at]
+
+    // It gives just what was read, and only blames a copy that couldn't be opened or read.
+    claim if result is :bytes(bytes) {
+      any io.File.read_at(_, _, into) returned count { bytes == into.first_items(max(count, 0)) }
+    }
+
+    claim if result is :unreadable { io.open failed _ or io.File.read_at failed _ }
 
     if not tasks.yield_now() { return :not_now }
     var bytes = List.filled(size, u8(0))

@@ -38,6 +38,7 @@ pub fn mend_blocks(mirror: Mirror, file: Uuid, manifest: Manifest, findings: [Fi
   }
 
   claim is_accounted_for(mirror, file, manifest, findings, result)
+  claim Mirror.patch never failed or result.failed > 0
 
   blocks = blocks_needed_by(mirror.name, findings)
   if blocks.is_empty() { return Repairs {} }

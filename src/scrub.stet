@@ -15,6 +15,11 @@ pub fn scrub(mirrors: [Mirror], check: Check, manifest: Manifest, edit budget: S
   require mirrors.any(mirror => mirror.name == check.mirror)
   claim bytes_read() == old budget - budget
 
+  claim if result is none { search.was_interrupted() }
+  claim if result is some(scrubbed) {
+    last survey.survey returned found and found == scrubbed.found
+  }
+
   // A repair only goes to a copy of this file in which that very block was found bad.
   claim before io.File.write_at(opened, offset, bytes) {
     offset % block_size == 0

@@ -32,6 +32,8 @@ pub fn find_block(
   claim if result is :over_budget { budget < manifest.size_of(index) }
   claim if result is :over_budget and old budget >= block_size { failed.size > old failed.size }
 
+  claim if result is :interrupted { was_interrupted() }
+
   // A block is only given up once every copy has failed, and a good copy is never passed over.
   claim if result is :lost {
     every mirror in order { failed.has(mirror.name) }
@@ -74,6 +76,11 @@ pub fn find_block(
   }
 
   :lost
+}
+
+// A read ended without showing anything about its copy.
+pub spec fn was_interrupted() -> Bool {
+  any Copies.read returned answer { answer is not :bytes(_) | :unreadable }
 }
 
 // Whether an answer shows that a copy of that block is bad. An interrupted read shows nothing.

@@ -49,6 +49,8 @@ pub fn survey(
     }
   }
 
+  claim if result.stop is :interrupted { search.was_interrupted() }
+
   // A budget of a block or more always gets further.
   claim if old budget >= block_size and result.stop is :over_budget | :end_of_stretch {
     not result.findings.is_empty() or result.next.failed.size > from.failed.size

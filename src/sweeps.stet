@@ -101,7 +101,12 @@ fn scrub_stretch(operator: Staff<Text>, check: Check, edit budget: Size, edit su
 
   // A cancel makes repairs fail too, and those mustn't be saved as faults and passed by.
   if tasks.is_canceled() { fail interrupted() }
-  database.change(operator, (state, tx) => state.record_stretch(check, scrubbed, tx.now))
+  database.change(operator, (state, tx) => {
+    claim State.record_stretch called
+
+    state.record_stretch(check, scrubbed, tx.now)
+  })
+
   summary.add(check, scrubbed.found, scrubbed.repairs)
 }
 
