@@ -50,7 +50,8 @@
 - A download repairs nothing, but a bad copy that it gets past counts as a recent fault of that
   mirror. It asks the mirror whose last fault is oldest first.
 - A download that includes a lost block gets 500 `lost_bytes`. If no sweep has found the loss yet,
-  the reply may instead break off before that block. The rest can be fetched by range.
+  the reply may instead break off before that block. The rest can be fetched by range. It first
+  looks again for the range's lost blocks, so it's slower to start just after a copy is put back.
 - The copies of a deleted file or a failed upload are removed in the background, normally within a
   minute. A mirror that fails is tried again each minute.
 - An operator sees a damaged file's id, owner and size, but not its name or its contents.

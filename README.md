@@ -47,33 +47,66 @@ as `?from=`, and up to 200 as `?limit=`. NOTES.md has the finer rules.
 
 ## What's proved
 
+The proofs take the libraries' word for the store, files, sign-in and HTTP. They're about the calls
+that the program makes, so what a disk keeps after a crash is only tested. So is the naming of
+copies, which gives each file a path of its own in each mirror.
+
+### Uploads and deletion
+- **A file is only listed once all of its body has been written to every mirror and synced,** and
+  its checksums are those of the bytes that arrived. That a valid upload is accepted, and only
+  acknowledged once it's listed, is only tested.
+- **Copies are only removed for an id that the catalog has given up.** That it never gives up a
+  stored file's id is checked at each change.
+- **No route or job breaks the catalog's other rules:** only a file's owner adds or removes it, it
+  has checksums while it's listed and they never change, each copy of a new file is queued for a
+  check, and losses are only listed for a stored file. These are checked at each change too.
+
+### Downloads
+- **Every byte that a download sends is from a block that passed that file's checksum.**
+- **A body that's completed is the whole of the range, in order.** Its status and headers, and that
+  it's completed whenever each block survives, are only tested.
+
+### Sweeps
 - **A sweep that ends has asked the mirrors for no more bytes than its budget,** counting the reads
   for repairs, and `spent_bytes` is exactly what it asked for. The system's read-ahead and the
   catalog aren't counted.
-- **Every byte that a download sends, and every block that a repair writes, is from a block that
-  passed its checksum,** and a repair writes it at that block's own offset. That the checksums are
-  the right file's, that they're taken correctly at upload, and that a download sends all of its
-  range in order, are only tested.
+- **A block is only called sound if it was read from the copy under check and passed.** A bad one
+  names just the mirrors whose copy of it failed.
+- **A repair only writes a block that passed that file's checksum,** at its own offset, in a copy
+  where that block failed. Each such copy gets it and is synced, or else a failed repair is counted.
+- **A check never moves past a block of its copy unless it passed, was put right or is lost,** or a
+  failed repair is counted. An unfinished check is saved at the place where it stopped, and comes
+  first next time. With a block's worth of budget, it gets further unless it's interrupted. That
+  sweeps come round to every copy, and so make them all whole, is only tested.
+- **Cutting a copy's end never takes a byte of the file.** That a long copy gets cut is only tested.
 - **A block is only called lost after every mirror's copy of it was read and failed,** and a good
-  copy that was read is never passed over. Some of those reads may be an earlier sweep's, so a copy
-  that was put right since then is missed until the next check. That sweeps ask all of the mirrors,
-  save what they find and make every copy whole is only tested.
-- **The ranges that are listed cover exactly the blocks that are recorded as lost.**
+  copy that was read is never passed over.
+- **The blocks that are recorded as lost are those that were lost when last checked,** and the
+  ranges that are worked out from that record cover exactly those. Putting the ranges in a reply,
+  and the counts of faults and repairs, are only tested.
 - **When a sweep picks its next copy, an older one only waits for one in a mirror with a recent
   fault,** and not once it's more than four times as old. Finding each mirror's oldest copy, and its
   recent faults, is only tested.
-- **A file's name is only read for its owner,** given that sign-in is right. Keeping the contents
-  from other members is only tested.
 
-## What's tested, or checked as it runs
+Where these say that a copy failed, the read may be an earlier sweep's, if its budget ran out at
+that block. So a copy that was put right in between is missed, and the block may be listed as lost
+until its next check.
+
+### Privacy
+- **A file's name is only read for its owner, and a download only reads the caller's own file.**
+- **Another member's file makes no difference to what's looked up for you under any id,** to show,
+  download or delete it, or to the refusal. That `GET /files/:id` and `DELETE` reply with just what
+  was looked up is only tested.
+- **Your list has only your own files.** That it has all of them, that its paging gives nothing
+  away, and that an operator learns no name or contents, are only tested. Timing isn't covered.
+
+## What's tested
 
 Tests run the whole server on a simulated disk. They compare runs of small sweeps with a plain
-model, under generated damage. They try resuming, races, a failed mirror, and crashes, power cuts
-and full disks during uploads, deletions and sweeps, and they call every route as the wrong member.
-A script takes a 1 GiB file through the built program.
-
-Every change to the catalog is checked as it's made: only a file's owner adds or removes it, its
-checksums never change, and it's never marked for clearing away while it's stored.
+model, under generated damage, deletions and power cuts. They try resuming, hang-ups, races, a
+mirror that fails or comes back, and crashes, power cuts and full disks during uploads, deletions
+and sweeps. They call every route as the wrong member, and compare what others are sent with and
+without a member's file. A script takes a 1 GiB file through the built program.
 
 A sweep reads through the system's cache, so a block that's still in memory can hide damage on the
 disk until a later sweep.
