@@ -1,6 +1,8 @@
 // Helpers for the tests that run the real server on a simulated network, disk and clock.
+import file_details
+import io
 import server/scenarios {
-  Reply, TestClient, anonymous, as_user, main_host, read_file_bytes, write_file,
+  Reply, TestClient, anonymous, as_user, main_host, read_file_bytes, remove_file, write_file,
 }
 import ./blocks { block_size }
 import ./main
@@ -47,6 +49,20 @@ pub fn damage(folder: Str, id: Str, block: Size) {
   var bytes = copy_in(folder, id) else panic("there's no such copy")
   bytes[block * block_size] ^= 1
   write_file("{folder}/{id}", bytes)
+}
+
+pub type Link = symbolic | hard
+
+// Replaces a mirror's copy with a link to another file in that mirror.
+pub fn link_copy(link: Link, folder: Str, id: Str, target: Str) {
+  remove_file("{folder}/{id}")
+  main_host().run_function(() => {
+    mirror = io.Folder.open_to_edit("./{folder}")
+    match link {
+      :symbolic => file_details.make_symlink_below(mirror, id, target)
+      :hard => file_details.make_hard_link_in(mirror, target, id)
+    }
+  })
 }
 
 pub fn download(client: TestClient, id: Str) -> Reply { client.get("/files/{id}/content") }

@@ -1,7 +1,8 @@
 import server/scenarios { anonymous, kill, remove_file, set_disk_fault, start, wait, write_file }
 import ./samples { sample }
 import ./scenes {
-  copy_in, damage, is_whole_everywhere, operator, plenty, sign_up, sweep_with, upload, with_server,
+  copy_in, damage, is_whole_everywhere, link_copy, operator, plenty, sign_up, sweep_with, upload,
+  with_server,
 }
 
 test "only an operator can sweep, and a budget can't be negative" with scenarios {
@@ -92,5 +93,18 @@ test "a sweep whose caller hangs up blames no sound mirror, and leaves no damage
 
     expect sweep_with(otto, plenty).json_at("resumes_at") == "null"
     expect is_whole_everywhere(id, contents)
+  })
+}
+
+test "a copy that's a link to another file's last good copy doesn't cost that file its bytes"
+    with scenarios {
+  with_server(() => {
+    ann = sign_up("ann")
+    (linked, other) = (upload(ann, "linked"), upload(ann, "other"))
+    link_copy(:symbolic, "a", linked, other)
+    for folder in ["b", "c"] { damage(folder, other, 0) }
+
+    expect sweep_with(operator(), plenty).int_at("files_with_losses") == 0
+    expect is_whole_everywhere(other, "other")
   })
 }
