@@ -1,8 +1,8 @@
 import server/scenarios { anonymous, kill, remove_file, set_disk_fault, start, wait, write_file }
 import ./samples { sample }
 import ./scenes {
-  copy_in, damage, is_whole_everywhere, link_copy, operator, plenty, sign_up, sweep_with, upload,
-  with_server,
+  Link, copy_in, damage, is_whole_everywhere, link_copy, operator, plenty, sign_up, sweep_with,
+  upload, with_server,
 }
 
 test "only an operator can sweep, and a budget can't be negative" with scenarios {
@@ -106,5 +106,36 @@ test "a copy that's a link to another file's last good copy doesn't cost that fi
 
     expect sweep_with(operator(), plenty).int_at("files_with_losses") == 0
     expect is_whole_everywhere(other, "other")
+  })
+}
+
+test "a sweep changes no other file through a link, and counts a failure until the link is gone"
+    with scenarios {
+  // Between them, these need a block written, an end cut, or both.
+  (link, contents) = (each(Link.all), each("", "other", "wrong", "different, and longer"))
+  is_a_copy = each(true, false)
+  with_server(() => {
+    (ann, otto) = (sign_up("ann"), operator())
+    id = upload(ann, contents)
+    target = if is_a_copy { upload(ann, "other bytes") } else { "backup" }
+    write_file("a/{target}", "other bytes")
+    link_copy(link, "a", id, target)
+
+    swept = sweep_with(otto, plenty)
+    expect copy_in("a", target) == "other bytes".bytes
+    expect swept.int_at("repairs.made") == 0 and swept.int_at("repairs.failed") > 0
+
+    remove_file("a/{id}")
+    expect sweep_with(otto, plenty).int_at("repairs.failed") == 0
+    expect is_whole_everywhere(id, contents) and copy_in("a", target) == "other bytes".bytes
+  })
+}
+
+test "a sweep doesn't make the file that a broken link points to" with scenarios {
+  with_server(() => {
+    id = upload(sign_up("ann"), each("", "contents"))
+    link_copy(:symbolic, "a", id, "nowhere")
+    expect sweep_with(operator(), plenty).int_at("repairs.failed") > 0
+    expect copy_in("a", "nowhere") is none
   })
 }
