@@ -7,6 +7,9 @@
 - **Who may become a member?** The spec doesn't say, so anyone who can reach the service may join.
 - **Should an upload succeed while a mirror is down?** Here it doesn't, so that "stored" always
   means "in every mirror". The operator can take a dead mirror off the list.
+- **Should a copy that has a second name be repaired?** Here it isn't, since the other name may be
+  another file's. So a mirror that's been deduplicated, or snapshotted with `cp -al`, gets failed
+  repairs until the operator puts plain copies there.
 
 ## Rules that must always hold
 1. I am never sent a byte of a block that fails its checksum.
@@ -35,6 +38,8 @@
   copies that have failed. So if one is put right in between, the block may be listed as lost until
   the next check of any of the file's copies. It can be downloaded meanwhile.
 - A repair that can't be written is counted as failed, and tried again at that copy's next check.
+- Nothing is written through a link, symbolic or hard. The repair fails until the operator removes
+  the link, or replaces it with a plain copy.
 
 ### Mirrors
 - There have to be at least two, and none may be inside another.

@@ -1,4 +1,5 @@
 // The folders that hold the copies. A copy is a plain file, named by its file's id.
+import file_details
 import io
 import tasks
 import uuid { Uuid }
@@ -19,10 +20,20 @@ pub spec fn Mirror.is_copy(self, opened: io.File, file: Uuid) -> Bool {
 // Creates the copy if it's missing, and the mirror's folder too, as after a disk was replaced.
 fn Mirror.open_to_write(self, file: Uuid) -> io.File {
   claim if succeeds { @is_copy(result, file) }
-  claim never uses files except [io.make_folders, io.open_to_write]
+  claim never uses files except [io.make_folders, file_details.metadata, io.open_to_write]
 
   io.make_folders(@folder)
-  io.open_to_write(@path_of(file))
+  path = @path_of(file)
+
+  // A write through a link would change another file, which may be the last good copy of its own.
+  if file_details.metadata(path, follow: false) is some(found) {
+    if found.kind is :link { fail io.error(path, :link) }
+    if found.kind is :file and found.links > 1 {
+      fail io.Error { path: "{path.display()} (it has a second name)", reason: :denied }
+    }
+  }
+
+  io.open_to_write(path)
 }
 
 // Whether the two would share copies, so that they'd only be one mirror.

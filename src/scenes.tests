@@ -65,6 +65,11 @@ pub fn link_copy(link: Link, folder: Str, id: Str, target: Str) {
   })
 }
 
+// `remove_file` would leave a symbolic link where it is.
+pub fn remove_link(folder: Str, id: Str) {
+  main_host().run_function(() => io.remove("./{folder}/{id}"))
+}
+
 pub fn download(client: TestClient, id: Str) -> Reply { client.get("/files/{id}/content") }
 
 // Counts the files in all of the mirrors.

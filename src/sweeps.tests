@@ -1,8 +1,8 @@
 import server/scenarios { anonymous, kill, remove_file, set_disk_fault, start, wait, write_file }
 import ./samples { sample }
 import ./scenes {
-  Link, copy_in, damage, is_whole_everywhere, link_copy, operator, plenty, sign_up, sweep_with,
-  upload, with_server,
+  Link, copy_in, damage, is_whole_everywhere, link_copy, operator, plenty, remove_link, sign_up,
+  sweep_with, upload, with_server,
 }
 
 test "only an operator can sweep, and a budget can't be negative" with scenarios {
@@ -125,7 +125,7 @@ test "a sweep changes no other file through a link, and counts a failure until t
     expect copy_in("a", target) == "other bytes".bytes
     expect swept.int_at("repairs.made") == 0 and swept.int_at("repairs.failed") > 0
 
-    remove_file("a/{id}")
+    remove_link("a", id)
     expect sweep_with(otto, plenty).int_at("repairs.failed") == 0
     expect is_whole_everywhere(id, contents) and copy_in("a", target) == "other bytes".bytes
   })
