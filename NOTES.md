@@ -43,6 +43,8 @@
 
 ### Mirrors
 - There have to be at least two, and none may be inside another.
+- If two turn out to be one folder after startup, uploads fail. A copy that's the very same file as
+  another mirror's counts as a failed repair at each check.
 - A mirror is known by its path as it's written. A new one is filled by sweeps, ahead of other work,
   and each block that it lacks counts as a fault.
 - A mirror that's taken off the list is left as it is, including files that are deleted later.

@@ -41,6 +41,26 @@ pub fn Mirror.overlaps(self, other: Mirror) -> Bool {
   io.is_within(@folder, other.folder) or io.is_within(other.folder, @folder)
 }
 
+// Fails if the copy is the very file that another of the mirrors has. `overlaps` can't rule that
+// out, since a link or a mount can change after startup.
+pub fn Mirror.require_own_copy(self, mirrors: [Mirror], file: Uuid) {
+  claim never uses files except [io.is_same_file]
+
+  path = @path_of(file)
+  for other in mirrors {
+    if other.name == @name { continue }
+
+    // A copy that can't be looked at is left to its own check, and is no fault of this mirror.
+    is_shared = io.is_same_file(path, other.path_of(file)) catch _ { false }
+    if is_shared {
+      fail io.Error {
+        path: "{path.display()} (it's also the copy in {other.name})",
+        reason: :denied,
+      }
+    }
+  }
+}
+
 // Writes a new file to every mirror, taking its bytes from `source` until that returns none. If
 // this succeeds, every copy is on disk. If it fails, parts of copies may be left.
 pub fn write_copies<E>(mirrors: [Mirror], file: Uuid, source: fn() -> List<u8>? fails E) -> Manifest
@@ -60,7 +80,12 @@ pub fn write_copies<E>(mirrors: [Mirror], file: Uuid, source: fn() -> List<u8>? 
     any mirror in mirrors { mirror.is_copy(opened, file) }
   }
 
-  claim never uses files except [Mirror.open_to_write, io.File.write_at_yielding, io.File.sync]
+  claim never uses files except [
+    Mirror.open_to_write,
+    Mirror.require_own_copy,
+    io.File.write_at_yielding,
+    io.File.sync,
+  ]
 
   // Then each copy is synced.
   claim before io.File.write_at_yielding { io.File.sync never called }
@@ -72,6 +97,8 @@ pub fn write_copies<E>(mirrors: [Mirror], file: Uuid, source: fn() -> List<u8>? 
 
   copies = mirrors.map(mirror => mirror.open_to_write(file))
   prove every at, mirror in mirrors { mirror.is_copy(copies[at], file) }
+  for mirror in mirrors { mirror.require_own_copy(mirrors, file) }
+
   var builder = ManifestBuilder.new()
   while next_chunk(source) is some(chunk) {
     invariant builder.contents == received()

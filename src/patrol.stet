@@ -6,7 +6,7 @@ import ./schedule { Candidate }
 import ./survey { Position }
 
 pub data Health {
-  faults: Int = 0,  // bad blocks, and copies of the wrong length
+  faults: Int = 0,  // bad blocks, and copies that are of the wrong length or shared
   last_fault_at: Moment? = none,
   repairs: Repairs = Repairs {},
 }

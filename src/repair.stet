@@ -6,7 +6,7 @@ import ./blocks { GoodBlock, Manifest, passes }
 import ./mirrors { Mirror, was_restored }
 import ./survey { Finding }
 
-// A repair is of one block in one copy, or of a copy's end.
+// A repair is of one block in one copy, or of a copy as a whole, such as its end.
 pub data Repairs is Json { made: Int = 0, failed: Int = 0 }
 
 pub fn Repairs.total(self) -> Int { @made + @failed }
@@ -77,4 +77,15 @@ pub fn mend_end(mirror: Mirror, file: Uuid, size: Size) -> Repairs {
   }
 
   Repairs { made: 1 }
+}
+
+// A copy that two mirrors share passes every checksum, but one fault would spoil it for both. Only
+// the operator can part them, so it counts as a failed repair.
+pub fn check_unshared(mirror: Mirror, mirrors: [Mirror], file: Uuid) -> Repairs {
+  mirror.require_own_copy(mirrors, file) catch e {
+    Log.line("can't repair a copy: {e}")
+    return Repairs { failed: 1 }
+  }
+
+  Repairs {}
 }

@@ -87,6 +87,7 @@ pub fn scrub(mirrors: [Mirror], check: Check, manifest: Manifest, edit budget: S
 
   if found.stop is :end_of_copy {
     repairs[0].add(repair.mend_end(order[0], check.file, manifest.size))
+    repairs[0].add(repair.check_unshared(order[0], order, check.file))
   }
 
   Scrubbed { order, found, repairs }

@@ -50,6 +50,7 @@ fn run(operator: Staff<Text>, new: NewSweep) -> Summary {
     Mirror.patch,
     Mirror.has_wrong_end,
     Mirror.set_end,
+    Mirror.require_own_copy,
     saved_state.Database.change,
   ]
 
