@@ -256,6 +256,22 @@ test "a mirror that's swapped for a new one is filled by the next sweep" with sc
   })
 }
 
+test "a new mirror is filled first, even while another has a recent fault" with scenarios {
+  with_server(() => {
+    (ann, otto) = (sign_up("ann"), operator())
+    ids = List.filled_by(4, _ => upload(ann, "x"))
+    damage("a", ids[0], 0)
+    expect download(ann, ids[0]).body == "x"
+    wait(1s)
+
+    // Filling it takes three reads for the damaged file, and two for each of the others.
+    kill()
+    start(["--mirror=a", "--mirror=b", "--mirror=d"])
+    _ = sweep_with(otto, 3 + 3 * 2)
+    for id in ids { expect copy_in("d", id) == "x".bytes }
+  })
+}
+
 fn set_denied(paths: List<Text>) { main_host().edit_disk(disk => disk.denied = paths) }
 
 test "a failed mirror stops uploads, but not downloads or the others' repairs" with scenarios {
