@@ -89,7 +89,7 @@ fn Patrol.next_copy(self, due_by: Size, now: Moment) -> Candidate? {
     (file, last) = try @first_in(mirror)
     if last.turn > due_by { return none }
     is_suspect = schedule.is_suspect(health.last_fault_at, now)
-    Candidate { mirror, file, age: @turn + 1 - last.turn, is_suspect }
+    Candidate { mirror, file, age: @turn + 1 - last.turn, is_suspect, is_new: last.at is none }
   })
 
   schedule.choose(candidates)

@@ -7,8 +7,9 @@ import uuid { Uuid }
 const suspect_for = 7 * 24h
 const suspect_weight = 4
 
-// A mirror's longest-unchecked copy.
-pub data Candidate { mirror: Text, file: Uuid, age: Size, is_suspect: Bool }
+// A mirror's longest-unchecked copy. It `is_new` if the mirror was added after the file, and no
+// check has been there to fill it in.
+pub data Candidate { mirror: Text, file: Uuid, age: Size, is_suspect: Bool, is_new: Bool = false }
 
 pub fn is_suspect(last_fault_at: Moment?, now: Moment) -> Bool {
   last_fault_at is some(fault_at) and now - fault_at < suspect_for
@@ -23,6 +24,9 @@ pub fn choose(candidates: [Candidate]) -> Candidate? {
   claim if result is some(chosen) {
     candidates.has(chosen) and every other in candidates { other.urgency() <= chosen.urgency() }
   }
+
+  // A new mirror is never left unfilled for the sake of another check.
+  claim if result is some(chosen) and candidates.any(other => other.is_new) { chosen.is_new }
 
   // An older copy only waits for one in a suspect mirror, and not once it's four times as old.
   claim if result is some(chosen) {
