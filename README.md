@@ -84,9 +84,10 @@ copies, which gives each file a path of its own in each mirror.
 - **The blocks that are recorded as lost are those that were lost when last checked,** and the
   ranges that are worked out from that record cover exactly those. Putting the ranges in a reply,
   and the counts of faults and repairs, are only tested.
-- **When a sweep picks its next copy, an older one only waits for one in a mirror with a recent
-  fault,** and not once it's more than four times as old. Finding each mirror's oldest copy, and its
-  recent faults, is only tested.
+- **When a sweep picks its next copy, one that a new mirror has yet to get comes first.** Otherwise
+  an older one only waits for one in a mirror with a recent fault, and not once it's more than four
+  times as old. Finding each mirror's oldest copy, and whether it's new or has a recent fault, is
+  only tested.
 
 Where these say that a copy failed, the read may be an earlier sweep's, if its budget ran out at
 that block. So a copy that was put right in between is missed, and the block may be listed as lost
