@@ -54,6 +54,8 @@ pub fn Patrol.add_file(edit self, file: Uuid, now: Moment) {
 }
 
 pub fn Patrol.remove_file(edit self, file: Uuid) {
+  claim if (old @under_way)?.file != file { @under_way == old @under_way }
+
   _ = @copies.remove_range(:under(file))
   if @under_way?.file == file { @under_way = none }
 }

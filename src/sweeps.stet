@@ -11,7 +11,7 @@ import server/verbs { Verbs }
 import ./blocks { block_size }
 import ./janitor
 import ./mirrors { Copies, Mirror }
-import ./patrol { Check }
+import ./patrol { Check, Patrol }
 import ./repair { Repairs }
 import ./scrub
 import ./search { bytes_read }
@@ -59,6 +59,11 @@ fn run(operator: Staff<Text>, new: NewSweep) -> Summary {
 }
 
 fn sweep(operator: Staff<Text>, budget: Size) -> Summary {
+  // It checks what the catalog says is next, and from the place that's saved there.
+  claim before scrub_stretch(_, check, _, _) {
+    last Patrol.next_check returned some(next) and next == check
+  }
+
   var summary = Summary {}, left = budget
   due_by = database.state().patrol.turn
   while summary.resumes_at is none {
