@@ -10,6 +10,16 @@
 - **Should a copy that has a second name be repaired?** Here it isn't, since the other name may be
   another file's. So a mirror that's been deduplicated, or snapshotted with `cp -al`, gets failed
   repairs until the operator puts plain copies there.
+- **Should a mirror carry a marker file, so that an unmounted disk is noticed?** Here it looks like
+  an empty one. Uploads and repairs then land on the disk underneath, and a file that's deleted
+  meanwhile stays on the real disk for good. With a marker, the operator would have to vouch for
+  each replacement disk.
+- **Should a mirror that comes back lose the files that were deleted while it was off the list?**
+  Here it keeps them for good, since the catalog has forgotten their ids.
+- **How long may a read take before it's a fault?** Here there's no limit. A mirror that hangs holds
+  up downloads and sweeps, with no fault counted, until the operator takes it off the list.
+- **Should restoring the catalog ever remove a copy?** Here a backup that was taken during an upload
+  makes that upload look abandoned, so its copies are removed. Later files stay, but aren't listed.
 
 ## Rules that must always hold
 1. I am never sent a byte of a block that fails its checksum.
@@ -45,8 +55,8 @@
 - There have to be at least two, and none may be inside another.
 - If two turn out to be one folder after startup, uploads fail. A copy that's the very same file as
   another mirror's counts as a failed repair at each check.
-- A mirror is known by its path as it's written. A new one is filled by sweeps, ahead of other work,
-  and each block that it lacks counts as a fault.
+- A mirror is known by its path as it's written. A new one is filled by sweeps, ahead of all but
+  the check that's under way, and each block that it lacks counts as a fault.
 - A mirror that's taken off the list is left as it is, including files that are deleted later.
 - The service never removes a file that it didn't put in a mirror.
 

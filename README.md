@@ -48,8 +48,9 @@ as `?from=`, and up to 200 as `?limit=`. NOTES.md has the finer rules.
 ## What's proved
 
 The proofs take the libraries' word for the store, files, sign-in and HTTP. They're about the calls
-that the program makes, so what a disk keeps after a crash is only tested. So is the naming of
-copies, which gives each file a path of its own in each mirror.
+that the program makes, so what a disk keeps after a crash is only tested. They know a copy by
+its path. That each file has a path of its own in each mirror, that nothing is written through a
+link, and that a copy which two mirrors share is noticed, are only tested.
 
 ### Uploads and deletion
 - **A file is only listed once all of its body has been written to every mirror and synced,** and
@@ -89,9 +90,10 @@ copies, which gives each file a path of its own in each mirror.
   times as old. Finding each mirror's oldest copy, and whether it's new or has a recent fault, is
   only tested.
 
-Where these say that a copy failed, the read may be an earlier sweep's, if its budget ran out at
-that block. So a copy that was put right in between is missed, and the block may be listed as lost
-until its next check.
+Where these say that a copy failed, it may just have been out of reach, as on a disk that isn't
+mounted. And the read may be an earlier sweep's, if its budget ran out at that block, so a copy that
+was put right in between is missed. Either way, the block may be listed as lost until its next
+check.
 
 ### Privacy
 - **A file's name is only read for its owner, and a download only reads the caller's own file.**
@@ -105,9 +107,10 @@ until its next check.
 
 Tests run the whole server on a simulated disk. They compare runs of small sweeps with a plain
 model, under generated damage, deletions and power cuts. They try resuming, hang-ups, races, a
-mirror that fails or comes back, and crashes, power cuts and full disks during uploads, deletions
-and sweeps. They call every route as the wrong member, and compare what others are sent with and
-without a member's file. A script takes a 1 GiB file through the built program.
+mirror that fails or comes back, links between copies and between mirrors, and crashes, power cuts
+and full disks during uploads, deletions and sweeps. They call every route as the wrong member, and
+compare what others are sent with and without a member's file. A script takes a 1 GiB file through
+the built program.
 
 A sweep reads through the system's cache, so a block that's still in memory can hide damage on the
 disk until a later sweep.
