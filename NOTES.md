@@ -48,8 +48,8 @@
   copies that have failed. So if one is put right in between, the block may be listed as lost until
   the next check of any of the file's copies. It can be downloaded meanwhile.
 - A repair that can't be written is counted as failed, and tried again at that copy's next check.
-- Nothing is written through a link, symbolic or hard. The repair fails until the operator removes
-  the link, or replaces it with a plain copy.
+- Nothing is written to a copy that's a link, symbolic or hard. Its repair fails until the operator
+  removes the link, or replaces it with a plain copy. A mirror's own directory may be a link.
 
 ### Mirrors
 - There have to be at least two, and none may be inside another.

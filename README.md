@@ -49,8 +49,8 @@ as `?from=`, and up to 200 as `?limit=`. NOTES.md has the finer rules.
 
 The proofs take the libraries' word for the store, files, sign-in and HTTP. They're about the calls
 that the program makes, so what a disk keeps after a crash is only tested. They know a copy by
-its path. That each file has a path of its own in each mirror, that nothing is written through a
-link, and that a copy which two mirrors share is noticed, are only tested.
+its path. That each file has a path of its own in each mirror, that a copy which is a link is
+never written, and that one which two mirrors share is noticed, are only tested.
 
 ### Uploads and deletion
 - **A file is only listed once all of its body has been written to every mirror and synced,** and
