@@ -1,7 +1,9 @@
 import file_details
 import server/scenarios { kill, main_host, start }
+import ./samples { sample }
 import ./scenes {
-  download, folders, operator, plenty, send_file, sign_up, sweep_with, upload, with_server,
+  download, files_in, folders, is_refused_as_away, mount, operator, plenty, restart_with, send_file,
+  sign_up, sweep_with, unmount, upload, with_server, with_two_mirrors,
 }
 
 test "an upload is refused if two mirrors turn out to be one folder" with scenarios {
@@ -60,5 +62,32 @@ test "no upload or sweep passes off one copy as two" with scenarios {
 
     expect send_file(ann, "more").status() == if sharing is :same_folder { 500 } else { 201 }
     expect download(ann, id).body == "contents"
+  })
+}
+
+test "an unmounted mirror is away until it's mounted again" with scenarios {
+  with_two_mirrors(() => {
+    (ann, otto, contents) = (sign_up("ann"), operator(), sample(4 * block_size))
+    id = upload(ann, contents)
+    unmount("a")
+    expect is_refused_as_away(send_file(ann, "more"))
+    expect ann.get("/files").int_at("files.size") == 1 and download(ann, id).bytes() == contents
+
+    swept = sweep_with(otto, 1_000_000)
+    expect swept.int_at("spent_bytes") == 262_144 and swept.int_at("copies_finished") == 1
+    expect swept.json_at("repairs") == `{"made":0,"failed":0}`
+    expect swept.json_at("resumes_at") == "null" and swept.json_at("mirrors_away") == `["a"]`
+    for _ in 0..2 {
+      report = otto.get("/report")
+      expect [0, 1].map(at => report.json_at("mirrors.{at}.is_away")) == ["true", "false"]
+      restart_with(["a", "b"])
+    }
+
+    expect files_in("a").is_empty()
+    mount("a")
+    again = sweep_with(otto, 1_000_000)
+    expect again.int_at("spent_bytes") == 524_288 and again.int_at("copies_finished") == 2
+    expect again.json_at("repairs") == `{"made":0,"failed":0}`
+    expect again.json_at("mirrors_away") == "[]" and send_file(ann, "more").status() == 201
   })
 }

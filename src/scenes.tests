@@ -2,7 +2,8 @@
 import file_details
 import io
 import server/scenarios {
-  Reply, TestClient, anonymous, as_user, main_host, read_file_bytes, remove_file, write_file,
+  Reply, TestClient, anonymous, as_user, kill, main_host, read_file_bytes, remove_file, start,
+  write_file,
 }
 import ./blocks { block_size }
 import ./main
@@ -12,10 +13,21 @@ pub const folders: List<Text> = ["a", "b", "c"]
 pub fn with_server(scene: fn()) { with_settings([], scene) }
 
 pub fn with_settings(more: [Str], scene: fn()) {
-  var all: List<Str> = ["--mirror=a", "--mirror=b", "--mirror=c"]
-  all.extend(["OPERATOR_NAME=otto", "OPERATOR_PASSWORD=otto password"])
+  run_server(["--mirror=a", "--mirror=b", "--mirror=c"], more, scene)
+}
+
+pub fn with_two_mirrors(scene: fn()) { run_server(["--mirror=a", "--mirror=b"], [], scene) }
+
+fn run_server(mirrors: [Str], more: [Str], scene: fn()) {
+  var all: List<Str> = ["OPERATOR_NAME=otto", "OPERATOR_PASSWORD=otto password"]
+  all.extend(mirrors)
   all.extend(more)
   scenarios.run(main.main, settings: all, scene)
+}
+
+pub fn restart_with(mirrors: [Str]) {
+  kill()
+  start(mirrors.map(name => "--mirror={name}"))
 }
 
 pub fn sign_up(name: Str) -> TestClient {
@@ -68,6 +80,38 @@ pub fn link_copy(link: Link, folder: Str, id: Str, target: Str) {
 // `remove_file` would leave a symbolic link where it is.
 pub fn remove_link(folder: Str, id: Str) {
   main_host().run_function(() => io.remove("./{folder}/{id}"))
+}
+
+// Moves a mirror's folder aside, and leaves an empty one.
+pub fn unmount(folder: Str) {
+  main_host().run_function(() => {
+    io.rename("./{folder}", "./aside-{folder}")
+    io.make_folders("./{folder}")
+  })
+}
+
+// This fails if anything was put in the empty folder.
+pub fn mount(folder: Str) {
+  main_host().run_function(() => {
+    io.remove("./{folder}")
+    io.rename("./aside-{folder}", "./{folder}")
+  })
+}
+
+// The contents of every file in that folder, by name.
+pub fn files_in(folder: Str) -> Map<Text, List<u8>> {
+  main_host().edit_disk(disk => {
+    var found = Map<Text, List<u8>>()
+    for path, bytes in disk.files {
+      if path.strip_prefix("{folder}/") is some(name) { found[name] = bytes }
+    }
+
+    found
+  })
+}
+
+pub fn is_refused_as_away(reply: Reply) -> Bool {
+  reply.status() == 503 and reply.text_at("error") == "mirror_away"
 }
 
 pub fn download(client: TestClient, id: Str) -> Reply { client.get("/files/{id}/content") }
