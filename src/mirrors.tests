@@ -1,9 +1,9 @@
 import file_details
-import server/scenarios { kill, main_host, start }
+import server/scenarios { kill, main_host, remove_file, start, wait, write_file }
 import ./samples { sample }
 import ./scenes {
-  download, files_in, folders, is_refused_as_away, mount, operator, plenty, restart_with, send_file,
-  sign_up, sweep_with, unmount, upload, with_server, with_two_mirrors,
+  damage, download, files_in, folders, is_refused_as_away, marker, mount, operator, plenty,
+  restart_with, send_file, sign_up, sweep_with, unmount, upload, with_server, with_two_mirrors,
 }
 
 test "an upload is refused if two mirrors turn out to be one folder" with scenarios {
@@ -89,5 +89,59 @@ test "an unmounted mirror is away until it's mounted again" with scenarios {
     expect again.int_at("spent_bytes") == 524_288 and again.int_at("copies_finished") == 2
     expect again.json_at("repairs") == `{"made":0,"failed":0}`
     expect again.json_at("mirrors_away") == "[]" and send_file(ann, "more").status() == 201
+  })
+}
+
+type Departure = unmounted | folder_removed | marker_removed
+
+fn depart(departure: Departure, folder: Str) {
+  match departure {
+    :unmounted => unmount(folder)
+    :folder_removed => main_host().run_function(() => io.remove_tree("./{folder}"))
+    :marker_removed => remove_file("{folder}/{marker}")
+  }
+}
+
+type Budget = Int where 0 <= it <= 100
+type Act = upload | delete | sweep(Budget) | spoil_the_others | restart | relist | pause
+type Acts = List<Act> where it.size <= 8
+type Position = Int where 0 <= it < 3
+
+test "whatever is done while a mirror is away, nothing changes there and no upload is taken" (
+  departure: Departure,
+  at: Position,
+  acts: Acts,
+) with scenarios {
+  set_time_limit(2m)
+  with_server(() => {
+    (ann, otto, away) = (sign_up("ann"), operator(), folders[at])
+    others = folders.filter(folder => folder != away)
+
+    // The mirror needs a block written, an end cut and an empty copy made.
+    ids = ["spoiled", "long", "", "doomed"].map(contents => upload(ann, contents))
+    damage(away, ids[0], 0)
+    write_file("{away}/{ids[1]}", "longer")
+    remove_file("{away}/{ids[2]}")
+    depart(departure, away)
+    left = files_in(away)
+
+    for act in acts {
+      match act {
+        :upload => expect is_refused_as_away(send_file(ann, "new"))
+        :delete => _ = ann.delete("/files/{ids[3]}")
+        :sweep(budget) => expect sweep_with(otto, budget).int_at("repairs.failed") == 0
+        :spoil_the_others => for folder in others { write_file("{folder}/{ids[1]}", "rot!") }
+        :restart => restart_with(["a", "b", "c"])
+        :relist => {
+          restart_with([others[0], others[1]])
+          restart_with(["a", "b", "c"])
+        }
+        :pause => wait(2m)
+      }
+
+      expect files_in(away) == left
+      expect main_host().edit_disk(disk => disk.is_folder(away))
+        == (departure is not :folder_removed)
+    }
   })
 }

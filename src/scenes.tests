@@ -98,6 +98,8 @@ pub fn mount(folder: Str) {
   })
 }
 
+pub const marker = ".mirror"
+
 // The contents of every file in that folder, by name.
 pub fn files_in(folder: Str) -> Map<Text, List<u8>> {
   main_host().edit_disk(disk => {
