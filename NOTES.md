@@ -1,19 +1,6 @@
 # Notes
 
 ## Open questions
-- **Should the catalog be mirrored too?** The spec mirrors files. Names, owners and checksums are
-  kept once, in DATA, which therefore needs a backup of its own. Each copy is a plain file, so its
-  bytes outlast the catalog, but nothing can then vouch for them.
-- **Who may become a member?** The spec doesn't say, so anyone who can reach the service may join.
-- **Should an upload succeed while a mirror is down?** Here it doesn't, so that "stored" always
-  means "in every mirror". The operator can take a dead mirror off the list.
-- **Should a copy that has a second name be repaired?** Here it isn't, since the other name may be
-  another file's. So a mirror that's been deduplicated, or snapshotted with `cp -al`, gets failed
-  repairs until the operator puts plain copies there.
-- **Should a mirror carry a marker file, so that an unmounted disk is noticed?** Here it looks like
-  an empty one. Uploads and repairs then land on the disk underneath, and a file that's deleted
-  meanwhile stays on the real disk for good. With a marker, the operator would have to vouch for
-  each replacement disk.
 - **Should a mirror that comes back lose the files that were deleted while it was off the list?**
   Here it keeps them for good, since the catalog has forgotten their ids.
 - **How long may a read take before it's a fault?** Here there's no limit. A mirror that hangs holds
@@ -24,11 +11,13 @@
 ## Rules that must always hold
 1. I am never sent a byte of a block that fails its checksum.
 2. A repair never writes a block that fails its checksum.
-3. If each block of my file survives in some copy, sweeps make every copy whole again.
+3. If each block of my file survives in some copy, sweeps make every copy whole again, once its
+   mirror isn't away.
 4. A sweep never reads more than its budget, and the next one goes on where it stopped.
 5. The report lists exactly the bytes that sweeps found in no copy.
 6. Once my upload is acknowledged, it is on disk in every mirror until I delete it.
 7. No other member can see, read or delete my files.
+8. Nothing is written to a mirror that's found away, and no upload is acknowledged without it.
 
 ## Other rules
 ### Sweeps
@@ -40,8 +29,10 @@
 - A sweep begins each copy at most once, and leaves out files that are uploaded while it runs.
 - Only one sweep runs at a time, and another gets 409. If its caller hangs up or the server stops,
   the next one goes on from at most 64 blocks earlier.
-- A missing, short or unreadable block is a bad one. A missing copy or mirror directory is made
-  again, even if the cause is a disk that isn't mounted. A copy that's too long is cut.
+- A missing, short or unreadable block is a bad one. A missing copy is made again, and one that's
+  too long is cut.
+- Once a sweep has found a mirror away, it leaves it out until it ends. That mirror's copies keep
+  their age, a check under way there is given up, and no repair there is made or counted.
 - A lost block is left as it is in every copy, and looked for again at each check. It counts as one
   fault for each mirror, when it's first lost.
 - If a budget ends partway through the search for a block, the next sweep doesn't read again the
@@ -57,6 +48,10 @@
   another mirror's counts as a failed repair at each check.
 - A mirror is known by its path as it's written. A new one is filled by sweeps, ahead of all but
   the check that's under way, and each block that it lacks counts as a fault.
+- Downloads and repairs ask an away mirror last, for a block that the others lack.
+- A marker that can't be looked at, as in a folder that's denied, doesn't make its mirror away.
+  Nothing is written there, uploads get 500, and sweeps count faults and failed repairs.
+- A mirror that can't be marked when it's first listed isn't tried again at the next start.
 - A mirror that's taken off the list is left as it is, including files that are deleted later.
 - The service never removes a file that it didn't put in a mirror.
 

@@ -41,9 +41,20 @@ In another shell, store a file, spoil one copy, and sweep:
 | Operator | `POST /sweeps` | Runs a sweep of `budget_bytes`, and replies when it ends |
 | Operator | `GET /report` | Shows each mirror's faults and repairs, and each file's lost ranges |
 
-A sweep's reply has `resumes_at`, which is null if it checked every copy. A range runs from `start`
-up to but not including `end`. `GET /files` and `GET /report` come in pages: pass a reply's `next`
-as `?from=`, and up to 200 as `?limit=`. NOTES.md has the finer rules.
+A sweep's reply has `resumes_at`, which is null if it checked every copy, apart from those in its
+`mirrors_away`. A range runs from `start` up to but not including `end`. `GET /files` and
+`GET /report` come in pages: pass a reply's `next` as `?from=`, and up to 200 as `?limit=`. NOTES.md
+has the finer rules.
+
+### Disks that go away
+
+A mirror gets a marker file, `.mirror`, when it's first listed. The mirrors of an existing store get
+theirs at the first start after the upgrade that lists them. **The disks must be mounted at those
+times,** or the empty folder underneath is marked instead.
+
+From then on, a listed mirror without its marker is *away*, and the report says `is_away`. Nothing
+is made, written or removed there, sweeps leave it out, and uploads get 503 `mirror_away`. It's back
+as soon as its marker is. All markers are alike, so they don't tell one disk from another.
 
 ## What's proved
 

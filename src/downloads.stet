@@ -6,7 +6,7 @@ import server/verbs { Verbs }
 import ./access { Viewer }
 import ./alarms { Alarms }
 import ./blocks { block_size, GoodBlock, Manifest, passes }
-import ./mirrors { Copies, Mirror }
+import ./mirrors { away_among, Copies, Mirror }
 import ./search
 import ./setup
 import ./state { database, State }
@@ -21,7 +21,7 @@ fn send(caller: SignedIn<Text>, edit out: http.Stream, request: Request, id: Uui
   claim never uses http.BodyWriter.add except [send_range]
 
   // It sends the range that was asked for, checked against that file's own checksums.
-  claim before send_range(_, file, manifest, first, upto) {
+  claim before send_range(_, file, manifest, first, upto, _) {
     file == id
       and (any State.manifest_of(_, looked_up) returned some(saved) {
         looked_up == id and saved == manifest
@@ -51,7 +51,8 @@ fn send(caller: SignedIn<Text>, edit out: http.Stream, request: Request, id: Uui
     :not_modified | :precondition_failed => return out.send(wanted.empty_response(version))
   }
 
-  refuse_if_lost(id, manifest, first, upto)
+  away = away_among(setup.current().mirrors)
+  refuse_if_lost(id, manifest, first, upto, away)
   head = http.download(name, []).header("etag", version.etag()).header("accept-ranges", "bytes")
   out.send_with(head, to => {
     claim if succeeds { send_range.calls.size == 1 and send_range returned _ }
@@ -62,7 +63,7 @@ fn send(caller: SignedIn<Text>, edit out: http.Stream, request: Request, id: Uui
       to.set_range(first, upto, manifest.size)
     }
 
-    send_range(edit to, id, manifest, first, upto)
+    send_range(edit to, id, manifest, first, upto, away)
   })
 }
 
@@ -72,7 +73,14 @@ pub fn name_and_manifest(state: State, viewer: Viewer, id: Uuid) -> (Text, Manif
 }
 
 // If this fails once the reply has begun, the client gets fewer bytes than it was promised.
-fn send_range(edit to: http.BodyWriter, id: Uuid, manifest: Manifest, first: Size, upto: Size) {
+fn send_range(
+  edit to: http.BodyWriter,
+  id: Uuid,
+  manifest: Manifest,
+  first: Size,
+  upto: Size,
+  away: [Text],
+) {
   require first <= upto <= manifest.size
   claim before http.BodyWriter.add(_, bytes) {
     last read_block returned block
@@ -94,7 +102,7 @@ fn send_range(edit to: http.BodyWriter, id: Uuid, manifest: Manifest, first: Siz
   for index in first / block_size..upto.ceil_div(block_size) {
     invariant http.BodyWriter.add.calls.size == index - first / block_size
 
-    block = read_block(id, manifest, index)
+    block = read_block(id, manifest, index, away)
     to.add(part_within(block, first, upto))
   }
 }
@@ -114,10 +122,10 @@ fn part_within(block: GoodBlock, first: Size, upto: Size) -> [u8] {
   rest.first_items(max(upto - max(first, block.offset()), 0))
 }
 
-fn read_block(id: Uuid, manifest: Manifest, index: Size) -> GoodBlock {
+fn read_block(id: Uuid, manifest: Manifest, index: Size, away: [Text]) -> GoodBlock {
   require index < manifest.block_count()
 
-  order = soundest_first()
+  order = soundest_first(away)
   var failed = List<Text>(), budget: Size = order.size * block_size
   outcome = search.find_block(order, id, manifest, index, edit failed, edit budget)
 
@@ -134,20 +142,21 @@ fn read_block(id: Uuid, manifest: Manifest, index: Size) -> GoodBlock {
   }
 }
 
-// A failing disk can take long over each read, so it's asked last.
-fn soundest_first() -> List<Mirror> {
+// A failing disk can take long over each read, so only those that are away are asked later.
+fn soundest_first(away: [Text]) -> List<Mirror> {
   state = database.state()
   setup.current().mirrors.sorted_by(mirror => {
-    state.patrol.mirrors.get(mirror.name)?.last_fault_at else Moment.epoch()
+    last_fault_at = state.patrol.mirrors.get(mirror.name)?.last_fault_at else Moment.epoch()
+    (away.has(mirror.name), last_fault_at)
   })
 }
 
 // Fails with a status, where the reply would otherwise break off partway, if a sweep has found part
 // of the range lost. It looks again first, since the operator may have put a copy back.
-fn refuse_if_lost(id: Uuid, manifest: Manifest, first: Size, upto: Size) {
+fn refuse_if_lost(id: Uuid, manifest: Manifest, first: Size, upto: Size, away: [Text]) {
   losses = database.state().losses.get(id) else return
   for index in first / block_size..upto.ceil_div(block_size) {
-    if losses.is_lost[index] { _ = read_block(id, manifest, index) }
+    if losses.is_lost[index] { _ = read_block(id, manifest, index, away) }
   }
 }
 

@@ -1,11 +1,15 @@
 // Brings the catalog's list of mirrors into line with the operator's, before any request is served.
 import server/rules
+import ./mirrors { Mirror }
 import ./state { database }
 
 const files_per_change = 5_000
 
 // A mirror is added last, so if this is cut short, the next start does it all again.
-pub fn enroll(names: [Text]) {
+pub fn enroll(mirrors: [Mirror]) {
+  for mirror in mirrors { mark_once(mirror) }
+
+  names = mirrors.map(mirror => mirror.name)
   known = database.state().patrol.mirrors.all().keys()
   for name in known.filter(name => not names.has(name)) {
     database.change(rules.no_caller(), (state, _) => state.patrol.remove_mirror(name))
@@ -19,4 +23,15 @@ pub fn enroll(names: [Text]) {
 
     database.change(rules.no_caller(), (state, _) => state.patrol.add_mirror(name))
   }
+}
+
+// A mirror that can't be marked is away until it's adopted. If a later start tried again, it could
+// mark the empty folder that the failed disk had left.
+fn mark_once(mirror: Mirror) {
+  if database.state().first_listed.has(mirror.name) { return }
+  mirror.mark() catch e {
+    Log.line("can't mark a new mirror, so it has to be adopted: {e}")
+  }
+
+  database.change(rules.no_caller(), (state, tx) => state.first_listed.put(mirror.name, tx.now))
 }

@@ -5,7 +5,7 @@ import tasks
 import uuid { Uuid }
 import server/rules
 import server/slots
-import ./mirrors { Mirror }
+import ./mirrors { Away, Mirror }
 import ./setup
 import ./state { database }
 
@@ -51,7 +51,12 @@ fn clear(id: Uuid) {
 
   var failure: io.Error? = none
   for mirror in setup.current().mirrors {
-    mirror.remove(id) catch e { failure = e }
+    mirror.remove(id) catch e {
+      failure = match e {
+        io.Error(cause) => cause
+        Away(_) => io.Error { path: "the marker of {mirror.name}", reason: :missing }
+      }
+    }
   }
 
   if failure is some(e) { fail e }

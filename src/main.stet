@@ -35,6 +35,9 @@ claim never uses Mirror.set_end except [scrub.scrub]
 claim never uses Mirror.remove except [janitor.clear]
 claim never uses scrub.scrub except [sweeps.scrub_stretch]
 
+// Nothing else vouches for a folder.
+claim never uses Mirror.mark except [enrollment.mark_once]
+
 // Only these add a file to the catalog, or record its losses.
 claim never uses State.add_file except [uploads.store_file]
 claim never uses State.record_stretch except [sweeps.scrub_stretch]
@@ -70,7 +73,7 @@ fn main() {
       settings.Given = settings.give(chosen),
       Alarms = alarms.Pending.new() {
     members.add_admin_from_env("OPERATOR_NAME", "OPERATOR_PASSWORD", database, operator_role)
-    enrollment.enroll(setup.current().mirrors.map(mirror => mirror.name))
+    enrollment.enroll(setup.current().mirrors)
     cores.each(config.core_count(port), _ => {
       http.serve(
         host,

@@ -1,4 +1,5 @@
-// The folders that hold the copies. A copy is a plain file, named by its file's id.
+// The folders that hold the copies. A copy is a plain file, named by its file's id. A marker file
+// tells a mirror from the empty folder that an unmounted disk leaves.
 import file_details
 import io
 import tasks
@@ -12,17 +13,45 @@ pub fn Mirror.new(folder: Path) -> Mirror { Mirror { name: folder.display(), fol
 
 fn Mirror.path_of(self, file: Uuid) -> Path { "{@folder}/{file}" }
 
+fn Mirror.marker(self) -> Path { "{@folder}/.mirror" }
+
+// Vouches for whatever is at the mirror's path, and makes the folder if need be.
+pub fn Mirror.mark(self) {
+  io.make_folders(@folder)
+  io.save(@marker(), "This folder is a mirror. Without this file, nothing is written here.\n")
+}
+
+// A mirror's marker is missing. One that can't be looked at is a failure like any other.
+pub data Away {}
+
+pub fn Mirror.require_marker(self) {
+  claim if succeeds { last io.exists(path) returned true and path == @marker() }
+  claim never uses files except [io.exists]
+
+  if not io.exists(@marker()) { fail Away {} }
+}
+
+pub fn Mirror.is_away(self) -> Bool {
+  @require_marker() catch e { return e is Away(_) }
+  false
+}
+
+// The names of those that are away.
+pub fn away_among(mirrors: [Mirror]) -> List<Text> {
+  mirrors.filter(mirror => mirror.is_away()).map(mirror => mirror.name)
+}
+
 // Whether that open file is this mirror's copy of `file`.
 pub spec fn Mirror.is_copy(self, opened: io.File, file: Uuid) -> Bool {
   opened.name == @path_of(file).display()
 }
 
-// Creates the copy if it's missing, and the mirror's folder too, as after a disk was replaced.
+// Creates the copy if it's missing.
 fn Mirror.open_to_write(self, file: Uuid) -> io.File {
   claim if succeeds { @is_copy(result, file) }
-  claim never uses files except [io.make_folders, file_details.metadata, io.open_to_write]
+  claim never uses files except [Mirror.require_marker, file_details.metadata, io.open_to_write]
 
-  io.make_folders(@folder)
+  @require_marker()
   path = @path_of(file)
 
   // A write through a link would change another file, which may be the last good copy of its own.
@@ -64,7 +93,7 @@ pub fn Mirror.require_own_copy(self, mirrors: [Mirror], file: Uuid) {
 // Writes a new file to every mirror, taking its bytes from `source` until that returns none. If
 // this succeeds, every copy is on disk. If it fails, parts of copies may be left.
 pub fn write_copies<E>(mirrors: [Mirror], file: Uuid, source: fn() -> List<u8>? fails E) -> Manifest
-    fails E | io.Error {
+    fails E | io.Error | Away {
   // The checksums are those of the bytes that arrived.
   claim if succeeds {
     describes(result, received()) and last next_chunk returned none
@@ -81,6 +110,7 @@ pub fn write_copies<E>(mirrors: [Mirror], file: Uuid, source: fn() -> List<u8>? 
   }
 
   claim never uses files except [
+    Mirror.require_marker,
     Mirror.open_to_write,
     Mirror.require_own_copy,
     io.File.write_at_yielding,
@@ -104,12 +134,18 @@ pub fn write_copies<E>(mirrors: [Mirror], file: Uuid, source: fn() -> List<u8>? 
     invariant builder.contents == received()
     invariant every mirror in mirrors { was_written_up_to(mirror, file, builder.size) }
 
+    require_markers(mirrors)
     write_to_each(copies, builder.size, chunk)
     builder.add(chunk)
   }
 
   sync_each(copies)
+  require_markers(mirrors)
   builder.finish()
+}
+
+fn require_markers(mirrors: [Mirror]) {
+  for mirror in mirrors { mirror.require_marker() }
 }
 
 fn write_to_each(copies: [io.File], offset: Size, chunk: [u8]) {
@@ -193,8 +229,9 @@ pub spec fn was_restored(mirror: Mirror, file: Uuid, manifest: Manifest, index: 
 // Whether the copy is wrong in a way that no block shows: it goes on past the file's end, or the
 // file is empty and the copy is missing. This reads none of its bytes.
 pub fn Mirror.has_wrong_end(self, file: Uuid, size: Size) -> Bool {
-  claim never uses files except [io.stat]
+  claim never uses files except [Mirror.require_marker, io.stat]
 
+  @require_marker()
   if io.stat(@path_of(file)) is some(found) {
     found.kind is not :file or found.size > size
   } else {
@@ -212,8 +249,9 @@ pub fn Mirror.set_end(self, file: Uuid, size: Size) {
 
 pub fn Mirror.remove(self, file: Uuid) {
   claim before io.remove(path, _) { path == @path_of(file) }
-  claim never uses files except [io.remove]
+  claim never uses files except [Mirror.require_marker, io.remove]
 
+  @require_marker()
   io.remove(@path_of(file))
 }
 

@@ -2,8 +2,9 @@ import file_details
 import server/scenarios { kill, main_host, remove_file, start, wait, write_file }
 import ./samples { sample }
 import ./scenes {
-  damage, download, files_in, folders, is_refused_as_away, marker, mount, operator, plenty,
-  restart_with, send_file, sign_up, sweep_with, unmount, upload, with_server, with_two_mirrors,
+  copy_in, send_in_halves, damage, download, files_in, folders, is_refused_as_away, marker, mount,
+  operator, plenty, restart_with, send_file, sign_up, sweep_with, unmount, upload, with_server,
+  with_two_mirrors,
 }
 
 test "an upload is refused if two mirrors turn out to be one folder" with scenarios {
@@ -12,8 +13,8 @@ test "an upload is refused if two mirrors turn out to be one folder" with scenar
     kill()
 
     // The folder isn't there yet, so the link leads nowhere when the server starts.
-    main_host().run_function(() => file_details.make_symlink("a", "b"))
-    start(["--mirror=a", "--mirror=b"])
+    main_host().run_function(() => file_details.make_symlink("d", "e"))
+    start(["--mirror=d", "--mirror=e"])
     expect send_file(ann, "contents").status() == 500
   })
 }
@@ -26,7 +27,7 @@ fn share_copy(sharing: Sharing, owner: Path, folder: Path, id: Str) {
     io.remove("{folder}/{id}")
     match sharing {
       :same_folder => {
-        io.remove(folder)
+        io.remove_tree(folder)
         file_details.make_symlink(owner, folder)
       }
       :same_file => file_details.make_hard_link("{owner}/{id}", "{folder}/{id}")
@@ -89,6 +90,60 @@ test "an unmounted mirror is away until it's mounted again" with scenarios {
     expect again.int_at("spent_bytes") == 524_288 and again.int_at("copies_finished") == 2
     expect again.json_at("repairs") == `{"made":0,"failed":0}`
     expect again.json_at("mirrors_away") == "[]" and send_file(ann, "more").status() == 201
+  })
+}
+
+test "an away mirror is still asked, last, for a block that the others lack" with scenarios {
+  with_two_mirrors(() => {
+    (ann, otto, contents) = (sign_up("ann"), operator(), sample(block_size))
+    id = upload(ann, contents)
+    remove_file("a/{marker}")
+    damage("b", id, 0)
+    left = files_in("a")
+    expect download(ann, id).bytes() == contents
+    wait(1s)
+    expect otto.get("/report").json_at("mirrors.1.is_suspect") == "true"  // So b was asked first.
+
+    swept = sweep_with(otto, 1_000_000)
+    expect swept.int_at("spent_bytes") == 131_072 and swept.int_at("repairs.made") == 1
+    expect swept.int_at("files_with_losses") == 0 and swept.json_at("mirrors_away") == `["a"]`
+    expect files_in("a") == left and copy_in("b", id) == contents
+  })
+}
+
+test "a repair doesn't ask an away mirror for a block that another has" with scenarios {
+  with_server(() => {
+    id = upload(sign_up("ann"), "x")
+    unmount("a")
+    damage("b", id, 0)
+    expect sweep_with(operator(), plenty).int_at("spent_bytes") == 3  // b, c, and the check of c
+  })
+}
+
+test "a check is given up when its mirror goes away, and the copy keeps its age" with scenarios {
+  with_two_mirrors(() => {
+    otto = operator()
+    _ = upload(sign_up("ann"), sample(2 * block_size))
+    uploaded_at = otto.get("/report").text_at("mirrors.0.oldest_check_at")
+    expect sweep_with(otto, block_size).text_at("resumes_at.mirror") == "a"
+
+    restart_with(["b", "a"])
+    for folder in ["a", "b"] { unmount(folder) }
+    swept = sweep_with(otto, plenty)
+    expect swept.json_at("mirrors_away") == `["a","b"]` and swept.json_at("resumes_at") == "null"
+
+    for folder in ["a", "b"] { mount(folder) }
+    expect otto.get("/report").text_at("mirrors.0.oldest_check_at") == uploaded_at
+    next = sweep_with(otto, 0)
+    expect next.text_at("resumes_at.mirror") == "a" and next.int_at("resumes_at.offset") == 0
+  })
+}
+
+test "an upload writes no more to a mirror that goes away partway" with scenarios {
+  with_two_mirrors(() => {
+    ann = sign_up("ann")
+    expect is_refused_as_away(send_in_halves(ann, () => remove_file("a/{marker}")))
+    expect files_in("a").values() == ["01234".bytes] and ann.get("/files").int_at("files.size") == 0
   })
 }
 

@@ -76,6 +76,11 @@ pub fn Patrol.add_mirror(edit self, mirror: Str) { @mirrors.insert(mirror, Healt
 // Its queue stays until each file is deleted, and is begun afresh if the mirror comes back.
 pub fn Patrol.remove_mirror(edit self, mirror: Str) {
   @mirrors.remove(mirror)
+  @give_up_check_in(mirror)
+}
+
+// The copy keeps its age, and its next check starts from the top.
+pub fn Patrol.give_up_check_in(edit self, mirror: Str) {
   if @under_way?.mirror == mirror { @under_way = none }
 }
 
@@ -85,9 +90,11 @@ pub fn Patrol.first_in(self, mirror: Str) -> (Uuid, LastCheck)? {
   (file, last)
 }
 
-// Leaves out the copies that were uploaded, or whose check began, after the turn `due_by`.
-fn Patrol.next_copy(self, due_by: Size, now: Moment) -> Candidate? {
+// Leaves out the copies that were uploaded, or whose check began, after the turn `due_by`, and
+// those in the mirrors that are `away`.
+fn Patrol.next_copy(self, due_by: Size, away: [Text], now: Moment) -> Candidate? {
   candidates = @mirrors.all().to_list().filter_map(((mirror, health)) => {
+    if away.has(mirror) { return none }
     (file, last) = try @first_in(mirror)
     if last.turn > due_by { return none }
     is_suspect = schedule.is_suspect(health.last_fault_at, now)
@@ -98,11 +105,11 @@ fn Patrol.next_copy(self, due_by: Size, now: Moment) -> Candidate? {
 }
 
 // A check that's under way always comes first.
-pub fn Patrol.next_check(self, due_by: Size, now: Moment) -> Check? {
+pub fn Patrol.next_check(self, due_by: Size, away: [Text], now: Moment) -> Check? {
   claim if @under_way is not none { result == @under_way }
 
   if @under_way is some(check) { return check }
-  Candidate { file, mirror, .. } = try @next_copy(due_by, now)
+  Candidate { file, mirror, .. } = try @next_copy(due_by, away, now)
   Check { file, mirror }
 }
 

@@ -12,17 +12,17 @@ fn patrol_of(mirrors: [Str]) -> Patrol {
 
 test "the file that has waited longest is next, unless it's deleted or not yet due" {
   var patrol = patrol_of(["a", "b"])
-  expect patrol.next_copy(patrol.turn, noon)?.file == file_id(3)
+  expect patrol.next_copy(patrol.turn, [], noon)?.file == file_id(3)
   patrol.remove_file(file_id(3))
-  expect patrol.next_copy(patrol.turn, noon)?.file == file_id(2)
-  expect patrol.next_copy(1, noon) is none
+  expect patrol.next_copy(patrol.turn, [], noon)?.file == file_id(2)
+  expect patrol.next_copy(1, [], noon) is none
 }
 
 test "a new mirror goes first, and a removed one isn't checked" {
   var patrol = patrol_of(["a", "b"])
   patrol.queue_in("c", [file_id(1), file_id(2), file_id(3)])
   patrol.add_mirror("c")
-  expect patrol.next_copy(patrol.turn, noon)?.mirror == "c"
+  expect patrol.next_copy(patrol.turn, [], noon)?.mirror == "c"
   for mirror in ["a", "c"] { patrol.remove_mirror(mirror) }
-  expect patrol.next_copy(patrol.turn, noon)?.mirror == "b"
+  expect patrol.next_copy(patrol.turn, [], noon)?.mirror == "b"
 }

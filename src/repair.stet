@@ -1,5 +1,6 @@
 // Writes what a survey found to the copies that need it. A mirror that can't be written is counted
-// and logged, and doesn't keep the others from being repaired.
+// and logged, and doesn't keep the others from being repaired. For one that's away, these fail.
+import io
 import json { Json }
 import uuid { Uuid }
 import ./blocks { GoodBlock, Manifest, passes }
@@ -37,12 +38,12 @@ pub fn mend_blocks(mirror: Mirror, file: Uuid, manifest: Manifest, findings: [Fi
     if finding is :bad(good, _) { passes(manifest, good.index, good.bytes) }
   }
 
-  claim is_accounted_for(mirror, file, manifest, findings, result)
-  claim Mirror.patch never failed or result.failed > 0
+  claim if succeeds { is_accounted_for(mirror, file, manifest, findings, result) }
+  claim if succeeds { Mirror.patch never failed or result.failed > 0 }
 
   blocks = blocks_needed_by(mirror.name, findings)
   if blocks.is_empty() { return Repairs {} }
-  mirror.patch(file, proof_only(manifest), blocks) catch e {
+  mirror.patch(file, proof_only(manifest), blocks) catch io.Error(e) {
     Log.line("can't repair a copy: {e}")
     return Repairs { failed: blocks.size }
   }
@@ -71,7 +72,7 @@ pub fn mend_end(mirror: Mirror, file: Uuid, size: Size) -> Repairs {
   {
     if not mirror.has_wrong_end(file, size) { return Repairs {} }
     mirror.set_end(file, size)
-  } catch e {
+  } catch io.Error(e) {
     Log.line("can't repair a copy: {e}")
     return Repairs { failed: 1 }
   }

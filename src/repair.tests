@@ -3,7 +3,13 @@ import ./blocks { block_size }
 import ./fake_copies { file }
 import ./samples { manifest_of, sample }
 
-with Fs, Disk, FileInfo, FileControl = FakeDisk.new()
+fn disk_with_markers() -> FakeDisk {
+  var disk = FakeDisk.new()
+  for folder in ["a", "b"] { disk.files["{folder}/.mirror"] = [] }
+  disk
+}
+
+with Fs, Disk, FileInfo, FileControl = disk_with_markers()
 
 fn bad_in_a(contents: [u8], index: Size) -> Finding {
   bytes = contents[index * block_size..].first_items(block_size)

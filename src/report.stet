@@ -5,14 +5,17 @@ import server/http { Request, Staff }
 import server/verbs { Verbs }
 import ./files { PageWanted }
 import ./losses { ByteRange }
+import ./mirrors { away_among }
 import ./repair { Repairs }
 import ./schedule
+import ./setup
 import ./state { database, State }
 
 pub fn add_routes(edit router: http.Router<Text>) { router.read("GET /report", show) }
 
 data MirrorView {
   name: Text,
+  is_away: Bool,
   is_suspect: Bool,
   faults: Int,
   last_fault_at: Moment?,
@@ -28,6 +31,7 @@ data Report { mirrors: List<MirrorView>, files_with_losses: Int, lost: List<Lost
 Report is Json { writes_null = true }
 
 fn show(_: Staff<Text>, request: Request, wanted: PageWanted) -> Report {
+  away = away_among(setup.current().mirrors)
   now = Clock.now()
   database.read(request, state => {
     page = state.losses.all().page(wanted.from, wanted.limit, (file, losses) => {
@@ -35,7 +39,7 @@ fn show(_: Staff<Text>, request: Request, wanted: PageWanted) -> Report {
     })
 
     Report {
-      mirrors: mirror_views(state, now),
+      mirrors: mirror_views(state, away, now),
       files_with_losses: state.losses.size(),
       lost: page.items,
       next: page.next,
@@ -43,9 +47,10 @@ fn show(_: Staff<Text>, request: Request, wanted: PageWanted) -> Report {
   })
 }
 
-fn mirror_views(state: State, now: Moment) -> List<MirrorView> {
+fn mirror_views(state: State, away: [Text], now: Moment) -> List<MirrorView> {
   state.patrol.mirrors.all().to_list().map(((name, health)) => MirrorView {
     name,
+    is_away: away.has(name),
     is_suspect: schedule.is_suspect(health.last_fault_at, now),
     faults: health.faults,
     last_fault_at: health.last_fault_at,

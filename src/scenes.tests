@@ -2,8 +2,8 @@
 import file_details
 import io
 import server/scenarios {
-  Reply, TestClient, anonymous, as_user, kill, main_host, read_file_bytes, remove_file, start,
-  write_file,
+  Reply, TestClient, anonymous, as_user, close, write, kill, main_host, read_file_bytes,
+  remove_file, start, write_file,
 }
 import ./blocks { block_size }
 import ./main
@@ -41,6 +41,22 @@ pub fn log_in(name: Str) -> TestClient {
 
 pub fn send_file(client: TestClient, contents: [u8]) -> Reply {
   client.call_with_bytes("POST", "/files?name=sample", contents)
+}
+
+// Uploads "0123456789", and calls `midway` when the server has the first five bytes.
+pub fn send_in_halves(client: TestClient, midway: fn()) -> Reply {
+  send_first_half(client)
+  midway()
+  replies = write("upload", "56789", 1m)
+  close("upload")
+  replies[0]
+}
+
+pub fn send_first_half(client: TestClient) {
+  headers = client.headers.map(((name, value)) => "{name}: {value}\r\n").join("")
+  head = "POST /files?name=sample HTTP/1.1\r\nhost: 127.0.0.1\r\n{headers}content-length: 10\r\n"
+  expect write("upload", "{head}\r\n01234", 1s)[0].end is :gave_up
+  expect files_in("a").any((_, bytes) => bytes == "01234".bytes)
 }
 
 // Returns the file's id.
@@ -118,11 +134,9 @@ pub fn is_refused_as_away(reply: Reply) -> Bool {
 
 pub fn download(client: TestClient, id: Str) -> Reply { client.get("/files/{id}/content") }
 
-// Counts the files in all of the mirrors.
+// Counts the files in all of the mirrors, apart from their markers.
 pub fn copy_count() -> Int {
-  main_host().edit_disk(disk => {
-    disk.files.count((path, _) => folders.any(folder => path.starts_with("{folder}/")))
-  })
+  folders.sum(folder => files_in(folder).count((name, _) => name != marker))
 }
 
 pub fn operator() -> TestClient { log_in("otto") }

@@ -1,17 +1,24 @@
 // Checks and repairs one stretch of a copy. This is all that a sweep does to the mirrors.
 import io
 import ./blocks { block_size, Manifest, passes }
-import ./mirrors { Mirror, was_restored }
+import ./mirrors { Away, Mirror, was_restored }
 import ./patrol { Check }
 import ./repair { is_accounted_for, Repairs }
 import ./search { bytes_read, was_read_bad, was_read_good }
 import ./survey { Survey }
 
 // `repairs[at]` is what was done in `order[at]`, and the copy that was checked is in `order[0]`.
-pub data Scrubbed { order: List<Mirror>, found: Survey, repairs: List<Repairs> }
+// `away` names the mirrors that were known to be away, or turned out to be.
+pub data Scrubbed { order: List<Mirror>, found: Survey, repairs: List<Repairs>, away: List<Text> }
 
 // Returns none, having repaired nothing, if a read was interrupted.
-pub fn scrub(mirrors: [Mirror], check: Check, manifest: Manifest, edit budget: Size) -> Scrubbed? {
+pub fn scrub(
+  mirrors: [Mirror],
+  known_away: [Text],
+  check: Check,
+  manifest: Manifest,
+  edit budget: Size,
+) -> Scrubbed? {
   require mirrors.any(mirror => mirror.name == check.mirror)
   claim bytes_read() == old budget - budget
 
@@ -38,8 +45,10 @@ pub fn scrub(mirrors: [Mirror], check: Check, manifest: Manifest, edit budget: S
   }
 
   // The check only moves past a block of its copy that passed, was put right or is lost, unless it
-  // counts a failed repair.
-  claim if result is some(Scrubbed { order, found, repairs }) and repairs[0].failed == 0 {
+  // counts a failed repair. If its mirror is away, it's given up.
+  claim if result is some(Scrubbed { order, found, repairs, away })
+      and repairs[0].failed == 0
+      and not away.has(check.mirror) {
     every at, finding in found.findings {
       finding is :lost
         or was_read_good(check.mirror, check.file, manifest, found.first + at)
@@ -47,10 +56,11 @@ pub fn scrub(mirrors: [Mirror], check: Check, manifest: Manifest, edit budget: S
     }
   }
 
-  // The bad blocks that it met in the other mirrors are put right too.
-  claim if result is some(Scrubbed { order, found, repairs }) {
+  // The bad blocks that it met in the other mirrors are put right too, unless those are away.
+  claim if result is some(Scrubbed { order, found, repairs, away }) {
     is_permutation(order, mirrors) and repairs.size == order.size and every at, mirror in order {
-      is_accounted_for(mirror, check.file, manifest, found.findings, repairs[at])
+      away.has(mirror.name)
+        or is_accounted_for(mirror, check.file, manifest, found.findings, repairs[at])
     }
   }
 
@@ -71,26 +81,45 @@ pub fn scrub(mirrors: [Mirror], check: Check, manifest: Manifest, edit budget: S
       and (found.stop is :end_of_copy) == (found.next.block == manifest.block_count())
   }
 
-  order = mirrors.sorted_by(mirror => mirror.name != check.mirror)
+  order = mirrors.sorted_by(mirror => (mirror.name != check.mirror, known_away.has(mirror.name)))
   found = survey.survey(order, check.file, manifest, check.position, edit budget)
   if found.stop is :interrupted { return none }
 
-  var repairs = List<Repairs>()
+  var repairs = List<Repairs>(), away = copy known_away
   for done, mirror in order {
     invariant repairs.size == done
     invariant every at in 0..done {
-      is_accounted_for(order[at], check.file, manifest, found.findings, repairs[at])
+      away.has(order[at].name)
+        or is_accounted_for(order[at], check.file, manifest, found.findings, repairs[at])
     }
 
-    repairs.push(repair.mend_blocks(mirror, check.file, manifest, found.findings))
+    repairs.push(unless_away(mirror, edit away, () => {
+      repair.mend_blocks(mirror, check.file, manifest, found.findings)
+    }))
   }
 
   if found.stop is :end_of_copy {
-    repairs[0].add(repair.mend_end(order[0], check.file, manifest.size))
-    repairs[0].add(repair.check_unshared(order[0], order, check.file))
+    repairs[0].add(unless_away(order[0], edit away, () => {
+      var of_whole_copy = repair.mend_end(order[0], check.file, manifest.size)
+      of_whole_copy.add(repair.check_unshared(order[0], order, check.file))
+      of_whole_copy
+    }))
   }
 
-  Scrubbed { order, found, repairs }
+  Scrubbed { order, found, repairs, away }
+}
+
+// Leaves the mirror alone if it's in `away`, and adds it there if `mend` finds that it has gone.
+inline fn unless_away(
+  mirror: Mirror,
+  edit away: List<Text>,
+  mend: fn() -> Repairs fails Away,
+) -> Repairs {
+  if away.has(mirror.name) { return Repairs {} }
+  mend() catch _ {
+    away.push(mirror.name)
+    Repairs {}
+  }
 }
 
 // That mirror's copy of the block was read and failed, now or before this check was paused.

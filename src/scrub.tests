@@ -6,7 +6,10 @@ import ./samples { manifest_of }
 with Fs, Disk, FileInfo, FileControl = FakeDisk.new()
 
 fn store_copies(contents: [Str]) {
-  for at, mirror in three_mirrors() { Fs.files["{mirror.name}/{file}"] = copy contents[at].bytes }
+  for at, mirror in three_mirrors() {
+    mirror.mark()
+    Fs.files["{mirror.name}/{file}"] = copy contents[at].bytes
+  }
 }
 
 fn stored_copies() -> List<Text> {
@@ -15,7 +18,7 @@ fn stored_copies() -> List<Text> {
 
 fn scrub_copy_in(mirror: Str) -> Scrubbed? {
   var budget: Size = 100
-  scrub(three_mirrors(), Check { file, mirror }, manifest_of("good"), edit budget)
+  scrub(three_mirrors(), [], Check { file, mirror }, manifest_of("good"), edit budget)
 }
 
 test "only the copies that were found bad are repaired, and only the one under check is cut" {
@@ -36,4 +39,12 @@ test "a read that's interrupted ends it, with nothing found" {
   store_copies(["g00d", "good", "good"])
   Copies.read.answer_next(:not_now)
   expect scrub_copy_in("a") is none and stored_copies() == ["g00d", "good", "good"]
+}
+
+test "a mirror that turns out to be away is left alone, and isn't blamed" {
+  store_copies(["g00d, long", "g00d", "good"])
+  io.remove("a/.mirror")
+  scrubbed = scrub_copy_in("a") else panic("no read was interrupted")
+  expect scrubbed.away == ["a"] and scrubbed.repairs.map(done => done.total()) == [0, 1, 0]
+  expect stored_copies() == ["g00d, long", "good", "good"]
 }

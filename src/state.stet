@@ -33,6 +33,9 @@ pub type State {
   pub loose: store.Table<Uuid, Loose> = store.Table(),
   pub losses: store.Table<Uuid, Losses> = store.Table(),  // only for the files that have any
   pub patrol: Patrol = Patrol.new(),
+  // When each mirror was first listed, and so given its marker. It stays here when it's off the
+  // list.
+  pub first_listed: store.Table<Text, Moment> = store.Table(),
 }
 
 pub State is store.Tables
@@ -79,8 +82,10 @@ pub fn State.record_stretch(edit self, check: Check, scrubbed: Scrubbed, now: Mo
     losses.size == ((old @losses).row(check.file)?.size else @files.row(check.file)?.manifest.size)
   }
 
-  // The next stretch begins where this one ended.
-  claim if (old self).files.has(check.file) and scrubbed.found.stop is not :end_of_copy {
+  // The next stretch begins where this one ended, unless the mirror has gone away.
+  claim if (old self).files.has(check.file)
+      and scrubbed.found.stop is not :end_of_copy
+      and not scrubbed.away.has(check.mirror) {
     @patrol.under_way is some(saved)
       and saved.file == check.file
       and saved.mirror == check.mirror
@@ -88,7 +93,7 @@ pub fn State.record_stretch(edit self, check: Check, scrubbed: Scrubbed, now: Mo
   }
 
   if not @files.has(check.file) { return }
-  Scrubbed { order, found, repairs } = scrubbed
+  Scrubbed { order, found, repairs, away } = scrubbed
 
   // A block that's still lost isn't a fault again, or every mirror would stay suspect for good.
   newly_lost = @record_losses(check.file, found)
@@ -97,7 +102,11 @@ pub fn State.record_stretch(edit self, check: Check, scrubbed: Scrubbed, now: Mo
     @patrol.record_repairs(mirror.name, repairs[at], now)
   }
 
-  @patrol.record_progress(check, found.next, found.stop is :end_of_copy, now)
+  if away.has(check.mirror) {
+    @patrol.give_up_check_in(check.mirror)
+  } else {
+    @patrol.record_progress(check, found.next, found.stop is :end_of_copy, now)
+  }
 }
 
 // Returns how many blocks are newly lost.
@@ -140,7 +149,7 @@ pub State is saved_state.Stored {
 
   fn rules(before: State, after: State, edit tx: Tx) {
     // A new table won't compile until it's listed here.
-    State { listings, files, loose, losses, patrol: _ } = after
+    State { listings, files, loose, losses, patrol: _, first_listed: _ } = after
 
     only_own = listings.all_changes(before.listings, ((owner, _), _, _) => owner == tx.user_id)
     kept_only_own = tx.keeps_rule("a member can change only their own files", only_own)

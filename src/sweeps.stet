@@ -10,14 +10,13 @@ import server/slots
 import server/verbs { Verbs }
 import ./blocks { block_size }
 import ./janitor
-import ./mirrors { Copies, Mirror }
+import ./mirrors { away_among, Copies, Mirror }
 import ./patrol { Check, Patrol }
 import ./repair { Repairs }
-import ./scrub
+import ./scrub { Scrubbed }
 import ./search { bytes_read }
 import ./setup
 import ./state { database, State }
-import ./survey { Survey }
 
 const one_at_a_time = slots.Limit { name: "sweeps", max_per_key: 1 }
 
@@ -36,8 +35,9 @@ data Summary {
   spent_bytes: Int = 0,
   copies_finished: Int = 0,
   repairs: Repairs = Repairs {},
-  files_with_losses: Int = 0,  // in the whole store, as the report would list them
-  resumes_at: Place? = none,   // none if it has checked every copy
+  files_with_losses: Int = 0,     // in the whole store, as the report would list them
+  resumes_at: Place? = none,      // none if it has checked every copy that isn't away
+  mirrors_away: List<Text> = [],  // Once it has left a mirror out, it does so until it ends.
 }
 
 Summary is Json { writes_null = true }
@@ -47,6 +47,7 @@ fn run(operator: Staff<Text>, new: NewSweep) -> Summary {
   claim if succeeds { result.spent_bytes == bytes_read() }
   claim never uses files except [
     Copies.read,
+    Mirror.require_marker,
     Mirror.patch,
     Mirror.has_wrong_end,
     Mirror.set_end,
@@ -67,7 +68,8 @@ fn sweep(operator: Staff<Text>, budget: Size) -> Summary {
   var summary = Summary {}, left = budget
   due_by = database.state().patrol.turn
   while summary.resumes_at is none {
-    check = database.state().patrol.next_check(due_by, Clock.now()) else break
+    leave_out_away(operator, edit summary.mirrors_away)
+    check = database.state().patrol.next_check(due_by, summary.mirrors_away, Clock.now()) else break
 
     // Without the hold, a repair could bring back a copy that the janitor has just removed.
     janitor.with_copies_held(check.file, 1m, () => {
@@ -77,14 +79,24 @@ fn sweep(operator: Staff<Text>, budget: Size) -> Summary {
 
   summary.spent_bytes = budget - left
   summary.files_with_losses = database.state().losses.size()
+  summary.mirrors_away.sort()
   summary
+}
+
+// Adds the mirrors that are away now, and gives up a check that's under way in any of them.
+fn leave_out_away(operator: Staff<Text>, edit away: List<Text>) {
+  for name in away_among(setup.current().mirrors) { away.push_unique(name) }
+  check = copy database.state().patrol.under_way else return
+  if away.has(check.mirror) {
+    database.change(operator, (state, _) => state.patrol.give_up_check_in(check.mirror))
+  }
 }
 
 fn interrupted() -> error.Error { error.unavailable("the sweep was interrupted") }
 
 fn scrub_stretch(operator: Staff<Text>, check: Check, edit budget: Size, edit summary: Summary) {
   // It scrubs with the catalog's checksums for that file, and with all of the mirrors.
-  claim before scrub.scrub(mirrors, scrubbing, manifest, _) {
+  claim before scrub.scrub(mirrors, _, scrubbing, manifest, _) {
     scrubbing == check
       and (any State.manifest_of(_, id) returned some(saved) {
         id == check.file and saved == manifest
@@ -102,8 +114,13 @@ fn scrub_stretch(operator: Staff<Text>, check: Check, edit budget: Size, edit su
   }
 
   manifest = database.state().manifest_of(check.file) else return  // It was just deleted.
-  scrubbed =
-    scrub.scrub(setup.current().mirrors, check, manifest, edit budget) else fail interrupted()
+  scrubbed = scrub.scrub(
+    setup.current().mirrors,
+    summary.mirrors_away,
+    check,
+    manifest,
+    edit budget,
+  ) else fail interrupted()
 
   // A cancel makes repairs fail too, and those mustn't be saved as faults and passed by.
   if tasks.is_canceled() { fail interrupted() }
@@ -113,11 +130,15 @@ fn scrub_stretch(operator: Staff<Text>, check: Check, edit budget: Size, edit su
     state.record_stretch(check, scrubbed, tx.now)
   })
 
-  summary.add(check, scrubbed.found, scrubbed.repairs)
+  summary.add(check, scrubbed)
 }
 
-fn Summary.add(edit self, check: Check, found: Survey, repairs: [Repairs]) {
+fn Summary.add(edit self, check: Check, scrubbed: Scrubbed) {
+  Scrubbed { found, repairs, away, .. } = scrubbed
   for in_one_mirror in repairs { @repairs.add(in_one_mirror) }
+  @mirrors_away = away
+  if away.has(check.mirror) { return }  // The check was given up.
+
   if found.stop is :end_of_copy { @copies_finished += 1 }
   if found.stop is :over_budget {
     @resumes_at = Place {

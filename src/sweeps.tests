@@ -76,7 +76,7 @@ test "a second sweep is refused while the first runs" with scenarios {
 
 test "a sweep whose caller hangs up blames no sound mirror, and leaves no damage behind"
     with scenarios {
-  patience = each(1..9) * 700ms  // Left alone, the sweep takes 6 s.
+  patience = each(1..9) * 600ms  // Left alone, the sweep takes 5 s.
   with_server(() => {
     (otto, contents) = (operator(), sample(block_size + 10))
     id = upload(sign_up("ann"), contents)

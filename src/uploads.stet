@@ -1,5 +1,6 @@
 // Receiving a file. It's listed only once every mirror has it on disk.
 import error
+import io
 import uuid { Uuid }
 import server/http { Created, Reply, Request, Response, SignedIn }
 import server/slots
@@ -7,7 +8,7 @@ import server/verbs { Verbs }
 import ./blocks
 import ./files
 import ./janitor
-import ./mirrors
+import ./mirrors { Away, away_among }
 import ./setup
 import ./state { database, FileName, Listing, State }
 
@@ -24,13 +25,22 @@ pub fn add_routes(edit router: http.Router<Text>) {
 data NewFile is http.Query { name: FileName }
 
 fn receive(caller: SignedIn<Text>, edit out: http.Stream, request: Request, new: NewFile) {
+  if is_any_mirror_away() { return out.send(mirror_away(request)) }
+
   id = uuid.v7(Clock.now(), Random.bytes(16))
   response = slots.try_run(uploads_per_member, caller.id, () => {
     janitor.with_copies_held(id, 0s, () => store_file(caller, edit out, request, id, new.name))
       else fail error.unavailable("the upload was interrupted")
   }) catch e {
     janitor.wake()
-    fail e
+    match e {
+      Away(_) => {}
+      // A disk that's pulled out may fail a write before its marker is missed.
+      io.Error(cause) => if not is_any_mirror_away() { fail cause }
+      error.Error(other) => fail other
+    }
+
+    return out.send(mirror_away(request))
   }
 
   out.send(
@@ -81,6 +91,14 @@ fn store_file(
     state.add_file(tx.user_id, id, listing, manifest)
     Created(files.view_of(state, id, listing)).respond()
   })
+}
+
+fn is_any_mirror_away() -> Bool { not away_among(setup.current().mirrors).is_empty() }
+
+// This isn't a failure, which the library would turn into a 500 once the upload's id was saved.
+fn mirror_away(request: Request) -> Response {
+  refusal = error.unavailable(code: "mirror_away")
+  http.coded_errors(request, error.with_client_message(refusal, "A mirror is away. Try later."))
 }
 
 fn require_room(state: State, member: Str, size: Int) {

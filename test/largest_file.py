@@ -111,7 +111,7 @@ try:
 
     call("DELETE", f"/files/{file}", ann)
     deadline = time.monotonic() + 120
-    while os.listdir("a") or os.listdir("b"):
+    while any(os.listdir(mirror) != [".mirror"] for mirror in "ab"):
         assert time.monotonic() < deadline, "the copies weren't removed"
         time.sleep(0.1)
 
