@@ -51,7 +51,9 @@
 - Downloads and repairs ask an away mirror last, for a block that the others lack.
 - A marker that can't be looked at, as in a folder that's denied, doesn't make its mirror away.
   Nothing is written there, uploads get 500, and sweeps count faults and failed repairs.
-- A mirror that can't be marked when it's first listed isn't tried again at the next start.
+- A mirror that can't be marked when it's first listed is away until it's adopted.
+- An adopted mirror keeps its counts of faults and repairs. If the adoption fails, its copies may
+  still count as never checked.
 - A mirror that's taken off the list is left as it is, including files that are deleted later.
 - The service never removes a file that it didn't put in a mirror.
 

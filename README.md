@@ -39,6 +39,7 @@ In another shell, store a file, spoil one copy, and sweep:
 | Member | `DELETE /files/:id` | Deletes the file |
 | Member | `POST /logout`, `DELETE /me` | End the session, or the account with all of its files |
 | Operator | `POST /sweeps` | Runs a sweep of `budget_bytes`, and replies when it ends |
+| Operator | `POST /mirrors/adopt` | Vouches for a replacement for the mirror of that `name` |
 | Operator | `GET /report` | Shows each mirror's faults and repairs, and each file's lost ranges |
 
 A sweep's reply has `resumes_at`, which is null if it checked every copy, apart from those in its
@@ -55,6 +56,10 @@ times,** or the empty folder underneath is marked instead.
 From then on, a listed mirror without its marker is *away*, and the report says `is_away`. Nothing
 is made, written or removed there, sweeps leave it out, and uploads get 503 `mirror_away`. It's back
 as soon as its marker is. All markers are alike, so they don't tell one disk from another.
+
+To replace a disk, mount the new one and send `{"name": "mirrors/a"}` to `POST /mirrors/adopt`. That
+makes the folder if need be, marks it and gives 204, and sweeps then fill it as a new mirror. A name
+that isn't listed gets 404, and a mirror that has its marker gets 409.
 
 ## What's proved
 

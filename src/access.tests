@@ -1,20 +1,23 @@
 // These find each route by themselves, including any that's added later.
 import server/access_test { Customer }
 import server/request_search
-import server/scenarios { anonymous }
+import server/scenarios { anonymous, remove_file }
 import server/two_worlds
 import ./scenes {
-  damage, folders, plenty, send_file, log_in, operator, sign_up, sweep_with, upload, with_server,
+  adopt_with, marker, damage, folders, plenty, send_file, log_in, operator, sign_up, sweep_with,
+  upload, with_server,
 }
 
 fn set_up_customer(name: Str) -> Customer {
   (owner, spare, otto) = (sign_up(name), log_in(name), operator())
   _ = owner.call_with_bytes("POST", "/files?name={name}", "the diary of {name}")
+  remove_file("a/{marker}")
+  _ = adopt_with(otto, "a")
   _ = sweep_with(otto, 100)
   Customer {
     people: [owner],
     staff: [otto],
-    staff_only: ["/sweeps", "/report"],
+    staff_only: ["/sweeps", "/report", "/mirrors/adopt"],
     leavers: [(spare, spare.new_request("POST", "/logout", ""))],
   }
 }
@@ -65,5 +68,7 @@ test "no one else, not even an operator, can tell what a file is called or what'
 
     for folder in folders[..lost_in] { damage(folder, sent.text_at("id"), 0) }
     _ = sweep_with(otto, plenty)
+    remove_file("a/{marker}")
+    for outsider in [anonymous(), bo, otto] { _ = adopt_with(outsider, "a") }
   })
 }

@@ -16,12 +16,19 @@ pub fn enroll(mirrors: [Mirror]) {
   }
 
   for name in names.filter(name => not known.has(name)) {
-    files = database.state().files.all().keys()
-    for batch in files.chunks(files_per_change) {
-      database.change(rules.no_caller(), (state, _) => state.patrol.queue_in(name, batch))
-    }
-
+    queue_every_file(name)
     database.change(rules.no_caller(), (state, _) => state.patrol.add_mirror(name))
+  }
+}
+
+// Has sweeps fill that mirror ahead of their other work.
+pub fn queue_every_file(mirror: Str) {
+  files = database.state().files.all().keys()
+  for batch in files.chunks(files_per_change) {
+    database.change(rules.no_caller(), (state, _) => {
+      // While the server runs, some may have been deleted since they were listed.
+      state.patrol.queue_in(mirror, batch.filter(file => state.files.has(file)))
+    })
   }
 }
 

@@ -11,6 +11,7 @@ import server/private_rows
 import server/saved_state
 import ./access
 import ./accounts
+import ./adoption
 import ./alarms { Alarms }
 import ./downloads
 import ./enrollment
@@ -36,7 +37,7 @@ claim never uses Mirror.remove except [janitor.clear]
 claim never uses scrub.scrub except [sweeps.scrub_stretch]
 
 // Nothing else vouches for a folder.
-claim never uses Mirror.mark except [enrollment.mark_once]
+claim never uses Mirror.mark except [enrollment.mark_once, adoption.adopt]
 
 // Only these add a file to the catalog, or record its losses.
 claim never uses State.add_file except [uploads.store_file]
@@ -50,6 +51,7 @@ fn add_routes(edit router: http.Router<Text>) {
   uploads.add_routes(edit router)
   downloads.add_routes(edit router)
   sweeps.add_routes(edit router)
+  adoption.add_routes(edit router)
   report.add_routes(edit router)
   router.background(alarms.run)
   router.background(janitor.run)

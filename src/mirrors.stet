@@ -21,19 +21,26 @@ pub fn Mirror.mark(self) {
   io.save(@marker(), "This folder is a mirror. Without this file, nothing is written here.\n")
 }
 
-// A mirror's marker is missing. One that can't be looked at is a failure like any other.
-pub data Away {}
+// Fails if the marker can't be looked at, which doesn't show that it's missing.
+pub fn Mirror.has_marker(self) -> Bool {
+  claim if succeeds {
+    last io.exists(path) returned found and path == @marker() and found == result
+  }
 
-pub fn Mirror.require_marker(self) {
-  claim if succeeds { last io.exists(path) returned true and path == @marker() }
   claim never uses files except [io.exists]
 
-  if not io.exists(@marker()) { fail Away {} }
+  io.exists(@marker())
 }
 
-pub fn Mirror.is_away(self) -> Bool {
-  @require_marker() catch e { return e is Away(_) }
-  false
+// A mirror's marker is missing.
+pub data Away {}
+
+fn Mirror.require_marker(self) {
+  if not @has_marker() { fail Away {} }
+}
+
+fn Mirror.is_away(self) -> Bool {
+  (not @has_marker()) catch _ { false }
 }
 
 // The names of those that are away.
@@ -49,7 +56,7 @@ pub spec fn Mirror.is_copy(self, opened: io.File, file: Uuid) -> Bool {
 // Creates the copy if it's missing.
 fn Mirror.open_to_write(self, file: Uuid) -> io.File {
   claim if succeeds { @is_copy(result, file) }
-  claim never uses files except [Mirror.require_marker, file_details.metadata, io.open_to_write]
+  claim never uses files except [Mirror.has_marker, file_details.metadata, io.open_to_write]
 
   @require_marker()
   path = @path_of(file)
@@ -110,7 +117,7 @@ pub fn write_copies<E>(mirrors: [Mirror], file: Uuid, source: fn() -> List<u8>? 
   }
 
   claim never uses files except [
-    Mirror.require_marker,
+    Mirror.has_marker,
     Mirror.open_to_write,
     Mirror.require_own_copy,
     io.File.write_at_yielding,
@@ -229,7 +236,7 @@ pub spec fn was_restored(mirror: Mirror, file: Uuid, manifest: Manifest, index: 
 // Whether the copy is wrong in a way that no block shows: it goes on past the file's end, or the
 // file is empty and the copy is missing. This reads none of its bytes.
 pub fn Mirror.has_wrong_end(self, file: Uuid, size: Size) -> Bool {
-  claim never uses files except [Mirror.require_marker, io.stat]
+  claim never uses files except [Mirror.has_marker, io.stat]
 
   @require_marker()
   if io.stat(@path_of(file)) is some(found) {
@@ -249,7 +256,7 @@ pub fn Mirror.set_end(self, file: Uuid, size: Size) {
 
 pub fn Mirror.remove(self, file: Uuid) {
   claim before io.remove(path, _) { path == @path_of(file) }
-  claim never uses files except [Mirror.require_marker, io.remove]
+  claim never uses files except [Mirror.has_marker, io.remove]
 
   @require_marker()
   io.remove(@path_of(file))

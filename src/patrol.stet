@@ -65,9 +65,10 @@ pub fn Patrol.covers(self, file: Uuid) -> Bool {
   @mirrors.all().keys().all(mirror => @copies.has((file, mirror)))
 }
 
-// Puts those files at the front of a new mirror's queue. Once that's done for all of them, call
-// `add_mirror`.
+// Puts those files at the front of a new or replaced mirror's queue. Once that's done for all of
+// them, call `add_mirror` if it's new.
 pub fn Patrol.queue_in(edit self, mirror: Str, files: [Uuid]) {
+  @give_up_check_in(mirror)  // What it has passed so far was on the old disk.
   for file in files { @copies.put((file, mirror), LastCheck {}) }
 }
 

@@ -141,6 +141,10 @@ pub fn copy_count() -> Int {
 
 pub fn operator() -> TestClient { log_in("otto") }
 
+pub fn adopt_with(client: TestClient, name: Str) -> Reply {
+  client.post("/mirrors/adopt", "\{\"name\":\"{name}\"}")
+}
+
 pub const plenty = 1 << 40
 
 pub fn sweep_with(client: TestClient, budget: Int) -> Reply {

@@ -27,6 +27,12 @@ pub fn add_routes(edit router: http.Router<Text>) {
   router.any_cpu(unlimited => unlimited.with(options, group => group.write("POST /sweeps", run)))
 }
 
+// Runs `f` while no stretch is under way, so that what one found on a mirror's old disk is never
+// saved as true of its replacement. Returns none if it's canceled first.
+pub fn with_patrol_held<R, E>(f: fn() -> R fails E) -> R? fails E {
+  slots.run_when_free("patrol", () => 1, forever, f: f)
+}
+
 data NewSweep is Json { budget_bytes: Size }
 
 data Place is Json { file: Uuid, mirror: Text, offset: Int }
@@ -47,7 +53,7 @@ fn run(operator: Staff<Text>, new: NewSweep) -> Summary {
   claim if succeeds { result.spent_bytes == bytes_read() }
   claim never uses files except [
     Copies.read,
-    Mirror.require_marker,
+    Mirror.has_marker,
     Mirror.patch,
     Mirror.has_wrong_end,
     Mirror.set_end,
@@ -68,13 +74,20 @@ fn sweep(operator: Staff<Text>, budget: Size) -> Summary {
   var summary = Summary {}, left = budget
   due_by = database.state().patrol.turn
   while summary.resumes_at is none {
-    leave_out_away(operator, edit summary.mirrors_away)
-    check = database.state().patrol.next_check(due_by, summary.mirrors_away, Clock.now()) else break
+    has_checked = with_patrol_held(() => {
+      leave_out_away(operator, edit summary.mirrors_away)
+      check = database.state().patrol.next_check(due_by, summary.mirrors_away, Clock.now())
+        else return false
 
-    // Without the hold, a repair could bring back a copy that the janitor has just removed.
-    janitor.with_copies_held(check.file, 1m, () => {
-      scrub_stretch(operator, check, edit left, edit summary)
+      // Without the hold, a repair could bring back a copy that the janitor has just removed.
+      janitor.with_copies_held(check.file, 1m, () => {
+        scrub_stretch(operator, check, edit left, edit summary)
+      }) else fail interrupted()
+
+      true
     }) else fail interrupted()
+
+    if not has_checked { break }
   }
 
   summary.spent_bytes = budget - left

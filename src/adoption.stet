@@ -1,0 +1,32 @@
+// The service can't tell a replacement disk from an unmounted one, so the operator vouches for it.
+import error
+import json { Json }
+import server/http { Staff }
+import server/verbs { Verbs }
+import ./enrollment
+import ./setup
+import ./sweeps
+
+pub fn add_routes(edit router: http.Router<Text>) {
+  // This queues every file of the store, in batches, so no limit on a request would fit them all.
+  options = http.Options { time_limit: forever }
+  router.any_cpu(unlimited => {
+    unlimited.with(options, group => group.write("POST /mirrors/adopt", adopt))
+  })
+}
+
+data Adoption is Json { name: Text }
+
+fn adopt(_: Staff<Text>, wanted: Adoption) {
+  mirror =
+    error.found(copy setup.current().mirrors.first_where(listed => listed.name == wanted.name))
+  sweeps.with_patrol_held(() => {
+    if mirror.has_marker() {
+      fail error.conflict("That mirror has its marker.", code: "has_marker")
+    }
+
+    // The marker comes last, so that an adoption that's cut short can be asked for again.
+    enrollment.queue_every_file(mirror.name)
+    mirror.mark()
+  }) else fail error.unavailable("the adoption was interrupted")
+}

@@ -1,0 +1,74 @@
+import io
+import tasks
+import server/scenarios { anonymous, main_host, remove_file, wait, write_file }
+import ./blocks { block_size }
+import ./samples { sample }
+import ./scenes {
+  adopt_with, copy_count, copy_in, is_refused_as_away, is_whole_everywhere, operator, plenty,
+  restart_with, send_file, sign_up, sweep_with, unmount, upload, with_server, with_two_mirrors,
+}
+
+test "a missing folder is only made once the operator adopts it, and then it's filled"
+    with scenarios {
+  with_two_mirrors(() => {
+    (ann, otto, contents) = (sign_up("ann"), operator(), sample(4 * block_size))
+    id = upload(ann, contents)
+    main_host().run_function(() => io.remove_tree("a"))
+    restart_with(["a", "b"])
+    _ = sweep_with(otto, plenty)
+    expect adopt_with(anonymous(), "a").status() == 401 and adopt_with(ann, "a").status() == 403
+    expect not main_host().edit_disk(disk => disk.is_folder("a"))
+
+    expect ["z", "b", "a", "a"].map(name => adopt_with(otto, name).status()) == [404, 409, 204, 409]
+    swept = sweep_with(otto, 524_288)
+    expect swept.int_at("repairs.made") == 4 and swept.int_at("copies_finished") == 1
+    expect copy_in("a", id) == contents
+  })
+}
+
+test "an adopted mirror is filled first, and from the top, wherever its last check had got to"
+    with scenarios {
+  with_two_mirrors(() => {
+    (otto, contents) = (operator(), sample(2 * block_size))
+    id = upload(sign_up("ann"), contents)
+    expect sweep_with(otto, block_size).text_at("resumes_at.mirror") == "a"
+    unmount("a")
+    expect adopt_with(otto, "a").status() == 204
+    expect otto.get("/report").json_at("mirrors.0.oldest_check_at") == "null"
+
+    _ = sweep_with(otto, 4 * block_size)
+    expect copy_in("a", id) == contents
+  })
+}
+
+test "a new mirror that couldn't be marked is away until it's adopted" with scenarios {
+  with_two_mirrors(() => {
+    ann = sign_up("ann")
+    write_file("c", "in the folder's way")
+    restart_with(["a", "b", "c"])
+    remove_file("c")
+    restart_with(["a", "b", "c"])
+    expect is_refused_as_away(send_file(ann, "new"))
+    expect adopt_with(operator(), "c").status() == 204 and send_file(ann, "new").status() == 201
+  })
+}
+
+test "adoptions, a sweep and a deletion at the same time leave just the kept file to fill"
+    with scenarios {
+  set_time_limit(2m)
+  with_server(() => {
+    (ann, otto) = (sign_up("ann"), operator())
+    (doomed, kept) = (upload(ann, "doomed"), upload(ann, "kept"))
+    unmount("a")
+    statuses = simulate(only: [], () => tasks.map_index(4, number => match number {
+      0 | 1 => adopt_with(otto, "a").status()
+      2 => sweep_with(otto, plenty).status()
+      else => ann.delete("/files/{doomed}").status()
+    }))
+
+    expect statuses[..2].sorted() == [204, 409] and statuses[2..] == [200, 204]
+    expect sweep_with(otto, plenty).int_at("copies_finished") == 3
+    wait(2m)
+    expect is_whole_everywhere(kept, "kept") and copy_count() == 3
+  })
+}
