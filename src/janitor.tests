@@ -1,7 +1,9 @@
 import server/scenarios { power_loss, read_file, start, wait, write_file }
 import ./samples { sample }
 import ./scenes {
-  copy_count, download, is_whole_everywhere, send_file, sign_up, upload, with_server, with_settings,
+  copy_in, files_in, is_refused_as_away, marker, mount, unmount, restart_with, send_in_halves,
+  with_two_mirrors, copy_count, download, is_whole_everywhere, send_file, sign_up, upload,
+  with_server, with_settings,
 }
 
 test "deleting a file removes its copies and frees its room, and touches nothing else"
@@ -64,5 +66,53 @@ test "whatever fails, an acknowledged upload is kept, and nothing else is left" 
     for reply in replies {
       if reply.end is :status(201) { expect ids.has(reply.text_at("id")) }
     }
+  })
+}
+
+test "a file that's deleted while a mirror is off the list leaves it when it's back"
+    with scenarios {
+  with_server(() => {
+    ann = sign_up("ann")
+    (x, y) = (upload(ann, "x"), upload(ann, "y"))
+    write_file("c/readme", "not ours")
+    restart_with(["a", "b"])
+    expect ann.delete("/files/{x}").status() == 204
+    wait(1s)
+    expect copy_in("a", x) is none and copy_in("b", x) is none and copy_in("c", x) is not none
+
+    restart_with(["a", "b"])
+    restart_with(["a", "b", "c"])
+    wait(2m)
+    expect copy_in("c", x) is none
+    expect is_whole_everywhere(y, "y") and read_file("c/readme") == "not ours"
+  })
+}
+
+test "a closed account's file leaves an unmounted mirror when it's back" with scenarios {
+  with_two_mirrors(() => {
+    ann = sign_up("ann")
+    x = upload(ann, "x")
+    unmount("a")
+    expect ann.delete("/me").status() == 204
+    wait(2m)
+    expect copy_in("b", x) is none
+
+    restart_with(["a", "b"])
+    mount("a")
+    wait(2m)
+    expect copy_in("a", x) is none
+  })
+}
+
+test "an upload that ends with a mirror away is refused, and leaves it when it's back"
+    with scenarios {
+  with_two_mirrors(() => {
+    ann = sign_up("ann")
+    expect is_refused_as_away(send_in_halves(ann, () => unmount("a")))
+    expect ann.get("/files").int_at("files.size") == 0
+
+    mount("a")
+    wait(2m)
+    for folder in ["a", "b"] { expect files_in(folder).keys() == [marker] }
   })
 }
