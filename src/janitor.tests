@@ -1,9 +1,9 @@
-import server/scenarios { power_loss, read_file, start, wait, write_file }
+import server/scenarios { close, power_loss, read_file, start, wait, write_file }
 import ./samples { sample }
 import ./scenes {
-  copy_in, files_in, is_refused_as_away, marker, mount, unmount, restart_with, send_in_halves,
-  with_two_mirrors, copy_count, download, is_whole_everywhere, send_file, sign_up, upload,
-  with_server, with_settings,
+  log_in, folders, send_first_half, copy_in, files_in, is_refused_as_away, marker, mount, unmount,
+  restart_with, send_in_halves, with_two_mirrors, copy_count, download, is_whole_everywhere,
+  send_file, sign_up, upload, with_server, with_settings,
 }
 
 test "deleting a file removes its copies and frees its room, and touches nothing else"
@@ -114,5 +114,62 @@ test "an upload that ends with a mirror away is refused, and leaves it when it's
     mount("a")
     wait(2m)
     for folder in ["a", "b"] { expect files_in(folder).keys() == [marker] }
+  })
+}
+
+type Position = Int where 0 <= it < 3
+type Move = mount_or_unmount(Position) | restart(without: Position?) | pause
+type Moves = List<Move> where it.size <= 4
+type Ending = deleted | account_closed | upload_cut_off
+
+data Rack { unmounted: Set<Text> = Set(), off_the_list: Text? = none }
+
+fn Rack.make(edit self, move: Move) {
+  match move {
+    :mount_or_unmount(at) => if @unmounted.add(folders[at]) {
+      unmount(folders[at])
+    } else {
+      @unmounted.swap_remove(folders[at])
+      mount(folders[at])
+    }
+    :restart(without) => {
+      @off_the_list = without.map(at => copy folders[at])
+      restart_with(folders.filter(folder => folder != @off_the_list))
+    }
+    :pause => wait(2m)
+  }
+}
+
+test "however mirrors come and go, each one that's back soon holds just what it should" (
+  earlier: Moves,
+  ending: Ending,
+  later: Moves,
+) with scenarios {
+  set_time_limit(2m)
+  with_server(() => {
+    (ann, kept) = (sign_up("ann"), upload(sign_up("bo"), "kept"))
+    for folder in folders { write_file("{folder}/readme", "not ours") }
+    wanted = files_in("a")
+    if ending is :upload_cut_off { send_first_half(ann) } else { _ = upload(ann, "doomed") }
+
+    var rack = Rack {}
+    for move in earlier { rack.make(move) }
+    match ending {
+      :deleted =>
+        expect ann.delete("/files/{ann.get("/files").text_at("files.0.id")}").status() == 204
+      :account_closed => expect log_in("ann").delete("/me").status() == 204
+      :upload_cut_off => close("upload")
+    }
+
+    for move in later { rack.make(move) }
+    wait(2m)
+    for folder in folders {
+      expect rack.unmounted.has(folder) or folder == rack.off_the_list or files_in(folder) == wanted
+    }
+
+    for folder in rack.unmounted { mount(folder) }
+    if rack.off_the_list is not none { restart_with(folders) }
+    wait(2m)
+    expect folders.all(folder => files_in(folder) == wanted) and is_whole_everywhere(kept, "kept")
   })
 }

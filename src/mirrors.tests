@@ -186,10 +186,10 @@ test "whatever is done while a mirror is away, nothing changes there and no uplo
         :delete => _ = ann.delete("/files/{ids[3]}")
         :sweep(budget) => expect sweep_with(otto, budget).int_at("repairs.failed") == 0
         :spoil_the_others => for folder in others { write_file("{folder}/{ids[1]}", "rot!") }
-        :restart => restart_with(["a", "b", "c"])
+        :restart => restart_with(folders)
         :relist => {
-          restart_with([others[0], others[1]])
-          restart_with(["a", "b", "c"])
+          restart_with(others)
+          restart_with(folders)
         }
         :pause => wait(2m)
       }

@@ -25,7 +25,7 @@ fn run_server(mirrors: [Str], more: [Str], scene: fn()) {
   scenarios.run(main.main, settings: all, scene)
 }
 
-pub fn restart_with(mirrors: [Str]) {
+pub fn restart_with(mirrors: [Text]) {
   kill()
   start(mirrors.map(name => "--mirror={name}"))
 }
