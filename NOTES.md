@@ -1,8 +1,6 @@
 # Notes
 
 ## Open questions
-- **Should a mirror that comes back lose the files that were deleted while it was off the list?**
-  Here it keeps them for good, since the catalog has forgotten their ids.
 - **How long may a read take before it's a fault?** Here there's no limit. A mirror that hangs holds
   up downloads and sweeps, with no fault counted, until the operator takes it off the list.
 - **Should restoring the catalog ever remove a copy?** Here a backup that was taken during an upload
@@ -18,6 +16,7 @@
 6. Once my upload is acknowledged, it is on disk in every mirror until I delete it.
 7. No other member can see, read or delete my files.
 8. Nothing is written to a mirror that's found away, and no upload is acknowledged without it.
+9. A file that I delete leaves every mirror that comes back.
 
 ## Other rules
 ### Sweeps
@@ -54,7 +53,8 @@
 - A mirror that can't be marked when it's first listed is away until it's adopted.
 - An adopted mirror keeps its counts of faults and repairs. If the adoption fails, its copies may
   still count as never checked.
-- A mirror that's taken off the list is left as it is, including files that are deleted later.
+- A mirror that's taken off the list is left as it is. The catalog remembers each copy that's
+  due to be removed from it, for good if it never comes back.
 - The service never removes a file that it didn't put in a mirror.
 
 ### Files
@@ -67,5 +67,5 @@
   the reply may instead break off before that block. The rest can be fetched by range. It first
   looks again for the range's lost blocks, so it's slower to start just after a copy is put back.
 - The copies of a deleted file or a failed upload are removed in the background, normally within a
-  minute. A mirror that fails is tried again each minute.
+  minute. A mirror that fails or is away is tried again each minute, and holds up no other.
 - An operator sees a damaged file's id, owner and size, but not its name or its contents.

@@ -57,6 +57,9 @@ From then on, a listed mirror without its marker is *away*, and the report says 
 is made, written or removed there, sweeps leave it out, and uploads get 503 `mirror_away`. It's back
 as soon as its marker is. All markers are alike, so they don't tell one disk from another.
 
+Deleted files, failed uploads and closed accounts leave a mirror that was away, or off the list,
+within two minutes of its return. That doesn't cover what an earlier release had already forgotten.
+
 To replace a disk, mount the new one and send `{"name": "mirrors/a"}` to `POST /mirrors/adopt`. That
 makes the folder if need be, marks it and gives 204, and sweeps then fill it as a new mirror. A name
 that isn't listed gets 404, and a mirror that has its marker gets 409.

@@ -9,6 +9,9 @@ const files_per_change = 5_000
 pub fn enroll(mirrors: [Mirror]) {
   for mirror in mirrors { mark_once(mirror) }
 
+  // This has to come before the list changes, since it's those mirrors that they were written to.
+  give_up_last_uploads()
+
   names = mirrors.map(mirror => mirror.name)
   known = database.state().patrol.mirrors.all().keys()
   for name in known.filter(name => not names.has(name)) {
@@ -18,6 +21,16 @@ pub fn enroll(mirrors: [Mirror]) {
   for name in names.filter(name => not known.has(name)) {
     queue_every_file(name)
     database.change(rules.no_caller(), (state, _) => state.patrol.add_mirror(name))
+  }
+}
+
+fn give_up_last_uploads() {
+  loose_ids = database.state().loose.all().keys()
+  for batch in loose_ids.chunks(files_per_change) {
+    database.change(rules.no_caller(), (state, tx) => {
+      tx.allow_when_full()
+      for id in batch { state.give_up(id) }
+    })
   }
 }
 

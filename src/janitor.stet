@@ -1,5 +1,6 @@
 // Removes the copies of files that were deleted, or whose upload didn't finish. It only touches
-// ids that the catalog lists as loose, so it never removes anything else that's in a mirror.
+// ids that the catalog lists as left over, so it never removes anything else that's in a mirror.
+import error
 import io
 import tasks
 import uuid { Uuid }
@@ -7,10 +8,11 @@ import server/rules
 import server/slots
 import ./mirrors { Away, Mirror }
 import ./setup
-import ./state { database }
+import ./state { database, State }
 
 const work_added = tasks.Notify.new()
 const retry_after = 1m
+const removals_per_change = 1_000
 
 pub fn wake() { work_added.wake_all() }
 
@@ -20,57 +22,104 @@ pub fn with_copies_held<R, E>(file: Uuid, wait: Duration, f: fn() -> R fails E) 
   slots.run_when_free("copies of {file}", () => 1, wait, f: f)
 }
 
+// Each mirror has a task of its own, so that one that's failing or away holds up no other.
 pub fn run() {
+  mirrors = setup.current().mirrors
+  _ = tasks.all(
+    () => repeat(give_up_failed_uploads),
+    () => tasks.each_index(mirrors.size, at => repeat(() => clear_all(mirrors[at]))),
+  )
+}
+
+// `round` returns false if a mirror failed. More work is then no reason to try it again sooner.
+fn repeat(round: fn() -> Bool fails error.Error) {
   while tasks.may_wait() {
     work_added.watch(watch => {
-      // While a mirror is failing, more work is no reason to try it all again sooner.
-      _ = if clear_all() { watch.wait(retry_after) } else { tasks.sleep(retry_after) }
+      _ = if round() { watch.wait(retry_after) } else { tasks.sleep(retry_after) }
     })
   }
 }
 
-// Returns false if a mirror failed.
-fn clear_all() -> Bool {
-  var failure: io.Error? = none
+// An upload holds its copies until it ends, so one that's still loose and not held has failed.
+fn give_up_failed_uploads() -> Bool {
   loose_ids = database.state().loose.all().keys()
   for id in loose_ids {
-    if not tasks.yield_now() { break }
-    _ = with_copies_held(id, 0s, () => clear(id)) catch io.Error(e) { failure = e }
+    _ = with_copies_held(id, 0s, () => {
+      database.change(rules.no_caller(), (state, tx) => {
+        tx.allow_when_full()
+        state.give_up(id)
+      })
+
+      wake()
+    })
+  }
+
+  true
+}
+
+// Returns false if the mirror failed, or is away.
+fn clear_all(mirror: Mirror) -> Bool {
+  var failure: io.Error? = none
+  ids = database.state().leftovers.all().under(mirror.name).keys().map(key => key.1)
+  for batch in ids.chunks(removals_per_change) {
+    clear(mirror, batch) catch e {
+      match e {
+        io.Error(cause) => failure = cause
+        Away(_) => return false
+        error.Error(other) => fail other
+      }
+    }
   }
 
   if failure is some(e) { Log.line("can't remove a copy yet: {e}") }
   failure is none
 }
 
-// An upload holds its copies until it ends, so one that's still `arriving` here has been given up.
-fn clear(id: Uuid) {
-  // It only removes the copies of an id that the catalog has given up.
-  claim before Mirror.remove(_, file) { file == id and give_up(id) returned true }
+// If one of them can't be removed, it goes on with the rest before it fails.
+fn clear(mirror: Mirror, ids: [Uuid]) {
+  // It only removes what the catalog has given up.
+  claim before Mirror.remove(from, file) {
+    last State.leftover(_, name, id) returned some(_) and name == from.name and id == file
+  }
 
-  if not give_up(id) { return }
-
-  var failure: io.Error? = none
-  for mirror in setup.current().mirrors {
-    mirror.remove(id) catch e {
-      failure = match e {
-        io.Error(cause) => cause
-        Away(_) => io.Error { path: "the marker of {mirror.name}", reason: :missing }
+  // The catalog only forgets a leftover once it has left that mirror.
+  claim before forget(from, forgotten) {
+    last Mirror.confirm_removals(confirmed) returned _
+      and confirmed.name == from.name
+      and every id in forgotten {
+        any Mirror.remove(cleared, file) returned _ { cleared.name == from.name and file == id }
       }
+  }
+
+  var removed = List<Uuid>(), failure: io.Error? = none
+  for id in ids {
+    if not tasks.yield_now() { break }
+    if is_in_use(id) or database.state().leftover(mirror.name, id) is none { continue }
+    mirror.remove(id) catch io.Error(e) {
+      failure = e
+      continue
     }
+
+    removed.push(id)
+  }
+
+  if not removed.is_empty() {
+    mirror.confirm_removals()
+    forget(mirror, removed)
   }
 
   if failure is some(e) { fail e }
-  database.change(rules.no_caller(), (state, _) => state.loose.remove(id))
 }
 
-// Returns false if the id isn't loose after all. This is saved before anything is removed, in case
-// an upload's own last change had an unknown outcome.
-fn give_up(id: Uuid) -> Bool {
-  database.change(rules.no_caller(), (state, tx) => {
-    claim result == (old state).loose.has(id)
-    claim if result { state.loose.row(id) is some(:discarded) }
+// A sweep may still be repairing a file that was just deleted, but none will begin on it again. So
+// the hold needn't be kept for the removal, where it would make one mirror wait for another.
+fn is_in_use(id: Uuid) -> Bool {
+  with_copies_held(id, 0s, () => {}) is none
+}
 
+fn forget(mirror: Mirror, removed: [Uuid]) {
+  database.change(rules.no_caller(), (state, tx) => {
     tx.allow_when_full()
-    state.loose.update(id, status => status = :discarded)
+    for id in removed { state.leftovers.remove((mirror.name, id)) }
   })
 }

@@ -254,12 +254,18 @@ pub fn Mirror.set_end(self, file: Uuid, size: Size) {
   opened.sync()
 }
 
+// The copy is only known to be gone after `confirm_removals`.
 pub fn Mirror.remove(self, file: Uuid) {
   claim before io.remove(path, _) { path == @path_of(file) }
   claim never uses files except [Mirror.has_marker, io.remove]
 
   @require_marker()
-  io.remove(@path_of(file))
+  io.remove(@path_of(file), durable: false)
+}
+
+pub fn Mirror.confirm_removals(self) {
+  io.sync_parent(@marker())
+  @require_marker()  // A copy would seem to be gone if its disk had just been unmounted.
 }
 
 // The only way to read a mirror, so that counting these calls counts every byte that's read.

@@ -53,11 +53,12 @@ pub fn Patrol.add_file(edit self, file: Uuid, now: Moment) {
   for mirror in @mirrors.all().keys() { @copies.insert((file, mirror), uploaded) }
 }
 
-pub fn Patrol.remove_file(edit self, file: Uuid) {
+// Returns the mirrors that may have a copy, including any that are off the list.
+pub fn Patrol.remove_file(edit self, file: Uuid) -> List<Text> {
   claim if (old @under_way)?.file != file { @under_way == old @under_way }
 
-  _ = @copies.remove_range(:under(file))
   if @under_way?.file == file { @under_way = none }
+  @copies.remove_range(:under(file)).map((((_, mirror), _)) => copy mirror)
 }
 
 // Whether each mirror has a place in its queue for the file.
@@ -74,7 +75,8 @@ pub fn Patrol.queue_in(edit self, mirror: Str, files: [Uuid]) {
 
 pub fn Patrol.add_mirror(edit self, mirror: Str) { @mirrors.insert(mirror, Health {}) }
 
-// Its queue stays until each file is deleted, and is begun afresh if the mirror comes back.
+// Its queue stays until each file is deleted, as the record of what it may hold, and is begun
+// afresh if the mirror comes back.
 pub fn Patrol.remove_mirror(edit self, mirror: Str) {
   @mirrors.remove(mirror)
   @give_up_check_in(mirror)

@@ -13,7 +13,7 @@ fn patrol_of(mirrors: [Str]) -> Patrol {
 test "the file that has waited longest is next, unless it's deleted or not yet due" {
   var patrol = patrol_of(["a", "b"])
   expect patrol.next_copy(patrol.turn, [], noon)?.file == file_id(3)
-  patrol.remove_file(file_id(3))
+  expect patrol.remove_file(file_id(3)) == ["a", "b"]
   expect patrol.next_copy(patrol.turn, [], noon)?.file == file_id(2)
   expect patrol.next_copy(1, [], noon) is none
 }

@@ -24,13 +24,18 @@ pub FileIndexes is store.Indexes<Uuid, StoredFile> {
   }
 }
 
-// Why the mirrors may hold bytes under an id that isn't a stored file's.
+// Why the listed mirrors may hold bytes under an id that isn't a stored file's. Only a catalog from
+// before there were leftovers has any that are `discarded`.
 pub type Loose = arriving | discarded
+
+// What the janitor has yet to remove from one mirror, which may be away or off the list.
+pub type Leftover = everything
 
 pub type State {
   pub listings: store.Table<(Text, Uuid), Private<Listing>> = store.Table(),  // by owner and file
   pub files: store.Table<Uuid, StoredFile, store.InMemory, FileIndexes> = store.Table(),
   pub loose: store.Table<Uuid, Loose> = store.Table(),
+  pub leftovers: store.Table<(Text, Uuid), Leftover> = store.Table(),  // by mirror and file
   pub losses: store.Table<Uuid, Losses> = store.Table(),  // only for the files that have any
   pub patrol: Patrol = Patrol.new(),
   // When each mirror was first listed, and so given its marker. It stays here when it's off the
@@ -133,8 +138,20 @@ pub fn State.remove_file(edit self, owner: Str, id: Uuid) {
   @listings.remove((owner, id))
   @files.remove(id)
   @losses.remove(id)
-  @patrol.remove_file(id)
-  @loose.insert(id, :discarded)
+  for mirror in @patrol.remove_file(id) { @leftovers.put((mirror, id), :everything) }
+}
+
+// Hands an upload that has ended to the janitor, unless it was stored after all.
+pub fn State.give_up(edit self, id: Uuid) {
+  if not @loose.has(id) { return }
+  @loose.remove(id)
+  for mirror in @patrol.mirrors.all().keys() { @leftovers.put((mirror, id), :everything) }
+}
+
+pub fn State.leftover(self, mirror: Str, id: Uuid) -> Leftover? {
+  claim result == @leftovers.row((mirror, id))
+
+  @leftovers.get((mirror, id))
 }
 
 // Deletes some of a removed member's files, and returns whether any are left. The library calls it
@@ -149,7 +166,7 @@ pub State is saved_state.Stored {
 
   fn rules(before: State, after: State, edit tx: Tx) {
     // A new table won't compile until it's listed here.
-    State { listings, files, loose, losses, patrol: _, first_listed: _ } = after
+    State { listings, files, loose, leftovers, losses, patrol: _, first_listed: _ } = after
 
     only_own = listings.all_changes(before.listings, ((owner, _), _, _) => owner == tx.user_id)
     kept_only_own = tx.keeps_rule("a member can change only their own files", only_own)
@@ -178,8 +195,15 @@ pub State is saved_state.Stored {
     proved require kept_in_step
 
     never_loose = loose.all_changes(before.loose, (id, _, now) => now is none or not files.has(id))
+      and leftovers.all_changes(
+        before.leftovers,
+        ((_, id), _, now) => now is none or not files.has(id),
+      )
       and files.all_changes(before.files, (id, _, now) => {
-        now is none or (before.loose.get(id) is some(:arriving) and not loose.has(id))
+        now is none
+          or (before.loose.get(id) is some(:arriving)
+            and not loose.has(id)
+            and after.patrol.mirrors.all().keys().all(mirror => not leftovers.has((mirror, id))))
       })
 
     // This can't be proved, since it's what stops an upload whose random id is taken, or one that

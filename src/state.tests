@@ -43,13 +43,14 @@ test "a listed file keeps its checksums" {
 
 test "a stored file is never loose, and is always patrolled" {
   expect breaks("janitor", "", state => state.loose.put(stored, :discarded))
+  expect breaks("janitor", "", state => state.leftovers.put(("a", stored), :everything))
   expect breaks("janitor", "ann", state => {
     state.add_file("ann", Uuid { high: 0, low: 3 }, listing, manifest_of("never announced"))
   })
 
   expect breaks("due a check", "ann", state => {
     add_arriving(edit state)
-    state.patrol.remove_file(arriving)
+    _ = state.patrol.remove_file(arriving)
   })
 }
 
