@@ -1,7 +1,10 @@
 import io
-import server/scenarios { kill, main_host, start, wait, write_file }
+import tasks
+import server/scenarios { kill, main_host, set_disk_fault, start, wait, write_file }
+import ./samples { sample }
 import ./scenes {
-  copy_count, copy_in, files_in, send_first_half, send_in_halves, sign_up, with_two_mirrors,
+  folders, is_whole_everywhere, mount, unmount, restart_with, start_with, upload, copy_count,
+  copy_in, files_in, send_first_half, send_in_halves, sign_up, with_server, with_two_mirrors,
 }
 
 // Stops the server, and puts those files in place of its catalog.
@@ -36,5 +39,44 @@ test "an upload that a crash cut short is removed" with scenarios {
     start([])
     wait(2m)
     expect copy_count() == 0
+  })
+}
+
+type UploadSize = Int where 0 <= it <= 70_000
+type Seconds = Int where 0 <= it <= 16
+type Whereabouts = present | unmounted | off_the_list
+
+test "whenever the catalog was backed up, restoring it costs no acknowledged file a copy" (
+  size: UploadSize,
+  backed_up_after: Seconds,
+  c_at_restore: Whereabouts,
+) with scenarios {
+  set_time_limit(2m)
+  with_server(() => {
+    ann = sign_up("ann")
+    earlier = upload(ann, "earlier")
+
+    // The body and each sync take a second or more, so the backup can come between any two steps.
+    set_disk_fault(:slow(1s))
+    (id, backup) = tasks.all(
+      () => upload(ann.with_slow_body(2s), sample(size)),
+      () => {
+        wait(backed_up_after * 1s)
+        files_in("data")
+      },
+    )
+
+    set_disk_fault(:ok)
+    later = upload(ann, "later")
+    restore(backup)
+    if c_at_restore is :unmounted { unmount("c") }
+    start_with(if c_at_restore is :off_the_list { folders[..2] } else { folders[..] })
+    wait(1m)
+
+    if c_at_restore is :unmounted { mount("c") }
+    restart_with(folders)
+    wait(2m)
+    expect is_whole_everywhere(id, sample(size)) and copy_count() == 9
+    expect is_whole_everywhere(earlier, "earlier") and is_whole_everywhere(later, "later")
   })
 }

@@ -27,8 +27,10 @@ fn run_server(mirrors: [Str], more: [Str], scene: fn()) {
 
 pub fn restart_with(mirrors: [Text]) {
   kill()
-  start(mirrors.map(name => "--mirror={name}"))
+  start_with(mirrors)
 }
+
+pub fn start_with(mirrors: [Text]) { start(mirrors.map(name => "--mirror={name}")) }
 
 pub fn sign_up(name: Str) -> TestClient {
   as_user(name).with_login(anonymous().post("/join", "name={name}&password={name}+password", :form))
