@@ -3,8 +3,6 @@
 ## Open questions
 - **How long may a read take before it's a fault?** Here there's no limit. A mirror that hangs holds
   up downloads and sweeps, with no fault counted, until the operator takes it off the list.
-- **Should restoring the catalog ever remove a copy?** Here a backup that was taken during an upload
-  makes that upload look abandoned, so its copies are removed. Later files stay, but aren't listed.
 
 ## Rules that must always hold
 1. I am never sent a byte of a block that fails its checksum.
@@ -17,6 +15,7 @@
 7. No other member can see, read or delete my files.
 8. Nothing is written to a mirror that's found away, and no upload is acknowledged without it.
 9. A file that I delete leaves every mirror that comes back.
+10. The service never removes a copy of an acknowledged file that its owner hasn't deleted.
 
 ## Other rules
 ### Sweeps

@@ -64,6 +64,16 @@ To replace a disk, mount the new one and send `{"name": "mirrors/a"}` to `POST /
 makes the folder if need be, marks it and gives 204, and sweeps then fill it as a new mirror. A name
 that isn't listed gets 404, and a mirror that has its marker gets 409.
 
+### Restoring the catalog
+
+A file that was acknowledged after the backup keeps its copies, under its id, but isn't listed or
+swept. An upload is written as `ID.part`, and renamed once every mirror has all of it, so a start
+removes a partial one and keeps a whole one.
+
+**A start can't tell a restore from a crash.** So if the server stops after an upload's whole body
+was stored, and before the catalog has its outcome, its copies stay, unlisted, until you remove them.
+So do those of an upload that a release without `.part` files left unfinished, whole or not.
+
 ## What's proved
 
 The proofs take the libraries' word for the store, files, sign-in and HTTP. They're about the calls

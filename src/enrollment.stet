@@ -1,7 +1,7 @@
 // Brings the catalog's list of mirrors into line with the operator's, before any request is served.
 import server/rules
 import ./mirrors { Mirror }
-import ./state { database }
+import ./state { database, State }
 
 const files_per_change = 5_000
 
@@ -24,12 +24,23 @@ pub fn enroll(mirrors: [Mirror]) {
   }
 }
 
+// The catalog may be a backup, so an upload that it shows arriving may have been acknowledged
+// since.
 fn give_up_last_uploads() {
+  claim before State.give_up(state, id, leftover) {
+    leftover is :draft or state.loose.row(id) is not some(:arriving)
+  }
+
   loose_ids = database.state().loose.all().keys()
   for batch in loose_ids.chunks(files_per_change) {
     database.change(rules.no_caller(), (state, tx) => {
       tx.allow_when_full()
-      for id in batch { state.give_up(id) }
+      for id in batch {
+        state.give_up(
+          id,
+          if state.loose.get(id) is some(:discarded) { :everything } else { :draft },
+        )
+      }
     })
   }
 }

@@ -40,14 +40,15 @@ fn repeat(round: fn() -> Bool fails error.Error) {
   }
 }
 
-// An upload holds its copies until it ends, so one that's still loose and not held has failed.
+// An upload holds its copies until it ends, so one that's still loose and not held has failed. It
+// was this run's, since enrollment has dealt with any that the catalog came with.
 fn give_up_failed_uploads() -> Bool {
   loose_ids = database.state().loose.all().keys()
   for id in loose_ids {
     _ = with_copies_held(id, 0s, () => {
       database.change(rules.no_caller(), (state, tx) => {
         tx.allow_when_full()
-        state.give_up(id)
+        state.give_up(id, :everything)
       })
 
       wake()
@@ -78,8 +79,11 @@ fn clear_all(mirror: Mirror) -> Bool {
 // If one of them can't be removed, it goes on with the rest before it fails.
 fn clear(mirror: Mirror, ids: [Uuid]) {
   // It only removes what the catalog has given up.
-  claim before Mirror.remove(from, file) {
-    last State.leftover(_, name, id) returned some(_) and name == from.name and id == file
+  claim before Mirror.remove(from, file, what) {
+    last State.leftover(_, name, id) returned some(due)
+      and name == from.name
+      and id == file
+      and due == what
   }
 
   // The catalog only forgets a leftover once it has left that mirror.
@@ -87,15 +91,16 @@ fn clear(mirror: Mirror, ids: [Uuid]) {
     last Mirror.confirm_removals(confirmed) returned _
       and confirmed.name == from.name
       and every id in forgotten {
-        any Mirror.remove(cleared, file) returned _ { cleared.name == from.name and file == id }
+        any Mirror.remove(cleared, file, _) returned _ { cleared.name == from.name and file == id }
       }
   }
 
   var removed = List<Uuid>(), failure: io.Error? = none
   for id in ids {
     if not tasks.yield_now() { break }
-    if is_in_use(id) or database.state().leftover(mirror.name, id) is none { continue }
-    mirror.remove(id) catch io.Error(e) {
+    if is_in_use(id) { continue }
+    leftover = database.state().leftover(mirror.name, id) else panic("only this task forgets one")
+    mirror.remove(id, leftover) catch io.Error(e) {
       failure = e
       continue
     }

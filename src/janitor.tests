@@ -1,4 +1,6 @@
-import server/scenarios { close, power_loss, read_file, start, wait, write_file }
+import server/scenarios {
+  close, count_writes_containing, set_disk_fault, power_loss, read_file, start, wait, write_file,
+}
 import ./samples { sample }
 import ./scenes {
   log_in, folders, send_first_half, copy_in, files_in, is_refused_as_away, marker, mount, unmount,
@@ -42,7 +44,8 @@ test "the janitor leaves a slow upload alone" with scenarios {
   })
 }
 
-test "whatever fails, an acknowledged upload is kept, and nothing else is left" with scenarios {
+test "whatever fails, an acknowledged upload is kept, and no partial or deleted one"
+    with scenarios {
   set_time_limit(5m)
   with_server(() => {
     ann = sign_up("ann")
@@ -62,10 +65,22 @@ test "whatever fails, an acknowledged upload is kept, and nothing else is left" 
     // An upload that got no reply may have been stored too, but only whole.
     listed = ann.get("/files")
     ids = List.filled_by(listed.int_at("files.size"), at => listed.text_at("files.{at}.id"))
-    expect ids.all(id => is_whole_everywhere(id, "contents")) and copy_count() == 3 * ids.size
+    expect ids.all(id => is_whole_everywhere(id, "contents"))
     for reply in replies {
       if reply.end is :status(201) { expect ids.has(reply.text_at("id")) }
     }
+
+    // Or a start may have kept it unlisted, again only whole, in case it had been acknowledged.
+    var stored = Set.of(ids)
+    for folder in folders {
+      for name, bytes in files_in(folder) {
+        if name == marker { continue }
+        expect not name.ends_with(".part") and bytes == "contents".bytes
+        stored.add(name)
+      }
+    }
+
+    expect stored.size <= replies.size
   })
 }
 
@@ -171,5 +186,18 @@ test "however mirrors come and go, each one that's back soon holds just what it 
     if rack.off_the_list is not none { restart_with(folders) }
     wait(2m)
     expect folders.all(folder => files_in(folder) == wanted) and is_whole_everywhere(kept, "kept")
+  })
+}
+
+test "an upload that's refused once it's been stored in full leaves no copy" with scenarios {
+  with_settings(["QUOTA=8"], () => {
+    ann = sign_up("ann")
+    set_disk_fault(:slow(1s))
+    statuses = tasks.map_index(2, _ => send_file(ann, "contents").status())
+    set_disk_fault(:ok)
+    expect statuses.sorted() == [201, 413] and count_writes_containing("contents") == 6
+
+    wait(2m)
+    expect copy_count() == 3
   })
 }

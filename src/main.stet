@@ -39,8 +39,14 @@ claim never uses scrub.scrub except [sweeps.scrub_stretch]
 // Nothing else vouches for a folder.
 claim never uses Mirror.mark except [enrollment.mark_once, adoption.adopt]
 
-// Only these add a file to the catalog, or record its losses.
+// Only these add a file to the catalog, give up an upload, or record losses.
 claim never uses State.add_file except [uploads.store_file]
+
+claim never uses State.give_up except [
+  janitor.give_up_failed_uploads,
+  enrollment.give_up_last_uploads,
+]
+
 claim never uses State.record_stretch except [sweeps.scrub_stretch]
 
 const operator_role = 1

@@ -13,6 +13,10 @@ pub fn Mirror.new(folder: Path) -> Mirror { Mirror { name: folder.display(), fol
 
 fn Mirror.path_of(self, file: Uuid) -> Path { "{@folder}/{file}" }
 
+// An upload is written here, and only renamed once every mirror has all of it. So the mirrors show
+// which uploads can't have been acknowledged, even to a catalog that's restored from a backup.
+fn Mirror.draft_of(self, file: Uuid) -> Path { "{@folder}/{file}.part" }
+
 fn Mirror.marker(self) -> Path { "{@folder}/.mirror" }
 
 // Vouches for whatever is at the mirror's path, and makes the folder if need be.
@@ -51,6 +55,28 @@ pub fn away_among(mirrors: [Mirror]) -> List<Text> {
 // Whether that open file is this mirror's copy of `file`.
 pub spec fn Mirror.is_copy(self, opened: io.File, file: Uuid) -> Bool {
   opened.name == @path_of(file).display()
+}
+
+spec fn Mirror.is_draft(self, opened: io.File, file: Uuid) -> Bool {
+  opened.name == @draft_of(file).display()
+}
+
+// If two mirrors are one folder, this fails for the second, whose draft is there already.
+fn Mirror.create_draft(self, file: Uuid) -> io.File {
+  claim if succeeds { @is_draft(result, file) }
+
+  @require_marker()
+  io.create_new(@draft_of(file), none) catch io.Error { reason: :exists, path, .. } {
+    fail io.Error { path: "{path} (it's also another mirror's)", reason: :denied }
+  }
+}
+
+fn Mirror.finish_draft(self, file: Uuid) {
+  claim before io.rename(from, to, _) { from == @draft_of(file) and to == @path_of(file) }
+  claim if succeeds { io.rename(_, _, true) returned _ }
+
+  @require_marker()
+  io.rename(@draft_of(file), @path_of(file))
 }
 
 // Creates the copy if it's missing.
@@ -98,7 +124,7 @@ pub fn Mirror.require_own_copy(self, mirrors: [Mirror], file: Uuid) {
 }
 
 // Writes a new file to every mirror, taking its bytes from `source` until that returns none. If
-// this succeeds, every copy is on disk. If it fails, parts of copies may be left.
+// this succeeds, every copy is on disk. If it fails, drafts or whole copies may be left.
 pub fn write_copies<E>(mirrors: [Mirror], file: Uuid, source: fn() -> List<u8>? fails E) -> Manifest
     fails E | io.Error | Away {
   // The checksums are those of the bytes that arrived.
@@ -106,35 +132,42 @@ pub fn write_copies<E>(mirrors: [Mirror], file: Uuid, source: fn() -> List<u8>? 
     describes(result, received()) and last next_chunk returned none
   }
 
-  // Each mirror's copy gets every one of those bytes in its place, and no others.
+  // Each mirror's draft gets every one of those bytes in its place, and no others.
   claim if succeeds {
     every mirror in mirrors { was_written_up_to(mirror, file, result.size) }
   }
 
   claim if succeeds { has_only_written(received()) }
   claim before io.File.write_at_yielding(opened, _, _) {
-    any mirror in mirrors { mirror.is_copy(opened, file) }
+    any mirror in mirrors { mirror.is_draft(opened, file) }
   }
 
   claim never uses files except [
     Mirror.has_marker,
-    Mirror.open_to_write,
-    Mirror.require_own_copy,
+    io.create_new,
     io.File.write_at_yielding,
     io.File.sync,
+    io.rename,
   ]
 
-  // Then each copy is synced.
+  // Then each draft is synced, and only after that does any become a copy.
   claim before io.File.write_at_yielding { io.File.sync never called }
-  claim if succeeds {
-    every mirror in mirrors {
-      any io.File.sync(opened) returned _ { mirror.is_copy(opened, file) }
+  claim before io.rename {
+    last next_chunk returned none and every mirror in mirrors {
+      any io.File.sync(opened) returned _ { mirror.is_draft(opened, file) }
     }
   }
 
-  copies = mirrors.map(mirror => mirror.open_to_write(file))
-  prove every at, mirror in mirrors { mirror.is_copy(copies[at], file) }
-  for mirror in mirrors { mirror.require_own_copy(mirrors, file) }
+  claim if succeeds {
+    every mirror in mirrors {
+      any Mirror.finish_draft(finished, id) returned _ {
+        finished.name == mirror.name and id == file
+      }
+    }
+  }
+
+  drafts = mirrors.map(mirror => mirror.create_draft(file))
+  prove every at, mirror in mirrors { mirror.is_draft(drafts[at], file) }
 
   var builder = ManifestBuilder.new()
   while next_chunk(source) is some(chunk) {
@@ -142,11 +175,12 @@ pub fn write_copies<E>(mirrors: [Mirror], file: Uuid, source: fn() -> List<u8>? 
     invariant every mirror in mirrors { was_written_up_to(mirror, file, builder.size) }
 
     require_markers(mirrors)
-    write_to_each(copies, builder.size, chunk)
+    write_to_each(drafts, builder.size, chunk)
     builder.add(chunk)
   }
 
-  sync_each(copies)
+  sync_each(drafts)
+  for mirror in mirrors { mirror.finish_draft(file) }
   require_markers(mirrors)
   builder.finish()
 }
@@ -155,27 +189,27 @@ fn require_markers(mirrors: [Mirror]) {
   for mirror in mirrors { mirror.require_marker() }
 }
 
-fn write_to_each(copies: [io.File], offset: Size, chunk: [u8]) {
+fn write_to_each(drafts: [io.File], offset: Size, chunk: [u8]) {
   claim every io.File.write_at_yielding(_, at, bytes) returned _ { at == offset and bytes == chunk }
   claim if succeeds {
-    every each_copy in copies {
+    every draft in drafts {
       any io.File.write_at_yielding(opened, at, bytes) returned _ {
-        opened.name == each_copy.name and at == offset and bytes == chunk
+        opened.name == draft.name and at == offset and bytes == chunk
       }
     }
   }
 
-  for each_copy in copies { each_copy.write_at_yielding(offset, chunk) }
+  for draft in drafts { draft.write_at_yielding(offset, chunk) }
 }
 
-fn sync_each(copies: [io.File]) {
+fn sync_each(drafts: [io.File]) {
   claim if succeeds {
-    every each_copy in copies {
-      any io.File.sync(opened) returned _ { opened.name == each_copy.name }
+    every draft in drafts {
+      any io.File.sync(opened) returned _ { opened.name == draft.name }
     }
   }
 
-  for each_copy in copies { each_copy.sync() }
+  for draft in drafts { draft.sync() }
 }
 
 // A claim can ask about this function's calls, but not about a parameter's.
@@ -188,7 +222,7 @@ spec fn received() -> [u8] {
 spec fn was_written_up_to(mirror: Mirror, file: Uuid, size: Int) -> Bool {
   every position in 0..size {
     any io.File.write_at_yielding(opened, at, bytes) returned _ {
-      mirror.is_copy(opened, file) and at <= position < at + bytes.size
+      mirror.is_draft(opened, file) and at <= position < at + bytes.size
     }
   }
 }
@@ -254,13 +288,22 @@ pub fn Mirror.set_end(self, file: Uuid, size: Size) {
   opened.sync()
 }
 
-// The copy is only known to be gone after `confirm_removals`.
-pub fn Mirror.remove(self, file: Uuid) {
-  claim before io.remove(path, _) { path == @path_of(file) }
+// What's to be removed of a file: just its draft, or its copy too.
+pub type Leftover = draft | everything
+
+// It's only known to be gone after `confirm_removals`.
+pub fn Mirror.remove(self, file: Uuid, leftover: Leftover) {
+  claim before io.remove(path, _) {
+    path == @draft_of(file) or (path == @path_of(file) and leftover is :everything)
+  }
+
+  claim if succeeds { io.remove(@draft_of(file), _) returned _ }
+  claim if succeeds and leftover is :everything { io.remove(@path_of(file), _) returned _ }
   claim never uses files except [Mirror.has_marker, io.remove]
 
   @require_marker()
-  io.remove(@path_of(file), durable: false)
+  io.remove(@draft_of(file), durable: false)
+  if leftover is :everything { io.remove(@path_of(file), durable: false) }
 }
 
 pub fn Mirror.confirm_removals(self) {

@@ -5,6 +5,7 @@ import server/saved_state { Tx }
 import server/store
 import ./blocks { FileSize, Manifest }
 import ./losses { Losses }
+import ./mirrors { Leftover }
 import ./patrol { Check, Patrol }
 import ./scrub { Scrubbed }
 import ./survey { Survey }
@@ -28,14 +29,12 @@ pub FileIndexes is store.Indexes<Uuid, StoredFile> {
 // before there were leftovers has any that are `discarded`.
 pub type Loose = arriving | discarded
 
-// What the janitor has yet to remove from one mirror, which may be away or off the list.
-pub type Leftover = everything
-
 pub type State {
   pub listings: store.Table<(Text, Uuid), Private<Listing>> = store.Table(),  // by owner and file
   pub files: store.Table<Uuid, StoredFile, store.InMemory, FileIndexes> = store.Table(),
   pub loose: store.Table<Uuid, Loose> = store.Table(),
-  pub leftovers: store.Table<(Text, Uuid), Leftover> = store.Table(),  // by mirror and file
+  // What the janitor has yet to remove from each mirror, even one that's away or off the list.
+  pub leftovers: store.Table<(Text, Uuid), Leftover> = store.Table(),
   pub losses: store.Table<Uuid, Losses> = store.Table(),  // only for the files that have any
   pub patrol: Patrol = Patrol.new(),
   // When each mirror was first listed, and so given its marker. It stays here when it's off the
@@ -142,10 +141,10 @@ pub fn State.remove_file(edit self, owner: Str, id: Uuid) {
 }
 
 // Hands an upload that has ended to the janitor, unless it was stored after all.
-pub fn State.give_up(edit self, id: Uuid) {
+pub fn State.give_up(edit self, id: Uuid, leftover: Leftover) {
   if not @loose.has(id) { return }
   @loose.remove(id)
-  for mirror in @patrol.mirrors.all().keys() { @leftovers.put((mirror, id), :everything) }
+  for mirror in @patrol.mirrors.all().keys() { @leftovers.put((mirror, id), leftover) }
 }
 
 pub fn State.leftover(self, mirror: Str, id: Uuid) -> Leftover? {
