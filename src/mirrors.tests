@@ -1,10 +1,10 @@
 import file_details
-import server/scenarios { kill, main_host, remove_file, start, wait, write_file }
+import server/scenarios { kill, main_host, remove_file, set_disk_fault, start, wait, write_file }
 import ./samples { sample }
 import ./scenes {
-  copy_in, send_in_halves, damage, download, files_in, folders, is_refused_as_away, marker, mount,
-  operator, plenty, restart_with, send_file, sign_up, sweep_with, unmount, upload, with_server,
-  with_two_mirrors,
+  timed, copy_in, send_in_halves, damage, download, files_in, folders, is_refused_as_away, marker,
+  mount, operator, plenty, restart_with, send_file, sign_up, sweep_with, unmount, upload,
+  with_server, with_two_mirrors,
 }
 
 test "an upload is refused if two mirrors turn out to be one folder" with scenarios {
@@ -198,5 +198,31 @@ test "whatever is done while a mirror is away, nothing changes there and no uplo
       expect main_host().edit_disk(disk => disk.is_folder(away))
         == (departure is not :folder_removed)
     }
+  })
+}
+
+test "a mirror that hangs costs a sweep one read, and a download one wait" with scenarios {
+  (is_whole_disk, is_sweep) = (each(false, true), each(true, false))
+  with_two_mirrors(() => {
+    (ann, otto, contents) = (sign_up("ann"), operator(), sample(4 * block_size))
+    id = upload(ann, contents)
+    set_disk_fault(:stalled(if is_whole_disk { "a" } else { "a/{id}" }))
+    (reply, took) =
+      timed(() => if is_sweep { sweep_with(otto, 1_000_000) } else { download(ann, id) })
+    expect 30s <= took < 33s
+    if is_sweep {
+      expect reply.int_at("spent_bytes") == 327_680 and reply.int_at("copies_finished") == 1
+      expect reply.int_at("files_with_losses") == 0 and reply.json_at("mirrors_away") == `["a"]`
+    } else {
+      expect reply.bytes() == contents
+    }
+
+    report = otto.get("/report")
+    expect [0, 1].map(at => report.json_at("mirrors.{at}.is_suspect")) == ["true", "false"]
+    if is_sweep { expect report.int_at("mirrors.0.faults") == 1 }
+
+    set_disk_fault(:ok)
+    again = sweep_with(otto, 1_000_000)
+    expect again.int_at("copies_finished") == 2 and again.json_at("mirrors_away") == "[]"
   })
 }

@@ -147,6 +147,13 @@ pub fn adopt_with(client: TestClient, name: Str) -> Reply {
   client.post("/mirrors/adopt", "\{\"name\":\"{name}\"}")
 }
 
+// Returns the reply, and how long it took.
+pub fn timed(call: fn() -> Reply) -> (Reply, Duration) {
+  began = Clock.monotonic()
+  reply = call()
+  (reply, Clock.monotonic() - began)
+}
+
 pub const plenty = 1 << 40
 
 pub fn sweep_with(client: TestClient, budget: Int) -> Reply {
