@@ -226,3 +226,61 @@ test "a mirror that hangs costs a sweep one read, and a download one wait" with 
     expect again.int_at("copies_finished") == 2 and again.json_at("mirrors_away") == "[]"
   })
 }
+
+type Hang = whole_disk | its_marker | one_copy | empty_copy
+type Call = download | sweep | report | upload | delete
+type Calls = List<Call> where 1 <= it.size <= 4
+
+test "whatever hangs in one mirror, each call is answered after one wait, and the others are tended" (
+  hang: Hang,
+  at: Position,
+  spoiled_at: Position,
+  calls: Calls,
+) with scenarios {
+  set_time_limit(2m)
+  with_server(() => {
+    (ann, otto, hung) = (sign_up("ann"), operator(), folders[at])
+    others = folders.filter(folder => folder != hung)
+    (empty, kept, doomed) = (upload(ann, ""), upload(ann, "kept"), upload(ann, "doomed"))
+    damage(folders[spoiled_at], kept, 0)
+    path = match hang {
+      :whole_disk => hung
+      :its_marker => "{hung}/{marker}"
+      :one_copy => "{hung}/{kept}"
+      :empty_copy => "{hung}/{empty}"
+    }
+
+    set_disk_fault(:stalled(path), optional: true)
+    for call in calls {
+      (reply, took) = timed(() => match call {
+        :download => download(ann, kept)
+        :sweep => sweep_with(otto, plenty)
+        :report => otto.get("/report")
+        :upload => send_file(ann, "new")
+        :delete => ann.delete("/files/{doomed}")
+      })
+
+      expect took < 35s
+      match call {
+        :download => expect reply.body == "kept"
+        :sweep => {
+          expect reply.int_at("files_with_losses") == 0 and reply.json_at("resumes_at") == "null"
+          expect reply.json_at("mirrors_away") == "[\"{hung}\"]"
+          expect others.all(folder => copy_in(folder, kept) == "kept".bytes)
+        }
+        :report => expect reply.status() == 200 and took < 2s
+        :upload => if hang is :whole_disk | :its_marker {
+          expect is_refused_as_away(reply)
+        } else {
+          expect reply.status() == 201
+        }
+        :delete => {
+          wait(1s)
+          expect others.all(folder => copy_in(folder, doomed) is none)
+        }
+      }
+    }
+
+    set_disk_fault(:ok)
+  })
+}
