@@ -1,8 +1,9 @@
 # Notes
 
 ## Open questions
-- **How long may a read take before it's a fault?** Here there's no limit. A mirror that hangs holds
-  up downloads and sweeps, with no fault counted, until the operator takes it off the list.
+- **Should a copy that always hangs go to the back of its mirror's queue?** Here it keeps its age,
+  as an away mirror's copies do. So each sweep tries it first and gives that mirror up, and the
+  mirror's other copies go unchecked until the operator removes that one. The log names it.
 
 ## Rules that must always hold
 1. I am never sent a byte of a block that fails its checksum.
@@ -46,7 +47,11 @@
   another mirror's counts as a failed repair at each check.
 - A mirror is known by its path as it's written. A new one is filled by sweeps, ahead of all but
   the check that's under way, and each block that it lacks counts as a fault.
-- Downloads and repairs ask an away mirror last, for a block that the others lack.
+- Downloads and repairs ask an away mirror last, for a block that the others lack. That goes for one
+  that has hung too, so each such block may take another 30 seconds, and is lost if it hangs again.
+- A repair, or a look at a copy's length, hangs as a read does, after 30 seconds.
+- The report waits a second for each marker, and doesn't call a mirror away for not answering. It
+  may then take 30 seconds to look at that one again.
 - A marker that can't be looked at, as in a folder that's denied, doesn't make its mirror away.
   Nothing is written there, uploads get 500, and sweeps count faults and failed repairs.
 - A mirror that can't be marked when it's first listed is away until it's adopted.

@@ -55,7 +55,9 @@ times,** or the empty folder underneath is marked instead.
 
 From then on, a listed mirror without its marker is *away*, and the report says `is_away`. Nothing
 is made, written or removed there, sweeps leave it out, and uploads get 503 `mirror_away`. It's back
-as soon as its marker is. All markers are alike, so they don't tell one disk from another.
+as soon as its marker is. All markers are alike, so they don't tell one disk from another. The
+marker is looked for just before a write (every 10 ms during an upload), and again before an upload
+is listed, so a disk that goes in that instant may still get one.
 
 Deleted files, failed uploads and closed accounts leave a mirror that was away, or off the list,
 within two minutes of its return. That doesn't cover what an earlier release had already forgotten.
@@ -63,6 +65,19 @@ within two minutes of its return. That doesn't cover what an earlier release had
 To replace a disk, mount the new one and send `{"name": "mirrors/a"}` to `POST /mirrors/adopt`. That
 makes the folder if need be, marks it and gives 204, and sweeps then fill it as a new mirror. A name
 that isn't listed gets 404, and a mirror that has its marker gets 409.
+
+### Disks that hang
+
+A read that's unanswered after 30 seconds is a fault of its mirror. A download goes on from the
+others. A sweep pays for the read, and treats the mirror as away until it ends. An upload gets 503
+`mirror_away` if it waits that long for a marker.
+
+**Some hangs can't be interrupted:**
+- One that begins while an upload is creating, writing, syncing, renaming or closing its copy. It
+  holds up that upload, and may hold up every request on the same core, until the disk answers.
+- One of the disk that has the catalog.
+- The system call itself, which is only abandoned. Each keeps a thread until the disk answers, and a
+  repair may still be written then. So take a mirror that stays hung off the list.
 
 ### Restoring the catalog
 

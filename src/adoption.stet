@@ -4,6 +4,8 @@ import json { Json }
 import server/http { Staff }
 import server/verbs { Verbs }
 import ./enrollment
+import ./mirrors { Mirror }
+import ./patience { Hung }
 import ./setup
 import ./sweeps
 
@@ -21,12 +23,16 @@ fn adopt(_: Staff<Text>, wanted: Adoption) {
   mirror =
     error.found(copy setup.current().mirrors.first_where(listed => listed.name == wanted.name))
   sweeps.with_patrol_held(() => {
-    if mirror.has_marker() {
-      fail error.conflict("That mirror has its marker.", code: "has_marker")
-    }
-
-    // The marker comes last, so that an adoption that's cut short can be asked for again.
-    enrollment.queue_every_file(mirror.name)
-    mirror.mark()
+    vouch_for(mirror) catch Hung(_) { fail error.unavailable("the mirror isn't answering") }
   }) else fail error.unavailable("the adoption was interrupted")
+}
+
+fn vouch_for(mirror: Mirror) {
+  if mirror.has_marker() {
+    fail error.conflict("That mirror has its marker.", code: "has_marker")
+  }
+
+  // The marker comes last, so that an adoption that's cut short can be asked for again.
+  enrollment.queue_every_file(mirror.name)
+  mirror.mark()
 }

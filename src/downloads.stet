@@ -51,8 +51,8 @@ fn send(caller: SignedIn<Text>, edit out: http.Stream, request: Request, id: Uui
     :not_modified | :precondition_failed => return out.send(wanted.empty_response(version))
   }
 
-  away = away_among(setup.current().mirrors)
-  refuse_if_lost(id, manifest, first, upto, away)
+  var away = away_among(setup.current().mirrors)
+  refuse_if_lost(id, manifest, first, upto, edit away)
   head = http.download(name, []).header("etag", version.etag()).header("accept-ranges", "bytes")
   out.send_with(head, to => {
     claim if succeeds { send_range.calls.size == 1 and send_range returned _ }
@@ -63,7 +63,7 @@ fn send(caller: SignedIn<Text>, edit out: http.Stream, request: Request, id: Uui
       to.set_range(first, upto, manifest.size)
     }
 
-    send_range(edit to, id, manifest, first, upto, away)
+    send_range(edit to, id, manifest, first, upto, edit away)
   })
 }
 
@@ -79,7 +79,7 @@ fn send_range(
   manifest: Manifest,
   first: Size,
   upto: Size,
-  away: [Text],
+  edit away: List<Text>,
 ) {
   require first <= upto <= manifest.size
   claim before http.BodyWriter.add(_, bytes) {
@@ -102,7 +102,7 @@ fn send_range(
   for index in first / block_size..upto.ceil_div(block_size) {
     invariant http.BodyWriter.add.calls.size == index - first / block_size
 
-    block = read_block(id, manifest, index, away)
+    block = read_block(id, manifest, index, edit away)
     to.add(part_within(block, first, upto))
   }
 }
@@ -122,23 +122,30 @@ fn part_within(block: GoodBlock, first: Size, upto: Size) -> [u8] {
   rest.first_items(max(upto - max(first, block.offset()), 0))
 }
 
-fn read_block(id: Uuid, manifest: Manifest, index: Size, away: [Text]) -> GoodBlock {
+// Adds to `away` each mirror that hangs, so that the download doesn't wait for it at every block.
+fn read_block(id: Uuid, manifest: Manifest, index: Size, edit away: List<Text>) -> GoodBlock {
   require index < manifest.block_count()
 
   order = soundest_first(away)
   var failed = List<Text>(), budget: Size = order.size * block_size
-  outcome = search.find_block(order, id, manifest, index, edit failed, edit budget)
+  loop {
+    outcome = search.find_block(order, id, manifest, index, edit failed, edit budget)
 
-  // The copies of a file that was deleted meanwhile are rightly missing.
-  if not failed.is_empty() and not database.state().files.has(id) { fail error.not_found() }
-  match take outcome {
-    :good(block) => {
-      for mirror in failed { Alarms.raise(mirror) }
-      block
+    // The copies of a file that was deleted meanwhile are rightly missing.
+    if not failed.is_empty() and not database.state().files.has(id) { fail error.not_found() }
+    match take outcome {
+      :good(block) => {
+        for mirror in failed { Alarms.raise(mirror) }
+        return block
+      }
+      :hung(mirror) => {
+        Alarms.raise(mirror)
+        away.push_unique(mirror)
+      }
+      :lost => fail lost_bytes(index)
+      :interrupted => fail error.unavailable("a read was interrupted")
+      :over_budget => panic("the budget covers a read of every mirror")
     }
-    :lost => fail lost_bytes(index)
-    :interrupted => fail error.unavailable("a read was interrupted")
-    :over_budget => panic("the budget covers a read of every mirror")
   }
 }
 
@@ -153,10 +160,10 @@ fn soundest_first(away: [Text]) -> List<Mirror> {
 
 // Fails with a status, where the reply would otherwise break off partway, if a sweep has found part
 // of the range lost. It looks again first, since the operator may have put a copy back.
-fn refuse_if_lost(id: Uuid, manifest: Manifest, first: Size, upto: Size, away: [Text]) {
+fn refuse_if_lost(id: Uuid, manifest: Manifest, first: Size, upto: Size, edit away: List<Text>) {
   losses = database.state().losses.get(id) else return
   for index in first / block_size..upto.ceil_div(block_size) {
-    if losses.is_lost[index] { _ = read_block(id, manifest, index, away) }
+    if losses.is_lost[index] { _ = read_block(id, manifest, index, edit away) }
   }
 }
 

@@ -61,7 +61,7 @@ pub fn queue_every_file(mirror: Str) {
 fn mark_once(mirror: Mirror) {
   if database.state().first_listed.has(mirror.name) { return }
   mirror.mark() catch e {
-    Log.line("can't mark a new mirror, so it has to be adopted: {e}")
+    Log.line("can't mark {mirror.name}, so it has to be adopted: {e}")
   }
 
   database.change(rules.no_caller(), (state, tx) => state.first_listed.put(mirror.name, tx.now))

@@ -7,6 +7,7 @@ import uuid { Uuid }
 import server/rules
 import server/slots
 import ./mirrors { Away, Mirror }
+import ./patience { Hung }
 import ./setup
 import ./state { database, State }
 
@@ -22,7 +23,7 @@ pub fn with_copies_held<R, E>(file: Uuid, wait: Duration, f: fn() -> R fails E) 
   slots.run_when_free("copies of {file}", () => 1, wait, f: f)
 }
 
-// Each mirror has a task of its own, so that one that's failing or away holds up no other.
+// Each mirror has a task of its own, so that one that's failing, away or hung holds up no other.
 pub fn run() {
   mirrors = setup.current().mirrors
   _ = tasks.all(
@@ -58,7 +59,7 @@ fn give_up_failed_uploads() -> Bool {
   true
 }
 
-// Returns false if the mirror failed, or is away.
+// Returns false if the mirror failed, hung or is away.
 fn clear_all(mirror: Mirror) -> Bool {
   var failure: io.Error? = none
   ids = database.state().leftovers.all().under(mirror.name).keys().map(key => key.1)
@@ -66,7 +67,7 @@ fn clear_all(mirror: Mirror) -> Bool {
     clear(mirror, batch) catch e {
       match e {
         io.Error(cause) => failure = cause
-        Away(_) => return false
+        Away(_) | Hung(_) => return false
         error.Error(other) => fail other
       }
     }

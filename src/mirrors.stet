@@ -5,6 +5,7 @@ import io
 import tasks
 import uuid { Uuid }
 import ./blocks { block_size, describes, GoodBlock, Manifest, ManifestBuilder, passes }
+import ./patience { glance, Hung, patiently }
 
 // The name is the folder's path as the operator wrote it. The catalog knows a mirror by that name.
 pub type Mirror { pub readonly name: Text, folder: Path }
@@ -21,8 +22,10 @@ fn Mirror.marker(self) -> Path { "{@folder}/.mirror" }
 
 // Vouches for whatever is at the mirror's path, and makes the folder if need be.
 pub fn Mirror.mark(self) {
-  io.make_folders(@folder)
-  io.save(@marker(), "This folder is a mirror. Without this file, nothing is written here.\n")
+  patiently(() => {
+    io.make_folders(@folder)
+    io.save(@marker(), "This folder is a mirror. Without this file, nothing is written here.\n")
+  })
 }
 
 // Fails if the marker can't be looked at, which doesn't show that it's missing.
@@ -33,7 +36,7 @@ pub fn Mirror.has_marker(self) -> Bool {
 
   claim never uses files except [io.exists]
 
-  io.exists(@marker())
+  patiently(() => io.exists(@marker()))
 }
 
 // A mirror's marker is missing.
@@ -43,8 +46,12 @@ fn Mirror.require_marker(self) {
   if not @has_marker() { fail Away {} }
 }
 
+// This doesn't wait for a mirror that hangs, and says false if it can't tell. So it will do for
+// choosing what to read, but a write needs `require_marker`.
 fn Mirror.is_away(self) -> Bool {
-  (not @has_marker()) catch _ { false }
+  claim never uses files except [io.exists]
+
+  glance(@name, () => io.exists(@marker())) == false
 }
 
 // The names of those that are away.
@@ -82,9 +89,8 @@ fn Mirror.finish_draft(self, file: Uuid) {
 // Creates the copy if it's missing.
 fn Mirror.open_to_write(self, file: Uuid) -> io.File {
   claim if succeeds { @is_copy(result, file) }
-  claim never uses files except [Mirror.has_marker, file_details.metadata, io.open_to_write]
+  claim never uses files except [file_details.metadata, io.open_to_write]
 
-  @require_marker()
   path = @path_of(file)
 
   // A write through a link would change another file, which may be the last good copy of its own.
@@ -100,7 +106,7 @@ fn Mirror.open_to_write(self, file: Uuid) -> io.File {
 
 // Whether the two would share copies, so that they'd only be one mirror.
 pub fn Mirror.overlaps(self, other: Mirror) -> Bool {
-  io.is_within(@folder, other.folder) or io.is_within(other.folder, @folder)
+  patiently(() => io.is_within(@folder, other.folder) or io.is_within(other.folder, @folder))
 }
 
 // Fails if the copy is the very file that another of the mirrors has. `overlaps` can't rule that
@@ -113,8 +119,7 @@ pub fn Mirror.require_own_copy(self, mirrors: [Mirror], file: Uuid) {
     if other.name == @name { continue }
 
     // A copy that can't be looked at is left to its own check, and is no fault of this mirror.
-    is_shared = io.is_same_file(path, other.path_of(file)) catch _ { false }
-    if is_shared {
+    if glance(other.name, () => io.is_same_file(path, other.path_of(file))) == true {
       fail io.Error {
         path: "{path.display()} (it's also the copy in {other.name})",
         reason: :denied,
@@ -126,7 +131,7 @@ pub fn Mirror.require_own_copy(self, mirrors: [Mirror], file: Uuid) {
 // Writes a new file to every mirror, taking its bytes from `source` until that returns none. If
 // this succeeds, every copy is on disk. If it fails, drafts or whole copies may be left.
 pub fn write_copies<E>(mirrors: [Mirror], file: Uuid, source: fn() -> List<u8>? fails E) -> Manifest
-    fails E | io.Error | Away {
+    fails E | io.Error | Away | Hung {
   // The checksums are those of the bytes that arrived.
   claim if succeeds {
     describes(result, received()) and last next_chunk returned none
@@ -169,12 +174,17 @@ pub fn write_copies<E>(mirrors: [Mirror], file: Uuid, source: fn() -> List<u8>? 
   drafts = mirrors.map(mirror => mirror.create_draft(file))
   prove every at, mirror in mirrors { mirror.is_draft(drafts[at], file) }
 
-  var builder = ManifestBuilder.new()
+  var builder = ManifestBuilder.new(), looked_at = Clock.monotonic()
   while next_chunk(source) is some(chunk) {
     invariant builder.contents == received()
     invariant every mirror in mirrors { was_written_up_to(mirror, file, builder.size) }
 
-    require_markers(mirrors)
+    // A look before every chunk would halve the speed of a fast upload.
+    if Clock.monotonic() - looked_at >= 10ms {
+      require_markers(mirrors)
+      looked_at = Clock.monotonic()
+    }
+
     write_to_each(drafts, builder.size, chunk)
     builder.add(chunk)
   }
@@ -253,11 +263,19 @@ pub fn Mirror.patch(self, file: Uuid, manifest: ProofOnly<Manifest>, blocks: [Go
 
   claim before io.File.write_at(opened, _, _) { @is_copy(opened, file) }
   claim before io.File.sync(opened) { @is_copy(opened, file) }
-  claim never uses files except [Mirror.open_to_write, io.File.write_at, io.File.sync]
+  claim never uses files except [
+    Mirror.has_marker,
+    Mirror.open_to_write,
+    io.File.write_at,
+    io.File.sync,
+  ]
 
-  opened = @open_to_write(file)
-  for block in blocks { opened.write_at(block.offset(), block.bytes) }
-  opened.sync()
+  @require_marker()
+  patiently(() => {
+    opened = @open_to_write(file)
+    for block in blocks { opened.write_at(block.offset(), block.bytes) }
+    opened.sync()
+  })
 }
 
 // Bytes that pass as that block were written at its offset in that mirror's copy.
@@ -273,7 +291,7 @@ pub fn Mirror.has_wrong_end(self, file: Uuid, size: Size) -> Bool {
   claim never uses files except [Mirror.has_marker, io.stat]
 
   @require_marker()
-  if io.stat(@path_of(file)) is some(found) {
+  if patiently(() => io.stat(@path_of(file))) is some(found) {
     found.kind is not :file or found.size > size
   } else {
     size == 0
@@ -281,11 +299,19 @@ pub fn Mirror.has_wrong_end(self, file: Uuid, size: Size) -> Bool {
 }
 
 pub fn Mirror.set_end(self, file: Uuid, size: Size) {
-  claim never uses files except [Mirror.open_to_write, io.File.resize, io.File.sync]
+  claim never uses files except [
+    Mirror.has_marker,
+    Mirror.open_to_write,
+    io.File.resize,
+    io.File.sync,
+  ]
 
-  opened = @open_to_write(file)
-  opened.resize(size)
-  opened.sync()
+  @require_marker()
+  patiently(() => {
+    opened = @open_to_write(file)
+    opened.resize(size)
+    opened.sync()
+  })
 }
 
 // What's to be removed of a file: just its draft, or its copy too.
@@ -302,20 +328,23 @@ pub fn Mirror.remove(self, file: Uuid, leftover: Leftover) {
   claim never uses files except [Mirror.has_marker, io.remove]
 
   @require_marker()
-  io.remove(@draft_of(file), durable: false)
-  if leftover is :everything { io.remove(@path_of(file), durable: false) }
+  patiently(() => {
+    io.remove(@draft_of(file), durable: false)
+    if leftover is :everything { io.remove(@path_of(file), durable: false) }
+  })
 }
 
 pub fn Mirror.confirm_removals(self) {
-  io.sync_parent(@marker())
+  patiently(() => io.sync_parent(@marker()))
   @require_marker()  // A copy would seem to be gone if its disk had just been unmounted.
 }
 
 // The only way to read a mirror, so that counting these calls counts every byte that's read.
 pub port Copies {
-  // `unreadable` is the copy's fault. `not_now` is the server's, and says nothing about the copy.
+  // `unreadable` and `hung` are the mirror's fault. `not_now` is the server's, and says nothing
+  // about the copy.
   read(mirror: Mirror, file: Uuid, offset: Size, size: Size) readonly within forever
-    -> bytes(List<u8>) | unreadable | not_now
+    -> bytes(List<u8>) | unreadable | hung | not_now
 }
 
 default Copies = CopiesOnDisk {}
@@ -339,12 +368,16 @@ pub CopiesOnDisk is Copies {
     claim if result is :unreadable { io.open failed _ or io.File.read_at failed _ }
 
     if not tasks.yield_now() { return :not_now }
-    var bytes = List.filled(size, u8(0))
-    count = io.open(mirror.path_of(file)).read_at(offset, edit bytes) catch e {
-      return if tasks.is_canceled() or e.reason is :too_many { :not_now } else { :unreadable }
+    found = patiently(() => {
+      var bytes = List.filled(size, u8(0))
+      count = io.open(mirror.path_of(file)).read_at(offset, edit bytes)
+      bytes.truncate(count)
+      bytes
+    }) catch e {
+      io.Error(cause) = e else return :hung
+      return if tasks.is_canceled() or cause.reason is :too_many { :not_now } else { :unreadable }
     }
 
-    bytes.truncate(count)
-    :bytes(bytes)
+    :bytes(found)
   }
 }

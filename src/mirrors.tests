@@ -265,7 +265,10 @@ test "whatever hangs in one mirror, each call is answered after one wait, and th
         :download => expect reply.body == "kept"
         :sweep => {
           expect reply.int_at("files_with_losses") == 0 and reply.json_at("resumes_at") == "null"
-          expect reply.json_at("mirrors_away") == "[\"{hung}\"]"
+
+          // A file only stalls once it's opened, and an empty copy has nothing to read.
+          expect reply.json_at("mirrors_away")
+            == if hang is :empty_copy { "[]" } else { "[\"{hung}\"]" }
           expect others.all(folder => copy_in(folder, kept) == "kept".bytes)
         }
         :report => expect reply.status() == 200 and took < 2s
@@ -281,6 +284,55 @@ test "whatever hangs in one mirror, each call is answered after one wait, and th
       }
     }
 
+    set_disk_fault(:ok)
+  })
+}
+
+test "sweeps of one read each get past a mirror that hangs, to the copy that's good"
+    with scenarios {
+  with_server(() => {
+    (id, otto) = (upload(sign_up("ann"), "x"), operator())
+    damage("a", id, 0)
+    set_disk_fault(:stalled("b/{id}"))
+    for _ in 0..3 { expect sweep_with(otto, 1).int_at("spent_bytes") == 1 }
+    expect copy_in("a", id) == "x".bytes
+    set_disk_fault(:ok)
+  })
+}
+
+test "a mirror that has hung is still asked for a block that the others lack" with scenarios {
+  with_two_mirrors(() => {
+    ann = sign_up("ann")
+    (stuck, spoiled) = (upload(ann, "stuck"), upload(ann, "spoiled"))
+    damage("b", spoiled, 0)
+    set_disk_fault(:stalled("a/{stuck}"))
+    swept = sweep_with(operator(), plenty)
+    expect swept.json_at("mirrors_away") == `["a"]` and copy_in("b", spoiled) == "spoiled".bytes
+    set_disk_fault(:ok)
+  })
+}
+
+test "a caller who won't wait for a slow mirror isn't a fault of that mirror's" with scenarios {
+  with_two_mirrors(() => {
+    (ann, otto) = (sign_up("ann"), operator())
+    id = upload(ann, "x")
+    set_disk_fault(:stalled("a/{id}"))
+    expect download(ann.with_timeout(10s), id).end is not :status(_)
+    expect sweep_with(otto.with_timeout(10s), plenty).end is not :status(_)
+    wait(5s)
+    set_disk_fault(:ok)
+    wait(1s)
+    expect otto.get("/report").json_at("mirrors.0.is_suspect") == "false"
+  })
+}
+
+test "the server starts though a mirror hangs" with scenarios {
+  with_two_mirrors(() => {
+    ann = sign_up("ann")
+    id = upload(ann, "x")
+    set_disk_fault(:stalled("b"))
+    restart_with(["a", "b"])
+    expect download(ann, id).body == "x"
     set_disk_fault(:ok)
   })
 }

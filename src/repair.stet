@@ -1,5 +1,6 @@
 // Writes what a survey found to the copies that need it. A mirror that can't be written is counted
-// and logged, and doesn't keep the others from being repaired. For one that's away, these fail.
+// and logged, and doesn't keep the others from being repaired. For one that's away or hangs, these
+// fail.
 import io
 import json { Json }
 import uuid { Uuid }

@@ -2,14 +2,22 @@
 import io
 import ./blocks { block_size, Manifest, passes }
 import ./mirrors { Away, Mirror, was_restored }
+import ./patience { Hung }
 import ./patrol { Check }
 import ./repair { is_accounted_for, Repairs }
 import ./search { bytes_read, was_read_bad, was_read_good }
 import ./survey { Survey }
 
+// The mirrors that were known to be away, or turned out to be, and those that hung just now.
+pub data Absences { away: List<Text>, hung: List<Text> = [] }
+
+fn Absences.add_hung(edit self, mirror: Str) {
+  @away.push_unique(mirror)
+  @hung.push(mirror)
+}
+
 // `repairs[at]` is what was done in `order[at]`, and the copy that was checked is in `order[0]`.
-// `away` names the mirrors that were known to be away, or turned out to be.
-pub data Scrubbed { order: List<Mirror>, found: Survey, repairs: List<Repairs>, away: List<Text> }
+pub data Scrubbed { order: List<Mirror>, found: Survey, repairs: List<Repairs>, absences: Absences }
 
 // Returns none, having repaired nothing, if a read was interrupted.
 pub fn scrub(
@@ -46,9 +54,9 @@ pub fn scrub(
 
   // The check only moves past a block of its copy that passed, was put right or is lost, unless it
   // counts a failed repair. If its mirror is away, it's given up.
-  claim if result is some(Scrubbed { order, found, repairs, away })
+  claim if result is some(Scrubbed { order, found, repairs, absences })
       and repairs[0].failed == 0
-      and not away.has(check.mirror) {
+      and not absences.away.has(check.mirror) {
     every at, finding in found.findings {
       finding is :lost
         or was_read_good(check.mirror, check.file, manifest, found.first + at)
@@ -57,9 +65,9 @@ pub fn scrub(
   }
 
   // The bad blocks that it met in the other mirrors are put right too, unless those are away.
-  claim if result is some(Scrubbed { order, found, repairs, away }) {
+  claim if result is some(Scrubbed { order, found, repairs, absences }) {
     is_permutation(order, mirrors) and repairs.size == order.size and every at, mirror in order {
-      away.has(mirror.name)
+      absences.away.has(mirror.name)
         or is_accounted_for(mirror, check.file, manifest, found.findings, repairs[at])
     }
   }
@@ -85,39 +93,43 @@ pub fn scrub(
   found = survey.survey(order, check.file, manifest, check.position, edit budget)
   if found.stop is :interrupted { return none }
 
-  var repairs = List<Repairs>(), away = copy known_away
+  var absences = Absences { away: known_away }
+  if found.stop is :hung(mirror) { absences.add_hung(mirror) }
+
+  var repairs = List<Repairs>()
   for done, mirror in order {
     invariant repairs.size == done
     invariant every at in 0..done {
-      away.has(order[at].name)
+      absences.away.has(order[at].name)
         or is_accounted_for(order[at], check.file, manifest, found.findings, repairs[at])
     }
 
-    repairs.push(unless_away(mirror, edit away, () => {
+    repairs.push(unless_away(mirror, edit absences, () => {
       repair.mend_blocks(mirror, check.file, manifest, found.findings)
     }))
   }
 
   if found.stop is :end_of_copy {
-    repairs[0].add(unless_away(order[0], edit away, () => {
+    present = order.filter(mirror => not absences.away.has(mirror.name))
+    repairs[0].add(unless_away(order[0], edit absences, () => {
       var of_whole_copy = repair.mend_end(order[0], check.file, manifest.size)
-      of_whole_copy.add(repair.check_unshared(order[0], order, check.file))
+      of_whole_copy.add(repair.check_unshared(order[0], present, check.file))
       of_whole_copy
     }))
   }
 
-  Scrubbed { order, found, repairs, away }
+  Scrubbed { order, found, repairs, absences }
 }
 
 // Leaves the mirror alone if it's in `away`, and adds it there if `mend` finds that it has gone.
 inline fn unless_away(
   mirror: Mirror,
-  edit away: List<Text>,
-  mend: fn() -> Repairs fails Away,
+  edit absences: Absences,
+  mend: fn() -> Repairs fails Away | Hung,
 ) -> Repairs {
-  if away.has(mirror.name) { return Repairs {} }
-  mend() catch _ {
-    away.push(mirror.name)
+  if absences.away.has(mirror.name) { return Repairs {} }
+  mend() catch e {
+    if e is Hung(_) { absences.add_hung(mirror.name) } else { absences.away.push(mirror.name) }
     Repairs {}
   }
 }

@@ -45,6 +45,6 @@ test "a mirror that turns out to be away is left alone, and isn't blamed" {
   store_copies(["g00d, long", "g00d", "good"])
   io.remove("a/.mirror")
   scrubbed = scrub_copy_in("a") else panic("no read was interrupted")
-  expect scrubbed.away == ["a"] and scrubbed.repairs.map(done => done.total()) == [0, 1, 0]
+  expect scrubbed.absences.away == ["a"] and scrubbed.repairs.map(done => done.total()) == [0, 1, 0]
   expect stored_copies() == ["g00d, long", "good", "good"]
 }

@@ -6,8 +6,9 @@ import ./mirrors { Copies, Mirror }
 
 pub type Outcome =
   | good(GoodBlock)
-  | lost         // Every mirror's copy of the block has failed.
-  | over_budget  // The next read would cost more than is left.
+  | lost                // Every mirror's copy of the block has failed.
+  | over_budget         // The next read would cost more than is left.
+  | hung(mirror: Text)  // That mirror has failed, and the caller may go on with the others.
   | interrupted
 
 pub spec fn bytes_read() -> Int { Copies.read.calls.sum(call => call.args.size) }
@@ -33,6 +34,7 @@ pub fn find_block(
   claim if result is :over_budget and old budget >= block_size { failed.size > old failed.size }
 
   claim if result is :interrupted { was_interrupted() }
+  claim if result is :hung(name) { failed.has(name) and not (old failed).has(name) }
 
   // A block is only given up once every copy has failed, and a good copy is never passed over.
   claim if result is :lost {
@@ -69,6 +71,10 @@ pub fn find_block(
     match take Copies.read(mirror, file, index * block_size, size) {
       :bytes(bytes) => if manifest.verify(index, bytes) is some(block) { return :good(block) }
       :unreadable => {}
+      :hung => {
+        failed.push(mirror.name)
+        return :hung(mirror.name)
+      }
       :not_now | :timed_out | :canceled | :malformed => return :interrupted
     }
 
@@ -80,12 +86,12 @@ pub fn find_block(
 
 // A read ended without showing anything about its copy.
 pub spec fn was_interrupted() -> Bool {
-  any Copies.read returned answer { answer is not :bytes(_) | :unreadable }
+  any Copies.read returned answer { answer is not :bytes(_) | :unreadable | :hung }
 }
 
 // Whether an answer shows that a copy of that block is bad. An interrupted read shows nothing.
 pub spec fn is_bad(answer: Copies.read, manifest: Manifest, index: Int) -> Bool {
-  answer is :unreadable or (answer is :bytes(bytes) and not passes(manifest, index, bytes))
+  answer is :unreadable | :hung or (answer is :bytes(bytes) and not passes(manifest, index, bytes))
 }
 
 // The whole of that block was asked of the mirror with that name, and what came back didn't pass.

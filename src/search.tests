@@ -30,3 +30,12 @@ test "a read that the server couldn't make isn't held against the mirror" {
   var failed = List<Text>()
   expect search(edit failed, 100) is :interrupted and failed.is_empty()
 }
+
+test "a read that hangs is paid for and held against the mirror, and the search can go on" {
+  Copies.by_mirror["b"] = copy "good".bytes
+  Copies.read.answer_next(:hung)
+  var failed = List<Text>(), left: Size = 8
+  outcome = find_block(three_mirrors(), file, manifest_of("good"), 0, edit failed, edit left)
+  expect outcome is :hung("a") and failed == ["a"] and left == 4
+  expect search(edit failed, left) is :good(_)
+}

@@ -89,7 +89,7 @@ pub fn State.record_stretch(edit self, check: Check, scrubbed: Scrubbed, now: Mo
   // The next stretch begins where this one ended, unless the mirror has gone away.
   claim if (old self).files.has(check.file)
       and scrubbed.found.stop is not :end_of_copy
-      and not scrubbed.away.has(check.mirror) {
+      and not scrubbed.absences.away.has(check.mirror) {
     @patrol.under_way is some(saved)
       and saved.file == check.file
       and saved.mirror == check.mirror
@@ -97,7 +97,7 @@ pub fn State.record_stretch(edit self, check: Check, scrubbed: Scrubbed, now: Mo
   }
 
   if not @files.has(check.file) { return }
-  Scrubbed { order, found, repairs, away } = scrubbed
+  Scrubbed { order, found, repairs, absences } = scrubbed
 
   // A block that's still lost isn't a fault again, or every mirror would stay suspect for good.
   newly_lost = @record_losses(check.file, found)
@@ -106,7 +106,8 @@ pub fn State.record_stretch(edit self, check: Check, scrubbed: Scrubbed, now: Mo
     @patrol.record_repairs(mirror.name, repairs[at], now)
   }
 
-  if away.has(check.mirror) {
+  for mirror in absences.hung { @patrol.record_faults(mirror, 1, now) }
+  if absences.away.has(check.mirror) {
     @patrol.give_up_check_in(check.mirror)
   } else {
     @patrol.record_progress(check, found.next, found.stop is :end_of_copy, now)

@@ -9,12 +9,12 @@ import ./search { bytes_read, is_bad, was_read_bad, was_read_good }
 const blocks_per_stretch = 64
 
 // Where a check has got to. `failed` names the mirrors whose copy of that block was found bad
-// before the budget ran out, so that any budget of a block or more makes progress.
+// before the budget ran out or a mirror hung, so that any budget of a block or more makes progress.
 pub data Position { block: Size = 0, failed: List<Text> = [] }
 
 pub type Finding = sound | bad(good: GoodBlock, in_mirrors: List<Text>) | lost
 
-pub type Stop = end_of_copy | end_of_stretch | over_budget | interrupted
+pub type Stop = end_of_copy | end_of_stretch | over_budget | hung(mirror: Text) | interrupted
 
 // There's a finding for each block from `first` up to `next`.
 pub data Survey { first: Size, findings: List<Finding>, next: Position, stop: Stop }
@@ -52,7 +52,7 @@ pub fn survey(
   claim if result.stop is :interrupted { search.was_interrupted() }
 
   // A budget of a block or more always gets further.
-  claim if old budget >= block_size and result.stop is :over_budget | :end_of_stretch {
+  claim if old budget >= block_size and result.stop is :over_budget | :end_of_stretch | :hung(_) {
     not result.findings.is_empty() or result.next.failed.size > from.failed.size
   }
 
@@ -120,6 +120,10 @@ pub fn survey(
       :lost => findings.push(:lost)
       :over_budget => {
         stop = :over_budget
+        break
+      }
+      :hung(mirror) => {
+        stop = :hung(mirror)
         break
       }
       :interrupted => {

@@ -53,7 +53,7 @@ fn run(operator: Staff<Text>, new: NewSweep) -> Summary {
   claim if succeeds { result.spent_bytes == bytes_read() }
   claim never uses files except [
     Copies.read,
-    Mirror.has_marker,
+    Mirror.is_away,
     Mirror.patch,
     Mirror.has_wrong_end,
     Mirror.set_end,
@@ -143,14 +143,15 @@ fn scrub_stretch(operator: Staff<Text>, check: Check, edit budget: Size, edit su
     state.record_stretch(check, scrubbed, tx.now)
   })
 
+  for mirror in scrubbed.absences.hung { Log.line("mirror {mirror} hung on file {check.file}") }
   summary.add(check, scrubbed)
 }
 
 fn Summary.add(edit self, check: Check, scrubbed: Scrubbed) {
-  Scrubbed { found, repairs, away, .. } = scrubbed
+  Scrubbed { found, repairs, absences, .. } = scrubbed
   for in_one_mirror in repairs { @repairs.add(in_one_mirror) }
-  @mirrors_away = away
-  if away.has(check.mirror) { return }  // The check was given up.
+  @mirrors_away = absences.away
+  if absences.away.has(check.mirror) { return }  // The check was given up.
 
   if found.stop is :end_of_copy { @copies_finished += 1 }
   if found.stop is :over_budget {

@@ -9,6 +9,7 @@ import ./blocks
 import ./files
 import ./janitor
 import ./mirrors { Away, away_among }
+import ./patience { Hung }
 import ./setup
 import ./state { database, FileName, Listing, State }
 
@@ -34,7 +35,7 @@ fn receive(caller: SignedIn<Text>, edit out: http.Stream, request: Request, new:
   }) catch e {
     janitor.wake()
     match e {
-      Away(_) => {}
+      Away(_) | Hung(_) => {}
       // A disk that's pulled out may fail a write before its marker is missed.
       io.Error(cause) => if not is_any_mirror_away() { fail cause }
       error.Error(other) => fail other
