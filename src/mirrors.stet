@@ -375,7 +375,8 @@ pub CopiesOnDisk is Copies {
       bytes
     }) catch e {
       io.Error(cause) = e else return :hung
-      return if tasks.is_canceled() or cause.reason is :too_many { :not_now } else { :unreadable }
+      is_ours = tasks.is_canceled() or cause.reason is :canceled | :too_many
+      return if is_ours { :not_now } else { :unreadable }
     }
 
     :bytes(found)

@@ -1,5 +1,6 @@
 // Checks and repairs one stretch of a copy. This is all that a sweep does to the mirrors.
 import io
+import uuid { Uuid }
 import ./blocks { block_size, Manifest, passes }
 import ./mirrors { Away, Mirror, was_restored }
 import ./patience { Hung }
@@ -11,9 +12,11 @@ import ./survey { Survey }
 // The mirrors that were known to be away, or turned out to be, and those that hung just now.
 pub data Absences { away: List<Text>, hung: List<Text> = [] }
 
-fn Absences.add_hung(edit self, mirror: Str) {
+fn Absences.add(edit self, mirror: Str, is_hung: Bool) {
+  claim every name: Text { @away.has(name) == (name == mirror or (old @away).has(name)) }
+
   @away.push_unique(mirror)
-  @hung.push(mirror)
+  if is_hung { @hung.push(mirror) }
 }
 
 // `repairs[at]` is what was done in `order[at]`, and the copy that was checked is in `order[0]`.
@@ -94,7 +97,7 @@ pub fn scrub(
   if found.stop is :interrupted { return none }
 
   var absences = Absences { away: known_away }
-  if found.stop is :hung(mirror) { absences.add_hung(mirror) }
+  if found.stop is :hung(mirror) { absences.add(mirror, is_hung: true) }
 
   var repairs = List<Repairs>()
   for done, mirror in order {
@@ -110,15 +113,24 @@ pub fn scrub(
   }
 
   if found.stop is :end_of_copy {
-    present = order.filter(mirror => not absences.away.has(mirror.name))
-    repairs[0].add(unless_away(order[0], edit absences, () => {
-      var of_whole_copy = repair.mend_end(order[0], check.file, manifest.size)
-      of_whole_copy.add(repair.check_unshared(order[0], present, check.file))
-      of_whole_copy
-    }))
+    repairs[0].add(finish_check(order, check.file, manifest.size, edit absences))
   }
 
   Scrubbed { order, found, repairs, absences }
+}
+
+// Looks for what no block would show, in the copy that's in `order[0]`.
+fn finish_check(order: [Mirror], file: Uuid, size: Size, edit absences: Absences) -> Repairs {
+  require not order.is_empty()
+  claim result.failed >= 0
+  claim every name in old absences.away { absences.away.has(name) }
+
+  present = order.filter(mirror => not absences.away.has(mirror.name))
+  unless_away(order[0], edit absences, () => {
+    var repairs = repair.mend_end(order[0], file, size)
+    repairs.add(repair.check_unshared(order[0], present, file))
+    repairs
+  })
 }
 
 // Leaves the mirror alone if it's in `away`, and adds it there if `mend` finds that it has gone.
@@ -129,7 +141,7 @@ inline fn unless_away(
 ) -> Repairs {
   if absences.away.has(mirror.name) { return Repairs {} }
   mend() catch e {
-    if e is Hung(_) { absences.add_hung(mirror.name) } else { absences.away.push(mirror.name) }
+    absences.add(mirror.name, is_hung: e is Hung(_))
     Repairs {}
   }
 }
