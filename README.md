@@ -51,7 +51,8 @@ has the finer rules.
 
 A mirror gets a marker file, `.mirror`, when it's first listed. The mirrors of an existing store get
 theirs at the first start after the upgrade that lists them. **The disks must be mounted at those
-times,** or the empty folder underneath is marked instead.
+times,** or the empty folder underneath is marked instead. An earlier release can't open the catalog
+after that, so back it up first.
 
 From then on, a listed mirror without its marker is *away*, and the report says `is_away`. Nothing
 is made, written or removed there, sweeps leave it out, and uploads get 503 `mirror_away`. It's back
@@ -97,14 +98,23 @@ its path. That each file has a path of its own in each mirror, that a copy which
 never written, and that one which two mirrors share is noticed, are only tested.
 
 ### Uploads and deletion
-- **A file is only listed once all of its body has been written to every mirror and synced,** and
-  its checksums are those of the bytes that arrived. That a valid upload is accepted, and only
-  acknowledged once it's listed, is only tested.
+- **A file is only listed once all of its body has been written to every mirror, synced and
+  renamed,** and every marker has been found after that. Its checksums are those of the bytes that
+  arrived. That a valid upload is accepted, and only acknowledged once it's listed, is only tested.
 - **Copies are only removed for an id that the catalog has given up.** That it never gives up a
   stored file's id is checked at each change.
+- **A start asks for only the `.part` files of an unfinished upload to be removed,** and none is
+  renamed until every mirror has the whole body. That a restore then costs no copy is only tested.
+- **A removal is only crossed off once it's been made,** with that mirror's marker found
+  before it. That one is recorded for each mirror, and how soon it's made, are only tested.
 - **No route or job breaks the catalog's other rules:** only a file's owner adds or removes it, it
   has checksums while it's listed and they never change, each copy of a new file is queued for a
   check, and losses are only listed for a stored file. These are checked at each change too.
+
+### Away mirrors
+- **An upload only makes or renames its file, a repair only opens a copy, and a removal is only
+  made, just after finding that mirror's marker.** That a marker isn't made again unasked,
+  that an upload stops when one goes, and what replies say of away mirrors, are only tested.
 
 ### Downloads
 - **Every byte that a download sends is from a block that passed that file's checksum.**
@@ -118,11 +128,13 @@ never written, and that one which two mirrors share is noticed, are only tested.
 - **A block is only called sound if it was read from the copy under check and passed.** A bad one
   names just the mirrors whose copy of it failed.
 - **A repair only writes a block that passed that file's checksum,** at its own offset, in a copy
-  where that block failed. Each such copy gets it and is synced, or else a failed repair is counted.
+  where that block failed. Each such copy gets it and is synced, or else a failed repair is counted,
+  unless its mirror is away or has hung.
 - **A check never moves past a block of its copy unless it passed, was put right or is lost,** or a
   failed repair is counted. An unfinished check is saved at the place where it stopped, and comes
-  first next time. With a block's worth of budget, it gets further unless it's interrupted. That
-  sweeps come round to every copy, and so make them all whole, is only tested.
+  first next time. With a block's worth of budget, it gets further unless it's interrupted. None of
+  that covers a mirror that's away or has hung. That only its check is given up, and that sweeps
+  come round to every other copy, and so make them all whole, are only tested.
 - **Cutting a copy's end never takes a byte of the file.** That a long copy gets cut is only tested.
 - **A block is only called lost after every mirror's copy of it was read and failed,** and a good
   copy that was read is never passed over.
@@ -135,9 +147,9 @@ never written, and that one which two mirrors share is noticed, are only tested.
   only tested.
 
 Where these say that a copy failed, it may just have been out of reach, as on a disk that isn't
-mounted. And the read may be an earlier sweep's, if its budget ran out at that block, so a copy that
-was put right in between is missed. Either way, the block may be listed as lost until its next
-check.
+mounted or that hangs. And the read may be an earlier sweep's, if its budget ran out at that block,
+so a copy that was put right in between is missed. Either way, the block may be listed as lost until
+its next check. The time limits are only tested.
 
 ### Privacy
 - **A file's name is only read for its owner, and a download only reads the caller's own file.**
@@ -155,6 +167,9 @@ mirror that fails or comes back, links between copies and between mirrors, and c
 and full disks during uploads, deletions and sweeps. They call every route as the wrong member, and
 compare what others are sent with and without a member's file. A script takes a 1 GiB file through
 the built program.
+
+Other tests draw runs of calls and restarts while mirrors are away, off the list or hung, and
+restore a catalog that was backed up at a drawn moment of an upload.
 
 A sweep reads through the system's cache, so a block that's still in memory can hide damage on the
 disk until a later sweep.

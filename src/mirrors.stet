@@ -46,6 +46,11 @@ fn Mirror.require_marker(self) {
   if not @has_marker() { fail Away {} }
 }
 
+// The latest look for a marker was for this mirror's, and found it.
+spec fn Mirror.was_just_seen(self) -> Bool {
+  last io.exists(path) returned true and path == @marker()
+}
+
 // This doesn't wait for a mirror that hangs, and says false if it can't tell. So it will do for
 // choosing what to read, but a write needs `require_marker`.
 fn Mirror.is_away(self) -> Bool {
@@ -71,6 +76,7 @@ spec fn Mirror.is_draft(self, opened: io.File, file: Uuid) -> Bool {
 // If two mirrors are one folder, this fails for the second, whose draft is there already.
 fn Mirror.create_draft(self, file: Uuid) -> io.File {
   claim if succeeds { @is_draft(result, file) }
+  claim before io.create_new { @was_just_seen() }
 
   @require_marker()
   io.create_new(@draft_of(file), none) catch io.Error { reason: :exists, path, .. } {
@@ -80,6 +86,7 @@ fn Mirror.create_draft(self, file: Uuid) -> io.File {
 
 fn Mirror.finish_draft(self, file: Uuid) {
   claim before io.rename(from, to, _) { from == @draft_of(file) and to == @path_of(file) }
+  claim before io.rename { @was_just_seen() }
   claim if succeeds { io.rename(_, _, true) returned _ }
 
   @require_marker()
@@ -171,12 +178,20 @@ pub fn write_copies<E>(mirrors: [Mirror], file: Uuid, source: fn() -> List<u8>? 
     }
   }
 
+  // After all of that, every mirror still had its marker.
+  claim if succeeds {
+    after io.rename returned _ {
+      every mirror in mirrors { io.exists(mirror.marker()) returned true }
+    }
+  }
+
   drafts = mirrors.map(mirror => mirror.create_draft(file))
   prove every at, mirror in mirrors { mirror.is_draft(drafts[at], file) }
 
   var builder = ManifestBuilder.new(), looked_at = Clock.monotonic()
   while next_chunk(source) is some(chunk) {
     invariant builder.contents == received()
+    invariant has_only_written(builder.contents)
     invariant every mirror in mirrors { was_written_up_to(mirror, file, builder.size) }
 
     // A look before every chunk would halve the speed of a fast upload.
@@ -196,6 +211,10 @@ pub fn write_copies<E>(mirrors: [Mirror], file: Uuid, source: fn() -> List<u8>? 
 }
 
 fn require_markers(mirrors: [Mirror]) {
+  claim if succeeds {
+    every mirror in mirrors { io.exists(mirror.marker()) returned true }
+  }
+
   for mirror in mirrors { mirror.require_marker() }
 }
 
@@ -262,6 +281,7 @@ pub fn Mirror.patch(self, file: Uuid, manifest: ProofOnly<Manifest>, blocks: [Go
   }
 
   claim before io.File.write_at(opened, _, _) { @is_copy(opened, file) }
+  claim before io.open_to_write { @was_just_seen() }
   claim before io.File.sync(opened) { @is_copy(opened, file) }
   claim never uses files except [
     Mirror.has_marker,
@@ -299,6 +319,7 @@ pub fn Mirror.has_wrong_end(self, file: Uuid, size: Size) -> Bool {
 }
 
 pub fn Mirror.set_end(self, file: Uuid, size: Size) {
+  claim before io.open_to_write { @was_just_seen() }
   claim never uses files except [
     Mirror.has_marker,
     Mirror.open_to_write,
@@ -323,6 +344,7 @@ pub fn Mirror.remove(self, file: Uuid, leftover: Leftover) {
     path == @draft_of(file) or (path == @path_of(file) and leftover is :everything)
   }
 
+  claim before io.remove { @was_just_seen() }
   claim if succeeds { io.remove(@draft_of(file), _) returned _ }
   claim if succeeds and leftover is :everything { io.remove(@path_of(file), _) returned _ }
   claim never uses files except [Mirror.has_marker, io.remove]

@@ -19,6 +19,11 @@ fn Absences.add(edit self, mirror: Str, is_hung: Bool) {
   if is_hung { @hung.push(mirror) }
 }
 
+spec fn Absences.excuses(self, name: Str) -> Bool {
+  @hung.has(name)
+    or any Mirror.has_marker(mirror) returned is_there { mirror.name == name and not is_there }
+}
+
 // `repairs[at]` is what was done in `order[at]`, and the copy that was checked is in `order[0]`.
 pub data Scrubbed { order: List<Mirror>, found: Survey, repairs: List<Repairs>, absences: Absences }
 
@@ -60,11 +65,7 @@ pub fn scrub(
   claim if result is some(Scrubbed { order, found, repairs, absences })
       and repairs[0].failed == 0
       and not absences.away.has(check.mirror) {
-    every at, finding in found.findings {
-      finding is :lost
-        or was_read_good(check.mirror, check.file, manifest, found.first + at)
-        or was_restored(order[0], check.file, manifest, found.first + at)
-    }
+    leaves_no_bad_block(order[0], check, manifest, found)
   }
 
   // The bad blocks that it met in the other mirrors are put right too, unless those are away.
@@ -73,6 +74,11 @@ pub fn scrub(
       absences.away.has(mirror.name)
         or is_accounted_for(mirror, check.file, manifest, found.findings, repairs[at])
     }
+  }
+
+  // A mirror is only let off as away if it hung, or its marker was missing.
+  claim if result is some(Scrubbed { absences, .. }) {
+    every name in absences.away { known_away.has(name) or absences.excuses(name) }
   }
 
   // A block is only lost if it failed in all of the mirrors.
@@ -112,8 +118,38 @@ pub fn scrub(
     }))
   }
 
+  prove order[0].name == check.mirror
+  prove if repairs[0].failed <= 0 and not absences.away.has(check.mirror) {
+    every at, finding in found.findings {
+      if finding is :bad(_, bad_in) and bad_in.has(check.mirror) {
+        was_restored(order[0], check.file, manifest, found.first + at)
+      }
+    }
+  }
+
+  prove every at, finding in found.findings {
+    finding is :lost
+      or was_read_good(check.mirror, check.file, manifest, found.first + at)
+      or (finding is :bad(_, bad_in) and bad_in.has(check.mirror))
+  }
+
   if found.stop is :end_of_copy {
-    repairs[0].add(finish_check(order, check.file, manifest.size, edit absences))
+    spec earlier = absences
+    at_end = finish_check(order, check.file, manifest.size, edit absences)
+    prove at_end.failed >= 0 and every name in earlier.away { absences.away.has(name) }
+    prove every at, mirror in order {
+      absences.away.has(mirror.name)
+        or is_accounted_for(mirror, check.file, manifest, found.findings, repairs[at])
+    }
+
+    prove if repairs[0].failed <= 0 and not earlier.away.has(check.mirror) {
+      leaves_no_bad_block(order[0], check, manifest, found)
+    }
+
+    prove if earlier.away.has(check.mirror) { absences.away.has(check.mirror) }
+    spec failed_earlier = repairs[0].failed
+    repairs[0].add(at_end)
+    prove repairs[0].failed >= failed_earlier
   }
 
   Scrubbed { order, found, repairs, absences }
@@ -123,7 +159,10 @@ pub fn scrub(
 fn finish_check(order: [Mirror], file: Uuid, size: Size, edit absences: Absences) -> Repairs {
   require not order.is_empty()
   claim result.failed >= 0
+  claim io.File.write_at never called
   claim every name in old absences.away { absences.away.has(name) }
+  claim every name in old absences.hung { absences.hung.has(name) }
+  claim every name in absences.away { (old absences.away).has(name) or absences.excuses(name) }
 
   present = order.filter(mirror => not absences.away.has(mirror.name))
   unless_away(order[0], edit absences, () => {
@@ -143,6 +182,19 @@ inline fn unless_away(
   mend() catch e {
     absences.add(mirror.name, is_hung: e is Hung(_))
     Repairs {}
+  }
+}
+
+spec fn leaves_no_bad_block(
+  checked: Mirror,
+  check: Check,
+  manifest: Manifest,
+  found: Survey,
+) -> Bool {
+  every at, finding in found.findings {
+    finding is :lost
+      or was_read_good(check.mirror, check.file, manifest, found.first + at)
+      or was_restored(checked, check.file, manifest, found.first + at)
   }
 }
 
