@@ -71,5 +71,6 @@
   the reply may instead break off before that block. The rest can be fetched by range. It first
   looks again for the range's lost blocks, so it's slower to start just after a copy is put back.
 - The copies of a deleted file or a failed upload are removed in the background, normally within a
-  minute. A mirror that fails or is away is tried again each minute, and holds up no other.
+  minute. A mirror that fails or hangs is tried again after a minute, and one that's away after ten
+  seconds. Neither holds up the others.
 - An operator sees a damaged file's id, owner and size, but not its name or its contents.

@@ -13,6 +13,7 @@ import ./state { database, State }
 
 const work_added = tasks.Notify.new()
 const retry_after = 1m
+const look_again_after = 10s
 const removals_per_change = 1_000
 
 pub fn wake() { work_added.wake_all() }
@@ -32,18 +33,25 @@ pub fn run() {
   )
 }
 
-// `round` returns false if a mirror failed. More work is then no reason to try it again sooner.
-fn repeat(round: fn() -> Bool fails error.Error) {
+type RoundEnd = done | mirror_away | mirror_failed(Text)
+
+fn repeat(round: fn() -> RoundEnd fails error.Error) {
   while tasks.may_wait() {
-    work_added.watch(watch => {
-      _ = if round() { watch.wait(retry_after) } else { tasks.sleep(retry_after) }
+    // While a mirror is away or failing, more work is no reason to try it all again sooner.
+    work_added.watch(watch => match round() {
+      :done => _ = watch.wait(retry_after)
+      :mirror_away => _ = tasks.sleep(look_again_after)
+      :mirror_failed(why) => {
+        Log.line("can't remove a copy yet: {why}")
+        _ = tasks.sleep(retry_after)
+      }
     })
   }
 }
 
 // An upload holds its copies until it ends, so one that's still loose and not held has failed. It
 // was this run's, since enrollment has dealt with any that the catalog came with.
-fn give_up_failed_uploads() -> Bool {
+fn give_up_failed_uploads() -> RoundEnd {
   loose_ids = database.state().loose.all().keys()
   for id in loose_ids {
     _ = with_copies_held(id, 0s, () => {
@@ -56,25 +64,27 @@ fn give_up_failed_uploads() -> Bool {
     })
   }
 
-  true
+  :done
 }
 
-// Returns false if the mirror failed, hung or is away.
-fn clear_all(mirror: Mirror) -> Bool {
-  var failure: io.Error? = none
+fn clear_all(mirror: Mirror) -> RoundEnd {
   ids = database.state().leftovers.all().under(mirror.name).keys().map(key => key.1)
-  for batch in ids.chunks(removals_per_change) {
-    clear(mirror, batch) catch e {
-      match e {
-        io.Error(cause) => failure = cause
-        Away(_) | Hung(_) => return false
+
+  // One at a time, the files of a full account would take over a minute.
+  ends = tasks.map_index(ids.size.ceil_div(removals_per_change), max_tasks: 8, number => {
+    clear(mirror, ids[number * removals_per_change..].first_items(removals_per_change)) catch e {
+      return match e {
+        Away(_) => RoundEnd.mirror_away
+        Hung(_) => :mirror_failed("{mirror.name} isn't answering")
+        io.Error(cause) => :mirror_failed("{cause}")
         error.Error(other) => fail other
       }
     }
-  }
 
-  if failure is some(e) { Log.line("can't remove a copy yet: {e}") }
-  failure is none
+    RoundEnd.done
+  })
+
+  ends.first_where(end => end is not :done) else :done
 }
 
 // If one of them can't be removed, it goes on with the rest before it fails.
