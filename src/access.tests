@@ -22,13 +22,27 @@ fn set_up_customer(name: Str) -> Customer {
   }
 }
 
+fn set_up_with_mirror_away(name: Str) -> Customer {
+  _ = adopt_with(operator(), "a")  // An earlier customer's set-up has left it away.
+  customer = set_up_customer(name)
+  remove_file("a/{marker}")
+  customer
+}
+
 test "each route keeps members apart" with scenarios {
   set_time_limit(5m)
   access_test.run(with_server, set_up_customer)
 }
 
 test "no sequence of requests breaks a rule" (seed: request_search.Seed) with scenarios {
-  request_search.run(with_server, seed, set_up_customer)
+  // No request can take a marker away, so there's nothing to adopt here.
+  request_search.run(with_server, seed, set_up_customer, except: ["POST /mirrors/adopt"])
+}
+
+test "no sequence of requests breaks a rule if it begins with a mirror away" (
+  seed: request_search.Seed,
+) with scenarios {
+  request_search.run(with_server, seed, set_up_with_mirror_away)
 }
 
 test "an operator can't read or delete a member's file" with scenarios {
