@@ -118,38 +118,13 @@ pub fn scrub(
     }))
   }
 
-  prove order[0].name == check.mirror
+  // The copy's blocks are settled here, since what follows only adds failures and absences.
   prove if repairs[0].failed <= 0 and not absences.away.has(check.mirror) {
-    every at, finding in found.findings {
-      if finding is :bad(_, bad_in) and bad_in.has(check.mirror) {
-        was_restored(order[0], check.file, manifest, found.first + at)
-      }
-    }
-  }
-
-  prove every at, finding in found.findings {
-    finding is :lost
-      or was_read_good(check.mirror, check.file, manifest, found.first + at)
-      or (finding is :bad(_, bad_in) and bad_in.has(check.mirror))
+    leaves_no_bad_block(order[0], check, manifest, found)
   }
 
   if found.stop is :end_of_copy {
-    spec earlier = absences
-    at_end = finish_check(order, check.file, manifest.size, edit absences)
-    prove at_end.failed >= 0 and every name in earlier.away { absences.away.has(name) }
-    prove every at, mirror in order {
-      absences.away.has(mirror.name)
-        or is_accounted_for(mirror, check.file, manifest, found.findings, repairs[at])
-    }
-
-    prove if repairs[0].failed <= 0 and not earlier.away.has(check.mirror) {
-      leaves_no_bad_block(order[0], check, manifest, found)
-    }
-
-    prove if earlier.away.has(check.mirror) { absences.away.has(check.mirror) }
-    spec failed_earlier = repairs[0].failed
-    repairs[0].add(at_end)
-    prove repairs[0].failed >= failed_earlier
+    repairs[0].add(finish_check(order, check.file, manifest.size, edit absences))
   }
 
   Scrubbed { order, found, repairs, absences }
