@@ -46,3 +46,17 @@ test "a long copy is checked a stretch at a time" {
   expect found.stop is :end_of_stretch and found.next.block == 64
   expect survey(three_mirrors(), file, manifest, found.next, edit budget).stop is :end_of_copy
 }
+
+test "it stops where another mirror hangs, and goes on without asking that one again" {
+  manifest = store_everywhere(sample(3 * block_size))
+  damage("a", 1)
+  Copies.hung.add("b")
+
+  var budget: Size = 5 * block_size
+  found = survey(three_mirrors(), file, manifest, Position {}, edit budget)
+  expect found.findings is [:sound] and found.stop is :hung("b")
+  expect found.next == Position { block: 1, failed: ["a", "b"] }
+
+  resumed = survey(three_mirrors(), file, manifest, found.next, edit budget)
+  expect resumed.findings is [:bad(_, _), :sound] and resumed.stop is :end_of_copy and budget == 0
+}
