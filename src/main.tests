@@ -1,7 +1,7 @@
 // The promises of SPEC.md, tried on the whole server with generated damage, races and failures.
 import tasks
 import server/scenarios {
-  TestClient, kill, main_host, power_loss, remove_file, start, wait, write_file,
+  TestClient, kill, main_host, power_loss, remove_file, set_disk_fault, start, wait, write_file,
 }
 import ./blocks { block_size }
 import ./samples { sample }
@@ -222,6 +222,31 @@ test "sweeps, a download and a deletion at the same time leave no damage and no 
     wait(2m)
     expect is_whole_everywhere(kept, "kept") and copy_count() == 3
     expect otto.get("/report").int_at("files_with_losses") == 0
+  })
+}
+
+test "a sweep, downloads and a deletion at the same time all get past a mirror that hangs"
+    with scenarios {
+  with_server(() => {
+    (ann, otto) = (sign_up("ann"), operator())
+    (doomed, kept) = (upload(ann, "doomed"), upload(ann, "kept"))
+    set_disk_fault(:stalled("a"))
+    began = Clock.monotonic()
+    replies = tasks.map_index(4, number => match number {
+      0 => sweep_with(otto, plenty)
+      1 | 2 => download(ann, kept)
+      else => ann.delete("/files/{doomed}")
+    })
+
+    expect Clock.monotonic() - began < 33s  // They wait side by side.
+    expect replies[0].json_at("mirrors_away") == `["a"]` and replies[3].status() == 204
+    expect replies[1].body == "kept" and replies[2].body == "kept"
+    wait(1m)
+    expect copy_in("b", doomed) is none and copy_in("c", doomed) is none
+
+    set_disk_fault(:ok)
+    wait(2m)
+    expect is_whole_everywhere(kept, "kept") and copy_count() == 3
   })
 }
 
