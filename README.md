@@ -71,11 +71,13 @@ that isn't listed gets 404, and a mirror that has its marker gets 409.
 
 A read that's unanswered after 30 seconds is a fault of its mirror. A download goes on from the
 others. A sweep pays for the read, and treats the mirror as away until it ends. An upload gets 503
-`mirror_away` if it waits that long for a marker.
+`mirror_away` if it waits that long for a marker. Other threads make the reads, so that they can be
+given up, which adds about two seconds for each GiB.
 
 **Some hangs can't be interrupted:**
 - One that begins while an upload is creating, writing, syncing, renaming or closing its copy. It
   holds up that upload, and may hold up every request on the same core, until the disk answers.
+- One that begins just as a new marker is renamed into place, at a start or an adoption.
 - One of the disk that has the catalog.
 - The system call itself, which is only abandoned. Each keeps a thread until the disk answers, and a
   repair may still be written then. So take a mirror that stays hung off the list.
@@ -84,7 +86,8 @@ others. A sweep pays for the read, and treats the mirror as away until it ends. 
 
 A file that was acknowledged after the backup keeps its copies, under its id, but isn't listed or
 swept. An upload is written as `ID.part`, and renamed once every mirror has all of it, so a start
-removes a partial one and keeps a whole one.
+removes a partial one and keeps a whole one. A mirror that was first marked after the backup is
+marked again, so mount the disks before you restore.
 
 **A start can't tell a restore from a crash.** So if the server stops after an upload's whole body
 was stored, and before the catalog has its outcome, its copies stay, unlisted, until you remove them.
