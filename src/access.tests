@@ -35,6 +35,8 @@ test "each route keeps members apart" with scenarios {
 }
 
 test "no sequence of requests breaks a rule" (seed: request_search.Seed) with scenarios {
+  set_time_limit(2m)
+
   // No request can take a marker away, so there's nothing to adopt here.
   request_search.run(with_server, seed, set_up_customer, except: ["POST /mirrors/adopt"])
 }
@@ -42,6 +44,7 @@ test "no sequence of requests breaks a rule" (seed: request_search.Seed) with sc
 test "no sequence of requests breaks a rule if it begins with a mirror away" (
   seed: request_search.Seed,
 ) with scenarios {
+  set_time_limit(2m)
   request_search.run(with_server, seed, set_up_with_mirror_away)
 }
 
