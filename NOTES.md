@@ -1,9 +1,9 @@
 # Notes
 
 ## Open questions
-- **Should a copy that always hangs go to the back of its mirror's queue?** Here it keeps its age,
-  as an away mirror's copies do. So each sweep tries it first and gives that mirror up, and the
-  mirror's other copies go unchecked until the operator removes that one. The log names it.
+- **Should a sweep unlist a file when it meets its deletion note?** That happens on a restored
+  catalog, before a recovery. Here only a recovery unlists. The sweep writes no record beside a good
+  note and counts nothing for that, but checks the copy as usual, so it may report the file as lost.
 
 ## Rules that must always hold
 1. I am never sent a byte of a block that fails its checksum.
@@ -12,11 +12,16 @@
    mirror isn't away.
 4. A sweep never reads more than its budget, and the next one goes on where it stopped.
 5. The report lists exactly the bytes that sweeps found in no copy.
-6. Once my upload is acknowledged, it is on disk in every mirror until I delete it.
+6. Once my upload is acknowledged, it and its record are on disk in every mirror until I delete it.
 7. No other member can see, read or delete my files.
 8. Nothing is written to a mirror that's found away, and no upload is acknowledged without it.
 9. A file that I delete leaves every mirror that comes back.
 10. The service never removes a copy of an acknowledged file that its owner hasn't deleted.
+11. If the catalog is lost, recovery brings back each undeleted file of mine as I uploaded it, so
+    long as one good record and each block survive.
+12. A damaged record or note never lists, changes or removes a file.
+13. A recovered file reaches only its uploader's account, or the one that the operator assigns it to.
+14. A good deletion note stays for good, and beats every record.
 
 ## Other rules
 ### Sweeps
@@ -26,8 +31,15 @@
 - Each read costs its block's size, even if the copy turns out to be missing. A sweep stops at the
   first read that it can't pay for, so a budget under 64 KiB may do nothing.
 - A sweep begins each copy at most once, and leaves out files that are uploaded while it runs.
-- Only one sweep runs at a time, and another gets 409. If its caller hangs up or the server stops,
-  the next one goes on from at most 64 blocks earlier.
+- Only one sweep or recovery runs at a time, and another gets 409 `sweep_running`. If a sweep's
+  caller hangs up or the server stops, the next one goes on from at most 64 blocks earlier.
+- A check reads the record after the copy, at most a block at a time, and `resumes_at.offset` is
+  then the file's size. That costs the record's size and a byte more, to see that it ends there. A
+  bad record also costs a look for a deletion note.
+- A file from before there were records gets one uncounted record in each mirror. If that can't be
+  written, it does count as a failed repair.
+- A copy whose check hangs, even on its record, goes to the back of its mirror's queue. The report's
+  `oldest_check_at` still goes by its last whole check.
 - A missing, short or unreadable block is a bad one. A missing copy is made again, and one that's
   too long is cut.
 - Once a sweep has found a mirror away, it leaves it out until it ends. That mirror's copies keep
@@ -38,8 +50,9 @@
   copies that have failed. So if one is put right in between, the block may be listed as lost until
   the next check of any of the file's copies. It can be downloaded meanwhile.
 - A repair that can't be written is counted as failed, and tried again at that copy's next check.
-- Nothing is written to a copy that's a link, symbolic or hard. Its repair fails until the operator
-  removes the link, or replaces it with a plain copy. A mirror's own directory may be a link.
+- Nothing is written to a copy, record or note that's a link, symbolic or hard. Its repair fails
+  until the operator removes the link, or replaces it with a plain file. A mirror's own directory
+  may be a link.
 
 ### Mirrors
 - There have to be at least two, and none may be inside another.
@@ -73,4 +86,14 @@
 - The copies of a deleted file or a failed upload are removed in the background, normally within a
   minute. A mirror that fails or hangs is tried again after a minute, and one that's away after ten
   seconds. Neither holds up the others.
+- A failed upload leaves no deletion note.
 - An operator sees a damaged file's id, owner and size, but not its name or its contents.
+
+### Recovery
+- A record or note that can't be read, or that's under another file's id, is a damaged one. If a
+  mirror's folder or marker can't be looked at, recovery gets 500.
+- A file with a good record is listed again even if no copy is left. Sweeps then report it as lost.
+- A recovery or an assignment that's cut short keeps what it had done. A recovery's counts are those
+  of that run alone.
+- A file that comes to light after its uploader's account was closed is unclaimed.
+- An assignment matches the name as a login does, whatever its case. Its 404s come before its 409.
