@@ -227,6 +227,27 @@ test "a mirror that hangs costs a sweep one read, and a download one wait" with 
   })
 }
 
+test "a copy whose check hangs goes to the back of its queue, and still counts as unchecked"
+    with scenarios {
+  with_two_mirrors(() => {
+    (ann, otto) = (sign_up("ann"), operator())
+    (stuck, spoiled) = (upload(ann, "stuck"), upload(ann, "spoiled"))
+    uploaded_at = ann.get("/files/{stuck}").text_at("uploaded_at")
+    damage("a", spoiled, 0)
+    set_disk_fault(:stalled("a/{stuck}"))
+    for repairs in [0, 1] {
+      swept = sweep_with(otto, plenty)
+      expect swept.json_at("mirrors_away") == `["a"]` and swept.int_at("repairs.made") == repairs
+      expect otto.get("/report").text_at("mirrors.0.oldest_check_at") == uploaded_at
+    }
+
+    expect copy_in("a", spoiled) == "spoiled".bytes
+    set_disk_fault(:ok)
+    expect sweep_with(otto, plenty).int_at("copies_finished") == 4
+    expect otto.get("/report").text_at("mirrors.0.oldest_check_at") != uploaded_at
+  })
+}
+
 type Hang = whole_disk | its_marker | one_copy | empty_copy
 type Call = download | sweep | report | upload | delete
 type Calls = List<Call> where 1 <= it.size <= 4

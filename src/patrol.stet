@@ -12,7 +12,10 @@ pub data Health {
 }
 
 // When a copy was uploaded, or its last whole check began. One in a new mirror has had neither.
-pub data LastCheck { turn: Size = 0, at: Moment? = none }
+// If a check has hung since, the turn is the one that sent it to the back of the queue.
+pub data LastCheck { turn: Size = 0, at: Moment? = none, has_hung: Bool = false }
+
+fn LastCheck.unchecked_since(self) -> Moment { @at else Moment.epoch() }
 
 // A check of one copy, which may take several sweeps. It has no `began` until it has read
 // something.
@@ -23,10 +26,13 @@ pub data Check {
   began: LastCheck? = none,
 }
 
-pub data CopyIndexes { queue: store.Index<(Text, Int)> }
+pub data CopyIndexes { queue: store.Index<(Text, Int)>, hung: store.Index<(Text, Moment)> }
 
 pub CopyIndexes is store.Indexes<(Uuid, Text), LastCheck> {
-  fn add_keys(edit self, key: (Uuid, Text), last: LastCheck) { @queue.add((key.1, last.turn)) }
+  fn add_keys(edit self, key: (Uuid, Text), last: LastCheck) {
+    @queue.add((key.1, last.turn))
+    if last.has_hung { @hung.add((key.1, last.unchecked_since())) }
+  }
 }
 
 pub type Patrol {
@@ -87,8 +93,25 @@ pub fn Patrol.give_up_check_in(edit self, mirror: Str) {
   if @under_way?.mirror == mirror { @under_way = none }
 }
 
-// The copy in that mirror that has gone unchecked the longest.
-pub fn Patrol.first_in(self, mirror: Str) -> (Uuid, LastCheck)? {
+// Otherwise a copy that always hangs would keep sweeps from the rest of its mirror.
+pub fn Patrol.send_to_back(edit self, check: Check) {
+  @turn += 1
+  turn = @turn
+  _ = @copies.update((check.file, check.mirror), last => {
+    last.turn = turn
+    last.has_hung = true
+  })
+}
+
+// Returns none if the mirror has no copies, or one that has never been checked.
+pub fn Patrol.oldest_check_in(self, mirror: Str) -> Moment? {
+  var oldest = @copies.all_by(it => it.hung).under(mirror).limit(1).values()
+  oldest.push((try @first_in(mirror)).1)
+  (try oldest.min_by(last => last.unchecked_since())).at
+}
+
+// The copy at the front of that mirror's queue.
+fn Patrol.first_in(self, mirror: Str) -> (Uuid, LastCheck)? {
   ((file, _), last) = try @copies.all_by(it => it.queue).under(mirror).limit(1).to_list().first()
   (file, last)
 }

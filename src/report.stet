@@ -55,6 +55,6 @@ fn mirror_views(state: State, away: [Text], now: Moment) -> List<MirrorView> {
     faults: health.faults,
     last_fault_at: health.last_fault_at,
     repairs: health.repairs,
-    oldest_check_at: if state.patrol.first_in(name) is some((_, last)) { last.at } else { none },
+    oldest_check_at: state.patrol.oldest_check_in(name),
   })
 }

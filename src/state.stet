@@ -107,6 +107,7 @@ pub fn State.record_stretch(edit self, check: Check, scrubbed: Scrubbed, now: Mo
   }
 
   for mirror in absences.hung { @patrol.record_faults(mirror, 1, now) }
+  if absences.hung.has(check.mirror) { @patrol.send_to_back(check) }
   if absences.away.has(check.mirror) {
     @patrol.give_up_check_in(check.mirror)
   } else {
