@@ -1,6 +1,6 @@
 // A file is checked in blocks, each with a SHA-256 checksum that's taken as the file arrives.
+import bytes { Bytes }
 import sha256 { Sha256, sha256_of }
-import server/store
 
 // The saved checksums depend on this, so changing it takes a migration.
 pub const block_size = 65_536
@@ -14,7 +14,7 @@ pub type Checksum = [u8; 32]
 pub type Manifest { pub readonly size: FileSize, pub readonly checksums: List<Checksum> }
   where checksums.size == size.ceil_div(block_size)
 
-pub Manifest is store.Row
+pub Manifest is Bytes
 
 pub fn Manifest.block_count(self) -> Size { @checksums.size }
 

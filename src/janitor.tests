@@ -3,9 +3,9 @@ import server/scenarios {
 }
 import ./samples { sample }
 import ./scenes {
-  log_in, folders, send_first_half, copy_in, files_in, is_refused_as_away, marker, mount, unmount,
-  restart_with, send_in_halves, with_two_mirrors, copy_count, download, is_whole_everywhere,
-  send_file, sign_up, upload, with_server, with_settings,
+  copies_in, log_in, folders, send_first_half, copy_in, files_in, is_refused_as_away, marker, mount,
+  unmount, restart_with, send_in_halves, with_two_mirrors, copy_count, download,
+  is_whole_everywhere, send_file, sign_up, upload, with_server, with_settings,
 }
 
 test "deleting a file removes its copies and frees its room, and touches nothing else"
@@ -73,8 +73,7 @@ test "whatever fails, an acknowledged upload is kept, and no partial or deleted 
     // Or a start may have kept it unlisted, again only whole, in case it had been acknowledged.
     var stored = Set.of(ids)
     for folder in folders {
-      for name, bytes in files_in(folder) {
-        if name == marker { continue }
+      for name, bytes in copies_in(folder) {
         expect not name.ends_with(".part") and bytes == "contents".bytes
         stored.add(name)
       }

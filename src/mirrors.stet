@@ -1,11 +1,13 @@
-// The folders that hold the copies. A copy is a plain file, named by its file's id. A marker file
-// tells a mirror from the empty folder that an unmounted disk leaves.
+// The folders that hold the copies. A copy is a plain file, named by its file's id, and has its
+// record beside it. A marker file tells a mirror from the empty folder that an unmounted disk
+// leaves.
 import file_details
 import io
 import tasks
 import uuid { Uuid }
 import ./blocks { block_size, describes, GoodBlock, Manifest, ManifestBuilder, passes }
 import ./patience { glance, Hung, patiently }
+import ./records { Record }
 
 // The name is the folder's path as the operator wrote it. The catalog knows a mirror by that name.
 pub type Mirror { pub readonly name: Text, folder: Path }
@@ -17,6 +19,8 @@ fn Mirror.path_of(self, file: Uuid) -> Path { "{@folder}/{file}" }
 // An upload is written here, and only renamed once every mirror has all of it. So the mirrors show
 // which uploads can't have been acknowledged, even to a catalog that's restored from a backup.
 fn Mirror.draft_of(self, file: Uuid) -> Path { "{@folder}/{file}.part" }
+
+fn Mirror.record_of(self, file: Uuid) -> Path { "{@folder}/{file}.record" }
 
 fn Mirror.marker(self) -> Path { "{@folder}/.mirror" }
 
@@ -98,8 +102,10 @@ fn Mirror.open_to_write(self, file: Uuid) -> io.File {
   claim if succeeds { @is_copy(result, file) }
   claim never uses files except [file_details.metadata, io.open_to_write]
 
-  path = @path_of(file)
+  open_unless_link(@path_of(file))
+}
 
+fn open_unless_link(path: Path) -> io.File {
   // A write through a link would change another file, which may be the last good copy of its own.
   if file_details.metadata(path, follow: false) is some(found) {
     if found.kind is :link { fail io.error(path, :link) }
@@ -335,24 +341,50 @@ pub fn Mirror.set_end(self, file: Uuid, size: Size) {
   })
 }
 
-// What's to be removed of a file: just its draft, or its copy too.
+// This writes in place, since a rename that hangs can't be given up. A write that's cut short
+// leaves a damaged record, where there was no good one anyway.
+pub fn Mirror.write_record(self, record: Record) {
+  (path, sealed) = (@record_of(record.file), record.sealed())
+  @require_marker()
+  patiently(() => {
+    opened = open_unless_link(path)
+    opened.write_at(0, sealed)
+    opened.resize(sealed.size)
+    opened.sync()
+  })
+}
+
+// Only call this once every copy is whole, since a recovery lists whatever has a record.
+pub fn write_records(mirrors: [Mirror], record: Record) {
+  for mirror in mirrors { mirror.write_record(record) }
+  require_markers(mirrors)
+}
+
+// What's to be removed of a file: just its draft, or its copy and record too.
 pub type Leftover = draft | everything
 
 // It's only known to be gone after `confirm_removals`.
 pub fn Mirror.remove(self, file: Uuid, leftover: Leftover) {
   claim before io.remove(path, _) {
-    path == @draft_of(file) or (path == @path_of(file) and leftover is :everything)
+    path == @draft_of(file)
+      or ((path == @path_of(file) or path == @record_of(file)) and leftover is :everything)
   }
 
   claim before io.remove { @was_just_seen() }
   claim if succeeds { io.remove(@draft_of(file), _) returned _ }
-  claim if succeeds and leftover is :everything { io.remove(@path_of(file), _) returned _ }
+  claim if succeeds and leftover is :everything {
+    io.remove(@path_of(file), _) returned _ and io.remove(@record_of(file), _) returned _
+  }
+
   claim never uses files except [Mirror.has_marker, io.remove]
 
   @require_marker()
   patiently(() => {
     io.remove(@draft_of(file), durable: false)
-    if leftover is :everything { io.remove(@path_of(file), durable: false) }
+    if leftover is :everything {
+      io.remove(@record_of(file), durable: false)
+      io.remove(@path_of(file), durable: false)
+    }
   })
 }
 

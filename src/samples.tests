@@ -1,6 +1,9 @@
 // Sample files for tests.
 import random
+import uuid { Uuid }
 import ./blocks { Manifest, ManifestBuilder }
+import ./records { Record, Uploader }
+import ./state { Listing }
 
 // No two blocks of the result are alike.
 pub fn sample(size: Size) -> List<u8> {
@@ -14,4 +17,13 @@ pub fn manifest_of(contents: [u8]) -> Manifest {
   var builder = ManifestBuilder.new()
   builder.add(contents)
   builder.finish()
+}
+
+pub fn record_of(file: Uuid, contents: [u8]) -> Record {
+  Record {
+    file,
+    uploader: Uploader { id: "ann", name: "Ann" },
+    listing: Listing { name: "diary", uploaded_at: Moment.epoch() },
+    manifest: manifest_of(contents),
+  }
 }

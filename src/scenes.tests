@@ -70,6 +70,8 @@ pub fn upload(client: TestClient, contents: [u8]) -> Text {
 
 pub fn copy_in(folder: Str, id: Str) -> List<u8>? { read_file_bytes("{folder}/{id}") }
 
+pub fn record_in(folder: Str, id: Str) -> List<u8>? { read_file_bytes("{folder}/{id}.record") }
+
 pub fn is_whole_everywhere(id: Str, contents: [u8]) -> Bool {
   folders.all(folder => copy_in(folder, id) is some(bytes) and bytes == contents)
 }
@@ -136,9 +138,17 @@ pub fn is_refused_as_away(reply: Reply) -> Bool {
 
 pub fn download(client: TestClient, id: Str) -> Reply { client.get("/files/{id}/content") }
 
-// Counts the files in all of the mirrors, apart from their markers.
-pub fn copy_count() -> Int {
-  folders.sum(folder => files_in(folder).count((name, _) => name != marker))
+// Counts the files in all of the mirrors, apart from their markers, and records that have a copy.
+pub fn copy_count() -> Int { folders.sum(folder => copies_in(folder).size) }
+
+pub fn copies_in(folder: Str) -> Map<Text, List<u8>> {
+  all = files_in(folder)
+  var found = copy all
+  found.retain((name, _) => {
+    name != marker and not (name.strip_suffix(".record") is some(id) and all.has(id))
+  })
+
+  found
 }
 
 pub fn operator() -> TestClient { log_in("otto") }

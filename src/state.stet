@@ -1,4 +1,5 @@
 // The catalog: all that the service knows about its files, apart from their bytes.
+import bytes { Bytes }
 import uuid { Uuid }
 import server/private_rows { Private }
 import server/saved_state { Tx }
@@ -7,15 +8,17 @@ import ./blocks { FileSize, Manifest }
 import ./losses { Losses }
 import ./mirrors { Leftover }
 import ./patrol { Check, Patrol }
+import ./records { Record, Uploader }
 import ./scrub { Scrubbed }
 import ./survey { Survey }
 
 pub type FileName = Text where 1 <= it.size <= 255
 
 // What only a file's owner may see.
-pub data Listing { name: FileName, uploaded_at: Moment }
+pub data Listing is Bytes { name: FileName, uploaded_at: Moment }
 
-pub data StoredFile { owner: Text, manifest: Manifest }
+// A file from before there were records has no `uploader`. Its owner uploaded it.
+pub data StoredFile { owner: Text, manifest: Manifest, uploader: Uploader? = none }
 
 pub data FileIndexes { owner: store.Index<Text> }
 
@@ -125,10 +128,11 @@ fn State.record_losses(edit self, id: Uuid, found: Survey) -> Int {
   newly_lost
 }
 
-pub fn State.add_file(edit self, owner: Str, id: Uuid, listing: Listing, manifest: Manifest) {
+pub fn State.add_file(edit self, owner: Str, record: Record) {
+  Record { file: id, uploader, listing, manifest } = record
   @loose.remove(id)
   @listings.insert((owner, id), Private(owner, listing))
-  @files.insert(id, StoredFile { owner, manifest })
+  @files.insert(id, StoredFile { owner, manifest, uploader })
   @patrol.add_file(id, listing.uploaded_at)
 }
 

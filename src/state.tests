@@ -1,5 +1,5 @@
 // The routes never break a rule, so these do, to show that each is enforced.
-import ./samples { manifest_of }
+import ./samples { manifest_of, record_of }
 
 const stored = Uuid { high: 0, low: 1 }
 const arriving = Uuid { high: 0, low: 2 }
@@ -9,7 +9,7 @@ const listing = Listing { name: "diary", uploaded_at: Moment.epoch() }
 fn broken_by(user_id: Str, make_edit: fn(edit State)) -> Text? {
   var before = State {}
   before.patrol.add_mirror("a")
-  before.add_file("ann", stored, listing, manifest_of("dear diary"))
+  before.add_file("ann", record_of(stored, "dear diary"))
   before.loose.insert(arriving, :arriving)
   var after = copy before, tx = saved_state.fake_tx(user_id, Moment.epoch())
   make_edit(edit after)
@@ -21,7 +21,7 @@ fn breaks(rule: Str, user_id: Str, make_edit: fn(edit State)) -> Bool {
   broken_by(user_id, make_edit) is some(broken) and broken.contains(rule)
 }
 
-fn add_arriving(edit state: State) { state.add_file("ann", arriving, listing, manifest_of("new")) }
+fn add_arriving(edit state: State) { state.add_file("ann", record_of(arriving, "new")) }
 
 test "only its owner adds or removes a file" {
   expect broken_by("ann", add_arriving) is none
@@ -45,7 +45,7 @@ test "a stored file is never loose, and is always patrolled" {
   expect breaks("janitor", "", state => state.loose.put(stored, :discarded))
   expect breaks("janitor", "", state => state.leftovers.put(("a", stored), :everything))
   expect breaks("janitor", "ann", state => {
-    state.add_file("ann", Uuid { high: 0, low: 3 }, listing, manifest_of("never announced"))
+    state.add_file("ann", record_of(Uuid { high: 0, low: 3 }, "never announced"))
   })
 
   expect breaks("due a check", "ann", state => {

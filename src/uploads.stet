@@ -1,4 +1,4 @@
-// Receiving a file. It's listed only once every mirror has it on disk.
+// Receiving a file. It's listed only once every mirror has it and its record on disk.
 import error
 import io
 import uuid { Uuid }
@@ -10,6 +10,7 @@ import ./files
 import ./janitor
 import ./mirrors { Away, away_among }
 import ./patience { Hung }
+import ./records { Record, Uploader }
 import ./setup
 import ./state { database, FileName, Listing, State }
 
@@ -58,18 +59,20 @@ fn store_file(
 ) -> Response {
   // A file is only listed once it's been written to all of the mirrors, with the checksums that
   // were taken then.
-  claim before State.add_file(_, _, file, _, manifest) {
+  claim before State.add_file(_, _, record) {
     any mirrors.write_copies(written_to, written, _) returned taken {
-      written == file
-        and taken == manifest
+      written == record.file
+        and taken == record.manifest
         and any setup.current returned chosen { chosen.mirrors == written_to }
     }
   }
 
   // The id is saved before any copy exists, so that the janitor finds whatever a failure leaves.
-  database.change(caller, (state, tx) => {
+  uploader = database.change(caller, (state, tx) => {
     require_room(state, tx.user_id, 0)
     state.loose.insert(id, :arriving)
+    member = tx.members.get(tx.user_id) else panic("the store has just checked the caller")
+    Uploader { id: member.id, name: member.name }
   })
 
   var received = 0
@@ -86,11 +89,14 @@ fn store_file(
     chunk
   })
 
+  uploaded_at = Moment.from_ms(Clock.now().ms())  // as precise as the catalog's other times
+  record = Record { file: id, uploader, listing: Listing { name, uploaded_at }, manifest }
+  mirrors.write_records(setup.current().mirrors, record)
+
   database.write(request, caller, (state, tx) => {
-    require_room(state, tx.user_id, manifest.size)
-    listing = Listing { name, uploaded_at: tx.now }
-    state.add_file(tx.user_id, id, listing, manifest)
-    Created(files.view_of(state, id, listing)).respond()
+    require_room(state, tx.user_id, record.manifest.size)
+    state.add_file(tx.user_id, record)
+    Created(files.view_of(state, id, record.listing)).respond()
   })
 }
 

@@ -1,10 +1,14 @@
 import tasks
 import server/scenarios { anonymous, power_loss, start }
 import ./blocks { block_size }
-import ./samples { sample }
-import ./scenes { is_whole_everywhere, send_file, sign_up, upload, with_server, with_settings }
+import ./records
+import ./samples { manifest_of, sample }
+import ./scenes {
+  folders, is_whole_everywhere, record_in, send_file, sign_up, upload, with_server, with_settings,
+}
 
-test "an upload is in every mirror, even if the power fails right after it" with scenarios {
+test "an upload and its record are in every mirror, even if the power fails right after it"
+    with scenarios {
   with_server(() => {
     ann = sign_up("ann")
     contents = sample(each(0, 2 * block_size + 100))
@@ -15,6 +19,13 @@ test "an upload is in every mirror, even if the power fails right after it" with
     expect is_whole_everywhere(id, contents)
     listed = ann.get("/files")
     expect listed.text_at("files.0.id") == id and listed.int_at("files.0.size") == contents.size
+    for folder in folders {
+      stored = record_in(folder, id) else panic("there's no record")
+      record =
+        records.unseal(uuid.parse(id) else panic("it's an id"), stored) else panic("it's damaged")
+      expect record.manifest == manifest_of(contents)
+      expect record.listing.name == "sample" and record.uploader.name == "ann"
+    }
   })
 }
 
