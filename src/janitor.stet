@@ -1,5 +1,6 @@
-// Removes the copies of files that were deleted, or whose upload didn't finish. It only touches
-// ids that the catalog lists as left over, so it never removes anything else that's in a mirror.
+// Removes the copies and records of files that were deleted, or whose upload didn't finish. It only
+// touches ids that the catalog lists as left over, so it never removes anything else that's in a
+// mirror.
 import error
 import io
 import tasks
@@ -57,7 +58,7 @@ fn give_up_failed_uploads() -> RoundEnd {
     _ = with_copies_held(id, 0s, () => {
       database.change(rules.no_caller(), (state, tx) => {
         tx.allow_when_full()
-        state.give_up(id, :everything)
+        state.give_up(id, :failed_upload)
       })
 
       wake()
@@ -99,7 +100,8 @@ fn clear(mirror: Mirror, ids: [Uuid]) {
 
   // The catalog only forgets a leftover once it has left that mirror.
   claim before forget(from, forgotten) {
-    last Mirror.confirm_removals(confirmed) returned _
+    last Mirror.confirm_removals(confirmed, synced) returned _
+      and synced == forgotten
       and confirmed.name == from.name
       and every id in forgotten {
         any Mirror.remove(cleared, file, _) returned _ { cleared.name == from.name and file == id }
@@ -120,7 +122,7 @@ fn clear(mirror: Mirror, ids: [Uuid]) {
   }
 
   if not removed.is_empty() {
-    mirror.confirm_removals()
+    mirror.confirm_removals(removed)
     forget(mirror, removed)
   }
 

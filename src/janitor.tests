@@ -1,10 +1,11 @@
 import server/scenarios {
-  close, count_writes_containing, set_disk_fault, power_loss, read_file, start, wait, write_file,
+  close, count_writes_containing, set_disk_fault, main_host, power_loss, read_file, start, wait,
+  write_file,
 }
 import ./samples { sample }
 import ./scenes {
-  copies_in, log_in, folders, send_first_half, copy_in, files_in, is_refused_as_away, marker, mount,
-  unmount, restart_with, send_in_halves, with_two_mirrors, copy_count, download,
+  copies_in, has_only_note, log_in, folders, send_first_half, copy_in, files_in, is_refused_as_away,
+  marker, mount, unmount, restart_with, send_in_halves, with_two_mirrors, copy_count, download,
   is_whole_everywhere, send_file, sign_up, upload, with_server, with_settings,
 }
 
@@ -61,6 +62,7 @@ test "whatever fails, an acknowledged upload is kept, and no partial or deleted 
     start([])
     _ = ann.delete("/files/{doomed}")
     wait(2m)
+    expect folders.all(folder => has_only_note(folder, doomed))
 
     // An upload that got no reply may have been stored too, but only whole.
     listed = ann.get("/files")
@@ -163,8 +165,13 @@ test "however mirrors come and go, each one that's back soon holds just what it 
   with_server(() => {
     (ann, kept) = (sign_up("ann"), upload(sign_up("bo"), "kept"))
     for folder in folders { write_file("{folder}/readme", "not ours") }
-    wanted = files_in("a")
-    if ending is :upload_cut_off { send_first_half(ann) } else { _ = upload(ann, "doomed") }
+    var wanted = files_in("a")
+    if ending is :upload_cut_off {
+      send_first_half(ann)
+    } else {
+      doomed = upload(ann, "doomed")
+      wanted["{doomed}.deleted"] = "deleted {doomed}\n".into_bytes()
+    }
 
     var rack = Rack {}
     for move in earlier { rack.make(move) }
@@ -198,5 +205,33 @@ test "an upload that's refused once it's been stored in full leaves no copy" wit
 
     wait(2m)
     expect copy_count() == 3
+  })
+}
+
+test "a deletion leaves just a note, which outlasts a power cut and replaces a damaged one"
+    with scenarios {
+  with_server(() => {
+    ann = sign_up("ann")
+    id = upload(ann, "doomed")
+    write_file("a/{id}.deleted", "rot".repeat(each(1, 30)))
+    expect ann.delete("/files/{id}").status() == 204
+    wait(1s)
+    power_loss()
+    expect folders.all(folder => has_only_note(folder, id))
+  })
+}
+
+test "a copy is removed even if its note can't be written yet" with scenarios {
+  with_server(() => {
+    ann = sign_up("ann")
+    id = upload(ann, "doomed")
+    main_host().edit_disk(disk => disk.denied = ["a/{id}.deleted"])
+    expect ann.delete("/files/{id}").status() == 204
+    wait(1s)
+    expect files_in("a").keys() == [marker]
+
+    main_host().edit_disk(disk => disk.denied = [])
+    wait(2m)
+    expect has_only_note("a", id)
   })
 }

@@ -22,6 +22,8 @@ fn Mirror.draft_of(self, file: Uuid) -> Path { "{@folder}/{file}.part" }
 
 fn Mirror.record_of(self, file: Uuid) -> Path { "{@folder}/{file}.record" }
 
+fn Mirror.note_of(self, file: Uuid) -> Path { "{@folder}/{file}.deleted" }
+
 fn Mirror.marker(self) -> Path { "{@folder}/.mirror" }
 
 // Vouches for whatever is at the mirror's path, and makes the folder if need be.
@@ -360,36 +362,62 @@ pub fn write_records(mirrors: [Mirror], record: Record) {
   require_markers(mirrors)
 }
 
-// What's to be removed of a file: just its draft, or its copy and record too.
-pub type Leftover = draft | everything
+// What's to be removed of a file: just its draft, or its copy and record too. `everything` is for a
+// deleted file, and leaves a note in their place.
+pub type Leftover = draft | failed_upload | everything
 
 // It's only known to be gone after `confirm_removals`.
 pub fn Mirror.remove(self, file: Uuid, leftover: Leftover) {
   claim before io.remove(path, _) {
     path == @draft_of(file)
-      or ((path == @path_of(file) or path == @record_of(file)) and leftover is :everything)
+      or ((path == @path_of(file) or path == @record_of(file)) and leftover is not :draft)
   }
 
   claim before io.remove { @was_just_seen() }
   claim if succeeds { io.remove(@draft_of(file), _) returned _ }
-  claim if succeeds and leftover is :everything {
+  claim if succeeds and leftover is not :draft {
     io.remove(@path_of(file), _) returned _ and io.remove(@record_of(file), _) returned _
   }
 
-  claim never uses files except [Mirror.has_marker, io.remove]
+  claim never uses files except [Mirror.has_marker, Mirror.write_note, io.remove]
 
   @require_marker()
   patiently(() => {
-    io.remove(@draft_of(file), durable: false)
+    // The note comes first if it can, but a full disk only has room for it afterward.
+    var lacks_note = false
     if leftover is :everything {
+      @write_note(file) catch _ { lacks_note = true }
+    }
+
+    io.remove(@draft_of(file), durable: false)
+    if leftover is not :draft {
       io.remove(@record_of(file), durable: false)
       io.remove(@path_of(file), durable: false)
     }
+
+    if lacks_note { @write_note(file) }
   })
 }
 
-pub fn Mirror.confirm_removals(self) {
-  patiently(() => io.sync_parent(@marker()))
+// If a good note is there already, it stays good throughout.
+fn Mirror.write_note(self, file: Uuid) {
+  (path, note) = (@note_of(file), records.note_for(file))
+  opened = io.create_new(path, none) catch io.Error { reason: :exists, .. } {
+    earlier = open_unless_link(path)
+    earlier.resize(note.size)
+    earlier
+  }
+
+  opened.write_at(0, note)
+}
+
+pub fn Mirror.confirm_removals(self, files: [Uuid]) {
+  notes = files.map(file => @note_of(file))
+  patiently(() => {
+    io.sync_all(notes)
+    io.sync_parent(@marker())
+  })
+
   @require_marker()  // A copy would seem to be gone if its disk had just been unmounted.
 }
 

@@ -1,4 +1,5 @@
-// What each mirror keeps about a file, so that a catalog can list it again.
+// What each mirror keeps about a file, so that a catalog can list it again, or learn that it
+// was deleted.
 import bytes { Bytes }
 import sha256
 import uuid { Uuid }
@@ -28,3 +29,6 @@ pub fn unseal(file: Uuid, stored: [u8]) -> Record? {
   record = try bytes.try_decode<Record>(stored[..body_size])
   if record.file == file { record } else { none }
 }
+
+// A deletion note needs no checksum, since its file's id gives every byte of it.
+pub fn note_for(file: Uuid) -> List<u8> { "deleted {file}\n".into_bytes() }

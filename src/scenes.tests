@@ -72,6 +72,12 @@ pub fn copy_in(folder: Str, id: Str) -> List<u8>? { read_file_bytes("{folder}/{i
 
 pub fn record_in(folder: Str, id: Str) -> List<u8>? { read_file_bytes("{folder}/{id}.record") }
 
+// Whether all that the mirror has under that id is a good deletion note.
+pub fn has_only_note(folder: Str, id: Str) -> Bool {
+  files_in(folder).count((name, _) => name.starts_with(id)) == 1
+    and read_file_bytes("{folder}/{id}.deleted") == "deleted {id}\n".bytes
+}
+
 pub fn is_whole_everywhere(id: Str, contents: [u8]) -> Bool {
   folders.all(folder => copy_in(folder, id) is some(bytes) and bytes == contents)
 }
@@ -138,14 +144,17 @@ pub fn is_refused_as_away(reply: Reply) -> Bool {
 
 pub fn download(client: TestClient, id: Str) -> Reply { client.get("/files/{id}/content") }
 
-// Counts the files in all of the mirrors, apart from their markers, and records that have a copy.
+// Counts the files in all of the mirrors, apart from their markers, notes, and records that have a
+// copy.
 pub fn copy_count() -> Int { folders.sum(folder => copies_in(folder).size) }
 
 pub fn copies_in(folder: Str) -> Map<Text, List<u8>> {
   all = files_in(folder)
   var found = copy all
   found.retain((name, _) => {
-    name != marker and not (name.strip_suffix(".record") is some(id) and all.has(id))
+    name != marker
+      and not name.ends_with(".deleted")
+      and not (name.strip_suffix(".record") is some(id) and all.has(id))
   })
 
   found

@@ -111,7 +111,7 @@ try:
 
     call("DELETE", f"/files/{file}", ann)
     deadline = time.monotonic() + 120
-    while any(os.listdir(mirror) != [".mirror"] for mirror in "ab"):
+    while any(sorted(os.listdir(mirror)) != [".mirror", f"{file}.deleted"] for mirror in "ab"):
         assert time.monotonic() < deadline, "the copies weren't removed"
         time.sleep(0.1)
 
