@@ -2,7 +2,9 @@
 import error
 import uuid { Uuid }
 import server/http
+import server/members { Members }
 import server/private_rows { Private, Reader }
+import ./records { Record, Uploader }
 import ./state { Listing, State }
 
 // The field is private, so that a handler can't read a row for someone else.
@@ -29,4 +31,15 @@ pub fn listing(state: State, viewer: Viewer, id: Uuid) -> Listing {
 
   stored = error.found(state.listings.get((viewer.member(), id)))
   error.found(read_listing(viewer, stored))
+}
+
+// This has the file's name, so it's for a mirror and never for a reply. Returns none if the file
+// has been deleted, or is about to go with its account.
+pub fn record_of(state: State, members: Members, id: Uuid) -> Record? {
+  file = try state.files.get(id)
+  uploader = file.uploader
+    else Uploader { id: file.owner, name: (try members.get(file.owner)).name }
+  stored = state.listings.get((file.owner, id)) else panic("a stored file is listed")
+  listing = stored.read(private_rows.read_as(file.owner)) else panic("it's listed for its owner")
+  Record { file: id, uploader, listing, manifest: file.manifest }
 }

@@ -4,8 +4,9 @@ import server/scenarios { anonymous, main_host, remove_file, wait, write_file }
 import ./blocks { block_size }
 import ./samples { sample }
 import ./scenes {
-  adopt_with, copy_count, copy_in, is_refused_as_away, is_whole_everywhere, operator, plenty,
-  restart_with, send_file, sign_up, sweep_with, unmount, upload, with_server, with_two_mirrors,
+  adopt_with, note_cost, record_cost, copy_count, copy_in, is_refused_as_away, is_whole_everywhere,
+  operator, plenty, restart_with, send_file, sign_up, sweep_with, unmount, upload, with_server,
+  with_two_mirrors,
 }
 
 test "a missing folder is only made once the operator adopts it, and then it's filled"
@@ -20,8 +21,8 @@ test "a missing folder is only made once the operator adopts it, and then it's f
     expect not main_host().edit_disk(disk => disk.is_folder("a"))
 
     expect ["z", "b", "a", "a"].map(name => adopt_with(otto, name).status()) == [404, 409, 204, 409]
-    swept = sweep_with(otto, 524_288)
-    expect swept.int_at("repairs.made") == 4 and swept.int_at("copies_finished") == 1
+    swept = sweep_with(otto, 524_288 + record_cost(id) + note_cost)
+    expect swept.int_at("repairs.made") == 4 + 1 and swept.int_at("copies_finished") == 1
     expect copy_in("a", id) == contents
   })
 }

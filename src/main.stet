@@ -26,11 +26,14 @@ import ./state { database, State }
 import ./sweeps
 import ./uploads
 
-// With the claims in access.stet, this means that a listing is only read for its owner.
-claim never uses private_rows.read_as except [access.viewer_for]
+// With the claims in access.stet, this means that a listing is only read for its owner, or for
+// its record.
+claim never uses private_rows.read_as except [access.viewer_for, access.record_of]
+claim never uses access.record_of except [sweeps.audit_record]
 
-// A copy is only written, cut or removed by these, whose claims say when.
+// A copy or a record is only written, cut or removed by these, whose claims say when.
 claim never uses mirrors.write_copies except [uploads.store_file]
+claim never uses Mirror.write_record except [uploads.store_file, sweeps.audit_record]
 claim never uses Mirror.patch except [scrub.scrub]
 claim never uses Mirror.set_end except [scrub.scrub]
 claim never uses Mirror.remove except [janitor.clear]

@@ -6,8 +6,8 @@ import server/scenarios {
 import ./blocks { block_size }
 import ./samples { sample }
 import ./scenes {
-  copy_count, copy_in, damage, download, folders, is_whole_everywhere, operator, plenty, send_file,
-  sign_up, sweep_with, upload, with_server,
+  copy_count, note_cost, record_cost, copy_in, damage, download, folders, is_whole_everywhere,
+  operator, plenty, send_file, sign_up, sweep_with, upload, with_server,
 }
 
 const sample_size = 2 * block_size + 1000
@@ -190,7 +190,7 @@ test "a mirror with a recent fault is checked more often, and the others still g
     // Each sweep can pay for one copy, and says which is next.
     var turns = Map<(Text, Text), Int>()
     for _ in 0..90 {
-      swept = sweep_with(otto, 1)
+      swept = sweep_with(otto, 1 + record_cost(ids[0]))
       turns.increment((swept.text_at("resumes_at.mirror"), swept.text_at("resumes_at.file")))
     }
 
@@ -276,7 +276,8 @@ test "a mirror that's swapped for a new one is filled by the next sweep" with sc
     kill()
     start(["--mirror=b", "--mirror=c", "--mirror=d"])
     expect otto.get("/report").json_at("mirrors.2.oldest_check_at") == "null"
-    expect sweep_with(otto, 4 * block_size).int_at("repairs.made") == 2
+    budget = 4 * block_size + record_cost(id) + note_cost
+    expect sweep_with(otto, budget).int_at("repairs.made") == 2 + 1
     expect copy_in("d", id) == contents and otto.get("/report").int_at("mirrors.size") == 3
   })
 }
@@ -292,7 +293,7 @@ test "a new mirror is filled first, even while another has a recent fault" with 
     // Filling it takes three reads for the damaged file, and two for each of the others.
     kill()
     start(["--mirror=a", "--mirror=b", "--mirror=d"])
-    _ = sweep_with(otto, 3 + 3 * 2)
+    _ = sweep_with(otto, 3 + 3 * 2 + ids.sum(id => record_cost(id) + note_cost))
     for id in ids { expect copy_in("d", id) == "x".bytes }
   })
 }
@@ -333,7 +334,7 @@ test "a mirror that comes back gets the files that it missed, and is checked aga
 
     kill()
     start(["--mirror=a", "--mirror=b", "--mirror=c"])
-    expect sweep_with(otto, plenty).int_at("repairs.made") == 2
+    expect sweep_with(otto, plenty).int_at("repairs.made") == 2 + 1  // two blocks and a record
     expect is_whole_everywhere(earlier, "earlier") and is_whole_everywhere(missed, "missed")
   })
 }

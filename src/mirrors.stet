@@ -421,7 +421,62 @@ pub fn Mirror.confirm_removals(self, files: [Uuid]) {
   @require_marker()  // A copy would seem to be gone if its disk had just been unmounted.
 }
 
-// The only way to read a mirror, so that counting these calls counts every byte that's read.
+// What a mirror may have about a file, apart from its bytes.
+pub type Sidecar = record | note
+
+fn Mirror.sidecar_of(self, file: Uuid, sidecar: Sidecar) -> Path {
+  match sidecar {
+    :record => @record_of(file)
+    :note => @note_of(file)
+  }
+}
+
+// The server couldn't make a read, which says nothing about the mirror.
+pub data NotNow {}
+
+// A sweep reads records and notes through this, as it reads copies through `Copies`.
+pub port Sidecars {
+  read(
+    mirror: Mirror,
+    file: Uuid,
+    sidecar: Sidecar,
+    offset: Size,
+    size: Size,
+  ) readonly within forever -> bytes(List<u8>) | unreadable | hung | not_now
+}
+
+default Sidecars = SidecarsOnDisk {}
+
+pub data SidecarsOnDisk {}
+
+pub SidecarsOnDisk is Sidecars {
+  fn read(
+    self,
+    mirror: Mirror,
+    file: Uuid,
+    sidecar: Sidecar,
+    offset: Size,
+    size: Size,
+  ) -> Sidecars.read {
+    found = patiently(() => read_range(mirror.sidecar_of(file, sidecar), offset, size)) catch e {
+      io.Error(cause) = e else return :hung
+      return if is_ours(cause) { :not_now } else { :unreadable }
+    }
+
+    :bytes(found)
+  }
+}
+
+fn read_range(path: Path, offset: Size, size: Size) -> List<u8> {
+  var bytes = List.filled(size, u8(0))
+  count = io.open(path).read_at(offset, edit bytes)
+  bytes.truncate(count)
+  bytes
+}
+
+fn is_ours(cause: io.Error) -> Bool { tasks.is_canceled() or cause.reason is :canceled | :too_many }
+
+// The only way to read a copy, so that counting these calls counts every byte that's read of one.
 pub port Copies {
   // `unreadable` and `hung` are the mirror's fault. `not_now` is the server's, and says nothing
   // about the copy.
@@ -450,15 +505,9 @@ pub CopiesOnDisk is Copies {
     claim if result is :unreadable { io.open failed _ or io.File.read_at failed _ }
 
     if not tasks.yield_now() { return :not_now }
-    found = patiently(() => {
-      var bytes = List.filled(size, u8(0))
-      count = io.open(mirror.path_of(file)).read_at(offset, edit bytes)
-      bytes.truncate(count)
-      bytes
-    }) catch e {
+    found = patiently(() => read_range(mirror.path_of(file), offset, size)) catch e {
       io.Error(cause) = e else return :hung
-      is_ours = tasks.is_canceled() or cause.reason is :canceled | :too_many
-      return if is_ours { :not_now } else { :unreadable }
+      return if is_ours(cause) { :not_now } else { :unreadable }
     }
 
     :bytes(found)

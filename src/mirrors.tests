@@ -2,9 +2,9 @@ import file_details
 import server/scenarios { kill, main_host, remove_file, set_disk_fault, start, wait, write_file }
 import ./samples { sample }
 import ./scenes {
-  timed, copy_in, send_in_halves, damage, download, files_in, folders, is_refused_as_away, marker,
-  mount, operator, plenty, restart_with, send_file, sign_up, sweep_with, unmount, upload,
-  with_server, with_two_mirrors,
+  timed, copy_bytes, copy_in, send_in_halves, damage, download, files_in, folders,
+  is_refused_as_away, marker, mount, operator, plenty, restart_with, send_file, sign_up, sweep_with,
+  unmount, upload, with_server, with_two_mirrors,
 }
 
 test "an upload is refused if two mirrors turn out to be one folder" with scenarios {
@@ -75,7 +75,7 @@ test "an unmounted mirror is away until it's mounted again" with scenarios {
     expect ann.get("/files").int_at("files.size") == 1 and download(ann, id).bytes() == contents
 
     swept = sweep_with(otto, 1_000_000)
-    expect swept.int_at("spent_bytes") == 262_144 and swept.int_at("copies_finished") == 1
+    expect copy_bytes(swept) == 262_144 and swept.int_at("copies_finished") == 1
     expect swept.json_at("repairs") == `{"made":0,"failed":0}`
     expect swept.json_at("resumes_at") == "null" and swept.json_at("mirrors_away") == `["a"]`
     for _ in 0..2 {
@@ -87,7 +87,7 @@ test "an unmounted mirror is away until it's mounted again" with scenarios {
     expect files_in("a").is_empty()
     mount("a")
     again = sweep_with(otto, 1_000_000)
-    expect again.int_at("spent_bytes") == 524_288 and again.int_at("copies_finished") == 2
+    expect copy_bytes(again) == 524_288 and again.int_at("copies_finished") == 2
     expect again.json_at("repairs") == `{"made":0,"failed":0}`
     expect again.json_at("mirrors_away") == "[]" and send_file(ann, "more").status() == 201
   })
@@ -105,7 +105,7 @@ test "an away mirror is still asked, last, for a block that the others lack" wit
     expect otto.get("/report").json_at("mirrors.1.is_suspect") == "true"  // So b was asked first.
 
     swept = sweep_with(otto, 1_000_000)
-    expect swept.int_at("spent_bytes") == 131_072 and swept.int_at("repairs.made") == 1
+    expect copy_bytes(swept) == 131_072 and swept.int_at("repairs.made") == 1
     expect swept.int_at("files_with_losses") == 0 and swept.json_at("mirrors_away") == `["a"]`
     expect files_in("a") == left and copy_in("b", id) == contents
   })
@@ -116,7 +116,7 @@ test "a repair doesn't ask an away mirror for a block that another has" with sce
     id = upload(sign_up("ann"), "x")
     unmount("a")
     damage("b", id, 0)
-    expect sweep_with(operator(), plenty).int_at("spent_bytes") == 3  // b, c, and the check of c
+    expect copy_bytes(sweep_with(operator(), plenty)) == 3  // b, c, and the check of c
   })
 }
 
@@ -211,7 +211,7 @@ test "a mirror that hangs costs a sweep one read, and a download one wait" with 
       timed(() => if is_sweep { sweep_with(otto, 1_000_000) } else { download(ann, id) })
     expect 30s <= took < 33s
     if is_sweep {
-      expect reply.int_at("spent_bytes") == 327_680 and reply.int_at("copies_finished") == 1
+      expect copy_bytes(reply) == 327_680 and reply.int_at("copies_finished") == 1
       expect reply.int_at("files_with_losses") == 0 and reply.json_at("mirrors_away") == `["a"]`
     } else {
       expect reply.bytes() == contents
@@ -234,7 +234,7 @@ test "a copy whose check hangs goes to the back of its queue, and still counts a
     (stuck, spoiled) = (upload(ann, "stuck"), upload(ann, "spoiled"))
     uploaded_at = ann.get("/files/{stuck}").text_at("uploaded_at")
     damage("a", spoiled, 0)
-    set_disk_fault(:stalled("a/{stuck}"))
+    set_disk_fault(:stalled("a/{stuck}{each("", ".record")}"))
     for repairs in [0, 1] {
       swept = sweep_with(otto, plenty)
       expect swept.json_at("mirrors_away") == `["a"]` and swept.int_at("repairs.made") == repairs
@@ -248,7 +248,7 @@ test "a copy whose check hangs goes to the back of its queue, and still counts a
   })
 }
 
-type Hang = whole_disk | its_marker | one_copy | empty_copy
+type Hang = whole_disk | its_marker | one_copy | one_record | empty_copy
 type Call = download | sweep | report | upload | delete
 type Calls = List<Call> where 1 <= it.size <= 4
 
@@ -268,6 +268,7 @@ test "whatever hangs in one mirror, each call is answered after one wait, and th
       :whole_disk => hung
       :its_marker => "{hung}/{marker}"
       :one_copy => "{hung}/{kept}"
+      :one_record => "{hung}/{kept}.record"
       :empty_copy => "{hung}/{empty}"
     }
 

@@ -1,12 +1,13 @@
 // The part of the catalog that remembers when each copy was checked, and how each mirror has fared.
 import uuid { Uuid }
 import server/store
+import ./audit
 import ./repair { Repairs }
 import ./schedule { Candidate }
 import ./survey { Position }
 
 pub data Health {
-  faults: Int = 0,  // bad blocks, and copies that are of the wrong length or shared
+  faults: Int = 0,  // bad blocks and records, and copies of the wrong length or shared
   last_fault_at: Moment? = none,
   repairs: Repairs = Repairs {},
 }
@@ -24,6 +25,7 @@ pub data Check {
   mirror: Text,
   position: Position = Position {},
   began: LastCheck? = none,
+  record: audit.Step? = none,  // none until it's done with the copy itself
 }
 
 pub data CopyIndexes { queue: store.Index<(Text, Int)>, hung: store.Index<(Text, Moment)> }
@@ -39,6 +41,8 @@ pub type Patrol {
   pub readonly mirrors: store.Table<Text, Health> = store.Table(),
   // By file and mirror.
   copies: store.Table<(Uuid, Text), LastCheck, store.InMemory, CopyIndexes> = store.Table(),
+  // When each mirror got its record of a file from before there were records.
+  first_records: store.Table<(Uuid, Text), Moment> = store.Table(),
   pub readonly turn: Size = 0,  // the last one that was taken
   pub readonly under_way: Check? = none,
 }
@@ -64,6 +68,7 @@ pub fn Patrol.remove_file(edit self, file: Uuid) -> List<Text> {
   claim if (old @under_way)?.file != file { @under_way == old @under_way }
 
   if @under_way?.file == file { @under_way = none }
+  _ = @first_records.remove_range(:under(file))
   @copies.remove_range(:under(file)).map((((_, mirror), _)) => copy mirror)
 }
 
@@ -93,8 +98,11 @@ pub fn Patrol.give_up_check_in(edit self, mirror: Str) {
   if @under_way?.mirror == mirror { @under_way = none }
 }
 
-// Otherwise a copy that always hangs would keep sweeps from the rest of its mirror.
-pub fn Patrol.send_to_back(edit self, check: Check) {
+// If it's the copy under check that hung, that goes to the back of its queue. Otherwise one that
+// always hangs would keep sweeps from the rest of its mirror.
+pub fn Patrol.record_hang(edit self, mirror: Str, check: Check, now: Moment) {
+  @record_faults(mirror, 1, now)
+  if mirror != check.mirror { return }
   @turn += 1
   turn = @turn
   _ = @copies.update((check.file, check.mirror), last => {
@@ -157,6 +165,14 @@ pub fn Patrol.record_progress(edit self, check: Check, next: Position, is_done: 
   } else {
     @under_way = Check { ..check, position: next, began: check.began else @take_turn(now) }
   }
+}
+
+pub fn Patrol.has_had_record(self, check: Check) -> Bool {
+  @first_records.has((check.file, check.mirror))
+}
+
+pub fn Patrol.add_first_record(edit self, check: Check, now: Moment) {
+  @first_records.put((check.file, check.mirror), now)
 }
 
 // For a fault that a download met. The sweep that comes to it will count it.

@@ -7,6 +7,7 @@ import ./blocks { Manifest }
 import ./state { Listing }
 
 const seal_size = 32
+const room_for_listing = 288  // enough for the longest name
 
 pub data Uploader is Bytes { id: Text, name: Text }
 
@@ -16,9 +17,11 @@ pub data Record { file: Uuid, uploader: Uploader, listing: Listing, manifest: Ma
 
 Record is Bytes
 
-// The record's bytes, and then their SHA-256 checksum.
+// The record's bytes, padding, and then a SHA-256 checksum of both. Without the padding, a sweep's
+// `record_bytes` would tell the operator how long a file's name is.
 pub fn Record.sealed(self) -> List<u8> {
-  body = bytes.encode(self)
+  var body = bytes.encode(self)
+  body.grow_by(room_for_listing - bytes.encode(@listing).size, 0)
   body + sha256.sha256(body)
 }
 
@@ -26,7 +29,8 @@ pub fn Record.sealed(self) -> List<u8> {
 pub fn unseal(file: Uuid, stored: [u8]) -> Record? {
   body_size = try Size.of(stored.size - seal_size)
   if sha256.sha256(stored[..body_size]) != stored[body_size..] { return none }
-  record = try bytes.try_decode<Record>(stored[..body_size])
+  var at = 0
+  record = try bytes.try_decode_at<Record>(stored[..body_size], edit at)
   if record.file == file { record } else { none }
 }
 

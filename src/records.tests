@@ -27,5 +27,11 @@ test "a record is refused if any bit is flipped, if it's cut or lengthened, or i
 
 test "a record's bytes are the ones that the mirrors already have" {
   expect codec.hex(sha256.sha256(record_of(file, "dear diary").sealed()))
-    == "cf6fb5acb84f6774eb327a5c50ddd2300b05119c96d820972d3a4cecbcc01c15"
+    == "0250bbf5302901f7fb509c1b1087e15bf9a466ca2ff7db7dcedd4134134e08b6"
+}
+
+test "a record's size doesn't depend on the file's name" {
+  record = record_of(file, "dear diary")
+  listing = Listing { name: "n".repeat(each(1..=255)), uploaded_at: Clock.now() }
+  expect Record { ..record, listing }.sealed().size == record.sealed().size
 }

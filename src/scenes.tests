@@ -178,3 +178,20 @@ pub const plenty = 1 << 40
 pub fn sweep_with(client: TestClient, budget: Int) -> Reply {
   client.post("/sweeps", "\{\"budget_bytes\":{budget}}")
 }
+
+// What a sweep spent on copies, as opposed to records.
+pub fn copy_bytes(swept: Reply) -> Int {
+  swept.int_at("spent_bytes") - swept.int_at("record_bytes")
+}
+
+// What it costs to check that file's record, if it's good. Mirror b has to have one.
+pub fn record_cost(id: Str) -> Int {
+  (record_in("b", id) else panic("there's no record")).size + 1
+}
+
+// What a bad record costs on top of that.
+pub const note_cost = 46
+
+pub fn id_of(name: Str) -> Text {
+  anonymous().post("/login", "name={name}&password={name}+password", :form).text_at("id")
+}

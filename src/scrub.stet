@@ -1,4 +1,4 @@
-// Checks and repairs one stretch of a copy. This is all that a sweep does to the mirrors.
+// Checks and repairs one stretch of a copy. This is all that a sweep does to the copies.
 import io
 import uuid { Uuid }
 import ./blocks { block_size, Manifest, passes }
@@ -123,7 +123,7 @@ pub fn scrub(
     leaves_no_bad_block(order[0], check, manifest, found)
   }
 
-  if found.stop is :end_of_copy {
+  if found.stop is :end_of_copy and check.record is none {
     repairs[0].add(finish_check(order, check.file, manifest.size, edit absences))
   }
 

@@ -4,13 +4,14 @@ import uuid { Uuid }
 import server/private_rows { Private }
 import server/saved_state { Tx }
 import server/store
+import ./audit { Audited }
 import ./blocks { FileSize, Manifest }
 import ./losses { Losses }
 import ./mirrors { Leftover }
 import ./patrol { Check, Patrol }
 import ./records { Record, Uploader }
 import ./scrub { Scrubbed }
-import ./survey { Survey }
+import ./survey { Position, Survey }
 
 pub type FileName = Text where 1 <= it.size <= 255
 
@@ -70,7 +71,15 @@ pub spec fn State.is_lost(self, id: Uuid, index: Int) -> Bool {
 }
 
 // Saves what a sweep found and did in one stretch, unless the file was deleted meanwhile.
-pub fn State.record_stretch(edit self, check: Check, scrubbed: Scrubbed, now: Moment) {
+pub fn State.record_stretch(
+  edit self,
+  check: Check,
+  scrubbed: Scrubbed,
+  audited: Audited?,
+  now: Moment,
+) {
+  require audited is none or scrubbed.found.stop is :end_of_copy
+
   // The blocks of the stretch are lost just if they were found to be, and no others change.
   claim if (old self).files.has(check.file) {
     every index: Size {
@@ -109,13 +118,31 @@ pub fn State.record_stretch(edit self, check: Check, scrubbed: Scrubbed, now: Mo
     @patrol.record_repairs(mirror.name, repairs[at], now)
   }
 
-  for mirror in absences.hung { @patrol.record_faults(mirror, 1, now) }
-  if absences.hung.has(check.mirror) { @patrol.send_to_back(check) }
+  for mirror in absences.hung { @patrol.record_hang(mirror, check, now) }
   if absences.away.has(check.mirror) {
     @patrol.give_up_check_in(check.mirror)
+  } else if audited is some(outcome) {
+    @record_audit(check, found.next, outcome, now)
   } else {
     @patrol.record_progress(check, found.next, found.stop is :end_of_copy, now)
   }
+}
+
+fn State.record_audit(edit self, check: Check, end: Position, audited: Audited, now: Moment) {
+  @patrol.record_repairs(check.mirror, audited.repairs(), now)
+  if audited is :sound and @awaits_first_record(check) { @patrol.add_first_record(check, now) }
+  if audited is :hung { @patrol.record_hang(check.mirror, check, now) }
+  match audited {
+    :sound | :rewritten | :unwritable | :noted => @patrol.record_progress(check, end, true, now)
+    :paused(step) => @patrol.record_progress(Check { ..check, record: step }, end, false, now)
+    :away | :hung => @patrol.give_up_check_in(check.mirror)
+  }
+}
+
+// Whether the file is from before there were records, and that mirror has yet to get one.
+pub fn State.awaits_first_record(self, check: Check) -> Bool {
+  @files.read(check.file, file => file.uploader is none) == true
+    and not @patrol.has_had_record(check)
 }
 
 // Returns how many blocks are newly lost.

@@ -8,9 +8,11 @@ import server/http { Staff }
 import server/saved_state
 import server/slots
 import server/verbs { Verbs }
-import ./blocks { block_size }
+import ./access
+import ./audit { Audited, record_bytes_read }
+import ./blocks { block_size, FileSize }
 import ./janitor
-import ./mirrors { away_among, Copies, Mirror }
+import ./mirrors { away_among, Copies, Mirror, Sidecars }
 import ./patrol { Check, Patrol }
 import ./repair { Repairs }
 import ./scrub { Scrubbed }
@@ -39,6 +41,7 @@ data Place is Json { file: Uuid, mirror: Text, offset: Int }
 
 data Summary {
   spent_bytes: Int = 0,
+  record_bytes: Int = 0,  // the part of `spent_bytes` that went on records and notes
   copies_finished: Int = 0,
   repairs: Repairs = Repairs {},
   files_with_losses: Int = 0,     // in the whole store, as the report would list them
@@ -49,10 +52,13 @@ data Summary {
 Summary is Json { writes_null = true }
 
 fn run(operator: Staff<Text>, new: NewSweep) -> Summary {
-  claim bytes_read() <= new.budget_bytes
-  claim if succeeds { result.spent_bytes == bytes_read() }
+  claim bytes_read() + record_bytes_read() <= new.budget_bytes
+  claim if succeeds { result.spent_bytes == bytes_read() + record_bytes_read() }
+  claim if succeeds { result.record_bytes == record_bytes_read() }
   claim never uses files except [
     Copies.read,
+    Sidecars.read,
+    Mirror.write_record,
     Mirror.is_away,
     Mirror.patch,
     Mirror.has_wrong_end,
@@ -118,7 +124,7 @@ fn scrub_stretch(operator: Staff<Text>, check: Check, edit budget: Size, edit su
   }
 
   // It saves what it found, and nothing else.
-  claim before State.record_stretch(_, saving, scrubbed, _) {
+  claim before State.record_stretch(_, saving, scrubbed, _, _) {
     saving == check and any scrub.scrub returned some(found) { found == scrubbed }
   }
 
@@ -135,30 +141,53 @@ fn scrub_stretch(operator: Staff<Text>, check: Check, edit budget: Size, edit su
     edit budget,
   ) else fail interrupted()
 
+  var audited: Audited? = none
+  if scrubbed.found.stop is :end_of_copy and not scrubbed.absences.away.has(check.mirror) {
+    before = budget
+    audited = audit_record(scrubbed.order[0], check, edit budget)
+    summary.record_bytes += before - budget
+  }
+
   // A cancel makes repairs fail too, and those mustn't be saved as faults and passed by.
   if tasks.is_canceled() { fail interrupted() }
   database.change(operator, (state, tx) => {
     claim State.record_stretch called
 
-    state.record_stretch(check, scrubbed, tx.now)
+    state.record_stretch(check, scrubbed, audited, tx.now)
   })
 
   for mirror in scrubbed.absences.hung { Log.line("mirror {mirror} hung on file {check.file}") }
-  summary.add(check, scrubbed)
+  if audited is some(:hung) {
+    Log.line("mirror {check.mirror} hung on the record of {check.file}")
+  }
+
+  summary.add(check, manifest.size, scrubbed, audited)
 }
 
-fn Summary.add(edit self, check: Check, scrubbed: Scrubbed) {
+// Returns none if the file is being deleted.
+fn audit_record(mirror: Mirror, check: Check, edit budget: Size) -> Audited? {
+  record = try access.record_of(database.state(), database.members(), check.file)
+  is_first = database.state().awaits_first_record(check)
+  audit.audit(mirror, record, is_first, check.record else :record(0), edit budget) catch _ {
+    fail interrupted()
+  }
+}
+
+fn Summary.add(edit self, check: Check, size: FileSize, scrubbed: Scrubbed, audited: Audited?) {
   Scrubbed { found, repairs, absences, .. } = scrubbed
   for in_one_mirror in repairs { @repairs.add(in_one_mirror) }
+  if audited is some(outcome) { @repairs.add(outcome.repairs()) }
   @mirrors_away = absences.away
-  if absences.away.has(check.mirror) { return }  // The check was given up.
+  if audited is some(:away | :hung) { @mirrors_away.push(check.mirror) }
+  if @mirrors_away.has(check.mirror) { return }  // The check was given up.
 
-  if found.stop is :end_of_copy { @copies_finished += 1 }
-  if found.stop is :over_budget {
+  if found.stop is :over_budget or audited is some(:paused(_)) {
     @resumes_at = Place {
       file: check.file,
       mirror: check.mirror,
-      offset: found.next.block * block_size,
+      offset: min(found.next.block * block_size, size),
     }
+  } else if found.stop is :end_of_copy {
+    @copies_finished += 1
   }
 }

@@ -1,8 +1,8 @@
 import server/scenarios { anonymous, kill, remove_file, set_disk_fault, start, wait, write_file }
 import ./samples { sample }
 import ./scenes {
-  Link, copy_in, damage, is_whole_everywhere, link_copy, operator, plenty, remove_link, sign_up,
-  sweep_with, upload, with_server,
+  Link, copy_bytes, copy_in, damage, is_whole_everywhere, link_copy, operator, plenty, remove_link,
+  sign_up, sweep_with, upload, with_server,
 }
 
 test "only an operator can sweep, and a budget can't be negative" with scenarios {
@@ -29,7 +29,7 @@ test "one sweep restores a file though no copy is whole" with scenarios {
     expect swept.int_at("repairs.made") == 4 + 2 + 3 + 1 and swept.int_at("copies_finished") == 6
 
     again = sweep_with(otto, plenty)
-    expect again.int_at("repairs.made") == 0 and again.int_at("spent_bytes") == 3 * contents.size
+    expect again.int_at("repairs.made") == 0 and copy_bytes(again) == 3 * contents.size
   })
 }
 

@@ -96,6 +96,16 @@ try:
     assert first["repairs"]["made"] + rest["repairs"]["made"] == count // 8
     assert all(digest_of(open(f"{mirror}/{file}", "rb")) == expected for mirror in "ab")
 
+    # The record takes nine reads. The first sweep here stops just short of it.
+    place = sweep(SIZE)["resumes_at"]
+    assert place["offset"] == SIZE
+    record = f"{place['mirror']}/{file}.record"
+    good_record = digest_of(open(record, "rb"))
+    os.truncate(record, os.path.getsize(record) - 1)
+    small = [sweep(BLOCK) for _ in range(9)]
+    assert [summary["copies_finished"] for summary in small] == [0] * 8 + [1]
+    assert small[-1]["repairs"]["made"] == 1 and digest_of(open(record, "rb")) == good_record
+
     # A download looks again for every block that's listed as lost before it sends anything.
     os.remove(f"a/{file}")
     os.rename(f"b/{file}", "backup")
