@@ -7,6 +7,10 @@ import server/private_rows { Private, Reader }
 import ./records { Record, Uploader }
 import ./state { Listing, State }
 
+pub const operator_role = 1
+
+pub fn is_operator(role: Int) -> Bool { role >= operator_role }
+
 // The field is private, so that a handler can't read a row for someone else.
 pub check Viewer { reader: Reader }
 

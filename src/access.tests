@@ -4,8 +4,8 @@ import server/request_search
 import server/scenarios { anonymous, remove_file }
 import server/two_worlds
 import ./scenes {
-  adopt_with, marker, damage, folders, plenty, send_file, log_in, operator, sign_up, sweep_with,
-  upload, with_server,
+  adopt_with, recover_with, marker, damage, folders, plenty, send_file, log_in, operator, sign_up,
+  sweep_with, upload, with_server,
 }
 
 fn set_up_customer(name: Str) -> Customer {
@@ -14,10 +14,11 @@ fn set_up_customer(name: Str) -> Customer {
   remove_file("a/{marker}")
   _ = adopt_with(otto, "a")
   _ = sweep_with(otto, 100)
+  _ = recover_with(otto)
   Customer {
     people: [owner],
     staff: [otto],
-    staff_only: ["/sweeps", "/report", "/mirrors/adopt"],
+    staff_only: ["/sweeps", "/report", "/mirrors/adopt", "/recovery"],
     leavers: [(spare, spare.new_request("POST", "/logout", ""))],
   }
 }

@@ -1,17 +1,10 @@
-import io
 import tasks
-import server/scenarios { kill, main_host, set_disk_fault, start, wait, write_file }
+import server/scenarios { kill, set_disk_fault, start, wait }
 import ./samples { sample }
 import ./scenes {
-  folders, is_whole_everywhere, mount, unmount, restart_with, start_with, upload, copy_count,
-  copy_in, files_in, send_first_half, send_in_halves, sign_up, with_server, with_two_mirrors,
-}
-
-// Stops the server, and puts those files in place of its catalog.
-fn restore(backup: Map<Text, List<u8>>) {
-  kill()
-  main_host().run_function(() => io.remove_tree("data"))
-  for name, bytes in backup { write_file("data/{name}", bytes) }
+  restore, folders, is_whole_everywhere, mount, unmount, restart_with, start_with, upload,
+  copy_count, copy_in, files_in, send_first_half, send_in_halves, sign_up, with_server,
+  with_two_mirrors,
 }
 
 test "a restored catalog leaves the copies of an upload that it saw arriving" with scenarios {

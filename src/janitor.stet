@@ -7,7 +7,7 @@ import tasks
 import uuid { Uuid }
 import server/rules
 import server/slots
-import ./mirrors { Away, Mirror }
+import ./mirrors { Away, Leftover, Mirror }
 import ./patience { Hung }
 import ./setup
 import ./state { database, State }
@@ -103,12 +103,14 @@ fn clear(mirror: Mirror, ids: [Uuid]) {
     last Mirror.confirm_removals(confirmed, synced) returned _
       and synced == forgotten
       and confirmed.name == from.name
-      and every id in forgotten {
-        any Mirror.remove(cleared, file, _) returned _ { cleared.name == from.name and file == id }
+      and every removal in forgotten {
+        any Mirror.remove(cleared, file, what) returned _ {
+          cleared.name == from.name and (file, what) == removal
+        }
       }
   }
 
-  var removed = List<Uuid>(), failure: io.Error? = none
+  var removed = List<(Uuid, Leftover)>(), failure: io.Error? = none
   for id in ids {
     if not tasks.yield_now() { break }
     if is_in_use(id) { continue }
@@ -118,7 +120,7 @@ fn clear(mirror: Mirror, ids: [Uuid]) {
       continue
     }
 
-    removed.push(id)
+    removed.push((id, leftover))
   }
 
   if not removed.is_empty() {
@@ -135,9 +137,14 @@ fn is_in_use(id: Uuid) -> Bool {
   with_copies_held(id, 0s, () => {}) is none
 }
 
-fn forget(mirror: Mirror, removed: [Uuid]) {
+fn forget(mirror: Mirror, removed: [(Uuid, Leftover)]) {
   database.change(rules.no_caller(), (state, tx) => {
     tx.allow_when_full()
-    for id in removed { state.leftovers.remove((mirror.name, id)) }
+    for (id, leftover) in removed {
+      // While its draft was being removed, a file may have been recovered and then deleted.
+      if state.leftovers.get((mirror.name, id)) == leftover {
+        state.leftovers.remove((mirror.name, id))
+      }
+    }
   })
 }

@@ -19,6 +19,7 @@ import ./files
 import ./janitor
 import ./mirrors { Mirror }
 import ./privacy
+import ./recovery
 import ./report
 import ./scrub
 import ./setup
@@ -42,8 +43,10 @@ claim never uses scrub.scrub except [sweeps.scrub_stretch]
 // Nothing else vouches for a folder.
 claim never uses Mirror.mark except [enrollment.mark_once, adoption.adopt]
 
-// Only these add a file to the catalog, give up an upload, or record losses.
+// Only these add a file to the catalog, act on a note, give up an upload, or record losses.
 claim never uses State.add_file except [uploads.store_file]
+claim never uses State.recover_file except [recovery.recover_batch]
+claim never uses State.recover_deletion except [recovery.recover_batch]
 
 claim never uses State.give_up except [
   janitor.give_up_failed_uploads,
@@ -52,8 +55,6 @@ claim never uses State.give_up except [
 
 claim never uses State.record_stretch except [sweeps.scrub_stretch]
 
-const operator_role = 1
-
 fn add_routes(edit router: http.Router<Text>) {
   accounts.add_routes(edit router)
   files.add_routes(edit router)
@@ -61,6 +62,7 @@ fn add_routes(edit router: http.Router<Text>) {
   downloads.add_routes(edit router)
   sweeps.add_routes(edit router)
   adoption.add_routes(edit router)
+  recovery.add_routes(edit router)
   report.add_routes(edit router)
   router.background(alarms.run)
   router.background(janitor.run)
@@ -76,14 +78,18 @@ fn main() {
   host = settings.host("HOST") else "127.0.0.1"
   port = settings.port("PORT") else 8080
   chosen = setup.read()
-  http_config = http.Config { max_body: 65_536, logged_params: ["id"], staff_role: operator_role }
+  http_config = http.Config {
+    max_body: 65_536,
+    logged_params: ["id"],
+    staff_role: access.operator_role,
+  }
 
   // Check the settings first, since opening the data may upgrade it, and that can't be undone.
   http_config.validate(host)
   with saved_state.Store = database.open(),
       settings.Given = settings.give(chosen),
       Alarms = alarms.Pending.new() {
-    members.add_admin_from_env("OPERATOR_NAME", "OPERATOR_PASSWORD", database, operator_role)
+    members.add_admin_from_env("OPERATOR_NAME", "OPERATOR_PASSWORD", database, access.operator_role)
     enrollment.enroll(setup.current().mirrors)
     cores.each(config.core_count(port), _ => {
       http.serve(

@@ -218,7 +218,7 @@ pub fn write_copies<E>(mirrors: [Mirror], file: Uuid, source: fn() -> List<u8>? 
   builder.finish()
 }
 
-fn require_markers(mirrors: [Mirror]) {
+pub fn require_markers(mirrors: [Mirror]) {
   claim if succeeds {
     every mirror in mirrors { io.exists(mirror.marker()) returned true }
   }
@@ -411,8 +411,13 @@ fn Mirror.write_note(self, file: Uuid) {
   opened.write_at(0, note)
 }
 
-pub fn Mirror.confirm_removals(self, files: [Uuid]) {
-  notes = files.map(file => @note_of(file))
+pub fn Mirror.confirm_removals(self, removed: [(Uuid, Leftover)]) {
+  notes = removed.filter_map(((file, leftover)) => if leftover is :everything {
+    @note_of(file)
+  } else {
+    none
+  })
+
   patiently(() => {
     io.sync_all(notes)
     io.sync_parent(@marker())
@@ -433,6 +438,34 @@ fn Mirror.sidecar_of(self, file: Uuid, sidecar: Sidecar) -> Path {
 
 // The server couldn't make a read, which says nothing about the mirror.
 pub data NotNow {}
+
+// The ids under which a mirror has a copy or a record, and those under which it has a note.
+pub data Holdings { stored: List<Uuid>, noted: List<Uuid> }
+
+pub fn Mirror.holdings(self) -> Holdings {
+  names = patiently(() => io.list_names(@folder)) catch io.Error(cause) {
+    @require_marker()
+    fail cause
+  }
+
+  @require_marker()
+  Holdings {
+    stored: names.filter_map(name => uuid.parse(name.trim_suffix(".record"))),
+    noted: names.filter_map(name => uuid.parse(try name.strip_suffix(".deleted"))),
+  }
+}
+
+pub fn Mirror.has_copy(self, file: Uuid) -> Bool { patiently(() => io.exists(@path_of(file))) }
+
+// Reads all of it, for a recovery, which has no budget. Returns none if it's missing or unreadable.
+pub fn Mirror.read_sidecar(self, file: Uuid, sidecar: Sidecar) -> List<u8>? fails Hung | NotNow {
+  patiently(
+    () => io.read(@sidecar_of(file, sidecar), records.max_record_size)
+  ) catch io.Error(cause) {
+    if is_ours(cause) { fail NotNow {} }
+    return none
+  }
+}
 
 // A sweep reads records and notes through this, as it reads copies through `Copies`.
 pub port Sidecars {

@@ -63,6 +63,14 @@ pub fn Patrol.add_file(edit self, file: Uuid, now: Moment) {
   for mirror in @mirrors.all().keys() { @copies.insert((file, mirror), uploaded) }
 }
 
+// Queues a file whose copies have never been checked, in those mirrors as well as the listed ones.
+pub fn Patrol.add_unchecked(edit self, file: Uuid, others: [Text]) {
+  claim @covers(file)
+
+  for mirror in others { @copies.put((file, mirror), LastCheck {}) }
+  for mirror in @mirrors.all().keys() { @copies.put((file, mirror), LastCheck {}) }
+}
+
 // Returns the mirrors that may have a copy, including any that are off the list.
 pub fn Patrol.remove_file(edit self, file: Uuid) -> List<Text> {
   claim if (old @under_way)?.file != file { @under_way == old @under_way }

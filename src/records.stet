@@ -6,6 +6,9 @@ import uuid { Uuid }
 import ./blocks { Manifest }
 import ./state { Listing }
 
+// More than the largest file's record takes.
+pub const max_record_size = 1 << 20
+
 const seal_size = 32
 const room_for_listing = 288  // enough for the longest name
 

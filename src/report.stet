@@ -1,4 +1,5 @@
-// The operator's report: how each mirror has fared, and which bytes are lost.
+// The operator's report: how each mirror has fared, whose files are unclaimed, and which bytes are
+// lost.
 import json { Json }
 import uuid { Uuid }
 import server/http { Request, Staff }
@@ -27,7 +28,16 @@ MirrorView is Json { writes_null = true }
 
 data LostView is Json { file: Uuid, owner: Text, size: Int, ranges: List<ByteRange> }
 
-data Report { mirrors: List<MirrorView>, files_with_losses: Int, lost: List<LostView>, next: Text? }
+data UnclaimedView is Json { owner: Text, name: Text, files: Int }
+
+data Report {
+  mirrors: List<MirrorView>,
+  unclaimed: List<UnclaimedView>,
+  files_with_losses: Int,
+  lost: List<LostView>,
+  next: Text?,
+}
+
 Report is Json { writes_null = true }
 
 fn show(_: Staff<Text>, request: Request, wanted: PageWanted) -> Report {
@@ -40,6 +50,7 @@ fn show(_: Staff<Text>, request: Request, wanted: PageWanted) -> Report {
 
     Report {
       mirrors: mirror_views(state, away, now),
+      unclaimed: unclaimed_views(state),
       files_with_losses: state.losses.size(),
       lost: page.items,
       next: page.next,
@@ -57,4 +68,14 @@ fn mirror_views(state: State, away: [Text], now: Moment) -> List<MirrorView> {
     repairs: health.repairs,
     oldest_check_at: state.patrol.oldest_check_in(name),
   })
+}
+
+fn unclaimed_views(state: State) -> List<UnclaimedView> {
+  var views = List<UnclaimedView>(), next = state.unclaimed.all().limit(1).to_list()
+  while next.pop() is some(((owner, _), name)) {
+    views.push(UnclaimedView { owner, name, files: state.unclaimed.count_under(owner) })
+    next = state.unclaimed.all().after(owner).limit(1).to_list()
+  }
+
+  views.sorted_by(view => (view.name[..], view.owner[..]))
 }

@@ -195,3 +195,42 @@ pub const note_cost = 46
 pub fn id_of(name: Str) -> Text {
   anonymous().post("/login", "name={name}&password={name}+password", :form).text_at("id")
 }
+
+// Stops the server, and puts those files in place of its catalog.
+pub fn restore(backup: Map<Text, List<u8>>) {
+  kill()
+  main_host().run_function(() => io.remove_tree("data"))
+  for name, bytes in backup { write_file("data/{name}", bytes) }
+}
+
+pub fn lose_catalog() {
+  restore(Map())
+  start([])
+}
+
+pub fn recover_with(client: TestClient) -> Reply { client.post("/recovery", "") }
+
+// Returns `recovered`, `unlisted` and `unreadable`.
+pub fn recover() -> (Int, Int, Text) {
+  reply = recover_with(operator())
+  expect reply.status() == 200
+  (reply.int_at("recovered"), reply.int_at("unlisted"), reply.json_at("unreadable"))
+}
+
+pub fn listed_ids(client: TestClient) -> List<Text> {
+  listed = client.get("/files?limit=200")
+  List.filled_by(listed.int_at("files.size"), at => listed.text_at("files.{at}.id"))
+}
+
+// The report's `owner`, `name` and `files` for each uploader of unclaimed files.
+pub fn unclaimed() -> List<(Text, Text, Int)> {
+  report = operator().get("/report")
+  List.filled_by(report.int_at("unclaimed.size"), at => {
+    entry = "unclaimed.{at}"
+    (
+      report.text_at("{entry}.owner"),
+      report.text_at("{entry}.name"),
+      report.int_at("{entry}.files"),
+    )
+  })
+}

@@ -4,6 +4,7 @@ import uuid { Uuid }
 import server/private_rows { Private }
 import server/saved_state { Tx }
 import server/store
+import ./access
 import ./audit { Audited }
 import ./blocks { FileSize, Manifest }
 import ./losses { Losses }
@@ -12,6 +13,9 @@ import ./patrol { Check, Patrol }
 import ./records { Record, Uploader }
 import ./scrub { Scrubbed }
 import ./survey { Position, Survey }
+
+// The largest manifest takes half a megabyte, and a change has to be small and quick.
+pub const manifests_per_change = 32
 
 pub type FileName = Text where 1 <= it.size <= 255
 
@@ -44,6 +48,10 @@ pub type State {
   // When each mirror was first listed, and so given its marker. It stays here when it's off the
   // list.
   pub first_listed: store.Table<Text, Moment> = store.Table(),
+  // The recovered files whose owner is an account that this catalog lacks, each with its name.
+  pub unclaimed: store.Table<(Text, Uuid), Text> = store.Table(),
+  // A change that adds to this is a recovery or an assignment, which the rules treat differently.
+  recovery_steps: Int = 0,
 }
 
 pub State is store.Tables
@@ -170,7 +178,38 @@ pub fn State.remove_file(edit self, owner: Str, id: Uuid) {
   @listings.remove((owner, id))
   @files.remove(id)
   @losses.remove(id)
+  @unclaimed.remove((owner, id))
   for mirror in @patrol.remove_file(id) { @leftovers.put((mirror, id), :everything) }
+}
+
+// Whether the catalog has the file neither as stored, nor as arriving, nor as due to be removed.
+pub fn State.is_unknown(self, id: Uuid) -> Bool {
+  not @files.has(id)
+    and not @loose.has(id)
+    and @first_listed.all()
+      .keys()
+      .all(mirror => @leftovers.get((mirror, id)) is none | some(:draft))
+}
+
+// Lists a file again, under its uploader's id. Returns false if the catalog knows of it already.
+pub fn State.recover_file(edit self, record: Record, has_account: Bool) -> Bool {
+  Record { file: id, uploader, listing, manifest } = record
+  if not @is_unknown(id) { return false }
+  @recovery_steps += 1
+  @listings.insert((uploader.id, id), Private(uploader.id, listing))
+  @files.insert(id, StoredFile { owner: uploader.id, manifest, uploader })
+  if not has_account { @unclaimed.insert((uploader.id, id), uploader.name) }
+
+  // A mirror that's off the list may have a copy too, which a deletion has to reach.
+  @patrol.add_unchecked(id, @first_listed.all().keys())
+  true
+}
+
+// Acts on a deletion note, whether or not the file is listed.
+pub fn State.recover_deletion(edit self, id: Uuid) {
+  @recovery_steps += 1
+  if @files.has(id) { @remove_file(@owner_of(id), id) }
+  for mirror in @first_listed.all().keys() { @leftovers.put((mirror, id), :everything) }
 }
 
 // Hands an upload that has ended to the janitor, unless it was stored after all.
@@ -198,14 +237,34 @@ pub State is saved_state.Stored {
 
   fn rules(before: State, after: State, edit tx: Tx) {
     // A new table won't compile until it's listed here.
-    State { listings, files, loose, leftovers, losses, patrol: _, first_listed: _ } = after
+    State {
+      listings,
+      files,
+      loose,
+      leftovers,
+      losses,
+      patrol: _,
+      first_listed: _,
+      unclaimed: _,
+      recovery_steps,
+    } = after
 
-    only_own = listings.all_changes(before.listings, ((owner, _), _, _) => owner == tx.user_id)
+    is_recovery = recovery_steps != before.recovery_steps
+    by_operator = not is_recovery or access.is_operator(tx.role)
+    tx.guard_rule("only an operator recovers or assigns files", by_operator)
+
+    only_own = is_recovery
+      or listings.all_changes(before.listings, ((owner, _), _, _) => owner == tx.user_id)
     kept_only_own = tx.keeps_rule("a member can change only their own files", only_own)
     proved require kept_only_own
 
-    true_owner = listings.all_new_values(before.listings, row => row.owner, id => id == tx.user_id)
-      and files.all_new_values(before.files, file => file.owner, id => id == tx.user_id)
+    true_owner = if is_recovery {
+      files.all_changes(before.files, (_, _, now) => now?.owner == now?.uploader?.id)
+    } else {
+      listings.all_new_values(before.listings, row => row.owner, id => id == tx.user_id)
+        and files.all_new_values(before.files, file => file.owner, id => id == tx.user_id)
+    }
+
     kept_true_owner = tx.keeps_rule("a file belongs to the member who uploaded it", true_owner)
     proved require kept_true_owner
 
@@ -214,15 +273,24 @@ pub State is saved_state.Stored {
     kept_is_fixed = tx.keeps_rule("a file's checksums never change", is_fixed)
     proved require kept_is_fixed
 
-    in_step = listings.all_changes(
-      before.listings,
-      ((_, id), _, now) => files.has(id) == (now is not none),
-    )
-      and files.all_changes(
-        before.files,
-        (id, _, now) => listings.has((tx.user_id, id)) == (now is not none)
-          and before.listings.has((tx.user_id, id)) == before.files.has(id),
-      )
+    in_step = if is_recovery {
+      listings.all_changes(before.listings, ((owner, id), _, now) => {
+        is_owner = files.read(id, file => file.owner) == owner
+        if now is some(row) { is_owner and row.owner == owner } else { not is_owner }
+      })
+        and files.all_changes(before.files, (id, was, now) => {
+          (was is not some(gone) or not listings.has((gone.owner, id)))
+            and (now is not some(file) or listings.has((file.owner, id)))
+        })
+    } else {
+      listings.all_changes(before.listings, ((_, id), _, now) => files.has(id) == (now is not none))
+        and files.all_changes(
+          before.files,
+          (id, _, now) => listings.has((tx.user_id, id)) == (now is not none)
+            and before.listings.has((tx.user_id, id)) == before.files.has(id),
+        )
+    }
+
     kept_in_step = tx.keeps_rule("a file has checksums for as long as it's listed", in_step)
     proved require kept_in_step
 
@@ -233,6 +301,7 @@ pub State is saved_state.Stored {
       )
       and files.all_changes(before.files, (id, _, now) => {
         now is none
+          or (is_recovery and before.is_unknown(id))
           or (before.loose.get(id) is some(:arriving)
             and not loose.has(id)
             and after.patrol.mirrors.all().keys().all(mirror => not leftovers.has((mirror, id))))

@@ -35,6 +35,12 @@ pub fn with_patrol_held<R, E>(f: fn() -> R fails E) -> R? fails E {
   slots.run_when_free("patrol", () => 1, forever, f: f)
 }
 
+// Fails with 409, without running `f`, if a sweep or a recovery is under way.
+pub inline fn run_alone<R, E>(f: fn() -> R fails E | error.Error) -> R fails E | error.Error {
+  slots.try_run(one_at_a_time, "", f)
+    else fail error.conflict("A sweep or a recovery is running.", code: "sweep_running")
+}
+
 data NewSweep is Json { budget_bytes: Size }
 
 data Place is Json { file: Uuid, mirror: Text, offset: Int }
@@ -67,8 +73,7 @@ fn run(operator: Staff<Text>, new: NewSweep) -> Summary {
     saved_state.Database.change,
   ]
 
-  slots.try_run(one_at_a_time, "", () => sweep(operator, new.budget_bytes))
-    else fail error.conflict("Another sweep is running.", code: "sweep_running")
+  run_alone(() => sweep(operator, new.budget_bytes))
 }
 
 fn sweep(operator: Staff<Text>, budget: Size) -> Summary {

@@ -102,8 +102,9 @@ fn store_file(
 
 fn is_any_mirror_away() -> Bool { not away_among(setup.current().mirrors).is_empty() }
 
-// This isn't a failure, which the library would turn into a 500 once the upload's id was saved.
-fn mirror_away(request: Request) -> Response {
+// This isn't a failure, which the library would turn into a 500 once the request had saved
+// anything.
+pub fn mirror_away(request: Request) -> Response {
   refusal = error.unavailable(code: "mirror_away")
   http.coded_errors(request, error.with_client_message(refusal, "A mirror is away. Try later."))
 }

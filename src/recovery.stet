@@ -1,0 +1,114 @@
+// Brings a fresh or restored catalog up to date from the mirrors' records and deletion notes.
+import error
+import io
+import json { Json }
+import tasks
+import uuid { Uuid }
+import server/http { Request, Response, Staff }
+import server/verbs { Verbs }
+import ./mirrors { Away, Mirror, NotNow, require_markers }
+import ./patience { Hung }
+import ./records { Record }
+import ./setup
+import ./janitor
+import ./state { database, manifests_per_change, State }
+import ./sweeps
+import ./uploads
+
+pub fn add_routes(edit router: http.Router<Text>) {
+  // This reads a record for every file of the store, in batches, so no limit would fit them all.
+  options = http.Options { time_limit: forever, cancel_on_disconnect: true }
+  router.any_cpu(unlimited => unlimited.with(options, group => group.write("POST /recovery", run)))
+}
+
+data Summary is Json { recovered: Int = 0, unlisted: Int = 0, unreadable: List<Uuid> = [] }
+
+fn run(operator: Staff<Text>, request: Request) -> Response {
+  summary = sweeps.run_alone(() => recover_all(operator, setup.current().mirrors)) catch e {
+    match e {
+      Away(_) | Hung(_) => return uploads.mirror_away(request)
+      NotNow(_) => fail error.unavailable("the recovery was interrupted")
+      io.Error(cause) => fail cause
+      error.Error(other) => fail other
+    }
+  }
+
+  http.json_of(200, summary)
+}
+
+fn recover_all(operator: Staff<Text>, mirrors: [Mirror]) -> Summary {
+  var ids = Set<Uuid>()
+  for mirror in mirrors {
+    held = mirror.holdings()
+    state = database.state()
+    ids.extend(held.stored.filter(id => not state.files.has(id)))
+    ids.extend(held.noted.filter(id => state.files.has(id)))
+  }
+
+  var summary = Summary {}
+  in_order = ids.keys().sorted()
+  for batch in in_order.chunks(manifests_per_change) {
+    recover_batch(operator, mirrors, batch, edit summary)
+  }
+
+  summary
+}
+
+fn recover_batch(operator: Staff<Text>, mirrors: [Mirror], ids: [Uuid], edit summary: Summary) {
+  var found = List<Record>(), deleted = List<Uuid>()
+  for id in ids {
+    match take examine(mirrors, id) {
+      :recoverable(record) => found.push(record)
+      :deleted => deleted.push(id)
+      :unreadable => summary.unreadable.push(id)
+      :settled => {}
+    }
+  }
+
+  require_markers(mirrors)  // A disk that had just been unmounted would seem to have no notes.
+  if not found.is_empty() {
+    summary.recovered += database.change(operator, (state, tx) => {
+      var count = 0
+      for record in found {
+        if state.recover_file(record, has_account: tx.members.get(record.uploader.id) is not none) {
+          count += 1
+        }
+      }
+
+      count
+    })
+  }
+
+  if not deleted.is_empty() {
+    summary.unlisted += database.change(operator, (state, _) => {
+      count = deleted.count(id => state.files.has(id))
+      for id in deleted { state.recover_deletion(id) }
+      count
+    })
+
+    janitor.wake()
+  }
+}
+
+type Verdict = recoverable(Record) | deleted | unreadable | settled
+
+fn examine(mirrors: [Mirror], id: Uuid) -> Verdict {
+  // This has to come before the reads. Otherwise a file could be deleted, cleared away and
+  // forgotten just after its record was read.
+  is_unknown = database.state().is_unknown(id)
+
+  note = records.note_for(id)
+  for mirror in mirrors {
+    if mirror.read_sidecar(id, :note) == note { return :deleted }
+  }
+
+  if not is_unknown { return :settled }
+  var good: Record? = none
+  for mirror in mirrors {
+    stored = mirror.read_sidecar(id, :record) else continue
+    if good is none { good = records.unseal(id, stored) }
+  }
+
+  if good is some(record) { return :recoverable(record) }
+  if mirrors.any(mirror => mirror.has_copy(id)) { :unreadable } else { :settled }
+}

@@ -1,0 +1,153 @@
+import server/scenarios { kill, main_host, set_disk_fault, start, wait, write_file }
+import ./blocks { block_size }
+import ./samples { sample }
+import ./scenes {
+  copy_in, damage, download, files_in, has_only_note, id_of, is_refused_as_away, listed_ids,
+  lose_catalog, mount, operator, record_in, recover, recover_with, restore, send_first_half,
+  send_in_halves, sign_up, sweep_with, unclaimed, unmount, upload, with_two_mirrors,
+}
+
+const full = 10_000_000
+
+test "a restored catalog gains the newer file and loses the deleted one" with scenarios {
+  is_swept_first = each(false, true)
+  with_two_mirrors(() => {
+    ann = sign_up("ann")
+    (x, y) = (upload(ann, "x"), upload(ann, "y"))
+    backup = files_in("data")
+    z = upload(ann, "z")
+    expect ann.delete("/files/{y}").status() == 204
+    wait(1s)
+    restore(backup)
+    start([])
+    if is_swept_first {
+      expect sweep_with(operator(), full).int_at("repairs.made") == 0
+      expect has_only_note("a", y) and has_only_note("b", y)
+    }
+
+    expect recover() == (1, 1, "[]")
+    expect listed_ids(ann) == [x, z].sorted() and unclaimed().is_empty()
+    expect operator().get("/report").json_at("mirrors.0.oldest_check_at") == "null"
+    swept = sweep_with(operator(), full)
+    expect swept.int_at("copies_finished") == 4 and swept.int_at("files_with_losses") == 0
+    expect swept.json_at("repairs") == `{"made":0,"failed":0}`
+  })
+}
+
+test "one good record is enough, and an unclaimed file is repaired" with scenarios {
+  with_two_mirrors(() => {
+    contents = sample(4 * block_size)
+    x = upload(sign_up("ann"), contents)
+    old_id = id_of("ann")
+    damage("a", "{x}.record", 0)
+    damage("a", x, 0)
+    damage("b", x, 3)
+    lose_catalog()
+    expect recover() == (1, 0, "[]") and unclaimed() == [(old_id, "ann", 1)]
+    expect sweep_with(operator(), full).int_at("repairs.made") == 3
+    expect copy_in("a", x) == contents and copy_in("b", x) == contents
+
+    restore(Map())
+    main_host().run_function(() => io.remove_tree("b"))
+    start([])
+    expect recover() == (1, 0, "[]") and unclaimed() == [(old_id, "ann", 1)]
+  })
+}
+
+test "copies with no good record are named, and left alone" with scenarios {
+  with_two_mirrors(() => {
+    ann = sign_up("ann")
+    (x, _) = (upload(ann, "x"), upload(ann, "y"))
+    record = record_in("b", x) else panic("it has a record")
+    damage("a", "{x}.record", 0)
+    write_file("b/{x}.record", record[..record.size / 2])
+    before = (files_in("a"), files_in("b"))
+    lose_catalog()
+    expect recover() == (1, 0, "[\"{x}\"]")
+    _ = sweep_with(operator(), full)
+    wait(2m)
+    expect (files_in("a"), files_in("b")) == before
+  })
+}
+
+test "a note in one mirror beats the record in another" with scenarios {
+  (away, other) = each(("a", "b"), ("b", "a"))
+  with_two_mirrors(() => {
+    ann = sign_up("ann")
+    x = upload(ann, "x")
+    unmount(away)
+    expect ann.delete("/files/{x}").status() == 204
+    wait(1s)
+    expect has_only_note(other, x) and is_refused_as_away(recover_with(operator()))
+
+    restore(Map())
+    mount(away)
+    start([])
+    expect recover() == (0, 0, "[]")
+    wait(2m)
+    expect has_only_note("a", x) and has_only_note("b", x)
+  })
+}
+
+test "an upload that the backup saw arriving is recovered" with scenarios {
+  with_two_mirrors(() => {
+    ann = sign_up("ann")
+    var backup = Map<Text, List<u8>>()
+    id = send_in_halves(ann, () => backup = files_in("data")).text_at("id")
+    restore(backup)
+
+    // The janitor may not have got to its draft yet.
+    if each(false, true) { main_host().edit_disk(disk => disk.denied = ["a/{id}.part"]) }
+    start([])
+    expect recover() == (1, 0, "[]") and download(ann, id).body == "0123456789"
+    main_host().edit_disk(disk => disk.denied = [])
+    wait(2m)
+    expect download(ann, id).body == "0123456789"
+    expect sweep_with(operator(), full).int_at("repairs.made") == 0
+  })
+}
+
+test "a partial upload isn't recovered" with scenarios {
+  with_two_mirrors(() => {
+    send_first_half(sign_up("ann"))
+    expect recover() == (0, 0, "[]")
+    lose_catalog()
+    expect recover() == (0, 0, "[]")
+  })
+}
+
+test "a deletion that no mirror has noted yet isn't undone" with scenarios {
+  with_two_mirrors(() => {
+    ann = sign_up("ann")
+    x = upload(ann, "x")
+    stuck = ["a", "b"].flat_map(folder => ["{folder}/{x}.deleted", "{folder}/{x}.part"])
+    main_host().edit_disk(disk => disk.denied = stuck)
+    expect ann.delete("/files/{x}").status() == 204
+    wait(1s)
+    expect record_in("a", x) is not none
+    expect recover() == (0, 0, "[]") and listed_ids(ann).is_empty()
+  })
+}
+
+test "a recovery that meets a hang holds off others, gets 503, and can be run again"
+    with scenarios {
+  with_two_mirrors(() => {
+    ann = sign_up("ann")
+    ids = List.filled_by(manifests_per_change + 1, _ => upload(ann, "x")).sorted()
+    lose_catalog()
+    otto = operator()
+    (path, done) = each(("b", 0), ("b/{ids[manifests_per_change]}.record", manifests_per_change))
+    set_disk_fault(:stalled(path))
+    (first, others) = tasks.all(
+      () => recover_with(otto),
+      () => {
+        wait(5s)
+        [recover_with(otto).status(), sweep_with(otto, full).status(), otto.get("/files").status()]
+      },
+    )
+
+    expect is_refused_as_away(first) and others == [409, 409, 200]
+    set_disk_fault(:ok)
+    expect recover() == (ids.size - done, 0, "[]")
+  })
+}
