@@ -47,3 +47,10 @@ pub fn record_of(state: State, members: Members, id: Uuid) -> Record? {
   listing = stored.read(private_rows.read_as(file.owner)) else panic("it's listed for its owner")
   Record { file: id, uploader, listing, manifest: file.manifest }
 }
+
+// The same listing, for another owner. The caller learns nothing of it.
+pub fn handed_to(member: Str, stored: Private<Listing>) -> Private<Listing> {
+  claim result.owner == member
+
+  Private(member, stored.read(private_rows.read_as(stored.owner)) else panic("that's its owner"))
+}

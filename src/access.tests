@@ -1,11 +1,23 @@
 // These find each route by themselves, including any that's added later.
 import server/access_test { Customer }
 import server/request_search
-import server/scenarios { anonymous, remove_file }
+import server/scenarios { anonymous, remove_file, write_file }
 import server/two_worlds
+import ./records { Record, Uploader }
+import ./samples
 import ./scenes {
-  adopt_with, recover_with, marker, damage, folders, plenty, send_file, log_in, operator, sign_up,
-  sweep_with, upload, with_server,
+  assign_with, adopt_with, recover_with, marker, damage, folders, plenty, send_file, log_in,
+  operator, sign_up, sweep_with, upload, with_server,
+}
+
+fn leave_record_by(uploader: Str) {
+  file = uuid.v4(Random.bytes(16))
+  record = Record {
+    ..samples.record_of(file, ""),
+    uploader: Uploader { id: uploader, name: "lost" },
+  }
+
+  write_file("b/{file}.record", record.sealed())
 }
 
 fn set_up_customer(name: Str) -> Customer {
@@ -14,11 +26,18 @@ fn set_up_customer(name: Str) -> Customer {
   remove_file("a/{marker}")
   _ = adopt_with(otto, "a")
   _ = sweep_with(otto, 100)
+  leave_record_by("old-{name}")
   _ = recover_with(otto)
+  _ = assign_with(otto, "old-{name}", name)
+
+  // This leaves one more file to assign, and one to recover.
+  leave_record_by("old-{name}")
+  _ = recover_with(otto)
+  leave_record_by("old-{name}")
   Customer {
     people: [owner],
     staff: [otto],
-    staff_only: ["/sweeps", "/report", "/mirrors/adopt", "/recovery"],
+    staff_only: ["/sweeps", "/report", "/mirrors/adopt", "/recovery", "/recovery/assign"],
     leavers: [(spare, spare.new_request("POST", "/logout", ""))],
   }
 }
@@ -87,6 +106,9 @@ test "no one else, not even an operator, can tell what a file is called or what'
     for folder in folders[..lost_in] { damage(folder, sent.text_at("id"), 0) }
     _ = sweep_with(otto, plenty)
     remove_file("a/{marker}")
-    for outsider in [anonymous(), bo, otto] { _ = adopt_with(outsider, "a") }
+    for outsider in [anonymous(), bo, otto] {
+      _ = adopt_with(outsider, "a")
+      _ = recover_with(outsider)
+    }
   })
 }

@@ -13,6 +13,7 @@ import ./access
 import ./accounts
 import ./adoption
 import ./alarms { Alarms }
+import ./assignment
 import ./downloads
 import ./enrollment
 import ./files
@@ -28,8 +29,9 @@ import ./sweeps
 import ./uploads
 
 // With the claims in access.stet, this means that a listing is only read for its owner, or for
-// its record.
-claim never uses private_rows.read_as except [access.viewer_for, access.record_of]
+// its record, or to assign it.
+claim never uses private_rows.read_as except [access.viewer_for, access.record_of, access.handed_to]
+claim never uses access.handed_to except [State.assign_some]
 claim never uses access.record_of except [sweeps.audit_record]
 
 // A copy or a record is only written, cut or removed by these, whose claims say when.
@@ -43,9 +45,11 @@ claim never uses scrub.scrub except [sweeps.scrub_stretch]
 // Nothing else vouches for a folder.
 claim never uses Mirror.mark except [enrollment.mark_once, adoption.adopt]
 
-// Only these add a file to the catalog, act on a note, give up an upload, or record losses.
+// Only these add a file to the catalog, assign it, act on a note, give up an upload, or record
+// losses.
 claim never uses State.add_file except [uploads.store_file]
 claim never uses State.recover_file except [recovery.recover_batch]
+claim never uses State.assign_some except [assignment.assign]
 claim never uses State.recover_deletion except [recovery.recover_batch]
 
 claim never uses State.give_up except [
@@ -63,6 +67,7 @@ fn add_routes(edit router: http.Router<Text>) {
   sweeps.add_routes(edit router)
   adoption.add_routes(edit router)
   recovery.add_routes(edit router)
+  assignment.add_routes(edit router)
   report.add_routes(edit router)
   router.background(alarms.run)
   router.background(janitor.run)

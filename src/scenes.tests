@@ -1,6 +1,7 @@
 // Helpers for the tests that run the real server on a simulated network, disk and clock.
 import file_details
 import io
+import json
 import server/scenarios {
   Reply, TestClient, anonymous, as_user, close, write, kill, main_host, read_file_bytes,
   remove_file, start, write_file,
@@ -233,4 +234,8 @@ pub fn unclaimed() -> List<(Text, Text, Int)> {
       report.int_at("{entry}.files"),
     )
   })
+}
+
+pub fn assign_with(client: TestClient, owner: Str, to: Str) -> Reply {
+  client.post("/recovery/assign", json.object().put("owner", owner).put("to", to).finish())
 }

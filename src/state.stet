@@ -212,6 +212,19 @@ pub fn State.recover_deletion(edit self, id: Uuid) {
   for mirror in @first_listed.all().keys() { @leftovers.put((mirror, id), :everything) }
 }
 
+// Gives the member a batch of that owner's unclaimed files.
+pub fn State.assign_some(edit self, owner: Str, member: Str) {
+  @recovery_steps += 1
+  for (_, id) in @unclaimed.all().under(owner).limit(manifests_per_change).keys() {
+    listing = @listings.get((owner, id)) else panic("an unclaimed file is listed")
+    if @owner_of(id) != owner { panic("a file is listed under its owner") }
+    @unclaimed.remove((owner, id))
+    @listings.insert((member, id), access.handed_to(member, listing))
+    @listings.remove((owner, id))
+    _ = @files.update(id, file => file.owner = member)
+  }
+}
+
 // Hands an upload that has ended to the janitor, unless it was stored after all.
 pub fn State.give_up(edit self, id: Uuid, leftover: Leftover) {
   if not @loose.has(id) { return }
@@ -259,18 +272,30 @@ pub State is saved_state.Stored {
     proved require kept_only_own
 
     true_owner = if is_recovery {
-      files.all_changes(before.files, (_, _, now) => now?.owner == now?.uploader?.id)
+      files.all_changes(before.files, (id, was, now) => match (was, now) {
+        (_, none) => true
+        (none, some(recovered)) => recovered.uploader?.id == recovered.owner
+        (some(assigned), some(_)) => before.unclaimed.has((assigned.owner, id))
+      })
     } else {
       listings.all_new_values(before.listings, row => row.owner, id => id == tx.user_id)
         and files.all_new_values(before.files, file => file.owner, id => id == tx.user_id)
     }
 
-    kept_true_owner = tx.keeps_rule("a file belongs to the member who uploaded it", true_owner)
+    kept_true_owner = tx.keeps_rule(
+      "a file belongs to the member who uploaded it, unless it's unclaimed",
+      true_owner,
+    )
     proved require kept_true_owner
 
     // Were a checksum ever replaced, a damaged block could pass it.
-    is_fixed = files.all_changes(before.files, (_, was, now) => was is none or now is none)
-    kept_is_fixed = tx.keeps_rule("a file's checksums never change", is_fixed)
+    is_fixed = files.all_changes(before.files, (_, was, now) => {
+      was is none
+        or now is none
+        or (was?.manifest == now?.manifest and was?.uploader == now?.uploader)
+    })
+
+    kept_is_fixed = tx.keeps_rule("a file's checksums and uploader never change", is_fixed)
     proved require kept_is_fixed
 
     in_step = if is_recovery {
@@ -301,7 +326,7 @@ pub State is saved_state.Stored {
       )
       and files.all_changes(before.files, (id, _, now) => {
         now is none
-          or (is_recovery and before.is_unknown(id))
+          or (is_recovery and (before.files.has(id) or before.is_unknown(id)))
           or (before.loose.get(id) is some(:arriving)
             and not loose.has(id)
             and after.patrol.mirrors.all().keys().all(mirror => not leftovers.has((mirror, id))))

@@ -3,15 +3,20 @@ import ./samples { manifest_of, record_of }
 
 const stored = Uuid { high: 0, low: 1 }
 const arriving = Uuid { high: 0, low: 2 }
+const deleted = Uuid { high: 0, low: 4 }
 const listing = Listing { name: "diary", uploaded_at: Moment.epoch() }
 
-// The rule that the edit breaks, in a State where Ann has one file and another is arriving.
+// The rule that the edit breaks, in a State where Ann has one file, another is arriving and a third
+// was deleted.
 fn broken_by(user_id: Str, make_edit: fn(edit State)) -> Text? {
   var before = State {}
   before.patrol.add_mirror("a")
   before.add_file("ann", record_of(stored, "dear diary"))
   before.loose.insert(arriving, :arriving)
-  var after = copy before, tx = saved_state.fake_tx(user_id, Moment.epoch())
+  before.first_listed.insert("a", Moment.epoch())
+  before.leftovers.insert(("a", deleted), :everything)
+  role = if user_id == "otto" { access.operator_role } else { 0 }
+  var after = copy before, tx = saved_state.fake_tx(user_id, Moment.epoch(), role)
   make_edit(edit after)
   saved_state.run_rules(before, after, edit tx)
   tx.broken_rule.map(failure => "{failure}")
@@ -64,5 +69,28 @@ test "a file counts against its uploader's quota, and no one else's" {
   expect breaks("belongs to", "ann", state => {
     add_arriving(edit state)
     state.files.put(arriving, StoredFile { owner: "bo", manifest: manifest_of("new") })
+  })
+}
+
+test "only an operator recovers a file, and only for its uploader" {
+  found = record_of(Uuid { high: 0, low: 3 }, "found")
+  expect broken_by("otto", state => _ = state.recover_file(found, true)) is none
+  expect breaks("only an operator", "ann", state => _ = state.recover_file(found, true))
+  expect breaks("only their own", "otto", state => state.remove_file("ann", stored))
+  for id in [found.file, stored] {
+    expect breaks("belongs to", "otto", state => {
+      _ = state.recover_file(found, true)
+      _ = state.files.update(id, file => file.owner = "bo")
+    })
+  }
+
+  expect breaks("as long as it's listed", "otto", state => {
+    _ = state.recover_file(found, true)
+    state.listings.put(("bo", found.file), Private("bo", listing))
+  })
+
+  expect breaks("janitor", "otto", state => {
+    state.leftovers.remove(("a", deleted))
+    _ = state.recover_file(record_of(deleted, "gone"), true)
   })
 }
