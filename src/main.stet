@@ -48,9 +48,9 @@ claim never uses Mirror.mark except [enrollment.mark_once, adoption.adopt]
 // Only these add a file to the catalog, assign it, act on a note, give up an upload, or record
 // losses.
 claim never uses State.add_file except [uploads.store_file]
-claim never uses State.recover_file except [recovery.recover_batch]
+claim never uses State.recover_files except [recovery.recover_batch]
 claim never uses State.assign_some except [assignment.assign]
-claim never uses State.recover_deletion except [recovery.recover_batch]
+claim never uses State.recover_deletions except [recovery.recover_batch]
 
 claim never uses State.give_up except [
   janitor.give_up_failed_uploads,

@@ -346,6 +346,20 @@ pub fn Mirror.set_end(self, file: Uuid, size: Size) {
 // This writes in place, since a rename that hangs can't be given up. A write that's cut short
 // leaves a damaged record, where there was no good one anyway.
 pub fn Mirror.write_record(self, record: Record) {
+  claim before io.open_to_write(path, _, _) { path == @record_of(record.file) }
+  claim before io.open_to_write { @was_just_seen() }
+  claim before io.File.write_at(_, at, bytes) {
+    at == 0
+      and last Record.sealed(written) returned sealed
+      and written == record
+      and bytes == sealed
+  }
+
+  claim if succeeds { io.File.write_at returned _ }
+  claim if succeeds {
+    after io.File.write_at returned _ { io.File.sync returned _ }
+  }
+
   (path, sealed) = (@record_of(record.file), record.sealed())
   @require_marker()
   patiently(() => {
@@ -358,6 +372,20 @@ pub fn Mirror.write_record(self, record: Record) {
 
 // Only call this once every copy is whole, since a recovery lists whatever has a record.
 pub fn write_records(mirrors: [Mirror], record: Record) {
+  claim if succeeds {
+    every mirror in mirrors {
+      any Mirror.write_record(to, written) returned _ {
+        to.name == mirror.name and written == record
+      }
+    }
+  }
+
+  claim if succeeds {
+    after io.File.sync returned _ {
+      every mirror in mirrors { io.exists(mirror.marker()) returned true }
+    }
+  }
+
   for mirror in mirrors { mirror.write_record(record) }
   require_markers(mirrors)
 }
@@ -379,6 +407,10 @@ pub fn Mirror.remove(self, file: Uuid, leftover: Leftover) {
     io.remove(@path_of(file), _) returned _ and io.remove(@record_of(file), _) returned _
   }
 
+  // A deleted file gets a note, and nothing else does.
+  claim before Mirror.write_note(_, noted) { noted == file and leftover is :everything }
+  claim before Mirror.write_note { @was_just_seen() }
+  claim if succeeds and leftover is :everything { Mirror.write_note returned _ }
   claim never uses files except [Mirror.has_marker, Mirror.write_note, io.remove]
 
   @require_marker()
@@ -491,6 +523,10 @@ pub SidecarsOnDisk is Sidecars {
     offset: Size,
     size: Size,
   ) -> Sidecars.read {
+    claim io.File.read_at.calls.size <= 1
+    claim before io.File.read_at(_, at, into) { at == offset and into.size == size }
+    claim never uses files except [io.open, io.File.read_at]
+
     found = patiently(() => read_range(mirror.sidecar_of(file, sidecar), offset, size)) catch e {
       io.Error(cause) = e else return :hung
       return if is_ours(cause) { :not_now } else { :unreadable }

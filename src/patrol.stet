@@ -63,12 +63,19 @@ pub fn Patrol.add_file(edit self, file: Uuid, now: Moment) {
   for mirror in @mirrors.all().keys() { @copies.insert((file, mirror), uploaded) }
 }
 
-// Queues a file whose copies have never been checked, in those mirrors as well as the listed ones.
-pub fn Patrol.add_unchecked(edit self, file: Uuid, others: [Text]) {
-  claim @covers(file)
+// Queues files whose copies have never been checked, in those mirrors as well as the listed ones.
+pub fn Patrol.add_unchecked(edit self, files: [Uuid], others: [Text]) {
+  claim every file in files {
+    every mirror: Text {
+      if @mirrors.row(mirror) is not none { @copies.row((file, mirror)) is not none }
+    }
+  }
 
-  for mirror in others { @copies.put((file, mirror), LastCheck {}) }
-  for mirror in @mirrors.all().keys() { @copies.put((file, mirror), LastCheck {}) }
+  listed = @mirrors.all().keys()
+  for file in files {
+    for mirror in others { @copies.put((file, mirror), LastCheck {}) }
+    for mirror in listed { @copies.put((file, mirror), LastCheck {}) }
+  }
 }
 
 // Returns the mirrors that may have a copy, including any that are off the list.

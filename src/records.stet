@@ -28,8 +28,14 @@ pub fn Record.sealed(self) -> List<u8> {
   body + sha256.sha256(body)
 }
 
+spec fn is_intact(stored: [u8]) -> Bool {
+  stored.size >= 32 and sha256.sha256(stored[..stored.size - 32]) == stored[stored.size - 32..]
+}
+
 // Returns none if the record is damaged, or is another file's.
 pub fn unseal(file: Uuid, stored: [u8]) -> Record? {
+  claim if result is some(record) { is_intact(stored) and record.file == file }
+
   body_size = try Size.of(stored.size - seal_size)
   if sha256.sha256(stored[..body_size]) != stored[body_size..] { return none }
   var at = 0

@@ -68,24 +68,12 @@ fn recover_batch(operator: Staff<Text>, mirrors: [Mirror], ids: [Uuid], edit sum
   require_markers(mirrors)  // A disk that had just been unmounted would seem to have no notes.
   if not found.is_empty() {
     summary.recovered += database.change(operator, (state, tx) => {
-      var count = 0
-      for record in found {
-        if state.recover_file(record, has_account: tx.members.get(record.uploader.id) is not none) {
-          count += 1
-        }
-      }
-
-      count
+      state.recover_files(found, id => tx.members.get(id) is not none)
     })
   }
 
   if not deleted.is_empty() {
-    summary.unlisted += database.change(operator, (state, _) => {
-      count = deleted.count(id => state.files.has(id))
-      for id in deleted { state.recover_deletion(id) }
-      count
-    })
-
+    summary.unlisted += database.change(operator, (state, _) => state.recover_deletions(deleted))
     janitor.wake()
   }
 }
@@ -93,6 +81,24 @@ fn recover_batch(operator: Staff<Text>, mirrors: [Mirror], ids: [Uuid], edit sum
 type Verdict = recoverable(Record) | deleted | unreadable | settled
 
 fn examine(mirrors: [Mirror], id: Uuid) -> Verdict {
+  // A file is only taken as deleted on a good note, and one in any mirror beats every record.
+  claim if succeeds and result is :deleted {
+    any mirror in mirrors { was_note_read(mirror, id, true) }
+  }
+
+  claim if succeeds and result is not :deleted {
+    every mirror in mirrors { was_note_read(mirror, id, false) }
+  }
+
+  // It's only recoverable from a good record, and none that's read is passed over.
+  claim if succeeds and result is :recoverable(record) {
+    record.file == id and any records.unseal returned some(good) { good == record }
+  }
+
+  claim if succeeds and result is not :recoverable(_) {
+    every records.unseal returned record { record is none }
+  }
+
   // This has to come before the reads. Otherwise a file could be deleted, cleared away and
   // forgotten just after its record was read.
   is_unknown = database.state().is_unknown(id)
@@ -111,4 +117,13 @@ fn examine(mirrors: [Mirror], id: Uuid) -> Verdict {
 
   if good is some(record) { return :recoverable(record) }
   if mirrors.any(mirror => mirror.has_copy(id)) { :unreadable } else { :settled }
+}
+
+spec fn was_note_read(mirror: Mirror, id: Uuid, is_good: Bool) -> Bool {
+  any Mirror.read_sidecar(from, file, sidecar) returned stored {
+    from.name == mirror.name
+      and file == id
+      and sidecar is :note
+      and any records.note_for(noted) returned note { noted == id and (stored == note) == is_good }
+  }
 }

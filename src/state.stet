@@ -191,25 +191,45 @@ pub fn State.is_unknown(self, id: Uuid) -> Bool {
       .all(mirror => @leftovers.get((mirror, id)) is none | some(:draft))
 }
 
-// Lists a file again, under its uploader's id. Returns false if the catalog knows of it already.
-pub fn State.recover_file(edit self, record: Record, has_account: Bool) -> Bool {
-  Record { file: id, uploader, listing, manifest } = record
-  if not @is_unknown(id) { return false }
+// Lists again those that the catalog doesn't know, each under its uploader's id. Returns how many.
+pub fn State.recover_files(edit self, found: [Record], has_account: fn(Str) -> Bool) -> Int {
   @recovery_steps += 1
-  @listings.insert((uploader.id, id), Private(uploader.id, listing))
-  @files.insert(id, StoredFile { owner: uploader.id, manifest, uploader })
-  if not has_account { @unclaimed.insert((uploader.id, id), uploader.name) }
+  var added = List<Uuid>()
+  for Record { file: id, uploader, listing, manifest } in found {
+    invariant every file: Uuid {
+      if @files.has(file) and not (old @files).has(file) { added.has(file) }
+    }
 
-  // A mirror that's off the list may have a copy too, which a deletion has to reach.
-  @patrol.add_unchecked(id, @first_listed.all().keys())
-  true
+    if not @is_unknown(id) { continue }
+    @listings.insert((uploader.id, id), Private(uploader.id, listing))
+    @files.insert(id, StoredFile { owner: uploader.id, manifest, uploader })
+    if not has_account(uploader.id) { @unclaimed.insert((uploader.id, id), uploader.name) }
+    added.push(id)
+  }
+
+  // A mirror that's off the list may have copies too, which a deletion has to reach.
+  @patrol.add_unchecked(added, @first_listed.all().keys())
+  prove every file: Uuid {
+    if @files.has(file) and not (old @files).has(file) { @patrol.covers(file) }
+  }
+
+  added.size
 }
 
-// Acts on a deletion note, whether or not the file is listed.
-pub fn State.recover_deletion(edit self, id: Uuid) {
+// Acts on those files' deletion notes, and returns how many of them were listed.
+pub fn State.recover_deletions(edit self, ids: [Uuid]) -> Int {
   @recovery_steps += 1
-  if @files.has(id) { @remove_file(@owner_of(id), id) }
-  for mirror in @first_listed.all().keys() { @leftovers.put((mirror, id), :everything) }
+  var unlisted = 0
+  for id in ids {
+    if @files.has(id) {
+      @remove_file(@owner_of(id), id)
+      unlisted += 1
+    }
+
+    for mirror in @first_listed.all().keys() { @leftovers.put((mirror, id), :everything) }
+  }
+
+  unlisted
 }
 
 // Gives the member a batch of that owner's unclaimed files.
@@ -346,8 +366,10 @@ pub State is saved_state.Stored {
       tx.keeps_rule("losses are only listed for a stored file, at its size", losses_fit)
     proved require kept_losses_fit
 
-    is_patrolled =
-      files.all_changes(before.files, (id, _, now) => now is none or after.patrol.covers(id))
+    is_patrolled = files.all_changes(
+      before.files,
+      (id, was, now) => was is not none or now is none or after.patrol.covers(id),
+    )
     kept_is_patrolled = tx.keeps_rule("every copy of a new file is due a check", is_patrolled)
     proved require kept_is_patrolled
   }

@@ -67,6 +67,14 @@ fn store_file(
     }
   }
 
+  // Every mirror has its record by then, and none had it before the copies were whole.
+  claim before mirrors.write_records { mirrors.write_copies returned _ }
+  claim before State.add_file(_, _, record) {
+    any mirrors.write_records(written_to, written) returned _ {
+      written == record and any setup.current returned chosen { chosen.mirrors == written_to }
+    }
+  }
+
   // The id is saved before any copy exists, so that the janitor finds whatever a failure leaves.
   uploader = database.change(caller, (state, tx) => {
     require_room(state, tx.user_id, 0)
