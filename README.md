@@ -3,7 +3,8 @@
 An HTTP file store that keeps a copy of every file in each of several directories, its *mirrors*,
 with a SHA-256 checksum for each 64 KiB block. An operator runs *sweeps*, which check the copies
 within a byte budget and repair each bad block from any copy in which it's still good. A report
-lists the byte ranges that survive nowhere.
+lists the byte ranges that survive nowhere. If the catalog is lost, it can be recovered from the
+mirrors.
 
 ## Run it
 
@@ -13,7 +14,7 @@ lists the byte ranges that survive nowhere.
 
 Give two mirrors or more, each on a disk of its own. `HOST` and `PORT` say where it listens
 (127.0.0.1:8080), `DATA` where it keeps its catalog (data), and `QUOTA` how much each member may
-store (100GiB). **The catalog has the checksums and isn't mirrored, so back it up.** It's also held
+store (100GiB). **Only the catalog has the accounts, so back it up.** It's also held
 in memory, at about half a gigabyte for each terabyte stored.
 
 In another shell, store a file, spoil one copy, and sweep:
@@ -40,10 +41,13 @@ In another shell, store a file, spoil one copy, and sweep:
 | Member | `POST /logout`, `DELETE /me` | End the session, or the account with all of its files |
 | Operator | `POST /sweeps` | Runs a sweep of `budget_bytes`, and replies when it ends |
 | Operator | `POST /mirrors/adopt` | Vouches for a replacement for the mirror of that `name` |
-| Operator | `GET /report` | Shows each mirror's faults and repairs, and each file's lost ranges |
+| Operator | `POST /recovery` | Brings the catalog up to date from the mirrors' records and notes |
+| Operator | `POST /recovery/assign` | Gives that `owner`'s unclaimed files `to` a member |
+| Operator | `GET /report` | Shows each mirror's faults and repairs, unclaimed files, and lost ranges |
 
 A sweep's reply has `resumes_at`, which is null if it checked every copy, apart from those in its
-`mirrors_away`. A range runs from `start` up to but not including `end`. `GET /files` and
+`mirrors_away`. Its `record_bytes` is the part of `spent_bytes` that went on checking records.
+A range runs from `start` up to but not including `end`. `GET /files` and
 `GET /report` come in pages: pass a reply's `next` as `?from=`, and up to 200 as `?limit=`. NOTES.md
 has the finer rules.
 
@@ -70,9 +74,10 @@ that isn't listed gets 404, and a mirror that has its marker gets 409.
 ### Disks that hang
 
 A read that's unanswered after 30 seconds is a fault of its mirror. A download goes on from the
-others. A sweep pays for the read, and treats the mirror as away until it ends. An upload gets 503
-`mirror_away` if it waits that long for a marker. Other threads make the reads, so that they can be
-given up, which adds about two seconds for each GiB.
+others. A sweep pays for the read, and treats the mirror as away until it ends. The copy whose
+check hung goes to the back of its mirror's queue. An upload gets 503 `mirror_away` if it waits that
+long for a marker or a record. Other threads make the reads, so that they can be given up,
+which adds about two seconds for each GiB.
 
 **Some hangs can't be interrupted:**
 - One that begins while an upload is creating, writing, syncing, renaming or closing its copy. It
@@ -80,18 +85,42 @@ given up, which adds about two seconds for each GiB.
 - One that begins just as a new marker is renamed into place, at a start or an adoption.
 - One of the disk that has the catalog.
 - The system call itself, which is only abandoned. Each keeps a thread until the disk answers, and a
-  repair may still be written then. So take a mirror that stays hung off the list.
+  repair, record or note may still be written then. So take a mirror that stays hung off the list.
 
-### Restoring the catalog
+### Recovering the catalog
 
-A file that was acknowledged after the backup keeps its copies, under its id, but isn't listed or
-swept. An upload is written as `ID.part`, and renamed once every mirror has all of it, so a start
-removes a partial one and keeps a whole one. A mirror that was first marked after the backup is
-marked again, so mount the disks before you restore.
+Beside each copy `ID`, a mirror keeps the file's *record*, `ID.record`. It has the file's id, name,
+size, upload time and checksums, its uploader's id and name, and a checksum of its own. It isn't
+encrypted. When a deleted file leaves a mirror, a *deletion note*, `ID.deleted`, takes the record's
+place for good. It tells only the id.
 
-**A start can't tell a restore from a crash.** So if the server stops after an upload's whole body
-was stored, and before the catalog has its outcome, its copies stay, unlisted, until you remove them.
-So do those of an upload that a release without `.part` files left unfinished, whole or not.
+1. Stop the server, and **mount every disk.** A catalog marks any mirror that it doesn't know, even
+   the empty folder under an unmounted disk.
+2. Move the damaged `DATA` aside, and put a backup in its place if you have one.
+3. Start the server with every mirror listed, and with `OPERATOR_NAME` and `OPERATOR_PASSWORD`.
+4. Call `POST /recovery`. It lists each missing file that has a good record, unless some mirror has
+   a good note, and removes each file that has one. It replies with the counts `recovered` and
+   `unlisted`, and `unreadable`, the ids of unknown copies with neither, which it leaves alone. If
+   it gets 503 `mirror_away` or is cut short, call it again.
+5. Read `unclaimed` in the report. Those files' accounts aren't in this catalog, so they're no
+   one's, whoever joins under the old name. Have each person join, make sure who they are, and send
+   `{"owner": OLD_ID, "to": "ann"}` to `POST /recovery/assign`. If that's cut short, send it again.
+6. Sweep, since the recovered copies count as never checked.
+
+**Its limits:**
+- A deletion that no mirror had yet noted, or whose notes are all damaged or off the list, is
+  undone. Sweeps don't check notes, or copy them to a new disk. Earlier releases left none.
+- A file from an earlier release has no record until it's checked, so **run a full sweep after the
+  upgrade.** An earlier release can't open the catalog afterward, so back it up first.
+- Accounts, assignments, counts of faults and known losses aren't recovered.
+- A mirror that's off the list isn't read, so recover again when it's back.
+- **A crash can't be told from a restore.** An upload is written as `ID.part`, renamed once every
+  mirror has all of it, and then given its records. If the server stops before the catalog has its
+  outcome, whole copies stay. A recovery then lists it if it has a record, even if it was never
+  acknowledged, and otherwise calls it `unreadable`. So it does with an upload that a release
+  without `.part` files left unfinished, whole or not.
+- A start only removes the `.part` files that its catalog knows of. Remove any others while the
+  server is stopped.
 
 ## What's proved
 
@@ -101,23 +130,28 @@ its path. That each file has a path of its own in each mirror, that a copy which
 never written, and that one which two mirrors share is noticed, are only tested.
 
 ### Uploads and deletion
-- **A file is only listed once all of its body has been written to every mirror, synced and
+- **An upload is only listed once all of its body has been written to every mirror, synced and
   renamed,** and every marker has been found after that. Its checksums are those of the bytes that
   arrived. That a valid upload is accepted, and only acknowledged once it's listed, is only tested.
-- **Copies are only removed for an id that the catalog has given up.** That it never gives up a
-  stored file's id is checked at each change.
+- **Its record is written and synced in every mirror after the copies, and before it's listed.**
+  That a record reads back as it was written is only tested.
+- **Copies and records are only removed, and notes only written, for an id that the catalog has
+  given up.** That it never gives up a stored file's id is checked at each change.
 - **A start asks for only the `.part` files of an unfinished upload to be removed,** and none is
   renamed until every mirror has the whole body. That a restore then costs no copy is only tested.
 - **A removal is only crossed off once it's been made,** with that mirror's marker found
-  before it. That one is recorded for each mirror, and how soon it's made, are only tested.
-- **No route or job breaks the catalog's other rules:** only a file's owner adds or removes it, it
-  has checksums while it's listed and they never change, each copy of a new file is queued for a
-  check, and losses are only listed for a stored file. These are checked at each change too.
+  before it, and a deleted file's note written. That one is recorded for each mirror, how soon it's
+  made, and what the note holds, are only tested.
+- **No route or job breaks the catalog's other rules:** only a file's owner adds or removes it,
+  apart from a recovery or an assignment, it has checksums while it's listed and they never change,
+  each copy of a new file is queued for a check, and losses are only listed for a stored file. These
+  are checked at each change too.
 
 ### Away mirrors
-- **An upload only makes or renames its file, a repair only opens a copy, and a removal is only
-  made, just after finding that mirror's marker.** That a marker isn't made again unasked,
-  that an upload stops when one goes, and what replies say of away mirrors, are only tested.
+- **An upload only makes or renames its file, a copy or record is only opened to be written, and a
+  removal is only made, just after finding that mirror's marker.** That a marker isn't made again
+  unasked, that an upload stops when one goes, and what replies say of away mirrors, are only
+  tested.
 
 ### Downloads
 - **Every byte that a download sends is from a block that passed that file's checksum.**
@@ -126,8 +160,8 @@ never written, and that one which two mirrors share is noticed, are only tested.
 
 ### Sweeps
 - **A sweep that ends has asked the mirrors for no more bytes than its budget,** counting the reads
-  for repairs, and `spent_bytes` is exactly what it asked for. The system's read-ahead and the
-  catalog aren't counted.
+  for repairs and records, and `spent_bytes` and `record_bytes` are exactly what it asked for. The
+  system's read-ahead and the catalog aren't counted.
 - **A block is only called sound if it was read from the copy under check and passed.** A bad one
   names just the mirrors whose copy of it failed.
 - **A repair only writes a block that passed that file's checksum,** at its own offset, in a copy
@@ -138,6 +172,8 @@ never written, and that one which two mirrors share is noticed, are only tested.
   first next time. With a block's worth of budget, it gets further unless it's interrupted. None of
   that covers a mirror that's away or has hung. That only its check is given up, and that sweeps
   come round to every other copy, and so make them all whole, are only tested.
+- **With a block's worth of budget, the check of a record gets further.** That a bad record is found
+  and written again, and not beside a good note, is only tested.
 - **Cutting a copy's end never takes a byte of the file.** That a long copy gets cut is only tested.
 - **A block is only called lost after every mirror's copy of it was read and failed,** and a good
   copy that was read is never passed over.
@@ -154,8 +190,19 @@ mounted or that hangs. And the read may be an earlier sweep's, if its budget ran
 so a copy that was put right in between is missed. Either way, the block may be listed as lost until
 its next check. The time limits are only tested.
 
+### Recovery
+- **A file is only taken as deleted on a good note, and one that's read in any mirror beats every
+  record.**
+- **A file is only taken as recoverable from a record that passes its checksum and has its id.**
+  That recovery finds every such file, and acts on just these findings, is only tested.
+- **A recovered file is listed under its uploader's id, and only an unclaimed file changes owner.**
+  That only an operator does either, and that a file which the catalog has as arriving or deleted
+  isn't listed, are checked at each change. That a file is unclaimed just if its account is missing,
+  and that it goes to the member who was named, are only tested.
+
 ### Privacy
-- **A file's name is only read for its owner, and a download only reads the caller's own file.**
+- **A file's name is only read from the catalog for its owner, for its record, or to assign it. A
+  download only reads the caller's own file.**
 - **Another member's file makes no difference to what's looked up for you under any id,** to show,
   download or delete it, or to the refusal. That `GET /files/:id` and `DELETE` reply with just what
   was looked up is only tested.
@@ -172,7 +219,9 @@ compare what others are sent with and without a member's file. A script takes a 
 the built program.
 
 Other tests draw runs of calls and restarts while mirrors are away, off the list or hung, and
-restore a catalog that was backed up at a drawn moment of an upload.
+restore a catalog that was backed up at a drawn moment of an upload. Recovery is compared with a
+plain model, after drawn uploads, deletions, backups and damage to records and notes. It's also
+tried under crashes, and while members upload and delete.
 
 A sweep reads through the system's cache, so a block that's still in memory can hide damage on the
 disk until a later sweep.
