@@ -1,10 +1,11 @@
-import server/scenarios { kill, main_host, set_disk_fault, start, wait, write_file }
+import server/scenarios { kill, main_host, power_loss, set_disk_fault, start, wait, write_file }
 import ./blocks { block_size }
 import ./samples { sample }
 import ./scenes {
-  copy_in, damage, download, files_in, has_only_note, id_of, is_refused_as_away, listed_ids,
-  lose_catalog, mount, operator, record_in, recover, recover_with, restore, send_first_half,
-  send_in_halves, sign_up, sweep_with, unclaimed, unmount, upload, with_two_mirrors,
+  assign_with, copy_in, damage, download, files_in, has_only_note, id_of, is_refused_as_away,
+  listed_ids, lose_catalog, mount, operator, record_in, recover, recover_with, restore,
+  send_first_half, send_in_halves, sign_up, sweep_with, unclaimed, unmount, upload,
+  with_two_mirrors,
 }
 
 const full = 10_000_000
@@ -149,5 +150,116 @@ test "a recovery that meets a hang holds off others, gets 503, and can be run ag
     expect is_refused_as_away(first) and others == [409, 409, 200]
     set_disk_fault(:ok)
     expect recover() == (ids.size - done, 0, "[]")
+  })
+}
+
+// What happens to one file. The flags say in which mirrors its record, or its note, is spoiled.
+data Fate { is_in_backup: Bool, is_deleted: Bool, spoiled: [Bool; 2] }
+
+type Fates = List<Fate> where it.size <= 5
+
+test "whatever was deleted or spoiled, recovery lists just what a plain model does" (
+  fates: Fates,
+  a_misses_deletions: Bool,
+) with scenarios {
+  set_time_limit(2m)
+  with_two_mirrors(() => {
+    ann = sign_up("ann")
+    var files = fates.filter(fate => fate.is_in_backup).map(fate => (upload(ann, "x"), fate))
+    backup = files_in("data")
+    files.append(fates.filter(fate => not fate.is_in_backup).map(fate => (upload(ann, "x"), fate)))
+    if a_misses_deletions { unmount("a") }
+    for (id, fate) in files {
+      if fate.is_deleted { expect ann.delete("/files/{id}").status() == 204 }
+    }
+
+    wait(1s)
+    restore(backup)
+    if a_misses_deletions { mount("a") }
+
+    var listed = List<Text>()
+    var unreadable = List<Text>()
+    var noted = List<Text>()
+    var recovered = 0
+    var unlisted = 0
+    for (id, fate) in files {
+      var has_note = false, has_record = false, has_copy = false
+      for at, folder in ["a", "b"] {
+        has_left = fate.is_deleted and not (folder == "a" and a_misses_deletions)
+        if not has_left { has_copy = true }
+        if fate.spoiled[at] {
+          damage(folder, if has_left { "{id}.deleted" } else { "{id}.record" }, 0)
+        } else if has_left {
+          has_note = true
+        } else {
+          has_record = true
+        }
+      }
+
+      if has_note {
+        noted.push(id)
+        if fate.is_in_backup { unlisted += 1 }
+      } else if fate.is_in_backup or has_record {
+        listed.push(id)
+        if not fate.is_in_backup { recovered += 1 }
+      } else if has_copy {
+        unreadable.push(id)
+      }
+    }
+
+    before = [files_in("a"), files_in("b")]
+    start([])
+    expect recover() == (recovered, unlisted, json.encode(unreadable.sorted()))
+    expect listed_ids(ann) == listed.sorted()
+    wait(2m)
+    for at, folder in ["a", "b"] {
+      expect noted.all(id => has_only_note(folder, id))
+      for name, bytes in before[at] {
+        expect noted.any(id => name.starts_with(id)) or copy_in(folder, name) == bytes
+      }
+    }
+  })
+}
+
+test "a recovery, an upload and a deletion at the same time each have just their own effect"
+    with scenarios {
+  set_time_limit(2m)
+  with_two_mirrors(() => {
+    (ann, otto) = (sign_up("ann"), operator())
+    doomed = upload(ann, "doomed")
+    backup = files_in("data")
+    newer = upload(ann, "newer")
+    restore(backup)
+    start([])
+    replies = simulate(only: [], () => tasks.map_index(3, number => match number {
+      0 => recover_with(otto)
+      1 => scenes.send_file(ann, "newest")
+      else => ann.delete("/files/{doomed}")
+    }))
+
+    expect replies[0].body == `{"recovered":1,"unlisted":0,"unreadable":[]}`
+    wait(2m)
+    expect listed_ids(ann) == [newer, replies[1].text_at("id")].sorted()
+    expect has_only_note("a", doomed) and has_only_note("b", doomed)
+  })
+}
+
+test "whatever fails during a recovery and an assignment, running them again finishes the job"
+    with scenarios {
+  set_time_limit(5m)
+  with_two_mirrors(() => {
+    (id, old_id) = (upload(sign_up("ann"), "kept"), id_of("ann"))
+    lose_catalog()
+    (ann, otto) = (sign_up("ann"), operator())
+    simulate(() => {
+      _ = recover_with(otto)
+      _ = assign_with(otto, old_id, "ann")
+    })
+
+    power_loss()
+    start([])
+    _ = recover()
+    _ = assign_with(otto, old_id, "ann")
+    expect download(ann, id).body == "kept" and unclaimed().is_empty()
   })
 }

@@ -1,5 +1,5 @@
 #!/usr/bin/env python3
-"""Takes the largest file through the built server: upload, damage, download, sweeps and deletion."""
+"""Takes the largest file through the built server: upload, recovery, damage, sweeps, deletion."""
 import hashlib
 import http.client
 import json
@@ -80,6 +80,17 @@ try:
     assert too_large.status == 413
     file = json.load(send("POST", "/files?name=large", ann, pieces()))["id"]
     expected = digest(pieces())
+
+    # The catalog is lost, so all that follows goes by the checksums in the record.
+    server.kill()
+    server.wait()
+    shutil.rmtree(os.environ.get("DATA", "data"))
+    server = start()
+    ann = call("POST", "/join", body={"name": "ann", "password": PASSWORD})["token"]
+    otto = call("POST", "/login", body={"name": "otto", "password": PASSWORD})["token"]
+    assert call("POST", "/recovery", otto) == {"recovered": 1, "unlisted": 0, "unreadable": []}
+    owner = call("GET", "/report", otto)["unclaimed"][0]["owner"]
+    call("POST", "/recovery/assign", otto, {"owner": owner, "to": "ann"})
 
     # Neither copy is whole, and the server is killed between two sweeps.
     count = SIZE // BLOCK
