@@ -66,6 +66,7 @@ is listed, so a disk that goes in that instant may still get one.
 
 Deleted files, failed uploads and closed accounts leave a mirror that was away, or off the list,
 within two minutes of its return. That doesn't cover what an earlier release had already forgotten.
+A backlog of 100,000 files can take a little longer, now that each leaves a note.
 
 To replace a disk, mount the new one and send `{"name": "mirrors/a"}` to `POST /mirrors/adopt`. That
 makes the folder if need be, marks it and gives 204, and sweeps then fill it as a new mirror. A name
@@ -225,3 +226,6 @@ tried under crashes, and while members upload and delete.
 
 A sweep reads through the system's cache, so a block that's still in memory can hide damage on the
 disk until a later sweep.
+
+The 1 GiB script takes about two minutes, so the gate doesn't run it. To do so, set `PROGRAM` to the
+built server and `PORT` to a free port, and run slow/largest_file.py in an empty folder.
