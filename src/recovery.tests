@@ -197,7 +197,8 @@ test "whatever was deleted or spoiled, recovery lists just what a plain model do
       }
 
       if has_note {
-        noted.push(id)
+        // If nothing is left of the file but notes, even a damaged one stays as it is.
+        if fate.is_in_backup or has_copy { noted.push(id) }
         if fate.is_in_backup { unlisted += 1 }
       } else if fate.is_in_backup or has_record {
         listed.push(id)
