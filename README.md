@@ -115,6 +115,9 @@ place for good. It tells only the id.
   upgrade.** An earlier release can't open the catalog afterward, so back it up first.
 - Accounts, assignments, counts of faults and known losses aren't recovered.
 - A mirror that's off the list isn't read, so recover again when it's back.
+- It lists one mirror's folder at a time, which takes about 150 MB of memory for each million
+  entries, and counts as a hang after 30 seconds. A stored file has two entries, and a deleted one
+  has one.
 - **A crash can't be told from a restore.** An upload is written as `ID.part`, renamed once every
   mirror has all of it, and then given its records. If the server stops before the catalog has its
   outcome, whole copies stay. A recovery then lists it if it has a record, even if it was never
@@ -216,8 +219,7 @@ Tests run the whole server on a simulated disk. They compare runs of small sweep
 model, under generated damage, deletions and power cuts. They try resuming, hang-ups, races, a
 mirror that fails or comes back, links between copies and between mirrors, and crashes, power cuts
 and full disks during uploads, deletions and sweeps. They call every route as the wrong member, and
-compare what others are sent with and without a member's file. A script takes a 1 GiB file through
-the built program.
+compare what others are sent with and without a member's file.
 
 Other tests draw runs of calls and restarts while mirrors are away, off the list or hung, and
 restore a catalog that was backed up at a drawn moment of an upload. Recovery is compared with a
@@ -227,5 +229,7 @@ tried under crashes, and while members upload and delete.
 A sweep reads through the system's cache, so a block that's still in memory can hide damage on the
 disk until a later sweep.
 
-The 1 GiB script takes about two minutes, so the gate doesn't run it. To do so, set `PROGRAM` to the
-built server and `PORT` to a free port, and run slow/largest_file.py in an empty folder.
+Two scripts run the built program. slow/largest_file.py takes a 1 GiB file through it, and
+slow/many_notes.py recovers from a mirror with four million entries. Each takes a minute or two, so
+the gate doesn't run them. To run one, set `PROGRAM` to the built server and `PORT` to a free port,
+and start it in an empty folder.

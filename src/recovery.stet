@@ -2,6 +2,7 @@
 import error
 import io
 import json { Json }
+import system
 import tasks
 import uuid { Uuid }
 import server/http { Request, Response, Staff }
@@ -16,8 +17,14 @@ import ./sweeps
 import ./uploads
 
 pub fn add_routes(edit router: http.Router<Text>) {
-  // This reads a record for every file of the store, in batches, so no limit would fit them all.
-  options = http.Options { time_limit: forever, cancel_on_disconnect: true }
+  // This lists each mirror's whole folder, and reads a record for every file of the store, so no
+  // limit on a request would fit them all.
+  options = http.Options {
+    time_limit: forever,
+    memory: system.no_limit,
+    cancel_on_disconnect: true,
+  }
+
   router.any_cpu(unlimited => unlimited.with(options, group => group.write("POST /recovery", run)))
 }
 
