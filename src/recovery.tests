@@ -130,6 +130,36 @@ test "a deletion that no mirror has noted yet isn't undone" with scenarios {
   })
 }
 
+test "a restore doesn't bring back the files of an account that was closed since" with scenarios {
+  with_two_mirrors(() => {
+    ann = sign_up("ann")
+    _ = upload(ann, "x")
+    backup = files_in("data")
+    _ = upload(ann, "y")
+    expect ann.delete("/me").status() == 204
+    wait(2m)
+    restore(backup)
+    start([])
+    expect recover() == (0, 1, "[]") and listed_ids(ann).is_empty() and unclaimed().is_empty()
+  })
+}
+
+test "a file that comes to light after its account was closed isn't a namesake's" with scenarios {
+  with_two_mirrors(() => {
+    (ann, old_id) = (sign_up("ann"), id_of("ann"))
+    backup = files_in("data")
+    x = upload(ann, "x")
+    restore(backup)
+    start([])
+    expect ann.delete("/me").status() == 204
+    wait(2m)
+    namesake = sign_up("ann")
+    expect recover() == (1, 0, "[]")
+    wait(2m)
+    expect unclaimed() == [(old_id, "ann", 1)] and download(namesake, x).status() == 404
+  })
+}
+
 test "a recovery that meets a hang holds off others, gets 503, and can be run again"
     with scenarios {
   with_two_mirrors(() => {

@@ -1,10 +1,13 @@
 import tasks
-import server/scenarios { anonymous, power_loss, start }
+import server/scenarios {
+  anonymous, main_host, power_loss, set_disk_fault, start, wait, write_file,
+}
 import ./blocks { block_size }
 import ./records
 import ./samples { manifest_of, sample }
 import ./scenes {
   folders, is_whole_everywhere, record_in, send_file, sign_up, upload, with_server, with_settings,
+  files_in, is_refused_as_away, listed_ids, marker, recover, send_in_halves,
 }
 
 test "an upload and its record are in every mirror, even if the power fails right after it"
@@ -26,6 +29,32 @@ test "an upload and its record are in every mirror, even if the power fails righ
       expect record.manifest == manifest_of(contents)
       expect record.listing.name == "sample" and record.uploader.name == "ann"
     }
+  })
+}
+
+test "an upload whose record fails or hangs in one mirror is refused, and isn't recovered"
+    with scenarios {
+  hangs = each(false, true)
+  with_server(() => {
+    ann = sign_up("ann")
+    reply = send_in_halves(ann, () => {
+      [id] = files_in("c").keys().filter_map(name => copy name.strip_suffix(".part"))
+        else panic("there's one draft")
+      if hangs {
+        write_file("c/{id}.record", "")  // Only a file that's there can be stalled.
+        set_disk_fault(:stalled("c/{id}.record"))
+      } else {
+        main_host().edit_disk(disk => disk.denied = ["c/{id}.record"])
+      }
+    })
+
+    expect if hangs { is_refused_as_away(reply) } else { reply.status() == 500 }
+    expect recover() == (0, 0, "[]") and listed_ids(ann).is_empty()
+
+    set_disk_fault(:ok)
+    main_host().edit_disk(disk => disk.denied = [])
+    wait(2m)
+    expect folders.all(folder => files_in(folder).keys() == [marker])
   })
 }
 
