@@ -176,8 +176,9 @@ never written, and that one which two mirrors share is noticed, are only tested.
   first next time. With a block's worth of budget, it gets further unless it's interrupted. None of
   that covers a mirror that's away or has hung. That only its check is given up, and that sweeps
   come round to every other copy, and so make them all whole, are only tested.
-- **With a block's worth of budget, the check of a record gets further.** That a bad record is found
-  and written again, and not beside a good note, is only tested.
+- **With a block's worth of budget, the check of a record gets further,** and it's saved and resumed
+  at the place where it stopped. That a bad record is found and written again, and not beside a good
+  note, is only tested.
 - **Cutting a copy's end never takes a byte of the file.** That a long copy gets cut is only tested.
 - **A block is only called lost after every mirror's copy of it was read and failed,** and a good
   copy that was read is never passed over.

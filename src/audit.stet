@@ -40,6 +40,11 @@ pub fn audit(
 ) -> Audited fails NotNow {
   claim record_bytes_read() == old budget - budget
 
+  // A budget of a block or more always gets further.
+  claim if succeeds and old budget >= block_size and result is :paused(next) {
+    from is :record(first) and (next is :note or (next is :record(offset) and offset > first))
+  }
+
   {
     if inspect(mirror, record, from, edit budget) is some(audited) { return audited }
     mirror.write_record(record)
@@ -61,11 +66,6 @@ pub fn audit(
 // Returns none if the record has to be written. Each read is paid for before it's made.
 fn inspect(mirror: Mirror, record: Record, from: Step, edit budget: Size) -> Audited? {
   claim record_bytes_read() == old budget - budget
-
-  // A budget of a block or more always gets further.
-  claim if succeeds and old budget >= block_size and result is some(:paused(next)) {
-    from is :record(first) and (next is :note or (next is :record(offset) and offset > first))
-  }
 
   if from is :record(first) {
     wanted = record.sealed()

@@ -169,6 +169,7 @@ pub fn Patrol.record_progress(edit self, check: Check, next: Position, is_done: 
       and saved.file == check.file
       and saved.mirror == check.mirror
       and saved.position == next
+      and saved.record == check.record
   }
 
   if is_done {

@@ -116,6 +116,17 @@ pub fn State.record_stretch(
       and saved.position == scrubbed.found.next
   }
 
+  // So does the next read of its record.
+  claim if (old self).files.has(check.file)
+      and audited is some(:paused(step))
+      and not scrubbed.absences.away.has(check.mirror) {
+    @patrol.under_way is some(saved)
+      and saved.file == check.file
+      and saved.mirror == check.mirror
+      and saved.position == scrubbed.found.next
+      and saved.record == step
+  }
+
   if not @files.has(check.file) { return }
   Scrubbed { order, found, repairs, absences } = scrubbed
 

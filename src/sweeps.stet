@@ -133,6 +133,12 @@ fn scrub_stretch(operator: Staff<Text>, check: Check, edit budget: Size, edit su
     saving == check and any scrub.scrub returned some(found) { found == scrubbed }
   }
 
+  claim before State.record_stretch(_, _, scrubbed, saving, _) {
+    if scrubbed.found.stop is :end_of_copy and not scrubbed.absences.away.has(check.mirror) {
+      any audit_record(_, audited, _) returned outcome { audited == check and outcome == saving }
+    }
+  }
+
   claim if succeeds {
     scrub.scrub never called or saved_state.Database.change returned _
   }
@@ -171,6 +177,12 @@ fn scrub_stretch(operator: Staff<Text>, check: Check, edit budget: Size, edit su
 
 // Returns none if the file is being deleted.
 fn audit_record(mirror: Mirror, check: Check, edit budget: Size) -> Audited? {
+  // It goes on from the place that was saved.
+  claim before audit.audit(_, _, _, from, _) { from == (check.record else :record(0)) }
+  claim if succeeds {
+    every audit.audit returned outcome { result == outcome }
+  }
+
   record = try access.record_of(database.state(), database.members(), check.file)
   is_first = database.state().awaits_first_record(check)
   audit.audit(mirror, record, is_first, check.record else :record(0), edit budget) catch _ {
