@@ -199,7 +199,8 @@ its next check. The time limits are only tested.
 - **A file is only taken as deleted on a good note, and one that's read in any mirror beats every
   record.**
 - **A file is only taken as recoverable from a record that passes its checksum and has its id.**
-  That recovery finds every such file, and acts on just these findings, is only tested.
+  That recovery reads the right files, finds every such record, and acts on just these findings, is
+  only tested.
 - **A recovered file is listed under its uploader's id, and only an unclaimed file changes owner.**
   That only an operator does either, and that a file which the catalog has as arriving or deleted
   isn't listed, are checked at each change. That a file is unclaimed just if its account is missing,

@@ -34,12 +34,13 @@ claim never uses private_rows.read_as except [access.viewer_for, access.record_o
 claim never uses access.handed_to except [State.assign_some]
 claim never uses access.record_of except [sweeps.audit_record]
 
-// A copy or a record is only written, cut or removed by these, whose claims say when.
+// A copy, record or note is only written, cut or removed by these, whose claims say when.
 claim never uses mirrors.write_copies except [uploads.store_file]
 claim never uses Mirror.write_record except [uploads.store_file, sweeps.audit_record]
 claim never uses Mirror.patch except [scrub.scrub]
 claim never uses Mirror.set_end except [scrub.scrub]
 claim never uses Mirror.remove except [janitor.clear]
+claim never uses Mirror.write_note except [Mirror.remove]
 claim never uses scrub.scrub except [sweeps.scrub_stretch]
 
 // Nothing else vouches for a folder.

@@ -360,6 +360,14 @@ pub fn Mirror.write_record(self, record: Record) {
     after io.File.write_at returned _ { io.File.sync returned _ }
   }
 
+  claim never uses files except [
+    Mirror.has_marker,
+    open_unless_link,
+    io.File.write_at,
+    io.File.resize,
+    io.File.sync,
+  ]
+
   (path, sealed) = (@record_of(record.file), record.sealed())
   @require_marker()
   patiently(() => {
@@ -433,6 +441,11 @@ pub fn Mirror.remove(self, file: Uuid, leftover: Leftover) {
 
 // If a good note is there already, it stays good throughout.
 fn Mirror.write_note(self, file: Uuid) {
+  claim before io.create_new(path, _) { path == @note_of(file) }
+  claim before io.open_to_write(path, _, _) { path == @note_of(file) }
+  claim if succeeds { io.File.write_at returned _ }
+  claim never uses files except [io.create_new, open_unless_link, io.File.resize, io.File.write_at]
+
   (path, note) = (@note_of(file), records.note_for(file))
   opened = io.create_new(path, none) catch io.Error { reason: :exists, .. } {
     earlier = open_unless_link(path)
