@@ -96,5 +96,6 @@
 - A file with a good record is listed again even if no copy is left. Sweeps then report it as lost.
 - A recovery or an assignment that's cut short keeps what it had done. A recovery's counts are those
   of that run alone.
-- A file that comes to light after its uploader's account was closed is unclaimed.
+- A file that comes to light after its uploader's account was closed is unclaimed. If that account's
+  files are still being removed, it goes with them instead.
 - An assignment matches the name as a login does, whatever its case. Its 404s come before its 409.

@@ -98,7 +98,8 @@ place for good. It tells only the id.
 1. Stop the server, and **mount every disk.** A catalog marks any mirror that it doesn't know, even
    the empty folder under an unmounted disk.
 2. Move the damaged `DATA` aside, and put a backup in its place if you have one.
-3. Start the server with every mirror listed, and with `OPERATOR_NAME` and `OPERATOR_PASSWORD`.
+3. Start the server with every mirror listed, and with `OPERATOR_NAME` and `OPERATOR_PASSWORD`. If
+   there's no backup, leave `DATA_THERE` unset, or it won't start.
 4. Call `POST /recovery`. It lists each missing file that has a good record, unless some mirror has
    a good note, and removes each file that has one. It replies with the counts `recovered` and
    `unlisted`, and `unreadable`, the ids of unknown copies with neither, which it leaves alone. If
