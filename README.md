@@ -233,6 +233,6 @@ A sweep reads through the system's cache, so a block that's still in memory can 
 disk until a later sweep.
 
 Two scripts run the built program. slow/largest_file.py takes a 1 GiB file through it, and
-slow/many_notes.py recovers from a mirror with four million entries. Each takes a minute or two, so
+slow/many_notes.py recovers from a mirror with four million entries. Each can take over a minute, so
 the gate doesn't run them. To run one, set `PROGRAM` to the built server and `PORT` to a free port,
 and start it in an empty folder.
