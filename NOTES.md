@@ -1,9 +1,10 @@
 # Notes
 
 ## Open questions
-- **Should a sweep unlist a file when it meets its deletion note?** That happens on a restored
-  catalog, before a recovery. Here only a recovery unlists. The sweep writes no record beside a good
-  note and counts nothing for that, but checks the copy as usual, so it may report the file as lost.
+- **Should a sweep of one file start over if the last one for that file stopped short?** The ticket
+  says "from the first block", but rule 4 says that the next sweep goes on where it stopped, and a
+  small budget would otherwise never finish. Here it goes on. So it doesn't see what has changed in
+  the part that's done, until the file is named again after `resumes_at` was null.
 
 ## Rules that must always hold
 1. I am never sent a byte of a block that fails its checksum.
@@ -22,10 +23,13 @@
 12. A damaged record or note never lists, changes or removes a file.
 13. A recovered file reaches only its uploader's account, or the one that the operator assigns it to.
 14. A good deletion note stays for good, and beats every record.
+15. A sweep of one file reads and writes no other file's copies or records.
+16. Naming a file shows an operator neither its name nor its contents.
 
 ## Other rules
 ### Sweeps
 - A sweep checks one copy of one file at a time, and first finishes the one that was under way.
+  Then it finishes what sweeps of one file have left, in the order that those files were named.
 - Next is the copy that has waited longest, counted in uploads and checks since its own. The wait
   counts four times over in a mirror that had a fault in the last seven days.
 - Each read costs its block's size, even if the copy turns out to be missing. A sweep stops at the
@@ -53,6 +57,17 @@
 - Nothing is written to a copy, record or note that's a link, symbolic or hard. Its repair fails
   until the operator removes the link, or replaces it with a plain file. A mirror's own directory
   may be a link.
+- Only a recovery unlists a file. A sweep that meets a good deletion note writes no record beside it
+  and counts nothing for that, but checks the copy as usual, so it may report the file as lost.
+
+### Sweeps of one file
+- Each named file has a place of its own, so naming one costs no other file's check its place, even
+  in a mirror that's away or hangs. A check that was under way in the named file is begun again.
+- One that stops short leaves the rest of that file's copies to the next sweep that names it, or
+  that names no file. Once either has finished them, naming the file starts from the top.
+- A mirror that was left out gets its turn if it's back before the others are finished. So does one
+  that's added or adopted by then.
+- An upload that's still arriving isn't a stored file, and gets 404.
 
 ### Mirrors
 - There have to be at least two, and none may be inside another.
