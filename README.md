@@ -109,6 +109,9 @@ place for good. It tells only the id.
    `{"owner": OLD_ID, "to": "ann"}` to `POST /recovery/assign`. If that's cut short, send it again.
 6. Sweep, since the recovered copies count as never checked.
 
+**Recover before you sweep a restored catalog.** Only a recovery unlists a file, so until then a
+sweep may report a file that was deleted since the backup as lost.
+
 **Its limits:**
 - A deletion that no mirror had yet noted, or whose notes are all damaged or off the list, is
   undone. Sweeps don't check notes, or copy them to a new disk. Earlier releases left none.
