@@ -65,8 +65,9 @@
   in a mirror that's away or hangs. A check that was under way in the named file is begun again.
 - One that stops short leaves the rest of that file's copies to the next sweep that names it, or
   that names no file. Once either has finished them, naming the file starts from the top.
-- A mirror that was left out gets its turn if it's back before the others are finished. So does one
-  that's added or adopted by then.
+- A mirror that was away gets its turn if it's back before the others are finished. So does one
+  that's added or adopted by then. A copy whose check hangs has had its turn, and only that sweep's
+  `mirrors_away` says so.
 - An upload that's still arriving isn't a stored file, and gets 404.
 
 ### Mirrors

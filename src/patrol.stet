@@ -28,6 +28,16 @@ pub data Check {
   record: audit.Step? = none,  // none until it's done with the copy itself
 }
 
+// The checks of every copy of a file that an operator has named, which may take several sweeps.
+// `check` is the one that it has got to, and `named_at` is the last turn before it began.
+pub data Errand { named_at: Size, check: Check }
+
+pub data ErrandIndexes { queue: store.Index<Int> }
+
+pub ErrandIndexes is store.Indexes<Uuid, Errand> {
+  fn add_keys(edit self, _file: Uuid, errand: Errand) { @queue.add(errand.named_at) }
+}
+
 pub data CopyIndexes { queue: store.Index<(Text, Int)>, hung: store.Index<(Text, Moment)> }
 
 pub CopyIndexes is store.Indexes<(Uuid, Text), LastCheck> {
@@ -43,8 +53,9 @@ pub type Patrol {
   copies: store.Table<(Uuid, Text), LastCheck, store.InMemory, CopyIndexes> = store.Table(),
   // When each mirror got its record of a file from before there were records.
   first_records: store.Table<(Uuid, Text), Moment> = store.Table(),
-  pub readonly turn: Size = 0,  // the last one that was taken
-  pub readonly under_way: Check? = none,
+  errands: store.Table<Uuid, Errand, store.InMemory, ErrandIndexes> = store.Table(),
+  pub readonly turn: Size = 0,            // the last one that was taken
+  pub readonly under_way: Check? = none,  // never in a file that has an errand
 }
 
 pub Patrol is store.Tables
@@ -83,6 +94,7 @@ pub fn Patrol.remove_file(edit self, file: Uuid) -> List<Text> {
   claim if (old @under_way)?.file != file { @under_way == old @under_way }
 
   if @under_way?.file == file { @under_way = none }
+  @errands.remove(file)
   _ = @first_records.remove_range(:under(file))
   @copies.remove_range(:under(file)).map((((_, mirror), _)) => copy mirror)
 }
@@ -96,7 +108,12 @@ pub fn Patrol.covers(self, file: Uuid) -> Bool {
 // them, call `add_mirror` if it's new.
 pub fn Patrol.queue_in(edit self, mirror: Str, files: [Uuid]) {
   @give_up_check_in(mirror)  // What it has passed so far was on the old disk.
-  for file in files { @copies.put((file, mirror), LastCheck {}) }
+  for file in files {
+    @copies.put((file, mirror), LastCheck {})
+    _ = @errands.update(file, errand => {
+      if errand.check.mirror == mirror { errand.check = Check { file, mirror } }
+    })
+  }
 }
 
 pub fn Patrol.add_mirror(edit self, mirror: Str) { @mirrors.insert(mirror, Health {}) }
@@ -109,8 +126,41 @@ pub fn Patrol.remove_mirror(edit self, mirror: Str) {
 }
 
 // The copy keeps its age, and its next check starts from the top.
-pub fn Patrol.give_up_check_in(edit self, mirror: Str) {
+fn Patrol.give_up_check_in(edit self, mirror: Str) {
   if @under_way?.mirror == mirror { @under_way = none }
+}
+
+// Begins an errand, unless the file has one. That takes the place of a check that's under way in
+// the file, since it has to start from the top.
+pub fn Patrol.name_file(edit self, file: Uuid) {
+  if @errands.has(file) { return }
+  if @under_way?.file == file { @under_way = none }
+  @advance_errand(file, @turn, [])
+}
+
+// Moves on to the first mirror by name whose copy hasn't gone to the back of its queue since the
+// file was named, or ends the errand if there's none.
+fn Patrol.advance_errand(edit self, file: Uuid, named_at: Size, left_out: [Text]) {
+  for mirror in @mirrors.all().keys() {
+    last = @copies.get((file, mirror)) else panic("a stored file is queued in every mirror")
+    if not left_out.has(mirror) and last.turn <= named_at {
+      return @errands.put(file, Errand { named_at, check: Check { file, mirror } })
+    }
+  }
+
+  @errands.remove(file)
+}
+
+// Forgets the place of a check that's finished or given up. If it's an errand's, that goes on in
+// another mirror, which isn't one of those that are `away`.
+pub fn Patrol.end_check(edit self, check: Check, away: [Text] = []) {
+  if @under_way?.file == check.file { @under_way = none }
+  errand = @errands.get(check.file) else return
+  @advance_errand(check.file, errand.named_at, away + [check.mirror])
+}
+
+fn Patrol.save_place(edit self, check: Check) {
+  if not @errands.update(check.file, errand => errand.check = check) { @under_way = check }
 }
 
 // If it's the copy under check that hung, that goes to the back of its queue. Otherwise one that
@@ -153,19 +203,29 @@ fn Patrol.next_copy(self, due_by: Size, away: [Text], now: Moment) -> Candidate?
   schedule.choose(candidates)
 }
 
-// A check that's under way always comes first.
-pub fn Patrol.next_check(self, due_by: Size, away: [Text], now: Moment) -> Check? {
-  claim if @under_way is not none { result == @under_way }
+// A check that's under way always comes first, unless the sweep is of `only` one file.
+pub fn Patrol.next_check(self, only: Uuid?, due_by: Size, away: [Text], now: Moment) -> Check? {
+  claim if only is none and @under_way is not none { result == @under_way }
 
+  if only is some(file) { return Check { ..(try @errands.get(file)).check, file } }
   if @under_way is some(check) { return check }
+  if @errands.all_by(it => it.queue).limit(1).values().first() is some(errand) {
+    return errand.check
+  }
+
   Candidate { file, mirror, .. } = try @next_copy(due_by, away, now)
   Check { file, mirror }
+}
+
+// The saved place from which sweeps go on, if they've stopped in that file.
+pub spec fn Patrol.place_in(self, file: Uuid) -> Check? {
+  @errands.row(file)?.check else @under_way
 }
 
 // A finished check counts from when it began, since its first block has gone unchecked since then.
 pub fn Patrol.record_progress(edit self, check: Check, next: Position, is_done: Bool, now: Moment) {
   claim if not is_done {
-    @under_way is some(saved)
+    @place_in(check.file) is some(saved)
       and saved.file == check.file
       and saved.mirror == check.mirror
       and saved.position == next
@@ -175,11 +235,12 @@ pub fn Patrol.record_progress(edit self, check: Check, next: Position, is_done: 
   if is_done {
     began = check.began else @take_turn(now)
     @copies.put((check.file, check.mirror), began)
-    @under_way = none
+    @end_check(check)
   } else if next == check.position {
-    @under_way = check
+    @save_place(check)
   } else {
-    @under_way = Check { ..check, position: next, began: check.began else @take_turn(now) }
+    began = check.began else @take_turn(now)
+    @save_place(Check { ..check, position: next, began })
   }
 }
 

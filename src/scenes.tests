@@ -180,6 +180,10 @@ pub fn sweep_with(client: TestClient, budget: Int) -> Reply {
   client.post("/sweeps", "\{\"budget_bytes\":{budget}}")
 }
 
+pub fn sweep_file(client: TestClient, id: Str, budget: Int = 10_000_000) -> Reply {
+  client.post("/sweeps", json.object().put("budget_bytes", budget).put("file", id).finish())
+}
+
 // What a sweep spent on copies, as opposed to records.
 pub fn copy_bytes(swept: Reply) -> Int {
   swept.int_at("spent_bytes") - swept.int_at("record_bytes")

@@ -110,7 +110,7 @@ pub fn State.record_stretch(
   claim if (old self).files.has(check.file)
       and scrubbed.found.stop is not :end_of_copy
       and not scrubbed.absences.away.has(check.mirror) {
-    @patrol.under_way is some(saved)
+    @patrol.place_in(check.file) is some(saved)
       and saved.file == check.file
       and saved.mirror == check.mirror
       and saved.position == scrubbed.found.next
@@ -120,7 +120,7 @@ pub fn State.record_stretch(
   claim if (old self).files.has(check.file)
       and audited is some(:paused(step))
       and not scrubbed.absences.away.has(check.mirror) {
-    @patrol.under_way is some(saved)
+    @patrol.place_in(check.file) is some(saved)
       and saved.file == check.file
       and saved.mirror == check.mirror
       and saved.position == scrubbed.found.next
@@ -139,7 +139,7 @@ pub fn State.record_stretch(
 
   for mirror in absences.hung { @patrol.record_hang(mirror, check, now) }
   if absences.away.has(check.mirror) {
-    @patrol.give_up_check_in(check.mirror)
+    @patrol.end_check(check)
   } else if audited is some(outcome) {
     @record_audit(check, found.next, outcome, now)
   } else {
@@ -154,7 +154,7 @@ fn State.record_audit(edit self, check: Check, end: Position, audited: Audited, 
   match audited {
     :sound | :rewritten | :unwritable | :noted => @patrol.record_progress(check, end, true, now)
     :paused(step) => @patrol.record_progress(Check { ..check, record: step }, end, false, now)
-    :away | :hung => @patrol.give_up_check_in(check.mirror)
+    :away | :hung => @patrol.end_check(check)
   }
 }
 

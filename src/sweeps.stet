@@ -1,5 +1,6 @@
 // A sweep checks one copy after another, until its budget runs out or it has checked them all. It
-// saves its place after each stretch, so one that's cut short is resumed like any other.
+// saves its place after each stretch, so one that's cut short is resumed like any other. A
+// sweep that names a file only does that file's errand.
 import error
 import json { Json }
 import tasks
@@ -41,7 +42,7 @@ pub inline fn run_alone<R, E>(f: fn() -> R fails E | error.Error) -> R fails E |
     else fail error.conflict("A sweep or a recovery is running.", code: "sweep_running")
 }
 
-data NewSweep is Json { budget_bytes: Size }
+data NewSweep is Json { budget_bytes: Size, file: Uuid? = none }
 
 data Place is Json { file: Uuid, mirror: Text, offset: Int }
 
@@ -73,22 +74,38 @@ fn run(operator: Staff<Text>, new: NewSweep) -> Summary {
     saved_state.Database.change,
   ]
 
-  run_alone(() => sweep(operator, new.budget_bytes))
+  if new.file is some(file) { require_stored(database.state(), file) }
+  run_alone(() => sweep(operator, new.file, new.budget_bytes))
 }
 
-fn sweep(operator: Staff<Text>, budget: Size) -> Summary {
+fn require_stored(state: State, file: Uuid) {
+  if not state.files.has(file) { fail error.not_found() }
+}
+
+fn sweep(operator: Staff<Text>, only: Uuid?, budget: Size) -> Summary {
   // It checks what the catalog says is next, and from the place that's saved there.
   claim before scrub_stretch(_, check, _, _) {
     last Patrol.next_check returned some(next) and next == check
   }
 
+  if only is some(file) {
+    database.change(operator, (state, _) => {
+      if state.files.has(file) { state.patrol.name_file(file) }  // It may just have been deleted.
+    })
+  }
+
   var summary = Summary {}, left = budget
   due_by = database.state().patrol.turn
   while summary.resumes_at is none {
-    has_checked = with_patrol_held(() => {
-      leave_out_away(operator, edit summary.mirrors_away)
-      check = database.state().patrol.next_check(due_by, summary.mirrors_away, Clock.now())
+    found_check = with_patrol_held(() => {
+      for name in away_among(setup.current().mirrors) { summary.mirrors_away.push_unique(name) }
+      check = database.state().patrol.next_check(only, due_by, summary.mirrors_away, Clock.now())
         else return false
+
+      if is_left_out(check.mirror, summary.mirrors_away) {
+        database.change(operator, (state, _) => state.patrol.end_check(check, summary.mirrors_away))
+        return true
+      }
 
       // Without the hold, a repair could bring back a copy that the janitor has just removed.
       janitor.with_copies_held(check.file, 1m, () => {
@@ -98,7 +115,7 @@ fn sweep(operator: Staff<Text>, budget: Size) -> Summary {
       true
     }) else fail interrupted()
 
-    if not has_checked { break }
+    if not found_check { break }
   }
 
   summary.spent_bytes = budget - left
@@ -107,13 +124,9 @@ fn sweep(operator: Staff<Text>, budget: Size) -> Summary {
   summary
 }
 
-// Adds the mirrors that are away now, and gives up a check that's under way in any of them.
-fn leave_out_away(operator: Staff<Text>, edit away: List<Text>) {
-  for name in away_among(setup.current().mirrors) { away.push_unique(name) }
-  check = copy database.state().patrol.under_way else return
-  if away.has(check.mirror) {
-    database.change(operator, (state, _) => state.patrol.give_up_check_in(check.mirror))
-  }
+// An errand may have stopped in a mirror that has since been taken off the list.
+fn is_left_out(mirror: Str, away: [Text]) -> Bool {
+  away.has(mirror) or not database.state().patrol.mirrors.has(mirror)
 }
 
 fn interrupted() -> error.Error { error.unavailable("the sweep was interrupted") }
