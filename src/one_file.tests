@@ -1,10 +1,13 @@
 // Sweeps that name a file.
-import server/scenarios { TestClient, anonymous, remove_file, write_file }
+import server/scenarios {
+  Reply, TestClient, anonymous, power_loss, remove_file, set_disk_fault, start, wait, write_file,
+}
 import ./blocks { block_size }
 import ./samples { sample }
 import ./scenes {
   copy_bytes, copy_in, damage, download, files_in, lose_catalog, operator, recover, sign_up,
-  sweep_file, sweep_with, unclaimed, unmount, upload, with_two_mirrors,
+  sweep_file, sweep_with, unclaimed, unmount, upload, with_two_mirrors, adopt_with, mount, plenty,
+  record_cost, restart_with, with_server,
 }
 
 const never_used = "00000000-0000-4000-8000-000000000000"
@@ -117,5 +120,133 @@ test "an unclaimed file can be named" with scenarios {
     expect from_each_mirror(otto, "oldest_check_at") == ["null", "null"]
     _ = sweep_file(otto, x)
     expect not from_each_mirror(otto, "oldest_check_at").has("null")
+  })
+}
+
+fn place_of(swept: Reply) -> (Text, Text, Int) {
+  (
+    swept.text_at("resumes_at.file"),
+    swept.text_at("resumes_at.mirror"),
+    swept.int_at("resumes_at.offset") / block_size,
+  )
+}
+
+test "small sweeps of one file go through its mirrors by name, and then start again"
+    with scenarios {
+  with_x_and_y(Stored { otto, y, .. } => {
+    for folder in ["a", "b"] {
+      for block in 1..=4 {
+        power_loss()
+        start(["--mirror=b", "--mirror=a"])
+        swept = sweep_file(otto, y, block_size)
+        expect place_of(swept) == (y, folder, block) and swept.int_at("spent_bytes") == block_size
+      }
+
+      swept = sweep_file(otto, y, block_size)
+      expect swept.int_at("spent_bytes") == record_cost(y) and swept.int_at("copies_finished") == 1
+      expect (swept.json_at("resumes_at") == "null") == (folder == "b")
+    }
+
+    expect place_of(sweep_file(otto, y, block_size)) == (y, "a", 1)
+  })
+}
+
+type Trouble = nothing | short_budget | away | hang
+
+test "a sweep of one file doesn't cost another file's check its place" with scenarios {
+  trouble = each(Trouble.all)
+  with_x_and_y(Stored { otto, x, y, .. } => {
+    expect place_of(sweep_with(otto, 2 * block_size)) == (x, "a", 2)
+    if trouble is :away { unmount("a") }
+    if trouble is :hang { set_disk_fault(:stalled("a/{y}")) }
+    swept = sweep_file(otto, y, if trouble is :short_budget { block_size } else { plenty })
+    expect swept.json_at("mirrors_away") == if trouble is :away | :hang { `["a"]` } else { "[]" }
+
+    if trouble is :away { mount("a") }
+    set_disk_fault(:ok)
+    expect place_of(sweep_with(otto, block_size)) == (x, "a", 3)
+    expect place_of(sweep_file(otto, y, block_size))
+      == (y, "a", if trouble is :short_budget { 2 } else { 1 })
+  })
+}
+
+test "a check that's under way in the named file is begun again" with scenarios {
+  with_x_and_y(Stored { otto, x, y, .. } => {
+    expect place_of(sweep_with(otto, 2 * block_size)) == (x, "a", 2)
+    damage("a", x, 0)
+    swept = sweep_file(otto, x)
+    expect swept.int_at("repairs.made") == 1 and copy_bytes(swept) == 9 * block_size
+    expect place_of(sweep_with(otto, block_size)) == (y, "a", 1)
+  })
+}
+
+test "each named file keeps its place, and a plain sweep finishes them in turn" with scenarios {
+  with_x_and_y(Stored { otto, x, y, .. } => {
+    expect place_of(sweep_file(otto, y, block_size)) == (y, "a", 1)
+    expect place_of(sweep_file(otto, x, 3 * block_size)) == (x, "a", 3)
+    expect place_of(sweep_with(otto, block_size)) == (y, "a", 2)
+    expect place_of(sweep_file(otto, y, block_size)) == (y, "a", 3)
+
+    rest_of_y = sweep_with(otto, 5 * block_size + 2 * record_cost(y))
+    expect rest_of_y.int_at("copies_finished") == 2 and place_of(rest_of_y) == (x, "a", 3)
+    expect copy_bytes(sweep_file(otto, y)) == 8 * block_size
+  })
+}
+
+test "a file that's deleted partway isn't resumed" with scenarios {
+  with_x_and_y(Stored { ann, otto, x, y } => {
+    _ = sweep_file(otto, y, block_size)
+    expect ann.delete("/files/{y}").status() == 204 and sweep_file(otto, y).status() == 404
+    expect place_of(sweep_with(otto, block_size)) == (x, "a", 1)
+  })
+}
+
+test "a sweep of one file goes on without the mirror that it stopped in, if that has gone"
+    with scenarios {
+  is_listed = each(true, false)
+  with_server(() => {
+    (otto, id) = (operator(), upload(sign_up("ann"), x_bytes()))
+    expect place_of(sweep_file(otto, id, block_size)) == (id, "a", 1)
+    if is_listed { unmount("a") } else { restart_with(["b", "c"]) }
+    expect place_of(sweep_file(otto, id, block_size)) == (id, "b", 1)
+
+    if is_listed { mount("a") } else { restart_with(["a", "b", "c"]) }
+    rest = sweep_file(otto, id)
+    expect rest.int_at("copies_finished") == 3 and copy_bytes(rest) == 11 * block_size
+  })
+}
+
+test "a disk that's replaced partway through a named file gets all of it" with scenarios {
+  blocks_done = each(2, 5)
+  with_x_and_y(Stored { otto, y, .. } => {
+    _ = sweep_file(otto, y, blocks_done * block_size + record_cost(y))
+    unmount("a")
+    expect adopt_with(otto, "a").status() == 204
+    expect sweep_file(otto, y).json_at("resumes_at") == "null" and copy_in("a", y) == y_bytes()
+  })
+}
+
+test "small sweeps of one file get past two copies that hang, to the third" with scenarios {
+  with_server(() => {
+    (otto, id) = (operator(), upload(sign_up("ann"), "x"))
+    for folder in ["a", "b"] {
+      set_disk_fault(:stalled("{folder}/{id}"))
+      expect sweep_file(otto, id, 1).json_at("mirrors_away") == "[\"{folder}\"]"
+    }
+
+    set_disk_fault(:ok)
+    expect place_of(sweep_file(otto, id, 0)) == (id, "c", 0)
+  })
+}
+
+test "a sweep of one file whose caller hangs up is resumed in the copy that it had got to"
+    with scenarios {
+  with_x_and_y(Stored { otto, y, .. } => {
+    set_disk_fault(:stalled("b/{y}"))
+    expect sweep_file(otto.with_timeout(10s), y).end is not :status(_)
+    wait(5s)
+    set_disk_fault(:ok)
+    rest = sweep_file(otto, y)
+    expect rest.int_at("copies_finished") == 1 and copy_bytes(rest) == 4 * block_size
   })
 }
