@@ -7,7 +7,7 @@ import ./records { Record, Uploader }
 import ./samples
 import ./scenes {
   assign_with, adopt_with, recover_with, marker, damage, folders, plenty, send_file, log_in,
-  operator, sign_up, sweep_with, upload, with_server,
+  operator, sign_up, sweep_file, sweep_with, upload, with_server,
 }
 
 fn leave_record_by(uploader: Str) {
@@ -22,10 +22,11 @@ fn leave_record_by(uploader: Str) {
 
 fn set_up_customer(name: Str) -> Customer {
   (owner, spare, otto) = (sign_up(name), log_in(name), operator())
-  _ = owner.call_with_bytes("POST", "/files?name={name}", "the diary of {name}")
+  sent = owner.call_with_bytes("POST", "/files?name={name}", "the diary of {name}")
   remove_file("a/{marker}")
   _ = adopt_with(otto, "a")
   _ = sweep_with(otto, 100)
+  _ = sweep_file(otto, sent.text_at("id"), 100)
   leave_record_by("old-{name}")
   _ = recover_with(otto)
   _ = assign_with(otto, "old-{name}", name)
@@ -105,6 +106,8 @@ test "no one else, not even an operator, can tell what a file is called or what'
 
     for folder in folders[..lost_in] { damage(folder, sent.text_at("id"), 0) }
     _ = sweep_with(otto, plenty)
+    for folder in folders[..lost_in] { damage(folder, "{sent.text_at("id")}.record", 0) }
+    for budget in [10, 100, plenty] { _ = sweep_file(otto, sent.text_at("id"), budget) }
     remove_file("a/{marker}")
     for outsider in [anonymous(), bo, otto] {
       _ = adopt_with(outsider, "a")

@@ -7,7 +7,7 @@ import ./blocks { block_size }
 import ./samples { sample }
 import ./scenes {
   copy_count, note_cost, record_cost, copy_in, damage, download, folders, is_whole_everywhere,
-  operator, plenty, send_file, sign_up, sweep_with, upload, with_server,
+  operator, plenty, send_file, sign_up, record_in, sweep_file, sweep_with, upload, with_server,
 }
 
 const sample_size = 2 * block_size + 1000
@@ -47,6 +47,7 @@ test "small sweeps restore every block that survives somewhere, and report the o
   spare: SpareBytes,
 ) with scenarios {
   set_time_limit(2m)
+  is_named = each(false, true)
   with_server(() => {
     (ann, otto, contents) = (sign_up("ann"), operator(), sample(sample_size))
     id = upload(ann, contents)
@@ -64,10 +65,13 @@ test "small sweeps restore every block that survives somewhere, and report the o
     wait(1s)
     uploaded_at = ann.get("/files/{id}").text_at("uploaded_at")
     var sweep_count = 0
-    while otto.get("/report").contains(uploaded_at) {
+    while is_named or otto.get("/report").contains(uploaded_at) {
       sweep_count += 1
       expect sweep_count <= 9 * 12
-      expect sweep_with(otto, block_size + spare).int_at("spent_bytes") <= block_size + spare
+      budget = block_size + spare
+      swept = if is_named { sweep_file(otto, id, budget) } else { sweep_with(otto, budget) }
+      expect swept.int_at("spent_bytes") <= budget
+      if is_named and swept.json_at("resumes_at") == "null" { break }
     }
 
     var lost = List<(Int, Int)>()
@@ -104,6 +108,7 @@ type Event =
   | put_back(Slot, Folder)
   | replace_file(Slot)
   | sweep(Reads)
+  | sweep_one(Slot, Reads)
   | power_cut
 
 type Events = List<Event> where it.size <= 12
@@ -123,6 +128,10 @@ fn Kept.good_in(self, folder: Str) -> List<Bool> {
     holds_part(held, @contents, 0, block_size),
     holds_part(held, @contents, block_size, @contents.size),
   ]
+}
+
+fn Kept.on_disk(self) -> List<(List<u8>?, List<u8>?)> {
+  folders.map(folder => (copy_in(folder, @id), record_in(folder, @id)))
 }
 
 fn Kept.survivors(self) -> List<Bool> {
@@ -152,6 +161,17 @@ test "whatever happens between sweeps, none spoils a block, and a full one resto
           were_good = kept.flat_map(file => folders.flat_map(folder => file.good_in(folder)))
           expect sweep_with(otto, reads * block_size).int_at("spent_bytes") <= reads * block_size
           are_good = kept.flat_map(file => folders.flat_map(folder => file.good_in(folder)))
+          for at, was_good in were_good { expect are_good[at] or not was_good }
+        }
+        :sweep_one(slot, reads) => {
+          (named, other) = (kept[slot], kept[1 - slot])
+          were_good = folders.flat_map(folder => named.good_in(folder))
+          others = other.on_disk()
+          swept = sweep_file(otto, named.id, reads * block_size)
+          expect swept.int_at("spent_bytes") <= reads * block_size and other.on_disk() == others
+          expect swept.json_at("resumes_at") == "null"
+            or swept.text_at("resumes_at.file") == named.id
+          are_good = folders.flat_map(folder => named.good_in(folder))
           for at, was_good in were_good { expect are_good[at] or not was_good }
         }
         :power_cut => {

@@ -3,8 +3,8 @@ import server/scenarios { kill, main_host, remove_file, set_disk_fault, start, w
 import ./samples { sample }
 import ./scenes {
   timed, copy_bytes, copy_in, send_in_halves, damage, download, files_in, folders,
-  is_refused_as_away, marker, mount, operator, plenty, restart_with, send_file, sign_up, sweep_with,
-  unmount, upload, with_server, with_two_mirrors,
+  is_refused_as_away, marker, mount, operator, plenty, restart_with, send_file, sign_up, sweep_file,
+  sweep_with, unmount, upload, with_server, with_two_mirrors,
 }
 
 test "an upload is refused if two mirrors turn out to be one folder" with scenarios {
@@ -158,7 +158,17 @@ fn depart(departure: Departure, folder: Str) {
 }
 
 type Budget = Int where 0 <= it <= 100
-type Act = upload | delete | sweep(Budget) | spoil_the_others | restart | relist | pause
+
+type Act =
+  | upload
+  | delete
+  | sweep(Budget)
+  | sweep_one(Position, Budget)
+  | spoil_the_others
+  | restart
+  | relist
+  | pause
+
 type Acts = List<Act> where it.size <= 8
 type Position = Int where 0 <= it < 3
 
@@ -185,6 +195,9 @@ test "whatever is done while a mirror is away, nothing changes there and no uplo
         :upload => expect is_refused_as_away(send_file(ann, "new"))
         :delete => _ = ann.delete("/files/{ids[3]}")
         :sweep(budget) => expect sweep_with(otto, budget).int_at("repairs.failed") == 0
+        :sweep_one(file, budget) => {
+          expect sweep_file(otto, ids[file], budget).int_at("repairs.failed") == 0
+        }
         :spoil_the_others => for folder in others { write_file("{folder}/{ids[1]}", "rot!") }
         :restart => restart_with(folders)
         :relist => {

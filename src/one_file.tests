@@ -1,4 +1,5 @@
 // Sweeps that name a file.
+import tasks
 import server/scenarios {
   Reply, TestClient, anonymous, power_loss, remove_file, set_disk_fault, start, wait, write_file,
 }
@@ -7,7 +8,7 @@ import ./samples { sample }
 import ./scenes {
   copy_bytes, copy_in, damage, download, files_in, lose_catalog, operator, recover, sign_up,
   sweep_file, sweep_with, unclaimed, unmount, upload, with_two_mirrors, adopt_with, mount, plenty,
-  record_cost, restart_with, with_server,
+  record_cost, restart_with, with_server, has_only_note, is_whole_everywhere, record_in,
 }
 
 const never_used = "00000000-0000-4000-8000-000000000000"
@@ -248,5 +249,81 @@ test "a sweep of one file whose caller hangs up is resumed in the copy that it h
     set_disk_fault(:ok)
     rest = sweep_file(otto, y)
     expect rest.int_at("copies_finished") == 1 and copy_bytes(rest) == 4 * block_size
+  })
+}
+
+test "a sweep of one file doesn't wait for another's copy or record" with scenarios {
+  suffix = each("", ".record")
+  with_x_and_y(Stored { otto, x, y, .. } => {
+    _ = sweep_with(otto, block_size)
+    set_disk_fault(:stalled("a/{x}{suffix}"), optional: true)
+    swept = sweep_file(otto, y)
+    expect swept.int_at("copies_finished") == 2 and swept.json_at("mirrors_away") == "[]"
+    set_disk_fault(:ok)
+  })
+}
+
+test "while a sweep runs, a bad id is refused as such, and its own file can be deleted"
+    with scenarios {
+  with_x_and_y(Stored { ann, otto, x, y } => {
+    remove_file("a/{y}")
+    set_disk_fault(:stalled("b/{y}"))
+    (swept, statuses) = tasks.all(
+      () => sweep_file(otto, y),
+      () => {
+        _ = tasks.sleep(1s)
+        refusals = [never_used, "nope", x, y].map(id => sweep_file(otto, id).status())
+        (refusals, sweep_with(otto, 0).status(), ann.delete("/files/{y}").status())
+      },
+    )
+
+    expect statuses == ([404, 400, 409, 409], 409, 204)
+    expect swept.status() == 200 and swept.json_at("resumes_at") == "null"
+    set_disk_fault(:ok)
+    wait(2m)
+    expect has_only_note("a", y) and has_only_note("b", y)
+  })
+}
+
+test "a sweep of one file, an adoption and that file's deletion at the same time leave no copy"
+    with scenarios {
+  set_time_limit(2m)
+  with_two_mirrors(() => {
+    (ann, otto) = (sign_up("ann"), operator())
+    (doomed, kept) = (upload(ann, "doomed"), upload(ann, "kept"))
+    unmount("a")
+    statuses = simulate(only: [], () => tasks.map_index(3, number => match number {
+      0 => sweep_file(otto, doomed).status()
+      1 => adopt_with(otto, "a").status()
+      else => ann.delete("/files/{doomed}").status()
+    }))
+
+    expect statuses is [200 | 404, 204, 204]
+    wait(2m)
+    expect has_only_note("a", doomed) and has_only_note("b", doomed) and copy_in("a", kept) is none
+    expect sweep_with(otto, plenty).int_at("copies_finished") == 2
+  })
+}
+
+test "whatever fails during a sweep of one file, no good block is destroyed and no place is lost"
+    with scenarios {
+  set_time_limit(5m)
+  with_server(() => {
+    (ann, otto, contents) = (sign_up("ann"), operator(), sample(block_size + 10))
+    (other, id) = (upload(ann, contents), upload(ann, contents))
+    expect place_of(sweep_with(otto, block_size)) == (other, "a", 1)
+    remove_file("a/{id}")
+    damage("b", id, 0)
+    damage("c", id, 1)
+    _ = simulate(() => sweep_file(otto, id))
+
+    power_loss()
+    start([])
+    expect place_of(sweep_with(otto, 0)) == (other, "a", 1)
+
+    // The first may only finish what was cut short, after a repair there had failed.
+    _ = sweep_file(otto, id)
+    expect sweep_file(otto, id).int_at("files_with_losses") == 0
+    expect is_whole_everywhere(id, contents)
   })
 }
