@@ -537,7 +537,12 @@ pub SidecarsOnDisk is Sidecars {
     size: Size,
   ) -> Sidecars.read {
     claim io.File.read_at.calls.size <= 1
-    claim before io.File.read_at(_, at, into) { at == offset and into.size == size }
+    claim before io.File.read_at(opened, at, into) {
+      opened.name == mirror.sidecar_of(file, sidecar).display()
+        and at == offset
+        and into.size == size
+    }
+
     claim never uses files except [io.open, io.File.read_at]
 
     found = patiently(() => read_range(mirror.sidecar_of(file, sidecar), offset, size)) catch e {

@@ -133,6 +133,14 @@ fn Patrol.give_up_check_in(edit self, mirror: Str) {
 // Begins an errand, unless the file has one. That takes the place of a check that's under way in
 // the file, since it has to start from the top.
 pub fn Patrol.name_file(edit self, file: Uuid) {
+  claim if (old @under_way)?.file != file { @under_way == old @under_way }
+  claim @errands.differs_only_at(old @errands, file)
+  claim if (old @errands).row(file) is some(errand) {
+    @errands.row(file) == errand
+  } else if @errands.row(file) is some(errand) {
+    errand.check == Check { file, mirror: errand.check.mirror }
+  }
+
   if @errands.has(file) { return }
   if @under_way?.file == file { @under_way = none }
   @advance_errand(file, @turn, [])
@@ -206,6 +214,10 @@ fn Patrol.next_copy(self, due_by: Size, away: [Text], now: Moment) -> Candidate?
 // A check that's under way always comes first, unless the sweep is of `only` one file.
 pub fn Patrol.next_check(self, only: Uuid?, due_by: Size, away: [Text], now: Moment) -> Check? {
   claim if only is none and @under_way is not none { result == @under_way }
+  claim if only is some(file) and result is some(check) { check.file == file }
+  claim if only is some(file) and @errands.row(file) is some(errand) and errand.check.file == file {
+    result == errand.check
+  }
 
   if only is some(file) { return Check { ..(try @errands.get(file)).check, file } }
   if @under_way is some(check) { return check }
@@ -220,6 +232,14 @@ pub fn Patrol.next_check(self, only: Uuid?, due_by: Size, away: [Text], now: Mom
 // The saved place from which sweeps go on, if they've stopped in that file.
 pub spec fn Patrol.place_in(self, file: Uuid) -> Check? {
   @errands.row(file)?.check else @under_way
+}
+
+// Whether the places that were saved in other files are still as they were.
+pub spec fn Patrol.keeps_other_places(self, before: Patrol, file: Uuid) -> Bool {
+  @errands.differs_only_at(before.errands, file)
+    and if before.errands.row(file) is not none and before.under_way?.file != file {
+      @under_way == before.under_way
+    }
 }
 
 // A finished check counts from when it began, since its first block has gone unchecked since then.

@@ -9,8 +9,9 @@ import ./downloads
 import ./files { FileView }
 import ./losses { Losses }
 import ./state { Listing, State, StoredFile }
+import ./sweeps
 
-// The routes that take a file's id. Add a case for each new one.
+// The members' routes that take a file's id. Add a case for each new one.
 pub type Lookup = show | download | delete
 
 type Outcome =
@@ -63,4 +64,25 @@ pub fn others_file_changes_no_reply(
   if rows.file is some(row) { state.files.put(id, row) } else { state.files.remove(id) }
   if rows.losses is some(row) { state.losses.put(id, row) } else { state.losses.remove(id) }
   proof_only(identical(before, outcome_of(state, viewer, lookup, asked_id)))
+}
+
+// `POST /sweeps` takes an id too. It's meant to tell an operator whether the file is stored, but
+// what the file is called makes no difference to that.
+pub fn listing_changes_no_refusal_to_sweep(
+  edit state: State,
+  asked_id: Uuid,
+  owner: Text,
+  id: Uuid,
+  listing: Private<Listing>,
+) -> ProofOnly<Bool> fails nothing {
+  claim result
+
+  before = refusal_to_sweep(state, asked_id)
+  state.listings.put((owner, id), listing)
+  proof_only(identical(before, refusal_to_sweep(state, asked_id)))
+}
+
+fn refusal_to_sweep(state: State, id: Uuid) -> error.Error? {
+  sweeps.require_stored(state, id) catch refusal { return refusal }
+  none
 }

@@ -127,6 +127,8 @@ pub fn State.record_stretch(
       and saved.record == step
   }
 
+  claim @patrol.keeps_other_places(old @patrol, check.file)
+
   if not @files.has(check.file) { return }
   Scrubbed { order, found, repairs, absences } = scrubbed
 

@@ -44,6 +44,8 @@ pub inline fn run_alone<R, E>(f: fn() -> R fails E | error.Error) -> R fails E |
 
 data NewSweep is Json { budget_bytes: Size, file: Uuid? = none }
 
+spec fn NewSweep.covers(self, id: Uuid) -> Bool { @file is none or @file == id }
+
 data Place is Json { file: Uuid, mirror: Text, offset: Int }
 
 data Summary {
@@ -74,15 +76,28 @@ fn run(operator: Staff<Text>, new: NewSweep) -> Summary {
     saved_state.Database.change,
   ]
 
+  // Of those, the ones that touch a copy, record or note only get the file that was named.
+  claim before Copies.read(_, id, _, _) { new.covers(id) }
+  claim before Sidecars.read(_, id, _, _, _) { new.covers(id) }
+  claim before Mirror.write_record(_, record) { new.covers(record.file) }
+  claim before Mirror.patch(_, id, _, _) { new.covers(id) }
+  claim before Mirror.has_wrong_end(_, id, _) { new.covers(id) }
+  claim before Mirror.set_end(_, id, _) { new.covers(id) }
+  claim before Mirror.require_own_copy(_, _, id) { new.covers(id) }
+
   if new.file is some(file) { require_stored(database.state(), file) }
   run_alone(() => sweep(operator, new.file, new.budget_bytes))
 }
 
-fn require_stored(state: State, file: Uuid) {
+pub fn require_stored(state: State, file: Uuid) {
   if not state.files.has(file) { fail error.not_found() }
 }
 
 fn sweep(operator: Staff<Text>, only: Uuid?, budget: Size) -> Summary {
+  claim bytes_read() + record_bytes_read() <= budget
+  claim if succeeds { result.spent_bytes == bytes_read() + record_bytes_read() }
+  claim if succeeds { result.record_bytes == record_bytes_read() }
+
   // It checks what the catalog says is next, and from the place that's saved there.
   claim before scrub_stretch(_, check, _, _) {
     last Patrol.next_check returned some(next) and next == check
@@ -97,6 +112,9 @@ fn sweep(operator: Staff<Text>, only: Uuid?, budget: Size) -> Summary {
   var summary = Summary {}, left = budget
   due_by = database.state().patrol.turn
   while summary.resumes_at is none {
+    invariant bytes_read() + record_bytes_read() == budget - left
+    invariant summary.record_bytes == record_bytes_read()
+
     found_check = with_patrol_held(() => {
       for name in away_among(setup.current().mirrors) { summary.mirrors_away.push_unique(name) }
       check = database.state().patrol.next_check(only, due_by, summary.mirrors_away, Clock.now())
