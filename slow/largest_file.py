@@ -66,8 +66,8 @@ def damage(mirror, blocks):
             copy.write(b"rot")
 
 
-def sweep(budget):
-    summary = call("POST", "/sweeps", otto, {"budget_bytes": budget})
+def sweep(budget, **more):
+    summary = call("POST", "/sweeps", otto, {"budget_bytes": budget, **more})
     assert summary["spent_bytes"] <= budget
     return summary
 
@@ -116,6 +116,14 @@ try:
     small = [sweep(BLOCK) for _ in range(9)]
     assert [summary["copies_finished"] for summary in small] == [0] * 8 + [1]
     assert small[-1]["repairs"]["made"] == 1 and digest_of(open(record, "rb")) == good_record
+
+    # Naming the file checks both copies from the top, here in two sweeps.
+    damage("a", [0])
+    damage("b", [count - 1])
+    named = [sweep(3 * SIZE // 2, file=file) for _ in range(2)]
+    assert named[0]["resumes_at"]["mirror"] == "b" and named[1]["resumes_at"] is None
+    assert [summary["repairs"]["made"] for summary in named] == [1, 1]
+    assert sum(each["spent_bytes"] - each["record_bytes"] for each in named) == 2 * (SIZE + BLOCK)
 
     # A download looks again for every block that's listed as lost before it sends anything.
     os.remove(f"a/{file}")
