@@ -47,7 +47,7 @@
 - A missing, short or unreadable block is a bad one. A missing copy is made again, and one that's
   too long is cut.
 - Once a sweep has found a mirror away, it leaves it out until it ends. That mirror's copies keep
-  their age, a check under way there is given up, and no repair there is made or counted.
+  their age, a check that it would resume there is given up, and no repair there is made or counted.
 - A lost block is left as it is in every copy, and looked for again at each check. It counts as one
   fault for each mirror, when it's first lost.
 - If a budget ends partway through the search for a block, the next sweep doesn't read again the
@@ -75,7 +75,7 @@
 - If two turn out to be one folder after startup, uploads fail. A copy that's the very same file as
   another mirror's counts as a failed repair at each check.
 - A mirror is known by its path as it's written. A new one is filled by sweeps, ahead of all but
-  the check that's under way, and each block that it lacks counts as a fault.
+  the check that's under way and any named files, and each block that it lacks counts as a fault.
 - Downloads and repairs ask an away mirror last, for a block that the others lack. That goes for one
   that has hung too, so each such block may take another 30 seconds, and is lost if it hangs again.
 - A repair, or a look at a copy's length, hangs as a read does, after 30 seconds.

@@ -39,7 +39,7 @@ In another shell, store a file, spoil one copy, and sweep:
 | Member | `GET /files/:id/content` | Sends the file, or one `Range` of it |
 | Member | `DELETE /files/:id` | Deletes the file |
 | Member | `POST /logout`, `DELETE /me` | End the session, or the account with all of its files |
-| Operator | `POST /sweeps` | Runs a sweep of `budget_bytes`, and replies when it ends |
+| Operator | `POST /sweeps` | Runs a sweep of `budget_bytes`, of the store or of one `file`, and replies when it ends |
 | Operator | `POST /mirrors/adopt` | Vouches for a replacement for the mirror of that `name` |
 | Operator | `POST /recovery` | Brings the catalog up to date from the mirrors' records and notes |
 | Operator | `POST /recovery/assign` | Gives that `owner`'s unclaimed files `to` a member |
@@ -50,6 +50,25 @@ A sweep's reply has `resumes_at`, which is null if it checked every copy, apart 
 A range runs from `start` up to but not including `end`. `GET /files` and
 `GET /report` come in pages: pass a reply's `next` as `?from=`, and up to 200 as `?limit=`. NOTES.md
 has the finer rules.
+
+### Sweeping one file
+
+If you know that a file is in trouble, or have put a copy back by hand, name it:
+
+    curl -s $api/sweeps --oauth2-bearer $otto --json "{\"budget_bytes\": 1000000, \"file\": \"$id\"}"
+
+That checks and repairs every copy of the file and its record, in order of the mirrors' names and
+however lately they were checked, and no other file. Each copy then goes to the back of its mirror's
+queue. The reply is the usual one, and its `files_with_losses` counts the whole store. An unclaimed
+file can be named too. An id that isn't a stored file's gets 404, and a `file` that isn't an id gets
+400, even while another sweep runs.
+
+Allow the file's size for each mirror, and more for records and repairs. If the budget runs out,
+**the same request goes on from `resumes_at`,** so send it until that's null. After that it starts
+from the top again. A sweep with no `file` keeps its own place meanwhile, unless that was in the
+named file. Once it has finished that copy, it finishes any named file that was left partway.
+
+An earlier release can't open the catalog after this one has, so back it up before you upgrade.
 
 ### Disks that go away
 
@@ -177,9 +196,14 @@ never written, and that one which two mirrors share is noticed, are only tested.
   unless its mirror is away or has hung.
 - **A check never moves past a block of its copy unless it passed, was put right or is lost,** or a
   failed repair is counted. An unfinished check is saved at the place where it stopped, and comes
-  first next time. With a block's worth of budget, it gets further unless it's interrupted. None of
-  that covers a mirror that's away or has hung. That only its check is given up, and that sweeps
-  come round to every other copy, and so make them all whole, are only tested.
+  first in the next sweep that names no file, or if it's of a named file, in the next that names it.
+  With a block's worth of budget, it gets further unless it's interrupted. None of that covers a
+  mirror that's away or has hung. That only its check is given up, and that sweeps come round to
+  every other copy, and so make them all whole, are only tested.
+- **A sweep of one file reads, repairs and cuts no other file's copies or records.** Naming a file,
+  and saving or giving up its checks, leave the places saved in other files as they were. That it
+  checks all of that file's copies, in order, and that a sweep with no `file` finishes what it left,
+  are only tested.
 - **With a block's worth of budget, the check of a record gets further,** and it's saved and resumed
   at the place where it stopped. That a bad record is found and written again, and not beside a good
   note, is only tested.
@@ -189,10 +213,10 @@ never written, and that one which two mirrors share is noticed, are only tested.
 - **The blocks that are recorded as lost are those that were lost when last checked,** and the
   ranges that are worked out from that record cover exactly those. Putting the ranges in a reply,
   and the counts of faults and repairs, are only tested.
-- **When a sweep picks its next copy, one that a new mirror has yet to get comes first.** Otherwise
-  an older one only waits for one in a mirror with a recent fault, and not once it's more than four
-  times as old. Finding each mirror's oldest copy, and whether it's new or has a recent fault, is
-  only tested.
+- **When a sweep picks a copy from the queues, one that a new mirror has yet to get comes first.**
+  Otherwise an older one only waits for one in a mirror with a recent fault, and not once it's more
+  than four times as old. Finding each mirror's oldest copy, and whether it's new or has a recent
+  fault, is only tested.
 
 Where these say that a copy failed, it may just have been out of reach, as on a disk that isn't
 mounted or that hangs. And the read may be an earlier sweep's, if its budget ran out at that block,
@@ -221,11 +245,12 @@ its next check. The time limits are only tested.
 
 ## What's tested
 
-Tests run the whole server on a simulated disk. They compare runs of small sweeps with a plain
-model, under generated damage, deletions and power cuts. They try resuming, hang-ups, races, a
-mirror that fails or comes back, links between copies and between mirrors, and crashes, power cuts
-and full disks during uploads, deletions and sweeps. They call every route as the wrong member, and
-compare what others are sent with and without a member's file.
+Tests run the whole server on a simulated disk. They compare runs of small sweeps, of the store and
+of one file, with a plain model, under generated damage, deletions and power cuts. They try
+resuming, hang-ups, races, a mirror that fails or comes back, links between copies and between
+mirrors, and crashes, power cuts and full disks during uploads, deletions and sweeps. They call
+every route as the wrong member, and compare what others are sent with and without a member's file.
+They compare what an operator is sent on naming files that differ in name and contents.
 
 Other tests draw runs of calls and restarts while mirrors are away, off the list or hung, and
 restore a catalog that was backed up at a drawn moment of an upload. Recovery is compared with a

@@ -162,6 +162,8 @@ fn Patrol.advance_errand(edit self, file: Uuid, named_at: Size, left_out: [Text]
 // Forgets the place of a check that's finished or given up. If it's an errand's, that goes on in
 // another mirror, which isn't one of those that are `away`.
 pub fn Patrol.end_check(edit self, check: Check, away: [Text] = []) {
+  claim @keeps_other_places(old self, check.file)
+
   if @under_way?.file == check.file { @under_way = none }
   errand = @errands.get(check.file) else return
   @advance_errand(check.file, errand.named_at, away + [check.mirror])
@@ -234,7 +236,7 @@ pub spec fn Patrol.place_in(self, file: Uuid) -> Check? {
   @errands.row(file)?.check else @under_way
 }
 
-// Whether the places that were saved in other files are still as they were.
+// Whether other files' errands are as they were, and if this file had one, the patrol's own place.
 pub spec fn Patrol.keeps_other_places(self, before: Patrol, file: Uuid) -> Bool {
   @errands.differs_only_at(before.errands, file)
     and if before.errands.row(file) is not none and before.under_way?.file != file {

@@ -1,6 +1,6 @@
 // A sweep checks one copy after another, until its budget runs out or it has checked them all. It
-// saves its place after each stretch, so one that's cut short is resumed like any other. A
-// sweep that names a file only does that file's errand.
+// saves its place after each stretch, so one that's cut short is resumed like any other. One that
+// names a file only checks that file's copies, and has a place of its own: see `patrol.Errand`.
 import error
 import json { Json }
 import tasks
