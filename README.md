@@ -68,6 +68,11 @@ Allow the file's size for each mirror, and more for records and repairs. If the 
 from the top again. A sweep with no `file` keeps its own place meanwhile, unless that was in the
 named file. Once it has finished that copy, it finishes any named file that was left partway.
 
+A sweep of the file that was cut short by a hang-up or a stop is resumed too. **A resumed sweep
+doesn't look again at the part that's done,** so it can miss a copy that you put back in between.
+And if a copy hung, only that sweep's reply has its mirror in `mirrors_away`. To be sure of a file,
+name it once more after `resumes_at` was null.
+
 An earlier release can't open the catalog after this one has, so back it up before you upgrade.
 
 ### Disks that go away
@@ -154,7 +159,8 @@ sweep may report a file that was deleted since the backup as lost.
 The proofs take the libraries' word for the store, files, sign-in and HTTP. They're about the calls
 that the program makes, so what a disk keeps after a crash is only tested. They know a copy by
 its path. That each file has a path of its own in each mirror, that a copy which is a link is
-never written, and that one which two mirrors share is noticed, are only tested.
+never written, and that one which two mirrors share is noticed, are only tested. "Every mirror"
+means every one that's on the list.
 
 ### Uploads and deletion
 - **An upload is only listed once all of its body has been written to every mirror, synced and
@@ -162,21 +168,23 @@ never written, and that one which two mirrors share is noticed, are only tested.
   arrived. That a valid upload is accepted, and only acknowledged once it's listed, is only tested.
 - **Its record is written and synced in every mirror after the copies, and before it's listed.**
   That a record reads back as it was written is only tested.
-- **Copies and records are only removed, and notes only written, for an id that the catalog has
-  given up.** That it never gives up a stored file's id is checked at each change.
-- **A start asks for only the `.part` files of an unfinished upload to be removed,** and none is
-  renamed until every mirror has the whole body. That a restore then costs no copy is only tested.
-- **A removal is only crossed off once it's been made,** with that mirror's marker found
-  before it, and a deleted file's note written. That one is recorded for each mirror, how soon it's
-  made, and what the note holds, are only tested.
-- **No route or job breaks the catalog's other rules:** only a file's owner adds or removes it,
-  apart from a recovery or an assignment, it has checksums while it's listed and they never change,
-  each copy of a new file is queued for a check, and losses are only listed for a stored file. These
-  are checked at each change too.
+- **Copies and records are only removed, and notes only written, for a file that the catalog has as
+  due for removal.** That a stored file is never due for removal is checked at each change.
+- **Of an upload that was unfinished, a start only has the `.part` files removed.** An upload
+  renames none of those until every mirror has the whole body. That restoring a backup therefore
+  costs no copy is only tested.
+- **A removal stays due in a mirror until it's been made there,** and for a deleted file, until its
+  note is written. That it becomes due in every mirror, how soon it's made, and what the note holds,
+  are only tested.
+- **No route or job breaks the catalog's other rules,** which are checked at each change too:
+  - Only a file's owner adds or removes it, apart from a recovery or an assignment.
+  - A file has checksums while it's listed, and they never change.
+  - Each copy of a new file is queued for a check.
+  - Losses are only listed for a stored file.
 
 ### Away mirrors
-- **An upload only makes or renames its file, a copy or record is only opened to be written, and a
-  removal is only made, just after finding that mirror's marker.** That a marker isn't made again
+- **A mirror's marker is found just before each of these:** making or renaming an upload's file,
+  opening a copy or record to write to it, and removing a file. That a marker isn't made again
   unasked, that an upload stops when one goes, and what replies say of away mirrors, are only
   tested.
 
@@ -189,24 +197,23 @@ never written, and that one which two mirrors share is noticed, are only tested.
 - **A sweep that ends has asked the mirrors for no more bytes than its budget,** counting the reads
   for repairs and records, and `spent_bytes` and `record_bytes` are exactly what it asked for. The
   system's read-ahead and the catalog aren't counted.
-- **A block is only called sound if it was read from the copy under check and passed.** A bad one
-  names just the mirrors whose copy of it failed.
+- **A block is only called sound if it was read from the copy under check and passed.** A bad block
+  is only held against the mirrors whose copy of it failed.
 - **A repair only writes a block that passed that file's checksum,** at its own offset, in a copy
   where that block failed. Each such copy gets it and is synced, or else a failed repair is counted,
   unless its mirror is away or has hung.
 - **A check never moves past a block of its copy unless it passed, was put right or is lost,** or a
-  failed repair is counted. An unfinished check is saved at the place where it stopped, and comes
-  first in the next sweep that names no file, or if it's of a named file, in the next that names it.
-  With a block's worth of budget, it gets further unless it's interrupted. None of that covers a
-  mirror that's away or has hung. That only its check is given up, and that sweeps come round to
-  every other copy, and so make them all whole, are only tested.
+  failed repair is counted.
+- **An unfinished check is saved where it stopped, and the next sweep of the same kind begins
+  there.** For a named file, that's the next sweep that names it. An ordinary sweep's place is
+  dropped if you name the file that it's in.
+- **With a block's worth of budget, a check gets further** unless it's interrupted. That goes for
+  the check of a record too, which is also resumed where it stopped. That a bad record is found and
+  written again, and not beside a good note, is only tested.
 - **A sweep of one file reads, repairs and cuts no other file's copies or records.** Naming a file,
   and saving or giving up its checks, leave the places saved in other files as they were. That it
   checks all of that file's copies, in order, and that a sweep with no `file` finishes what it left,
   are only tested.
-- **With a block's worth of budget, the check of a record gets further,** and it's saved and resumed
-  at the place where it stopped. That a bad record is found and written again, and not beside a good
-  note, is only tested.
 - **Cutting a copy's end never takes a byte of the file.** That a long copy gets cut is only tested.
 - **A block is only called lost after every mirror's copy of it was read and failed,** and a good
   copy that was read is never passed over.
@@ -215,8 +222,12 @@ never written, and that one which two mirrors share is noticed, are only tested.
   and the counts of faults and repairs, are only tested.
 - **When a sweep picks a copy from the queues, one that a new mirror has yet to get comes first.**
   Otherwise an older one only waits for one in a mirror with a recent fault, and not once it's more
-  than four times as old. Finding each mirror's oldest copy, and whether it's new or has a recent
-  fault, is only tested.
+  than four times as old. Finding each mirror's oldest copy, its age, and whether the mirror is new
+  or has a recent fault, and then checking the copy that was picked, are only tested.
+
+**That sweeps come round to every copy, and so restore each file whose blocks all survive, is only
+tested.** The proofs say what a check does once a sweep makes it, and don't cover one whose mirror
+is away or has hung. That check is given up, and that the others go on is only tested.
 
 Where these say that a copy failed, it may just have been out of reach, as on a disk that isn't
 mounted or that hangs. And the read may be an earlier sweep's, if its budget ran out at that block,
