@@ -1,11 +1,5 @@
 # Notes
 
-## Open questions
-- **Should a sweep of one file start over if the last one for that file stopped short?** The ticket
-  says "from the first block", but rule 4 says that the next sweep goes on where it stopped, and a
-  small budget would otherwise never finish. Here it goes on. So it doesn't see what has changed in
-  the part that's done, until the file is named again after `resumes_at` was null.
-
 ## Rules that must always hold
 1. I am never sent a byte of a block that fails its checksum.
 2. A repair never writes a block that fails its checksum.
@@ -64,7 +58,8 @@
 - Each named file has a place of its own, so naming one costs no other file's check its place, even
   in a mirror that's away or hangs. A check that was under way in the named file is begun again.
 - One that stops short leaves the rest of that file's copies to the next sweep that names it, or
-  that names no file. Once either has finished them, naming the file starts from the top.
+  that names no file. That goes on where it stopped. Once either has finished them, naming the file
+  starts from the top.
 - A mirror that was away gets its turn if it's back before the others are finished. So does one
   that's added or adopted by then. A copy whose check hangs has had its turn, and only that sweep's
   `mirrors_away` says so.
