@@ -1,0 +1,133 @@
+#!/usr/bin/env python3
+"""Holds up the built server, and its disks by way of strace, and sees which mirror is blamed."""
+import contextlib
+import glob
+import http.client
+import json
+import os
+import shutil
+import signal
+import subprocess
+import sys
+import time
+from concurrent.futures import ThreadPoolExecutor
+
+PASSWORD = "a long password"
+STALL = 35
+
+if not shutil.which("strace"):
+    with open(os.environ["SKIP_FILE"], "w") as reason:
+        reason.write("this needs strace")
+    sys.exit(0)
+
+background = ThreadPoolExecutor()
+
+
+def connect():
+    return http.client.HTTPConnection("127.0.0.1", int(os.environ["PORT"]), timeout=600)
+
+
+def call(method, path, token=None, body=None):
+    connection = connect()
+    login = {"authorization": f"Bearer {token}"} if token else {}
+    sent = json.dumps(body) if isinstance(body, dict) else body
+    connection.request(method, path, sent, {**login, "content-type": "application/json"})
+    reply = connection.getresponse()
+    assert reply.status < 300, (path, reply.status, reply.read())
+    return json.load(reply)
+
+
+@contextlib.contextmanager
+def serving():
+    """Runs the server with a fresh catalog, and gives its process and ann's and otto's tokens."""
+    shutil.rmtree(os.environ.get("DATA", "data"), ignore_errors=True)
+
+    # On one core, an upload that stalls is sure to hold up the other requests.
+    settings = dict(os.environ, OPERATOR_NAME="otto", OPERATOR_PASSWORD=PASSWORD)
+    settings.setdefault("STET_CORES", "1")
+    command = [os.environ["PROGRAM"], "--mirror", "a", "--mirror", "b"]
+    with subprocess.Popen(command, env=settings, stdout=subprocess.PIPE) as server:
+        try:
+            assert server.stdout.readline(), "the server didn't start"
+            ann = call("POST", "/join", body={"name": "ann", "password": PASSWORD})["token"]
+            otto = call("POST", "/login", body={"name": "otto", "password": PASSWORD})["token"]
+            yield server, ann, otto
+        finally:
+            server.kill()
+
+
+@contextlib.contextmanager
+def stalling(server, system_call, paths, which="1+"):
+    """Has those calls on those files take 35 seconds."""
+    command = ["strace", "-f", "-o", os.devnull, "-p", str(server.pid)]
+    command += ["-e", f"inject={system_call}:delay_enter={STALL}s:when={which}"]
+    command += [f"--trace-path={os.path.abspath(path)}" for path in paths]
+    with subprocess.Popen(command, stderr=subprocess.PIPE) as tracer:
+        try:
+            assert b"attached" in tracer.stderr.readline()
+            yield
+        finally:
+            tracer.kill()
+
+
+def upload_large(ann):
+    return call("POST", "/files?name=large", ann, os.urandom(1 << 20) * 200)["id"]
+
+
+def begin_sweep(otto, file):
+    return background.submit(call, "POST", "/sweeps", otto, {"budget_bytes": 10**9, "file": file})
+
+
+def faults(otto):
+    return [mirror["faults"] for mirror in call("GET", "/report", otto)["mirrors"]]
+
+
+def uploads_stall_in_a():
+    with serving() as (server, ann, otto):
+        file = upload_large(ann)
+        os.remove(f"a/{file}")
+        uploads = [connect() for _ in range(8)]
+        for upload in uploads:
+            headers = {"authorization": f"Bearer {ann}", "content-length": "10"}
+            upload.request("POST", "/files?name=small", b"01234", headers)
+
+        time.sleep(1)
+        with stalling(server, "pwrite64", glob.glob("a/*.part"), which="1"):
+            sweep = begin_sweep(otto, file)
+            time.sleep(0.3)
+            for upload in uploads:
+                upload.send(b"56789")
+            swept = sweep.result()
+
+        assert swept["files_with_losses"] == 0 and swept["mirrors_away"] == [], swept
+        assert faults(otto)[1] == 0
+        assert [upload.getresponse().status for upload in uploads] == [201] * 8
+
+
+def the_server_is_paused():
+    with serving() as (server, ann, otto):
+        sweep = begin_sweep(otto, upload_large(ann))
+        time.sleep(0.1)
+        server.send_signal(signal.SIGSTOP)
+        time.sleep(STALL)
+        assert not sweep.done()
+        server.send_signal(signal.SIGCONT)
+        swept = sweep.result()
+        assert swept["copies_finished"] == 2 and swept["mirrors_away"] == [], swept
+        assert faults(otto) == [0, 0]
+
+
+def reads_hang_in_a():
+    with serving() as (server, ann, otto):
+        file = upload_large(ann)
+        with stalling(server, "preadv2", [f"a/{file}"]):
+            sweep = begin_sweep(otto, file)
+            time.sleep(29)
+            assert not sweep.done()
+            assert sweep.result(timeout=5)["mirrors_away"] == ["a"] and faults(otto) == [1, 0]
+
+
+for case in [uploads_stall_in_a, the_server_is_paused, reads_hang_in_a]:
+    case()
+    for mirror in "ab":
+        shutil.rmtree(mirror)
