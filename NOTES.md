@@ -19,6 +19,7 @@
 14. A good deletion note stays for good, and beats every record.
 15. A sweep of one file reads and writes no other file's copies or records.
 16. Naming a file shows an operator neither its name nor its contents.
+17. A mirror is only called hung when its own disk has left a call unanswered.
 
 ## Other rules
 ### Sweeps
@@ -74,6 +75,8 @@
 - Downloads and repairs ask an away mirror last, for a block that the others lack. That goes for one
   that has hung too, so each such block may take another 30 seconds, and is lost if it hangs again.
 - A repair, or a look at a copy's length, hangs as a read does, after 30 seconds.
+- The server counts a mirror's time in ticks of 100 ms. A hold-up of a second or more counts for
+  nothing, and a shorter one for a tick at most. So a busy server takes longer to give a mirror up.
 - The report waits a second for each marker, and doesn't call a mirror away for not answering. It
   may then take 30 seconds to look at that one again.
 - A marker that can't be looked at, as in a folder that's denied, doesn't make its mirror away.

@@ -104,6 +104,9 @@ check hung goes to the back of its mirror's queue. An upload gets 503 `mirror_aw
 long for a marker or a record. Other threads make the reads, so that they can be given up,
 which adds about two seconds for each GiB.
 
+Time in which the server itself is held up counts against no mirror. So if its process is paused, or
+another disk stalls an upload, a mirror still gets its 30 seconds.
+
 **Some hangs can't be interrupted:**
 - One that begins while an upload is creating, writing, syncing, renaming or closing its copy. It
   holds up that upload, and may hold up every request on the same core, until the disk answers.
@@ -266,12 +269,14 @@ They compare what an operator is sent on naming files that differ in name and co
 Other tests draw runs of calls and restarts while mirrors are away, off the list or hung, and
 restore a catalog that was backed up at a drawn moment of an upload. Recovery is compared with a
 plain model, after drawn uploads, deletions, backups and damage to records and notes. It's also
-tried under crashes, and while members upload and delete.
+tried under crashes, and while members upload and delete. The server is paused at drawn moments
+while it waits for a mirror.
 
 A sweep reads through the system's cache, so a block that's still in memory can hide damage on the
 disk until a later sweep.
 
-Two scripts run the built program. slow/largest_file.py takes a 1 GiB file through it, and
-slow/many_notes.py recovers from a mirror with four million entries. Each can take over a minute, so
-the gate doesn't run them. To run one, set `PROGRAM` to the built server and `PORT` to a free port,
-and start it in an empty folder.
+Three scripts run the built program. slow/largest_file.py takes a 1 GiB file through it,
+slow/many_notes.py recovers from a mirror with four million entries, and slow/stalls.py pauses it
+and stalls its disks, which needs strace. Each can take over a minute, so the gate doesn't run them.
+To run one, set `PROGRAM` to the built server and `PORT` to a free port, and start it in an empty
+folder.
