@@ -1,11 +1,13 @@
-import server/scenarios { kill, main_host, power_loss, set_disk_fault, start, wait, write_file }
+import server/scenarios {
+  kill, main_host, power_loss, remove_file, set_disk_fault, start, wait, write_file,
+}
 import ./blocks { block_size }
 import ./samples { sample }
 import ./scenes {
-  assign_with, copy_in, damage, download, files_in, has_only_note, id_of, is_refused_as_away,
-  listed_ids, lose_catalog, mount, operator, record_in, recover, recover_with, restore,
-  send_first_half, send_in_halves, sign_up, sweep_with, unclaimed, unmount, upload,
-  with_two_mirrors,
+  adopt_with, assign_with, copy_in, damage, download, files_in, has_only_note, id_of,
+  is_refused_as_away, listed_ids, lose_catalog, mount, operator, record_in, recover, recover_with,
+  restart_with, restore, send_first_half, send_in_halves, sign_up, sweep_with, unclaimed, unmount,
+  upload, with_two_mirrors,
 }
 
 const full = 10_000_000
@@ -292,5 +294,51 @@ test "whatever fails during a recovery and an assignment, running them again fin
     _ = recover()
     _ = assign_with(otto, old_id, "ann")
     expect download(ann, id).body == "kept" and unclaimed().is_empty()
+  })
+}
+
+// Ten files of four blocks, in the order of their ids.
+fn upload_ten() -> List<Text> {
+  ann = sign_up("ann")
+  List.filled_by(10, _ => upload(ann, sample(4 * block_size))).sorted()
+}
+
+fn remove_folder(folder: Str) { main_host().run_function(() => io.remove_tree("./{folder}")) }
+
+type Newcomer = adopted | added | died_with_the_catalog
+
+test "after a recovery, a new or replaced mirror is filled first" with scenarios {
+  newcomer = each(Newcomer.all)
+  with_two_mirrors(() => {
+    ids = upload_ten()
+    restore(Map())
+    if newcomer is :died_with_the_catalog { remove_folder("b") }
+    start([])
+    expect recover() == (10, 0, "[]")
+    if newcomer is :adopted {
+      remove_folder("b")
+      expect adopt_with(operator(), "b").status() == 204
+    }
+
+    listed: List<Text> = if newcomer is :added { ["a", "b", "c"] } else { ["a", "b"] }
+    restart_with(listed)
+    swept = sweep_with(operator(), 2_600_000)
+    expect swept.int_at("copies_finished") == 4 and swept.int_at("repairs.made") == 23
+    at = listed.size - 1
+    expect operator().get("/report").int_at("mirrors.{at}.repairs.made") == 23
+    expect ids.count(id => copy_in(listed[at], id) == sample(4 * block_size)) == 4
+  })
+}
+
+test "a copy that was missing at the recovery is made before the others are checked"
+    with scenarios {
+  with_two_mirrors(() => {
+    last = upload_ten()[9]
+    remove_file("b/{last}")
+    lose_catalog()
+    expect recover() == (10, 0, "[]")
+    swept = sweep_with(operator(), 600_000)
+    expect swept.int_at("copies_finished") == 1 and swept.int_at("repairs.made") == 4
+    expect copy_in("b", last) == sample(4 * block_size)
   })
 }
