@@ -20,13 +20,18 @@
 15. A sweep of one file reads and writes no other file's copies or records.
 16. Naming a file shows an operator neither its name nor its contents.
 17. A mirror is only called hung when its own disk has left a call unanswered.
+18. A new or replaced mirror is filled ahead of routine checks, whether or not there's been a
+    recovery.
 
 ## Other rules
 ### Sweeps
 - A sweep checks one copy of one file at a time, and first finishes the one that was under way.
   Then it finishes what sweeps of one file have left, in the order that those files were named.
-- Next is the copy that has waited longest, counted in uploads and checks since its own. The wait
-  counts four times over in a mirror that had a fault in the last seven days.
+- Next come the copies that have to be made: all of a new or adopted mirror's, and those that a
+  recovery found missing. After them come the other recovered copies. Any that an earlier release
+  had queued in either way go between the two, since it didn't tell them apart.
+- Otherwise it's the copy that has waited longest, counted in uploads and checks since its own. The
+  wait counts four times over in a mirror that had a fault in the last seven days.
 - Each read costs its block's size, even if the copy turns out to be missing. A sweep stops at the
   first read that it can't pay for, so a budget under 64 KiB may do nothing.
 - A sweep begins each copy at most once, and leaves out files that are uploaded while it runs.
@@ -82,6 +87,7 @@
 - A marker that can't be looked at, as in a folder that's denied, doesn't make its mirror away.
   Nothing is written there, uploads get 500, and sweeps count faults and failed repairs.
 - A mirror that can't be marked when it's first listed is away until it's adopted.
+- An adoption waits for a recovery that's running, which soon gets 503 if a marker is missing.
 - An adopted mirror keeps its counts of faults and repairs. If the adoption fails, its copies may
   still count as never checked.
 - A mirror that's taken off the list is left as it is. The catalog remembers each copy that's

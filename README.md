@@ -134,7 +134,8 @@ place for good. It tells only the id.
 5. Read `unclaimed` in the report. Those files' accounts aren't in this catalog, so they're no
    one's, whoever joins under the old name. Have each person join, make sure who they are, and send
    `{"owner": OLD_ID, "to": "ann"}` to `POST /recovery/assign`. If that's cut short, send it again.
-6. Sweep, since the recovered copies count as never checked.
+6. Sweep, since the recovered copies count as never checked. Those that were missing are made first,
+   as are those of a mirror that you add or adopt.
 
 **Recover before you sweep a restored catalog.** Only a recovery unlists a file, so until then a
 sweep may report a file that was deleted since the backup as lost.
@@ -223,10 +224,11 @@ means every one that's on the list.
 - **The blocks that are recorded as lost are those that were lost when last checked,** and the
   ranges that are worked out from that record cover exactly those. Putting the ranges in a reply,
   and the counts of faults and repairs, are only tested.
-- **When a sweep picks a copy from the queues, one that a new mirror has yet to get comes first.**
-  Otherwise an older one only waits for one in a mirror with a recent fault, and not once it's more
-  than four times as old. Finding each mirror's oldest copy, its age, and whether the mirror is new
-  or has a recent fault, and then checking the copy that was picked, are only tested.
+- **Of the copies at the front of the mirrors' queues, a sweep picks one that has to be made before
+  any other,** and one that has never been checked before a routine check. Among copies of one kind,
+  an older one only waits for one in a mirror with a recent fault, and not once it's more than four
+  times as old. Which copies have to be made, the order within each queue, each copy's age, whether
+  its mirror has a recent fault, and checking the copy that was picked, are only tested.
 
 **That sweeps come round to every copy, and so restore each file whose blocks all survive, is only
 tested.** The proofs say what a check does once a sweep makes it, and don't cover one whose mirror
@@ -270,7 +272,8 @@ Other tests draw runs of calls and restarts while mirrors are away, off the list
 restore a catalog that was backed up at a drawn moment of an upload. Recovery is compared with a
 plain model, after drawn uploads, deletions, backups and damage to records and notes. It's also
 tried under crashes, and while members upload and delete. The server is paused at drawn moments
-while it waits for a mirror.
+while it waits for a mirror. The order of checks is compared with a model, after drawn recoveries,
+adoptions and new mirrors.
 
 A sweep reads through the system's cache, so a block that's still in memory can hide damage on the
 disk until a later sweep.

@@ -484,8 +484,8 @@ fn Mirror.sidecar_of(self, file: Uuid, sidecar: Sidecar) -> Path {
 // The server couldn't make a read, which says nothing about the mirror.
 pub data NotNow {}
 
-// The ids under which a mirror has a copy or a record, and those under which it has a note.
-pub data Holdings { stored: List<Uuid>, noted: List<Uuid> }
+// The ids under which a mirror has a copy, a record and a note.
+pub data Holdings { copied: List<Uuid>, recorded: List<Uuid>, noted: List<Uuid> }
 
 pub fn Mirror.holdings(self) -> Holdings {
   names = patiently(() => io.list_names(@folder)) catch io.Error(cause) {
@@ -495,7 +495,8 @@ pub fn Mirror.holdings(self) -> Holdings {
 
   @require_marker()
   Holdings {
-    stored: names.filter_map(name => uuid.parse(name.trim_suffix(".record"))),
+    copied: names.filter_map(name => uuid.parse(name)),
+    recorded: names.filter_map(name => uuid.parse(try name.strip_suffix(".record"))),
     noted: names.filter_map(name => uuid.parse(try name.strip_suffix(".deleted"))),
   }
 }

@@ -3,7 +3,7 @@ import uuid { Uuid }
 import server/store
 import ./audit
 import ./repair { Repairs }
-import ./schedule { Candidate }
+import ./schedule { Candidate, Need }
 import ./survey { Position }
 
 pub data Health {
@@ -12,9 +12,26 @@ pub data Health {
   repairs: Repairs = Repairs {},
 }
 
-// When a copy was uploaded, or its last whole check began. One in a new mirror has had neither.
-// If a check has hung since, the turn is the one that sent it to the back of the queue.
-pub data LastCheck { turn: Size = 0, at: Moment? = none, has_hung: Bool = false }
+// When a copy was uploaded, or its last whole check began. One that's recovered or in a new mirror
+// has had neither. If a check has hung since, the turn is the one that sent it to the back of the
+// queue.
+pub data LastCheck {
+  turn: Size = 0,
+  at: Moment? = none,
+  has_hung: Bool = false,
+  is_missing: Bool? = none,  // for one that has had neither, unless an earlier release queued it
+}
+
+fn LastCheck.need(self) -> Need {
+  if @at is not none { return :recheck }
+  is_missing = @is_missing else return :maybe_fill
+  if is_missing { :fill } else { :first_check }
+}
+
+// Those that have yet to get a turn come first, in order of their need.
+fn LastCheck.place_in_queue(self) -> Int {
+  if @turn == 0 { -@need().rank } else { @turn }
+}
 
 fn LastCheck.unchecked_since(self) -> Moment { @at else Moment.epoch() }
 
@@ -42,7 +59,7 @@ pub data CopyIndexes { queue: store.Index<(Text, Int)>, hung: store.Index<(Text,
 
 pub CopyIndexes is store.Indexes<(Uuid, Text), LastCheck> {
   fn add_keys(edit self, key: (Uuid, Text), last: LastCheck) {
-    @queue.add((key.1, last.turn))
+    @queue.add((key.1, last.place_in_queue()))
     if last.has_hung { @hung.add((key.1, last.unchecked_since())) }
   }
 }
@@ -75,7 +92,8 @@ pub fn Patrol.add_file(edit self, file: Uuid, now: Moment) {
 }
 
 // Queues files whose copies have never been checked, in those mirrors as well as the listed ones.
-pub fn Patrol.add_unchecked(edit self, files: [Uuid], others: [Text]) {
+// `missing` has the copies that weren't found, by file and mirror.
+pub fn Patrol.add_unchecked(edit self, files: [Uuid], others: [Text], missing: Set<(Uuid, Text)>) {
   claim every file in files {
     every mirror: Text {
       if @mirrors.row(mirror) is not none { @copies.row((file, mirror)) is not none }
@@ -84,8 +102,10 @@ pub fn Patrol.add_unchecked(edit self, files: [Uuid], others: [Text]) {
 
   listed = @mirrors.all().keys()
   for file in files {
-    for mirror in others { @copies.put((file, mirror), LastCheck {}) }
-    for mirror in listed { @copies.put((file, mirror), LastCheck {}) }
+    for mirror in others { @copies.put((file, mirror), LastCheck { is_missing: true }) }
+    for mirror in listed {
+      @copies.put((file, mirror), LastCheck { is_missing: missing.has((file, mirror)) })
+    }
   }
 }
 
@@ -109,7 +129,7 @@ pub fn Patrol.covers(self, file: Uuid) -> Bool {
 pub fn Patrol.queue_in(edit self, mirror: Str, files: [Uuid]) {
   @give_up_check_in(mirror)  // What it has passed so far was on the old disk.
   for file in files {
-    @copies.put((file, mirror), LastCheck {})
+    @copies.put((file, mirror), LastCheck { is_missing: true })
     _ = @errands.update(file, errand => {
       if errand.check.mirror == mirror { errand.check = Check { file, mirror } }
     })
@@ -207,7 +227,7 @@ fn Patrol.next_copy(self, due_by: Size, away: [Text], now: Moment) -> Candidate?
     (file, last) = try @first_in(mirror)
     if last.turn > due_by { return none }
     is_suspect = schedule.is_suspect(health.last_fault_at, now)
-    Candidate { mirror, file, age: @turn + 1 - last.turn, is_suspect, is_new: last.at is none }
+    Candidate { mirror, file, age: @turn + 1 - last.turn, is_suspect, need: last.need() }
   })
 
   schedule.choose(candidates)

@@ -31,7 +31,10 @@ pub fn add_routes(edit router: http.Router<Text>) {
 data Summary is Json { recovered: Int = 0, unlisted: Int = 0, unreadable: List<Uuid> = [] }
 
 fn run(operator: Staff<Text>, request: Request) -> Response {
-  summary = sweeps.run_alone(() => recover_all(operator, setup.current().mirrors)) catch e {
+  summary = sweeps.run_alone(() => {
+    sweeps.with_patrol_held(() => recover_all(operator, setup.current().mirrors))
+      else fail NotNow {}
+  }) catch e {
     match e {
       Away(_) | Hung(_) => return uploads.mirror_away(request)
       NotNow(_) => fail error.unavailable("the recovery was interrupted")
@@ -44,24 +47,33 @@ fn run(operator: Staff<Text>, request: Request) -> Response {
 }
 
 fn recover_all(operator: Staff<Text>, mirrors: [Mirror]) -> Summary {
-  var ids = Set<Uuid>()
+  var ids = Set<Uuid>(), copies = Map<Text, Set<Uuid>>()
   for mirror in mirrors {
     held = mirror.holdings()
     state = database.state()
-    ids.extend(held.stored.filter(id => not state.files.has(id)))
+    copies[mirror.name] = Set.of(held.copied.filter(id => not state.files.has(id)))
+    ids.add_all(copies[mirror.name])
+    ids.extend(held.recorded.filter(id => not state.files.has(id)))
     ids.extend(held.noted.filter(id => state.files.has(id)))
   }
 
   var summary = Summary {}
   in_order = ids.keys().sorted()
   for batch in in_order.chunks(manifests_per_change) {
-    recover_batch(operator, mirrors, batch, edit summary)
+    recover_batch(operator, mirrors, copies, batch, edit summary)
   }
 
   summary
 }
 
-fn recover_batch(operator: Staff<Text>, mirrors: [Mirror], ids: [Uuid], edit summary: Summary) {
+// `copies` says, for each mirror, which of the unlisted files have a copy there.
+fn recover_batch(
+  operator: Staff<Text>,
+  mirrors: [Mirror],
+  copies: Map<Text, Set<Uuid>>,
+  ids: [Uuid],
+  edit summary: Summary,
+) {
   var found = List<Record>(), deleted = List<Uuid>()
   for id in ids {
     match take examine(mirrors, id) {
@@ -74,8 +86,15 @@ fn recover_batch(operator: Staff<Text>, mirrors: [Mirror], ids: [Uuid], edit sum
 
   require_markers(mirrors)  // A disk that had just been unmounted would seem to have no notes.
   if not found.is_empty() {
+    var missing = Set<(Uuid, Text)>()
+    for mirror, held in copies {
+      for record in found {
+        if not held.has(record.file) { missing.add((record.file, mirror)) }
+      }
+    }
+
     summary.recovered += database.change(operator, (state, tx) => {
-      state.recover_files(found, id => tx.members.get(id) is not none)
+      state.recover_files(found, missing, id => tx.members.get(id) is not none)
     })
   }
 

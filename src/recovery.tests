@@ -342,3 +342,30 @@ test "a copy that was missing at the recovery is made before the others are chec
     expect copy_in("b", last) == sample(4 * block_size)
   })
 }
+
+test "a disk that's replaced and adopted during a recovery is still filled first" with scenarios {
+  with_two_mirrors(() => {
+    ids = upload_ten()
+    lose_catalog()
+    otto = operator()
+
+    // The recovery has listed b's old disk by the time that it waits for this.
+    set_disk_fault(:stalled("a/{ids[0]}.record"))
+    (_, adopted, _) = tasks.all(
+      () => recover_with(otto),
+      () => {
+        wait(1s)
+        remove_folder("b")
+        adopt_with(otto, "b")
+      },
+      () => {
+        wait(5s)
+        set_disk_fault(:ok)
+      },
+    )
+
+    expect adopted.status() == 204
+    _ = recover()
+    expect sweep_with(otto, 2_600_000).int_at("repairs.made") == 23
+  })
+}

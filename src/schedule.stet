@@ -7,9 +7,16 @@ import uuid { Uuid }
 const suspect_for = 7 * 24h
 const suspect_weight = 4
 
-// A mirror's longest-unchecked copy. It `is_new` if the mirror was added after the file, and no
-// check has been there to fill it in.
-pub data Candidate { mirror: Text, file: Uuid, age: Size, is_suspect: Bool, is_new: Bool }
+// What a copy is waiting for. One of a higher rank goes first, whatever its age.
+pub table Need | rank: Int {
+  recheck      | 0
+  first_check  | 1  // It was there when its file was recovered.
+  maybe_fill   | 2  // An earlier release queued it, and didn't say whether it's there.
+  fill         | 3  // Its mirror is new or adopted, or lacked it when its file was recovered.
+}
+
+// The copy at the front of a mirror's queue.
+pub data Candidate { mirror: Text, file: Uuid, age: Size, is_suspect: Bool, need: Need }
 
 pub fn is_suspect(last_fault_at: Moment?, now: Moment) -> Bool {
   last_fault_at is some(fault_at) and now - fault_at < suspect_for
@@ -23,18 +30,25 @@ pub fn choose(candidates: [Candidate]) -> Candidate? {
   claim (result is none) == candidates.is_empty()
   claim if result is some(chosen) {
     candidates.has(chosen) and every other in candidates {
-      if other.is_new == chosen.is_new { other.urgency() <= chosen.urgency() }
+      if other.need == chosen.need { other.urgency() <= chosen.urgency() }
     }
   }
 
   // A new mirror is never left unfilled for the sake of another check.
-  claim if result is some(chosen) and candidates.any(other => other.is_new) { chosen.is_new }
+  claim if result is some(chosen) and candidates.any(other => other.need is :fill) {
+    chosen.need is :fill
+  }
+
+  // Nor does a copy that has never been checked wait for one that has.
+  claim if result is some(chosen) and chosen.need is :recheck {
+    every other in candidates { other.need is :recheck }
+  }
 
   // Otherwise an older copy only waits for one in a suspect mirror, and not once it's four times as
   // old.
   claim if result is some(chosen) {
     every other in candidates {
-      (chosen.is_new and not other.is_new)
+      chosen.need.rank > other.need.rank
         or other.age <= chosen.age
         or (chosen.is_suspect and not other.is_suspect and other.age <= 4 * chosen.age)
     }
@@ -43,11 +57,9 @@ pub fn choose(candidates: [Candidate]) -> Candidate? {
   // Nor does a copy in a suspect mirror wait for one in a sound mirror that's no older.
   claim if result is some(chosen) and not chosen.is_suspect {
     every other in candidates {
-      if other.is_new == chosen.is_new and other.is_suspect and other.age > 0 {
-        other.age < chosen.age
-      }
+      if other.need == chosen.need and other.is_suspect and other.age > 0 { other.age < chosen.age }
     }
   }
 
-  candidates.max_by(candidate => (candidate.is_new, candidate.urgency()))
+  candidates.max_by(candidate => (candidate.need.rank, candidate.urgency()))
 }

@@ -1,5 +1,5 @@
 fn candidate(mirror: Str, age: Size, is_suspect: Bool) -> Candidate {
-  Candidate { mirror, file: Uuid { high: 0, low: 0 }, age, is_suspect, is_new: false }
+  Candidate { mirror, file: Uuid { high: 0, low: 0 }, age, is_suspect, need: :recheck }
 }
 
 expect choose([candidate("a", 5, false), candidate("b", 9, false)])?.mirror == "b"

@@ -205,7 +205,13 @@ pub fn State.is_unknown(self, id: Uuid) -> Bool {
 }
 
 // Lists again those that the catalog doesn't know, each under its uploader's id. Returns how many.
-pub fn State.recover_files(edit self, found: [Record], has_account: fn(Str) -> Bool) -> Int {
+// `missing` has the copies that weren't found, by file and mirror.
+pub fn State.recover_files(
+  edit self,
+  found: [Record],
+  missing: Set<(Uuid, Text)>,
+  has_account: fn(Str) -> Bool,
+) -> Int {
   @recovery_steps += 1
   var added = List<Uuid>()
   for Record { file: id, uploader, listing, manifest } in found {
@@ -221,7 +227,7 @@ pub fn State.recover_files(edit self, found: [Record], has_account: fn(Str) -> B
   }
 
   // A mirror that's off the list may have copies too, which a deletion has to reach.
-  @patrol.add_unchecked(added, @first_listed.all().keys())
+  @patrol.add_unchecked(added, @first_listed.all().keys(), missing)
   prove every file: Uuid {
     if @files.has(file) and not (old @files).has(file) { @patrol.covers(file) }
   }

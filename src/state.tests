@@ -74,23 +74,27 @@ test "a file counts against its uploader's quota, and no one else's" {
 
 test "only an operator recovers a file, and only for its uploader" {
   found = record_of(Uuid { high: 0, low: 3 }, "found")
-  expect broken_by("otto", state => _ = state.recover_files([found], _ => true)) is none
-  expect breaks("only an operator", "ann", state => _ = state.recover_files([found], _ => true))
+  expect broken_by("otto", state => _ = state.recover_files([found], Set(), _ => true)) is none
+  expect breaks(
+    "only an operator",
+    "ann",
+    state => _ = state.recover_files([found], Set(), _ => true),
+  )
   expect breaks("only their own", "otto", state => state.remove_file("ann", stored))
   for id in [found.file, stored] {
     expect breaks("belongs to", "otto", state => {
-      _ = state.recover_files([found], _ => true)
+      _ = state.recover_files([found], Set(), _ => true)
       _ = state.files.update(id, file => file.owner = "bo")
     })
   }
 
   expect breaks("as long as it's listed", "otto", state => {
-    _ = state.recover_files([found], _ => true)
+    _ = state.recover_files([found], Set(), _ => true)
     state.listings.put(("bo", found.file), Private("bo", listing))
   })
 
   expect breaks("janitor", "otto", state => {
     state.leftovers.remove(("a", deleted))
-    _ = state.recover_files([record_of(deleted, "gone")], _ => true)
+    _ = state.recover_files([record_of(deleted, "gone")], Set(), _ => true)
   })
 }

@@ -30,8 +30,8 @@ pub fn add_routes(edit router: http.Router<Text>) {
   router.any_cpu(unlimited => unlimited.with(options, group => group.write("POST /sweeps", run)))
 }
 
-// Runs `f` while no stretch is under way, so that what one found on a mirror's old disk is never
-// saved as true of its replacement. Returns none if it's canceled first.
+// Runs `f` while no stretch or recovery is under way, so that what one found on a mirror's old disk
+// is never saved as true of its replacement. Returns none if it's canceled first.
 pub fn with_patrol_held<R, E>(f: fn() -> R fails E) -> R? fails E {
   slots.run_when_free("patrol", () => 1, forever, f: f)
 }
