@@ -2,9 +2,9 @@ import tasks
 import server/scenarios { kill, set_disk_fault, start, wait }
 import ./samples { sample }
 import ./scenes {
-  restore, folders, is_whole_everywhere, mount, unmount, restart_with, start_with, upload,
-  copy_count, copy_in, files_in, send_first_half, send_in_halves, sign_up, with_server,
-  with_two_mirrors,
+  adopt_with, has_only_note, is_refused_as_away, operator, restore, folders, is_whole_everywhere,
+  mount, send_file, unmount, restart_with, start_with, upload, copy_count, copy_in, files_in,
+  send_first_half, send_in_halves, sign_up, with_server, with_two_mirrors,
 }
 
 test "a restored catalog leaves the copies of an upload that it saw arriving" with scenarios {
@@ -71,5 +71,28 @@ test "whenever the catalog was backed up, restoring it costs no acknowledged fil
     wait(2m)
     expect is_whole_everywhere(id, sample(size)) and copy_count() == 9
     expect is_whole_everywhere(earlier, "earlier") and is_whole_everywhere(later, "later")
+  })
+}
+
+test "a mirror that's spelled another way is the same mirror" with scenarios {
+  with_two_mirrors(() => {
+    (ann, otto) = (sign_up("ann"), operator())
+    (x, _) = (upload(ann, "x"), upload(ann, "y"))
+    unmount("a")
+    expect ann.delete("/files/{x}").status() == 204
+    restart_with(["a/", "b"])
+    report = otto.get("/report")
+    expect report.text_at("mirrors.0.name") == "a" and report.json_at("mirrors.0.is_away") == "true"
+    expect is_refused_as_away(send_file(ann, "new")) and files_in("a").is_empty()
+
+    kill()
+    mount("a")
+    start_with(["./a", "b"])
+    wait(2m)
+    expect has_only_note("a", x)
+    later = otto.get("/report")
+    expect later.text_at("mirrors.0.name") == "a"
+    expect later.json_at("mirrors.0.oldest_check_at") != "null"
+    expect adopt_with(otto, "a//").status() == 409
   })
 }
