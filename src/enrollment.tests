@@ -2,9 +2,10 @@ import tasks
 import server/scenarios { kill, set_disk_fault, start, wait }
 import ./samples { sample }
 import ./scenes {
-  adopt_with, has_only_note, is_refused_as_away, operator, restore, folders, is_whole_everywhere,
-  mount, send_file, unmount, restart_with, start_with, upload, copy_count, copy_in, files_in,
-  send_first_half, send_in_halves, sign_up, with_server, with_two_mirrors,
+  adopt_with, damage, has_only_note, is_refused_as_away, operator, plenty, restore, folders,
+  is_whole_everywhere, mount, send_file, sweep_with, unmount, restart_with, start_with, upload,
+  copy_count, copy_in, files_in, send_first_half, send_in_halves, sign_up, with_server,
+  with_two_mirrors,
 }
 
 test "a restored catalog leaves the copies of an upload that it saw arriving" with scenarios {
@@ -94,5 +95,61 @@ test "a mirror that's spelled another way is the same mirror" with scenarios {
     expect later.text_at("mirrors.0.name") == "a"
     expect later.json_at("mirrors.0.oldest_check_at") != "null"
     expect adopt_with(otto, "a//").status() == 409
+  })
+}
+
+// Each flag is a further slash, or else a part that's just a dot.
+type Padding = List<Bool> where it.size <= 2
+
+data Spelling { lead: Padding?, tail: Padding }
+
+fn Spelling.of_a(self) -> Text {
+  lead = if @lead is some(padding) { ".{padded(padding)}/" } else { "" }
+  "{lead}a{padded(@tail)}"
+}
+
+fn padded(padding: Padding) -> Text {
+  padding.map(is_slash => if is_slash { "/" } else { "/." }).join("")
+}
+
+test "however a mirror is spelled from one start to the next, the catalog knows all that it did" (
+  spellings: [Spelling; 4],
+) with scenarios {
+  set_time_limit(2m)
+  [first, unmounted, mounted, adopted] = spellings.map(spelling => spelling.of_a()) else return
+  with_two_mirrors(() => {
+    restore(Map())
+    start_with([first, "b"])
+    (ann, otto) = (sign_up("ann"), operator())
+    (doomed, kept) = (upload(ann, "doomed"), upload(ann, "kept"))
+    damage("a", kept, 0)
+    expect sweep_with(otto, plenty).int_at("repairs.made") == 1
+    unmount("a")
+    expect ann.delete("/files/{doomed}").status() == 204
+    before = otto.get("/report").body
+
+    restart_with([unmounted, "b"])
+    expect otto.get("/report").body == before
+    expect is_refused_as_away(send_file(ann, "new")) and files_in("a").is_empty()
+
+    kill()
+    mount("a")
+    start_with([mounted, "b"])
+    wait(2m)
+    expect has_only_note("a", doomed) and adopt_with(otto, adopted).status() == 409
+    expect otto.get("/report").body == before.replace(`"is_away":true`, `"is_away":false`)
+  })
+}
+
+test "any other change of its path makes a new mirror" with scenarios {
+  other = each("b/../a", "/here/a", ".a", "a.")
+  with_two_mirrors(() => {
+    _ = upload(sign_up("ann"), "x")
+    for name in [other, "", "/a", "a/.."] { expect adopt_with(operator(), name).status() == 404 }
+    restart_with([other, "b"])
+    report = operator().get("/report")
+    at = if other < "b" { 0 } else { 1 }
+    expect report.text_at("mirrors.{at}.name") == other
+    expect report.json_at("mirrors.{at}.oldest_check_at") == "null"
   })
 }

@@ -1,4 +1,4 @@
-import server/scenarios { run_command }
+import server/scenarios { main_host, run_command }
 import ./main
 
 test "it won't start without two separate mirrors" with scenarios {
@@ -7,5 +7,14 @@ test "it won't start without two separate mirrors" with scenarios {
       ended = run_command(arguments)
       expect ended.exit_code == 2 and ended.stderr.contains("--mirror")
     }
+  })
+}
+
+test "it won't start with two spellings of one mirror, even if that can't be looked at"
+    with scenarios {
+  scenarios.run(main.main, autostart: false, () => {
+    if each(false, true) { main_host().edit_disk(disk => disk.denied = ["d", "d/a"]) }
+    ended = run_command("--mirror d/a --mirror {each("d/a/", "d//a", "./d/a/.")}")
+    expect ended.exit_code == 2 and ended.stderr.contains("overlaps")
   })
 }
