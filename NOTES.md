@@ -22,6 +22,7 @@
 17. A mirror is only called hung when its own disk has left a call unanswered.
 18. A new or replaced mirror is filled ahead of routine checks, whether or not there's been a
     recovery.
+19. Adding or dropping a trailing slash never makes a new mirror.
 
 ## Other rules
 ### Sweeps
@@ -75,8 +76,10 @@
 - There have to be at least two, and none may be inside another.
 - If two turn out to be one folder after startup, uploads fail. A copy that's the very same file as
   another mirror's counts as a failed repair at each check.
-- A mirror is known by its path as it's written. A new one is filled by sweeps, ahead of all but
-  the check that's under way and any named files, and each block that it lacks counts as a fault.
+- If a catalog from an earlier release knows two spellings of a path, a third means the one that was
+  on the list at the last start, or else the one that was listed first.
+- A new mirror is filled by sweeps, ahead of all but the check that's under way and any named files,
+  and each block that it lacks counts as a fault.
 - Downloads and repairs ask an away mirror last, for a block that the others lack. That goes for one
   that has hung too, so each such block may take another 30 seconds, and is lost if it hangs again.
 - A repair, or a look at a copy's length, hangs as a read does, after 30 seconds.

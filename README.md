@@ -96,6 +96,17 @@ To replace a disk, mount the new one and send `{"name": "mirrors/a"}` to `POST /
 makes the folder if need be, marks it and gives 204, and sweeps then fill it as a new mirror. A name
 that isn't listed gets 404, and a mirror that has its marker gets 409.
 
+### How a mirror is named
+
+Paths that differ only by trailing or repeated slashes, or by `.` parts, are one mirror: `a`, `a/`
+and `./a`, say. It keeps the name that it was first listed under, and an adoption takes any of them.
+
+**Any other change of path makes a new mirror,** even one that leads to the same folder, as an
+absolute path, a `..` or a link may. That start marks whatever is there, even the empty folder under
+an unmounted disk, and the removals that are due under the old name wait until it's listed again.
+If an earlier release has listed two spellings of one path, the catalog keeps both, each with its
+own removals, and uses whichever you give.
+
 ### Disks that hang
 
 A read that's unanswered after 30 seconds is a fault of its mirror. A download goes on from the
@@ -273,7 +284,7 @@ restore a catalog that was backed up at a drawn moment of an upload. Recovery is
 plain model, after drawn uploads, deletions, backups and damage to records and notes. It's also
 tried under crashes, and while members upload and delete. The server is paused at drawn moments
 while it waits for a mirror. The order of checks is compared with a model, after drawn recoveries,
-adoptions and new mirrors.
+adoptions and new mirrors. A mirror's path is spelled in drawn ways from one start to the next.
 
 A sweep reads through the system's cache, so a block that's still in memory can hide damage on the
 disk until a later sweep.

@@ -21,7 +21,7 @@ data Adoption is Json { name: Text }
 
 fn adopt(_: Staff<Text>, wanted: Adoption) {
   mirror =
-    error.found(copy setup.current().mirrors.first_where(listed => listed.name == wanted.name))
+    error.found(copy setup.current().mirrors.first_where(listed => listed.is_at(wanted.name)))
   sweeps.with_patrol_held(() => {
     vouch_for(mirror) catch Hung(_) { fail error.unavailable("the mirror isn't answering") }
   }) else fail error.unavailable("the adoption was interrupted")

@@ -1,9 +1,20 @@
 // Brings the catalog's list of mirrors into line with the operator's, before any request is served.
 import server/rules
 import ./mirrors { Mirror }
+import ./setup { Setup }
 import ./state { database, State }
 
 const files_per_change = 5_000
+
+// Gives each mirror the name that the catalog has for it. A catalog from an earlier release may
+// have several, and then it's the one on the list, which has the counts and checks, or else the
+// first.
+pub fn recognize(chosen: Setup) -> Setup {
+  state = database.state()
+  ever_listed = state.first_listed.all().to_list().sorted_by(((_, at)) => at)
+  names = state.patrol.mirrors.all().keys() + ever_listed.map(((name, _)) => copy name)
+  Setup { ..chosen, mirrors: chosen.mirrors.map(mirror => mirror.known_among(names)) }
+}
 
 // A mirror is added last, so if this is cut short, the next start does it all again.
 pub fn enroll(mirrors: [Mirror]) {

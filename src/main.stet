@@ -93,7 +93,7 @@ fn main() {
   // Check the settings first, since opening the data may upgrade it, and that can't be undone.
   http_config.validate(host)
   with saved_state.Store = database.open(),
-      settings.Given = settings.give(chosen),
+      settings.Given = settings.give(enrollment.recognize(chosen)),
       Alarms = alarms.Pending.new() {
     members.add_admin_from_env("OPERATOR_NAME", "OPERATOR_PASSWORD", database, access.operator_role)
     enrollment.enroll(setup.current().mirrors)

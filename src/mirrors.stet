@@ -9,10 +9,28 @@ import ./blocks { block_size, describes, GoodBlock, Manifest, ManifestBuilder, p
 import ./patience { glance, Hung, patiently }
 import ./records { Record }
 
-// The name is the folder's path as the operator wrote it. The catalog knows a mirror by that name.
+// The catalog knows a mirror by its name, which is the folder's path as the operator first wrote
+// it.
 pub type Mirror { pub readonly name: Text, folder: Path }
 
 pub fn Mirror.new(folder: Path) -> Mirror { Mirror { name: folder.display(), folder } }
+
+// The same mirror, under the first of those names that's a spelling of its path. If its own is
+// among them, it keeps that.
+pub fn Mirror.known_among(self, names: [Text]) -> Mirror {
+  if names.has(@name) { return self }
+  Mirror { ..self, name: names.first_where(name => @is_at(name)) else @name }
+}
+
+pub fn Mirror.is_at(self, path: Str) -> Bool { plain_spelling(path) == plain_spelling(@name) }
+
+// Paths that differ only by trailing or repeated slashes, or by `.` parts, have the same one. A
+// `..` stays, since where it leads depends on links.
+fn plain_spelling(path: Str) -> Text {
+  if path.is_empty() { return "" }
+  parts = path.split('/').filter(part => part != "" and part != ".")
+  "{if path.starts_with("/") { "/" } else { "./" }}{parts.join("/")}"
+}
 
 fn Mirror.path_of(self, file: Uuid) -> Path { "{@folder}/{file}" }
 
@@ -121,7 +139,8 @@ fn open_unless_link(path: Path) -> io.File {
 
 // Whether the two would share copies, so that they'd only be one mirror.
 pub fn Mirror.overlaps(self, other: Mirror) -> Bool {
-  patiently(() => io.is_within(@folder, other.folder) or io.is_within(other.folder, @folder))
+  @is_at(other.name)
+    or patiently(() => io.is_within(@folder, other.folder) or io.is_within(other.folder, @folder))
 }
 
 // Fails if the copy is the very file that another of the mirrors has. `overlaps` can't rule that

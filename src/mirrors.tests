@@ -371,3 +371,12 @@ test "the server starts though a mirror hangs" with scenarios {
     set_disk_fault(:ok)
   })
 }
+
+test "a catalog that knows two spellings of a mirror goes on using whichever is given" {
+  names: List<Text> = ["b", "d/a/", "d/a", "/d/a"]
+  expect Mirror("d/a").known_among(names).name == "d/a"
+  expect Mirror("d/a/").known_among(names).name == "d/a/"
+  expect Mirror("./d//a").known_among(names).name == "d/a/"
+  expect Mirror("//d/a/").known_among(names).name == "/d/a"
+  expect Mirror("d/c/").known_among(names).name == "d/c/"
+}

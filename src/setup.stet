@@ -25,7 +25,7 @@ pub fn read() -> Setup {
       // A folder that can't be looked at is on a failed disk, and the others still have to serve.
       overlaps = mirror.overlaps(earlier) catch e {
         Log.line("can't look at a mirror: {e}")
-        mirror.name == earlier.name
+        false
       }
 
       if overlaps {
