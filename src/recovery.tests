@@ -5,9 +5,9 @@ import ./blocks { block_size }
 import ./samples { sample }
 import ./scenes {
   adopt_with, assign_with, copy_in, damage, download, files_in, has_only_note, id_of,
-  is_refused_as_away, listed_ids, lose_catalog, mount, operator, record_in, recover, recover_with,
-  restart_with, restore, send_first_half, send_in_halves, sign_up, sweep_with, unclaimed, unmount,
-  upload, with_two_mirrors,
+  is_refused_as_away, link_copy, listed_ids, lose_catalog, mount, operator, record_in, recover,
+  recover_with, restart_with, restore, send_first_half, send_in_halves, sign_up, sweep_with, timed,
+  unclaimed, unmount, upload, with_two_mirrors,
 }
 
 const full = 10_000_000
@@ -367,5 +367,62 @@ test "a disk that's replaced and adopted during a recovery is still filled first
     expect adopted.status() == 204
     _ = recover()
     expect sweep_with(otto, 2_600_000).int_at("repairs.made") == 23
+  })
+}
+
+// Has reads of those records hang. The simulated disk stalls one path, so they become links to it.
+fn hang_records(folder: Str, ids: [Text]) {
+  for id in ids {
+    write_file("{folder}/stuck/{id}", record_in(folder, id) else panic("it has a record"))
+    link_copy(:symbolic, folder, "{id}.record", "stuck/{id}")
+  }
+
+  set_disk_fault(:stalled("{folder}/stuck"))
+}
+
+fn faults() -> List<Int> {
+  report = operator().get("/report")
+  List.filled_by(report.int_at("mirrors.size"), at => report.int_at("mirrors.{at}.faults"))
+}
+
+test "a mirror whose records all hang costs a recovery one wait" with scenarios {
+  with_two_mirrors(() => {
+    ann = sign_up("ann")
+    ids = List.filled_by(40, _ => upload(ann, "x"))
+    lose_catalog()
+    hang_records("a", ids)
+    (reply, took) = timed(() => recover_with(operator()))
+    expect reply.body == `{"recovered":40,"unlisted":0,"unreadable":[]}`
+    expect 30s <= took < 1m and faults() == [1, 0]
+    set_disk_fault(:ok)
+  })
+}
+
+test "a file whose only good record hangs is unreadable until that answers" with scenarios {
+  with_two_mirrors(() => {
+    ann = sign_up("ann")
+    x = List.filled_by(40, _ => upload(ann, "x"))[20]
+    damage("b", "{x}.record", 0)
+    lose_catalog()
+    set_disk_fault(:stalled("a/{x}.record"))
+    expect recover() == (39, 0, "[\"{x}\"]") and faults() == [1, 0]
+    set_disk_fault(:ok)
+    expect recover() == (1, 0, "[]")
+  })
+}
+
+test "a note that hangs stops a recovery, so that its file doesn't come back" with scenarios {
+  with_two_mirrors(() => {
+    ann = sign_up("ann")
+    x = upload(ann, "x")
+    unmount("b")
+    expect ann.delete("/files/{x}").status() == 204
+    wait(1s)
+    restore(Map())
+    mount("b")
+    start([])
+    set_disk_fault(:stalled("a/{x}.deleted"))
+    expect is_refused_as_away(recover_with(operator())) and unclaimed().is_empty()
+    set_disk_fault(:ok)
   })
 }
