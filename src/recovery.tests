@@ -4,10 +4,10 @@ import server/scenarios {
 import ./blocks { block_size }
 import ./samples { sample }
 import ./scenes {
-  adopt_with, assign_with, copy_in, damage, download, files_in, has_only_note, id_of,
+  adopt_with, assign_with, copy_in, damage, download, files_in, folders, has_only_note, id_of,
   is_refused_as_away, link_copy, listed_ids, lose_catalog, mount, operator, record_in, recover,
   recover_with, restart_with, restore, send_first_half, send_in_halves, sign_up, sweep_with, timed,
-  unclaimed, unmount, upload, with_two_mirrors,
+  unclaimed, unmount, upload, with_server, with_two_mirrors,
 }
 
 const full = 10_000_000
@@ -423,6 +423,48 @@ test "a note that hangs stops a recovery, so that its file doesn't come back" wi
     start([])
     set_disk_fault(:stalled("a/{x}.deleted"))
     expect is_refused_as_away(recover_with(operator())) and unclaimed().is_empty()
+    set_disk_fault(:ok)
+  })
+}
+
+type Position = Int where 0 <= it < 3
+
+// Whether a file's record hangs in the failing mirror, and in which mirrors it's spoiled.
+data RecordFate { hangs: Bool, is_spoiled: [Bool; 3] }
+
+type RecordFates = List<RecordFate> where it.size <= 4
+
+test "whichever records hang, each file with a good one is recovered, after no needless wait" (
+  fates: RecordFates,
+  failing: Position,
+) with scenarios {
+  set_time_limit(2m)
+  with_server(() => {
+    ann = sign_up("ann")
+    ids = fates.map(_ => upload(ann, "x")).sorted()
+    lose_catalog()
+
+    var hanging = List<Text>(), unreadable = List<Text>(), waits = [0, 0, 0]
+    for number, RecordFate { hangs, is_spoiled } in fates {
+      var is_good_elsewhere = false
+      for at, folder in folders {
+        if is_spoiled[at] {
+          damage(folder, "{ids[number]}.record", 0)
+        } else if at != failing {
+          is_good_elsewhere = true
+        }
+      }
+
+      if hangs { hanging.push(ids[number]) }
+      if hangs and (waits[failing] == 0 or not is_good_elsewhere) { waits[failing] += 1 }
+      if not is_good_elsewhere and (hangs or is_spoiled[failing]) { unreadable.push(ids[number]) }
+    }
+
+    if not hanging.is_empty() { hang_records(folders[failing], hanging) }
+    (reply, took) = timed(() => recover_with(operator().with_timeout(1h)))
+    expect reply.status() == 200 and reply.int_at("recovered") == ids.size - unreadable.size
+    expect reply.json_at("unreadable") == json.encode(unreadable)
+    expect faults() == waits and waits[failing] * 30s <= took < waits[failing] * 31s + 1s
     set_disk_fault(:ok)
   })
 }
