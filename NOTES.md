@@ -115,6 +115,7 @@
 ### Recovery
 - A record or note that can't be read, or that's under another file's id, is a damaged one. If a
   mirror's folder or marker can't be looked at, recovery gets 500.
+- Each record that hangs is one fault, which is kept even if the recovery is then cut short.
 - A damaged note is only written again if its file still has to be unlisted or removed.
 - A file with a good record is listed again even if no copy is left. Sweeps then report it as lost.
 - A recovery or an assignment that's cut short keeps what it had done. A recovery's counts are those

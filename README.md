@@ -157,6 +157,9 @@ sweep may report a file that was deleted since the backup as lost.
 - A file from an earlier release has no record until it's checked, so **run a full sweep after the
   upgrade.** An earlier release can't open the catalog afterward, so back it up first.
 - Accounts, assignments, counts of faults and known losses aren't recovered.
+- A record that hangs counts as damaged for that recovery, and as a fault of its mirror. From then
+  on, that recovery only reads the mirror's records for files with no good one elsewhere, and each
+  may take another 30 seconds. A marker, folder or deletion note that hangs gets 503 `mirror_away`.
 - A mirror that's off the list isn't read, so recover again when it's back.
 - It lists one mirror's folder at a time, which takes about 150 MB of memory for each million
   entries, and counts as a hang after 30 seconds. A stored file has two entries, and a deleted one
@@ -254,8 +257,9 @@ its next check. The time limits are only tested.
 - **A file is only taken as deleted on a good note, and one that's read in any mirror beats every
   record.**
 - **A file is only taken as recoverable from a record that passes its checksum and has its id.**
-  That recovery reads the right files, finds every such record, and acts on just these findings, is
-  only tested.
+  It's only called `unreadable` after every mirror was asked for its record, even one that has hung.
+  That recovery looks for the right files, finds every such record, and acts on just these findings,
+  is only tested.
 - **A recovered file is listed under its uploader's id, and only an unclaimed file changes owner.**
   That only an operator does either, and that a file which the catalog has as arriving or deleted
   isn't listed, are checked at each change. That a file is unclaimed just if its account is missing,

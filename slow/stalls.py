@@ -127,7 +127,17 @@ def reads_hang_in_a():
             assert sweep.result(timeout=5)["mirrors_away"] == ["a"] and faults(otto) == [1, 0]
 
 
-for case in [uploads_stall_in_a, the_server_is_paused, reads_hang_in_a]:
+def records_hang_in_a():
+    with serving() as (_, ann, _):
+        for _ in range(40):
+            call("POST", "/files?name=small", ann, b"x")
+
+    with serving() as (server, _, otto), stalling(server, "read,preadv2", glob.glob("a/*.record")):
+        recovery = background.submit(call, "POST", "/recovery", otto)
+        assert recovery.result(timeout=60)["recovered"] == 40 and faults(otto) == [1, 0]
+
+
+for case in [uploads_stall_in_a, the_server_is_paused, reads_hang_in_a, records_hang_in_a]:
     case()
     for mirror in "ab":
         shutil.rmtree(mirror)

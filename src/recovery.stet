@@ -57,10 +57,10 @@ fn recover_all(operator: Staff<Text>, mirrors: [Mirror]) -> Summary {
     ids.extend(held.noted.filter(id => state.files.has(id)))
   }
 
-  var summary = Summary {}
+  var summary = Summary {}, hung = Set<Text>()
   in_order = ids.keys().sorted()
   for batch in in_order.chunks(manifests_per_change) {
-    recover_batch(operator, mirrors, copies, batch, edit summary)
+    recover_batch(operator, mirrors, copies, batch, edit hung, edit summary)
   }
 
   summary
@@ -72,11 +72,12 @@ fn recover_batch(
   mirrors: [Mirror],
   copies: Map<Text, Set<Uuid>>,
   ids: [Uuid],
+  edit hung: Set<Text>,
   edit summary: Summary,
 ) {
   var found = List<Record>(), deleted = List<Uuid>()
   for id in ids {
-    match take examine(mirrors, id) {
+    match take examine(operator, mirrors, id, edit hung) {
       :recoverable(record) => found.push(record)
       :deleted => deleted.push(id)
       :unreadable => summary.unreadable.push(id)
@@ -106,7 +107,8 @@ fn recover_batch(
 
 type Verdict = recoverable(Record) | deleted | unreadable | settled
 
-fn examine(mirrors: [Mirror], id: Uuid) -> Verdict {
+// `hung` names the mirrors in which a record has hung during this recovery.
+fn examine(operator: Staff<Text>, mirrors: [Mirror], id: Uuid, edit hung: Set<Text>) -> Verdict {
   // A file is only taken as deleted on a good note, and one in any mirror beats every record.
   claim if succeeds and result is :deleted {
     any mirror in mirrors { was_note_read(mirror, id, true) }
@@ -125,6 +127,12 @@ fn examine(mirrors: [Mirror], id: Uuid) -> Verdict {
     every records.unseal returned record { record is none }
   }
 
+  // A file is only given up once every mirror has been asked for its record, even one that has
+  // hung.
+  claim if succeeds and result is :unreadable {
+    every mirror in mirrors { was_record_asked_for(mirror, id) }
+  }
+
   // This has to come before the reads. Otherwise a file could be deleted, cleared away and
   // forgotten just after its record was read.
   is_unknown = database.state().is_unknown(id)
@@ -136,13 +144,32 @@ fn examine(mirrors: [Mirror], id: Uuid) -> Verdict {
 
   if not is_unknown { return :settled }
   var good: Record? = none
-  for mirror in mirrors {
-    stored = mirror.read_sidecar(id, :record) else continue
+  order = mirrors.sorted_by(mirror => hung.has(mirror.name))
+  for done, mirror in order {
+    invariant if good is none {
+      every at in 0..done { was_record_asked_for(order[at], id) }
+    }
+
+    if good is not none and hung.has(mirror.name) { continue }
+    stored = read_record(operator, mirror, id, edit hung) else continue
     if good is none { good = records.unseal(id, stored) }
   }
 
   if good is some(record) { return :recoverable(record) }
+  prove every mirror in mirrors { order.has(mirror) }
+  prove every mirror in mirrors { was_record_asked_for(mirror, id) }
   if mirrors.any(mirror => mirror.has_copy(id)) { :unreadable } else { :settled }
+}
+
+// Returns none if it's missing, unreadable or hangs. The fault is saved at once, since the recovery
+// may yet be cut short.
+fn read_record(operator: Staff<Text>, mirror: Mirror, id: Uuid, edit hung: Set<Text>) -> List<u8>? {
+  mirror.read_sidecar(id, :record) catch Hung(_) {
+    hung.add(mirror.name)
+    Log.line("mirror {mirror.name} hung on the record of {id}")
+    database.change(operator, (state, tx) => state.patrol.record_faults(mirror.name, 1, tx.now))
+    return none
+  }
 }
 
 spec fn was_note_read(mirror: Mirror, id: Uuid, is_good: Bool) -> Bool {
@@ -152,4 +179,13 @@ spec fn was_note_read(mirror: Mirror, id: Uuid, is_good: Bool) -> Bool {
       and sidecar is :note
       and any records.note_for(noted) returned note { noted == id and (stored == note) == is_good }
   }
+}
+
+spec fn was_record_asked_for(mirror: Mirror, id: Uuid) -> Bool {
+  (any Mirror.read_sidecar(from, file, sidecar) returned _ {
+    from.name == mirror.name and file == id and sidecar is :record
+  })
+    or any Mirror.read_sidecar(from, file, sidecar) failed {
+      from.name == mirror.name and file == id and sidecar is :record
+    }
 }

@@ -5,9 +5,9 @@ import ./blocks { block_size }
 import ./samples { sample }
 import ./scenes {
   adopt_with, assign_with, copy_in, damage, download, files_in, folders, has_only_note, id_of,
-  is_refused_as_away, link_copy, listed_ids, lose_catalog, mount, operator, record_in, recover,
-  recover_with, restart_with, restore, send_first_half, send_in_halves, sign_up, sweep_with, timed,
-  unclaimed, unmount, upload, with_server, with_two_mirrors,
+  is_refused_as_away, link_copy, listed_ids, marker, lose_catalog, mount, operator, record_in,
+  recover, recover_with, restart_with, restore, send_first_half, send_in_halves, sign_up,
+  sweep_with, timed, unclaimed, unmount, upload, with_server, with_two_mirrors,
 }
 
 const full = 10_000_000
@@ -169,7 +169,9 @@ test "a recovery that meets a hang holds off others, gets 503, and can be run ag
     ids = List.filled_by(manifests_per_change + 1, _ => upload(ann, "x")).sorted()
     lose_catalog()
     otto = operator()
-    (path, done) = each(("b", 0), ("b/{ids[manifests_per_change]}.record", manifests_per_change))
+    note = "b/{ids[manifests_per_change]}.deleted"
+    write_file(note, "damaged")
+    (path, done) = each(("b", 0), ("b/{marker}", 0), (note, manifests_per_change))
     set_disk_fault(:stalled(path))
     (first, others) = tasks.all(
       () => recover_with(otto),
