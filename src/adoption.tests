@@ -1,12 +1,13 @@
+import file_details
 import io
 import tasks
 import server/scenarios { anonymous, main_host, remove_file, wait, write_file }
 import ./blocks { block_size }
 import ./samples { sample }
 import ./scenes {
-  adopt_with, note_cost, record_cost, copy_count, copy_in, is_refused_as_away, is_whole_everywhere,
-  operator, plenty, restart_with, send_file, sign_up, sweep_with, unmount, upload, with_server,
-  with_two_mirrors,
+  adopt_with, files_in, marker, note_cost, record_cost, copy_count, copy_in, is_refused_as_away,
+  is_whole_everywhere, operator, plenty, restart_with, restore, send_file, sign_up, start_with,
+  sweep_with, unmount, upload, with_server, with_two_mirrors,
 }
 
 test "a missing folder is only made once the operator adopts it, and then it's filled"
@@ -72,4 +73,44 @@ test "adoptions, a sweep and a deletion at the same time leave just the kept fil
     wait(2m)
     expect is_whole_everywhere(kept, "kept") and copy_count() == 3
   })
+}
+
+// Starts a new store with its first mirror at `listed`, after making those folders and links, and
+// then puts an empty mnt in place of the old one.
+fn check_adoption_through(links: [(Path, Path)], listed: Str, folder: Path) {
+  with_two_mirrors(() => {
+    restore(Map())
+    main_host().run_function(() => {
+      io.remove_tree("a")
+      io.make_folders("d")
+      io.make_folders(folder)
+      for (at, target) in links { file_details.make_symlink(target, at) }
+    })
+
+    start_with([listed, "b"])
+    (ann, otto, contents) = (sign_up("ann"), operator(), sample(4 * block_size))
+    id = upload(ann, contents)
+    main_host().run_function(() => {
+      io.remove_tree("mnt")
+      io.make_folders("mnt")
+    })
+
+    restart_with([listed, "b"])
+    _ = sweep_with(otto, plenty)
+    expect main_host().run_function(() => io.list_names("mnt")).is_empty()
+
+    expect adopt_with(otto, listed).status() == 204
+    expect files_in(folder.display()).keys() == [marker]
+    for (at, _) in links {
+      expect main_host().run_function(() => file_details.metadata(at, follow: false))?.kind
+        is some(:link)
+    }
+
+    _ = sweep_with(otto, 1_000_000)
+    expect copy_in(folder.display(), id) == contents and send_file(ann, "new").status() == 201
+  })
+}
+
+test "adopting a mirror that's a link makes the folder that it leads to" with scenarios {
+  check_adoption_through([("a", "mnt/store")], "a", "mnt/store")
 }
