@@ -114,3 +114,32 @@ fn check_adoption_through(links: [(Path, Path)], listed: Str, folder: Path) {
 test "adopting a mirror that's a link makes the folder that it leads to" with scenarios {
   check_adoption_through([("a", "mnt/store")], "a", "mnt/store")
 }
+
+test "whatever a mirror's link leads to, and however it's spelled, only an adoption makes that"
+    with scenarios {
+  set_time_limit(2m)
+  end = each("", "/", "/.")
+  match each(0..6) {
+    0 => check_adoption_through([("a", "mnt/store/")], "a{end}", "mnt/store")
+    1 => check_adoption_through([("a", "/here/mnt/store")], "./a{end}", "mnt/store")
+    2 => check_adoption_through([("a", "mnt/deep/store")], "a{end}", "mnt/deep/store")
+    3 => check_adoption_through([("d/a", "../mnt/store")], "d//a{end}", "mnt/store")
+    4 => check_adoption_through([("d/l", "../mnt/store"), ("a", "d/l")], "a{end}", "mnt/store")
+    else => check_adoption_through([("a", "mnt")], "a/store{end}", "mnt/store")
+  }
+}
+
+test "a link that leads nowhere when it's first listed is away until it's adopted" with scenarios {
+  with_two_mirrors(() => {
+    ann = sign_up("ann")
+    main_host().run_function(() => {
+      io.make_folders("mnt")
+      file_details.make_symlink("mnt/store", "c")
+    })
+
+    restart_with(["a", "b", "c"])
+    expect is_refused_as_away(send_file(ann, "new"))
+    expect not main_host().edit_disk(disk => disk.is_folder("mnt/store"))
+    expect adopt_with(operator(), "c").status() == 204 and send_file(ann, "new").status() == 201
+  })
+}
