@@ -96,6 +96,10 @@ To replace a disk, mount the new one and send `{"name": "mirrors/a"}` to `POST /
 makes the folder if need be, marks it and gives 204, and sweeps then fill it as a new mirror. A name
 that isn't listed gets 404, and a mirror that has its marker gets 409.
 
+If the mirror is a symbolic link, an adoption makes the folder that it leads to, and nothing else
+does. The server can't follow a link to nowhere that's higher up in the mirror's path, nor a chain
+of links whose end lacks the folder above it too. There the adoption gets 500 until you make that.
+
 ### How a mirror is named
 
 Paths that differ only by trailing or repeated slashes, or by `.` parts, are one mirror: `a`, `a/`

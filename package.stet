@@ -8,6 +8,7 @@ limits src/main.stet
   may edit ($DATA or data) including $MORE_DATA, each $--mirror
   // The proofs about reading and repairing are about these modules, so there's no way around them.
   only src/main, src/mirrors may use files
+  only src/mirrors may use system.any_path, file_details.resolve_link
   only src/search may use src/mirrors.Copies.read
   only src/downloads may use http.BodyWriter.add
   nobody may use saved_state.Tx.skip_proof

@@ -34,5 +34,6 @@ fn vouch_for(mirror: Mirror) {
 
   // The marker comes last, so that an adoption that's cut short can be asked for again.
   enrollment.queue_every_file(mirror.name)
+  mirror.make_linked_folder()
   mirror.mark()
 }

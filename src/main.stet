@@ -45,6 +45,7 @@ claim never uses scrub.scrub except [sweeps.scrub_stretch]
 
 // Nothing else vouches for a folder.
 claim never uses Mirror.mark except [enrollment.mark_once, adoption.adopt]
+claim never uses Mirror.make_linked_folder except [adoption.adopt]
 
 // Only these add a file to the catalog, assign it, act on a note, give up an upload, or record
 // losses.

@@ -3,6 +3,7 @@
 // leaves.
 import file_details
 import io
+import system
 import tasks
 import uuid { Uuid }
 import ./blocks { block_size, describes, GoodBlock, Manifest, ManifestBuilder, passes }
@@ -49,6 +50,26 @@ pub fn Mirror.mark(self) {
   patiently(() => {
     io.make_folders(@folder)
     io.save(@marker(), "This folder is a mirror. Without this file, nothing is written here.\n")
+  })
+}
+
+// If the mirror is a link, this makes the folder that it leads to, which `mark` wouldn't.
+pub fn Mirror.make_linked_folder(self) {
+  // With a slash or a dot at its end, the path would name the folder and not the link.
+  path = plain_spelling(@name)
+  link = system.any_path(path)
+  patiently(() => {
+    if file_details.metadata(link, follow: false)?.kind is not some(:link) { return }
+
+    // This follows a chain of links, but is denied if a folder above their end is missing too.
+    folder = file_details.resolve_link(link) catch io.Error { reason: :denied, .. } {
+      target = system.decode_file_name(file_details.link_target(link))
+      system.any_path(
+        if target.starts_with("/") { target } else { "{path.cut_last('/').0}/{target}" }
+      )
+    }
+
+    io.make_folders(folder)
   })
 }
 
