@@ -160,7 +160,8 @@ sweep may report a file that was deleted since the backup as lost.
   undone. Sweeps don't check notes, or copy them to a new disk. Earlier releases left none.
 - A file from an earlier release has no record until it's checked, so **run a full sweep after the
   upgrade.** An earlier release can't open the catalog afterward, so back it up first.
-- Accounts, assignments, counts of faults and known losses aren't recovered.
+- Accounts, assignments, counts of faults and known losses aren't recovered. Nor is an adoption
+  since the backup, so to have that mirror filled first, remove its marker and adopt it again.
 - A record that hangs counts as damaged for that recovery, and as a fault of its mirror. From then
   on, that recovery only reads the mirror's records for files with no good one elsewhere, and each
   may take another 30 seconds. A marker, folder or deletion note that hangs gets 503 `mirror_away`.
