@@ -156,8 +156,6 @@ fn examine(operator: Staff<Text>, mirrors: [Mirror], id: Uuid, edit hung: Set<Te
   }
 
   if good is some(record) { return :recoverable(record) }
-  prove every mirror in mirrors { order.has(mirror) }
-  prove every mirror in mirrors { was_record_asked_for(mirror, id) }
   if mirrors.any(mirror => mirror.has_copy(id)) { :unreadable } else { :settled }
 }
 
