@@ -290,10 +290,12 @@ They compare what an operator is sent on naming files that differ in name and co
 
 Other tests draw runs of calls and restarts while mirrors are away, off the list or hung, and
 restore a catalog that was backed up at a drawn moment of an upload. Recovery is compared with a
-plain model, after drawn uploads, deletions, backups and damage to records and notes. It's also
-tried under crashes, and while members upload and delete. The server is paused at drawn moments
-while it waits for a mirror. The order of checks is compared with a model, after drawn recoveries,
-adoptions and new mirrors. A mirror's path is spelled in drawn ways from one start to the next.
+plain model, after drawn uploads, deletions, backups, damage to records and notes, and records that
+hang. It's also tried under crashes, and while members upload and delete.
+
+The server is paused at drawn moments while it waits for a mirror. The order of checks is compared
+with a model, after drawn recoveries, adoptions and new mirrors. A mirror's path is spelled in drawn
+ways from one start to the next, and mirrors are adopted through several shapes of link.
 
 A sweep reads through the system's cache, so a block that's still in memory can hide damage on the
 disk until a later sweep.
