@@ -5,9 +5,9 @@ import server/scenarios { anonymous, main_host, remove_file, wait, write_file }
 import ./blocks { block_size }
 import ./samples { sample }
 import ./scenes {
-  adopt_with, files_in, marker, note_cost, record_cost, copy_count, copy_in, is_refused_as_away,
-  is_whole_everywhere, operator, plenty, restart_with, restore, send_file, sign_up, start_with,
-  sweep_with, unmount, upload, with_server, with_two_mirrors,
+  remove_folder, adopt_with, files_in, marker, note_cost, record_cost, copy_count, copy_in,
+  is_refused_as_away, is_whole_everywhere, operator, plenty, restart_with, restore, send_file,
+  sign_up, start_with, sweep_with, unmount, upload, with_server, with_two_mirrors,
 }
 
 test "a missing folder is only made once the operator adopts it, and then it's filled"
@@ -15,7 +15,7 @@ test "a missing folder is only made once the operator adopts it, and then it's f
   with_two_mirrors(() => {
     (ann, otto, contents) = (sign_up("ann"), operator(), sample(4 * block_size))
     id = upload(ann, contents)
-    main_host().run_function(() => io.remove_tree("a"))
+    remove_folder("a")
     restart_with(["a", "b"])
     _ = sweep_with(otto, plenty)
     expect adopt_with(anonymous(), "a").status() == 401 and adopt_with(ann, "a").status() == 403
@@ -80,8 +80,8 @@ test "adoptions, a sweep and a deletion at the same time leave just the kept fil
 fn check_adoption_through(links: [(Path, Path)], listed: Str, folder: Path) {
   with_two_mirrors(() => {
     restore(Map())
+    remove_folder("a")
     main_host().run_function(() => {
-      io.remove_tree("a")
       io.make_folders("d")
       io.make_folders(folder)
       for (at, target) in links { file_details.make_symlink(target, at) }
@@ -90,10 +90,8 @@ fn check_adoption_through(links: [(Path, Path)], listed: Str, folder: Path) {
     start_with([listed, "b"])
     (ann, otto, contents) = (sign_up("ann"), operator(), sample(4 * block_size))
     id = upload(ann, contents)
-    main_host().run_function(() => {
-      io.remove_tree("mnt")
-      io.make_folders("mnt")
-    })
+    remove_folder("mnt")
+    main_host().run_function(() => io.make_folders("mnt"))
 
     restart_with([listed, "b"])
     _ = sweep_with(otto, plenty)

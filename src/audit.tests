@@ -3,8 +3,8 @@ import server/saved_state
 import server/scenarios { kill, main_host, power_loss, remove_file, start, write_file }
 import ./samples { record_of, sample }
 import ./scenes {
-  Link, copy_bytes, copy_in, damage, link_copy, operator, plenty, record_cost, record_in, sign_up,
-  sweep_with, upload, with_two_mirrors, id_of,
+  faults, Link, copy_bytes, copy_in, damage, link_copy, operator, plenty, record_cost, record_in,
+  sign_up, sweep_with, upload, with_two_mirrors, id_of,
 }
 import ./state { database }
 
@@ -12,7 +12,7 @@ test "sweeps of one block find a spoiled record, and count one fault and one rep
     with scenarios {
   with_two_mirrors(() => {
     (id, otto) = (upload(sign_up("ann"), sample(4 * block_size)), operator())
-    full = sweep_with(otto, 10_000_000)
+    full = sweep_with(otto, plenty)
     expect full.int_at("repairs.made") == 0 and copy_bytes(full) == 524_288
     expect full.int_at("record_bytes") == 2 * record_cost(id)
 
@@ -21,7 +21,7 @@ test "sweeps of one block find a spoiled record, and count one fault and one rep
     expect sweeps.all(swept => 0 < swept.int_at("spent_bytes") <= block_size)
     expect sweeps.sum(swept => swept.int_at("copies_finished")) == 2
     expect sweeps.sum(swept => swept.int_at("repairs.made")) == 1
-    expect [0, 1].map(at => otto.get("/report").int_at("mirrors.{at}.faults")) == [0, 1]
+    expect faults(otto) == [0, 1]
   })
 }
 
@@ -109,6 +109,6 @@ test "an old file's first record in each mirror isn't counted, but a second is" 
 
     remove_file("b/{file}.record")
     expect sweep_with(otto, plenty).json_at("repairs") == `{"made":1,"failed":0}`
-    expect [0, 1].map(at => otto.get("/report").int_at("mirrors.{at}.faults")) == [0, 1]
+    expect faults(otto) == [0, 1]
   })
 }

@@ -1,7 +1,8 @@
 import server/scenarios { Reply, TestClient, remove_file, wait, write_file }
 import ./samples { sample }
 import ./scenes {
-  damage, download, folders, operator, plenty, sign_up, sweep_with, upload, with_server,
+  from_each_mirror, damage, download, folders, operator, plenty, sign_up, sweep_with, upload,
+  with_server,
 }
 
 fn get_range(client: TestClient, id: Str, first: Int, upto: Int) -> Reply {
@@ -79,9 +80,7 @@ test "a download that meets a bad copy makes that mirror suspect" with scenarios
       wait(1s)
     }
 
-    report = otto.get("/report")
-    expect [0, 1, 2].map(at => report.json_at("mirrors.{at}.is_suspect"))
-      == ["true", "true", "false"]
+    expect from_each_mirror<Bool>(otto.get("/report"), "is_suspect") == [true, true, false]
   })
 }
 

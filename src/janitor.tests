@@ -4,9 +4,10 @@ import server/scenarios {
 }
 import ./samples { sample }
 import ./scenes {
-  copies_in, has_only_note, log_in, folders, send_first_half, copy_in, files_in, is_refused_as_away,
-  marker, mount, unmount, restart_with, send_in_halves, with_two_mirrors, copy_count, download,
-  is_whole_everywhere, send_file, sign_up, upload, with_server, with_settings,
+  MirrorIndex, set_denied, copies_in, has_only_note, log_in, folders, send_first_half, copy_in,
+  files_in, is_refused_as_away, marker, mount, unmount, restart_with, send_in_halves,
+  with_two_mirrors, copy_count, download, is_whole_everywhere, send_file, sign_up, upload,
+  with_server, with_settings,
 }
 
 test "deleting a file removes its copies and frees its room, and touches nothing else"
@@ -133,8 +134,7 @@ test "an upload that ends with a mirror away is refused, and leaves it when it's
   })
 }
 
-type Position = Int where 0 <= it < 3
-type Move = mount_or_unmount(Position) | restart(without: Position?) | pause
+type Move = mount_or_unmount(MirrorIndex) | restart(without: MirrorIndex?) | pause
 type Moves = List<Move> where it.size <= 4
 type Ending = deleted | account_closed | upload_cut_off
 
@@ -225,12 +225,12 @@ test "a copy is removed even if its note can't be written yet" with scenarios {
   with_server(() => {
     ann = sign_up("ann")
     id = upload(ann, "doomed")
-    main_host().edit_disk(disk => disk.denied = ["a/{id}.deleted"])
+    set_denied(["a/{id}.deleted"])
     expect ann.delete("/files/{id}").status() == 204
     wait(1s)
     expect files_in("a").keys() == [marker]
 
-    main_host().edit_disk(disk => disk.denied = [])
+    set_denied([])
     wait(2m)
     expect has_only_note("a", id)
   })

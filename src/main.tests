@@ -6,8 +6,9 @@ import server/scenarios {
 import ./blocks { block_size }
 import ./samples { sample }
 import ./scenes {
-  copy_count, note_cost, record_cost, copy_in, damage, download, folders, is_whole_everywhere,
-  operator, plenty, send_file, sign_up, record_in, sweep_file, sweep_with, upload, with_server,
+  set_denied, MirrorIndex, copy_count, note_cost, record_cost, copy_in, damage, download, folders,
+  is_whole_everywhere, operator, plenty, send_file, sign_up, record_in, sweep_file, sweep_with,
+  upload, with_server,
 }
 
 const sample_size = 2 * block_size + 1000
@@ -99,13 +100,12 @@ test "small sweeps restore every block that survives somewhere, and report the o
 }
 
 type Slot = Int where 0 <= it < 2
-type Folder = Int where 0 <= it < 3
 type Block = Int where 0 <= it < 2
 type Reads = Int where 0 <= it <= 5
 
 type Event =
   | spoil(Slot, Block, in_folders: [Bool; 3])
-  | put_back(Slot, Folder)
+  | put_back(Slot, MirrorIndex)
   | replace_file(Slot)
   | sweep(Reads)
   | sweep_one(Slot, Reads)
@@ -317,8 +317,6 @@ test "a new mirror is filled first, even while another has a recent fault" with 
     for id in ids { expect copy_in("d", id) == "x".bytes }
   })
 }
-
-fn set_denied(paths: List<Text>) { main_host().edit_disk(disk => disk.denied = paths) }
 
 test "a failed mirror stops uploads, but not downloads or the others' repairs" with scenarios {
   with_server(() => {

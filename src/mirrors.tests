@@ -2,9 +2,9 @@ import file_details
 import server/scenarios { kill, main_host, remove_file, set_disk_fault, start, wait, write_file }
 import ./samples { sample }
 import ./scenes {
-  timed, copy_bytes, copy_in, send_in_halves, damage, download, files_in, folders,
-  is_refused_as_away, marker, mount, operator, plenty, restart_with, send_file, sign_up, sweep_file,
-  sweep_with, unmount, upload, with_server, with_two_mirrors,
+  from_each_mirror, MirrorIndex, remove_folder, timed, copy_bytes, copy_in, send_in_halves, damage,
+  download, files_in, folders, is_refused_as_away, marker, mount, operator, plenty, restart_with,
+  send_file, sign_up, sweep_file, sweep_with, unmount, upload, with_server, with_two_mirrors,
 }
 
 test "an upload is refused if two mirrors turn out to be one folder" with scenarios {
@@ -56,10 +56,8 @@ test "no upload or sweep passes off one copy as two" with scenarios {
     expect folders.count(folder => is_shared(folder, id)) == 2
 
     expect sweep_with(otto, plenty).int_at("files_with_losses") == 0
-    report = otto.get("/report")
-    for at, folder in folders {
-      expect (report.int_at("mirrors.{at}.repairs.failed") > 0) == is_shared(folder, id)
-    }
+    failed = from_each_mirror<Int>(otto.get("/report"), "repairs.failed")
+    for at, folder in folders { expect (failed[at] > 0) == is_shared(folder, id) }
 
     expect send_file(ann, "more").status() == if sharing is :same_folder { 500 } else { 201 }
     expect download(ann, id).body == "contents"
@@ -79,8 +77,7 @@ test "an unmounted mirror is away until it's mounted again" with scenarios {
     expect swept.json_at("repairs") == `{"made":0,"failed":0}`
     expect swept.json_at("resumes_at") == "null" and swept.json_at("mirrors_away") == `["a"]`
     for _ in 0..2 {
-      report = otto.get("/report")
-      expect [0, 1].map(at => report.json_at("mirrors.{at}.is_away")) == ["true", "false"]
+      expect from_each_mirror<Bool>(otto.get("/report"), "is_away") == [true, false]
       restart_with(["a", "b"])
     }
 
@@ -152,29 +149,29 @@ type Departure = unmounted | folder_removed | marker_removed
 fn depart(departure: Departure, folder: Str) {
   match departure {
     :unmounted => unmount(folder)
-    :folder_removed => main_host().run_function(() => io.remove_tree("./{folder}"))
+    :folder_removed => remove_folder(folder)
     :marker_removed => remove_file("{folder}/{marker}")
   }
 }
 
 type Budget = Int where 0 <= it <= 100
+type FileIndex = Int where 0 <= it < 3  // any but the doomed one
 
 type Act =
   | upload
   | delete
   | sweep(Budget)
-  | sweep_one(Position, Budget)
+  | sweep_one(FileIndex, Budget)
   | spoil_the_others
   | restart
   | relist
   | pause
 
 type Acts = List<Act> where it.size <= 8
-type Position = Int where 0 <= it < 3
 
 test "whatever is done while a mirror is away, nothing changes there and no upload is taken" (
   departure: Departure,
-  at: Position,
+  at: MirrorIndex,
   acts: Acts,
 ) with scenarios {
   set_time_limit(2m)
@@ -231,7 +228,7 @@ test "a mirror that hangs costs a sweep one read, and a download one wait" with 
     }
 
     report = otto.get("/report")
-    expect [0, 1].map(at => report.json_at("mirrors.{at}.is_suspect")) == ["true", "false"]
+    expect from_each_mirror<Bool>(report, "is_suspect") == [true, false]
     if is_sweep { expect report.int_at("mirrors.0.faults") == 1 }
 
     set_disk_fault(:ok)
@@ -267,8 +264,8 @@ type Calls = List<Call> where 1 <= it.size <= 4
 
 test "whatever hangs in one mirror, each call is answered after one wait, and the others are tended" (
   hang: Hang,
-  at: Position,
-  spoiled_at: Position,
+  at: MirrorIndex,
+  spoiled_at: MirrorIndex,
   calls: Calls,
 ) with scenarios {
   set_time_limit(2m)

@@ -6,9 +6,10 @@ import server/scenarios {
 import ./blocks { block_size }
 import ./samples { sample }
 import ./scenes {
-  copy_bytes, copy_in, damage, download, files_in, lose_catalog, operator, recover, sign_up,
-  sweep_file, sweep_with, unclaimed, unmount, upload, with_two_mirrors, adopt_with, mount, plenty,
-  record_cost, restart_with, with_server, has_only_note, is_whole_everywhere, record_in,
+  faults, from_each_mirror, copy_bytes, copy_in, damage, download, files_in, lose_catalog, operator,
+  recover, sign_up, sweep_file, sweep_with, unclaimed, unmount, upload, with_two_mirrors,
+  adopt_with, mount, plenty, record_cost, restart_with, with_server, has_only_note,
+  is_whole_everywhere, record_in,
 }
 
 const never_used = "00000000-0000-4000-8000-000000000000"
@@ -25,11 +26,6 @@ fn with_x_and_y(scene: fn(Stored)) {
     ann = sign_up("ann")
     scene(Stored { ann, otto: operator(), x: upload(ann, x_bytes()), y: upload(ann, y_bytes()) })
   })
-}
-
-fn from_each_mirror(otto: TestClient, field: Str) -> List<Text> {
-  report = otto.get("/report")
-  List.filled_by(report.int_at("mirrors.size"), at => report.json_at("mirrors.{at}.{field}"))
 }
 
 test "a named file's copies are all checked, however lately they were" with scenarios {
@@ -50,7 +46,7 @@ test "a named file is repaired, and no other" with scenarios {
     swept = sweep_file(otto, y)
     expect swept.int_at("repairs.made") == 2 and copy_bytes(swept) == 655_360
     expect copy_in("a", y) == y_bytes() and copy_in("b", y) == y_bytes()
-    expect copy_in("a", x) == spoiled and from_each_mirror(otto, "faults") == ["1", "1"]
+    expect copy_in("a", x) == spoiled and faults(otto) == [1, 1]
   })
 }
 
@@ -118,9 +114,9 @@ test "an unclaimed file can be named" with scenarios {
     swept = sweep_file(otto, y)
     expect swept.int_at("copies_finished") == 2 and swept.int_at("repairs.made") == 4
     expect copy_bytes(swept) == 786_432
-    expect from_each_mirror(otto, "oldest_check_at") == ["null", "null"]
+    expect from_each_mirror<Moment?>(otto.get("/report"), "oldest_check_at") == [none, none]
     _ = sweep_file(otto, x)
-    expect not from_each_mirror(otto, "oldest_check_at").has("null")
+    expect not from_each_mirror<Moment?>(otto.get("/report"), "oldest_check_at").has(none)
   })
 }
 

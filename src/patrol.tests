@@ -1,8 +1,7 @@
-import io
 import server/scenarios { Reply, main_host, remove_file }
 import ./scenes {
-  adopt_with, copy_in, note_cost, operator, record_cost, record_in, recover, restart_with, restore,
-  start_with, sweep_with, upload, with_two_mirrors,
+  remove_folder, adopt_with, copy_in, note_cost, operator, record_cost, record_in, recover,
+  restart_with, restore, start_with, sweep_with, upload, with_two_mirrors,
 }
 
 const noon = Moment.from_seconds(1_800_000_000)
@@ -88,7 +87,7 @@ test "whatever was recovered, added or adopted, copies are made before any is on
       match event {
         :upload => ids.push(upload(operator(), "x"))
         :replace_disk(slot) => {
-          main_host().run_function(() => io.remove_tree("./{listed[slot]}"))
+          remove_folder(listed[slot])
           expect adopt_with(operator(), listed[slot]).status() == 204
           backlog.to_make.extend(ids.map(id => (copy listed[slot], copy id)))
         }

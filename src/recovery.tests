@@ -4,13 +4,12 @@ import server/scenarios {
 import ./blocks { block_size }
 import ./samples { sample }
 import ./scenes {
-  adopt_with, assign_with, copy_in, damage, download, files_in, folders, has_only_note, id_of,
-  is_refused_as_away, link_copy, listed_ids, marker, lose_catalog, mount, operator, record_in,
-  recover, recover_with, restart_with, restore, send_first_half, send_in_halves, sign_up,
-  sweep_with, timed, unclaimed, unmount, upload, with_server, with_two_mirrors,
+  plenty, faults, MirrorIndex, set_denied, remove_folder, adopt_with, assign_with, copy_in, damage,
+  download, files_in, folders, has_only_note, id_of, is_refused_as_away, link_copy, listed_ids,
+  marker, lose_catalog, mount, operator, record_in, recover, recover_with, restart_with, restore,
+  send_first_half, send_in_halves, sign_up, sweep_with, timed, unclaimed, unmount, upload,
+  with_server, with_two_mirrors,
 }
-
-const full = 10_000_000
 
 test "a restored catalog gains the newer file and loses the deleted one" with scenarios {
   is_swept_first = each(false, true)
@@ -24,14 +23,14 @@ test "a restored catalog gains the newer file and loses the deleted one" with sc
     restore(backup)
     start([])
     if is_swept_first {
-      expect sweep_with(operator(), full).int_at("repairs.made") == 0
+      expect sweep_with(operator(), plenty).int_at("repairs.made") == 0
       expect has_only_note("a", y) and has_only_note("b", y)
     }
 
     expect recover() == (1, 1, "[]")
     expect listed_ids(ann) == [x, z].sorted() and unclaimed().is_empty()
     expect operator().get("/report").json_at("mirrors.0.oldest_check_at") == "null"
-    swept = sweep_with(operator(), full)
+    swept = sweep_with(operator(), plenty)
     expect swept.int_at("copies_finished") == 4 and swept.int_at("files_with_losses") == 0
     expect swept.json_at("repairs") == `{"made":0,"failed":0}`
   })
@@ -47,11 +46,11 @@ test "one good record is enough, and an unclaimed file is repaired" with scenari
     damage("b", x, 3)
     lose_catalog()
     expect recover() == (1, 0, "[]") and unclaimed() == [(old_id, "ann", 1)]
-    expect sweep_with(operator(), full).int_at("repairs.made") == 3
+    expect sweep_with(operator(), plenty).int_at("repairs.made") == 3
     expect copy_in("a", x) == contents and copy_in("b", x) == contents
 
     restore(Map())
-    main_host().run_function(() => io.remove_tree("b"))
+    remove_folder("b")
     start([])
     expect recover() == (1, 0, "[]") and unclaimed() == [(old_id, "ann", 1)]
   })
@@ -67,7 +66,7 @@ test "copies with no good record are named, and left alone" with scenarios {
     before = (files_in("a"), files_in("b"))
     lose_catalog()
     expect recover() == (1, 0, "[\"{x}\"]")
-    _ = sweep_with(operator(), full)
+    _ = sweep_with(operator(), plenty)
     wait(2m)
     expect (files_in("a"), files_in("b")) == before
   })
@@ -100,13 +99,13 @@ test "an upload that the backup saw arriving is recovered" with scenarios {
     restore(backup)
 
     // The janitor may not have got to its draft yet.
-    if each(false, true) { main_host().edit_disk(disk => disk.denied = ["a/{id}.part"]) }
+    if each(false, true) { set_denied(["a/{id}.part"]) }
     start([])
     expect recover() == (1, 0, "[]") and download(ann, id).body == "0123456789"
-    main_host().edit_disk(disk => disk.denied = [])
+    set_denied([])
     wait(2m)
     expect download(ann, id).body == "0123456789"
-    expect sweep_with(operator(), full).int_at("repairs.made") == 0
+    expect sweep_with(operator(), plenty).int_at("repairs.made") == 0
   })
 }
 
@@ -124,7 +123,7 @@ test "a deletion that no mirror has noted yet isn't undone" with scenarios {
     ann = sign_up("ann")
     x = upload(ann, "x")
     stuck = ["a", "b"].flat_map(folder => ["{folder}/{x}.deleted", "{folder}/{x}.part"])
-    main_host().edit_disk(disk => disk.denied = stuck)
+    set_denied(stuck)
     expect ann.delete("/files/{x}").status() == 204
     wait(1s)
     expect record_in("a", x) is not none
@@ -177,7 +176,11 @@ test "a recovery that meets a hang holds off others, gets 503, and can be run ag
       () => recover_with(otto),
       () => {
         wait(5s)
-        [recover_with(otto).status(), sweep_with(otto, full).status(), otto.get("/files").status()]
+        [
+          recover_with(otto).status(),
+          sweep_with(otto, plenty).status(),
+          otto.get("/files").status(),
+        ]
       },
     )
 
@@ -305,8 +308,6 @@ fn upload_ten() -> List<Text> {
   List.filled_by(10, _ => upload(ann, sample(4 * block_size))).sorted()
 }
 
-fn remove_folder(folder: Str) { main_host().run_function(() => io.remove_tree("./{folder}")) }
-
 type Newcomer = adopted | added | died_with_the_catalog
 
 test "after a recovery, a new or replaced mirror is filled first" with scenarios {
@@ -382,11 +383,6 @@ fn hang_records(folder: Str, ids: [Text]) {
   set_disk_fault(:stalled("{folder}/stuck"))
 }
 
-fn faults() -> List<Int> {
-  report = operator().get("/report")
-  List.filled_by(report.int_at("mirrors.size"), at => report.int_at("mirrors.{at}.faults"))
-}
-
 test "a mirror whose records all hang costs a recovery one wait" with scenarios {
   with_two_mirrors(() => {
     ann = sign_up("ann")
@@ -395,7 +391,7 @@ test "a mirror whose records all hang costs a recovery one wait" with scenarios 
     hang_records("a", ids)
     (reply, took) = timed(() => recover_with(operator()))
     expect reply.body == `{"recovered":40,"unlisted":0,"unreadable":[]}`
-    expect 30s <= took < 1m and faults() == [1, 0]
+    expect 30s <= took < 1m and faults(operator()) == [1, 0]
     set_disk_fault(:ok)
   })
 }
@@ -407,7 +403,7 @@ test "a file whose only good record hangs is unreadable until that answers" with
     damage("b", "{x}.record", 0)
     lose_catalog()
     set_disk_fault(:stalled("a/{x}.record"))
-    expect recover() == (39, 0, "[\"{x}\"]") and faults() == [1, 0]
+    expect recover() == (39, 0, "[\"{x}\"]") and faults(operator()) == [1, 0]
     set_disk_fault(:ok)
     expect recover() == (1, 0, "[]")
   })
@@ -429,8 +425,6 @@ test "a note that hangs stops a recovery, so that its file doesn't come back" wi
   })
 }
 
-type Position = Int where 0 <= it < 3
-
 // Whether a file's record hangs in the failing mirror, and in which mirrors it's spoiled.
 data RecordFate { hangs: Bool, is_spoiled: [Bool; 3] }
 
@@ -438,7 +432,7 @@ type RecordFates = List<RecordFate> where it.size <= 4
 
 test "whichever records hang, each file with a good one is recovered, after no needless wait" (
   fates: RecordFates,
-  failing: Position,
+  failing: MirrorIndex,
 ) with scenarios {
   set_time_limit(2m)
   with_server(() => {
@@ -466,7 +460,7 @@ test "whichever records hang, each file with a good one is recovered, after no n
     (reply, took) = timed(() => recover_with(operator().with_timeout(1h)))
     expect reply.status() == 200 and reply.int_at("recovered") == ids.size - unreadable.size
     expect reply.json_at("unreadable") == json.encode(unreadable)
-    expect faults() == waits and waits[failing] * 30s <= took < waits[failing] * 31s + 1s
+    expect faults(operator()) == waits and waits[failing] * 30s <= took < waits[failing] * 31s + 1s
     set_disk_fault(:ok)
   })
 }

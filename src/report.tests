@@ -2,8 +2,8 @@ import server/scenarios { day, move_clock, remove_file, write_file }
 import ./blocks { block_size }
 import ./samples { sample }
 import ./scenes {
-  copy_in, damage, download, folders, is_whole_everywhere, operator, plenty, sign_up, sweep_with,
-  upload, with_server,
+  from_each_mirror, copy_in, damage, download, folders, is_whole_everywhere, operator, plenty,
+  sign_up, sweep_with, upload, with_server,
 }
 
 test "lost bytes are reported to the operator and the owner until a good copy turns up"
@@ -42,10 +42,8 @@ test "a lost block is one fault for each mirror, however often it's looked for" 
     move_clock(day * 8)
     _ = sweep_with(operator(), plenty)
     report = operator().get("/report")
-    for at in 0..3 {
-      expect report.int_at("mirrors.{at}.faults") == 1
-      expect report.json_at("mirrors.{at}.is_suspect") == "false"
-    }
+    expect from_each_mirror<Int>(report, "faults") == [1, 1, 1]
+    expect from_each_mirror<Bool>(report, "is_suspect") == [false, false, false]
   })
 }
 

@@ -1,7 +1,7 @@
 // Helpers for the tests that run the real server on a simulated network, disk and clock.
 import file_details
 import io
-import json
+import json { Json }
 import server/scenarios {
   Reply, TestClient, anonymous, as_user, close, write, kill, main_host, read_file_bytes,
   remove_file, start, write_file,
@@ -10,6 +10,8 @@ import ./blocks { block_size }
 import ./main
 
 pub const folders: List<Text> = ["a", "b", "c"]
+
+pub type MirrorIndex = Int where 0 <= it < 3  // into `folders`
 
 pub fn with_server(scene: fn()) { with_settings([], scene) }
 
@@ -109,6 +111,11 @@ pub fn remove_link(folder: Str, id: Str) {
   main_host().run_function(() => io.remove("./{folder}/{id}"))
 }
 
+pub fn remove_folder(folder: Str) { main_host().run_function(() => io.remove_tree("./{folder}")) }
+
+// Has the disk refuse those paths, and no others.
+pub fn set_denied(paths: List<Text>) { main_host().edit_disk(disk => disk.denied = paths) }
+
 // Moves a mirror's folder aside, and leaves an empty one.
 pub fn unmount(folder: Str) {
   main_host().run_function(() => {
@@ -174,13 +181,14 @@ pub fn timed(call: fn() -> Reply) -> (Reply, Duration) {
   (reply, Clock.monotonic() - began)
 }
 
-pub const plenty = 1 << 40
+// A budget that no test's files use up.
+pub const plenty = 10_000_000
 
 pub fn sweep_with(client: TestClient, budget: Int) -> Reply {
   client.post("/sweeps", "\{\"budget_bytes\":{budget}}")
 }
 
-pub fn sweep_file(client: TestClient, id: Str, budget: Int = 10_000_000) -> Reply {
+pub fn sweep_file(client: TestClient, id: Str, budget: Int = plenty) -> Reply {
   client.post("/sweeps", json.object().put("budget_bytes", budget).put("file", id).finish())
 }
 
@@ -204,7 +212,7 @@ pub fn id_of(name: Str) -> Text {
 // Stops the server, and puts those files in place of its catalog.
 pub fn restore(backup: Map<Text, List<u8>>) {
   kill()
-  main_host().run_function(() => io.remove_tree("data"))
+  remove_folder("data")
   for name, bytes in backup { write_file("data/{name}", bytes) }
 }
 
@@ -225,6 +233,17 @@ pub fn recover() -> (Int, Int, Text) {
 pub fn listed_ids(client: TestClient) -> List<Text> {
   listed = client.get("/files?limit=200")
   List.filled_by(listed.int_at("files.size"), at => listed.text_at("files.{at}.id"))
+}
+
+// That field of each mirror in a report.
+pub fn from_each_mirror<T: Json + Owned>(report: Reply, field: Str) -> List<T> {
+  List.filled_by(report.int_at("mirrors.size"), at => {
+    json.decode<T>(report.json_at("mirrors.{at}.{field}"))
+  })
+}
+
+pub fn faults(otto: TestClient) -> List<Int> {
+  from_each_mirror<Int>(otto.get("/report"), "faults")
 }
 
 // The report's `owner`, `name` and `files` for each uploader of unclaimed files.

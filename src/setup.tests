@@ -1,5 +1,6 @@
 import server/scenarios { main_host, run_command }
 import ./main
+import ./scenes { set_denied }
 
 test "it won't start without two separate mirrors" with scenarios {
   scenarios.run(main.main, autostart: false, () => {
@@ -13,7 +14,7 @@ test "it won't start without two separate mirrors" with scenarios {
 test "it won't start with two spellings of one mirror, even if that can't be looked at"
     with scenarios {
   scenarios.run(main.main, autostart: false, () => {
-    if each(false, true) { main_host().edit_disk(disk => disk.denied = ["d", "d/a"]) }
+    if each(false, true) { set_denied(["d", "d/a"]) }
     ended = run_command("--mirror d/a --mirror {each("d/a/", "d//a", "./d/a/.")}")
     expect ended.exit_code == 2 and ended.stderr.contains("overlaps")
   })

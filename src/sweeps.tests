@@ -1,8 +1,8 @@
 import server/scenarios { anonymous, kill, remove_file, set_disk_fault, start, wait, write_file }
 import ./samples { sample }
 import ./scenes {
-  Link, copy_bytes, copy_in, damage, is_whole_everywhere, link_copy, operator, plenty, remove_link,
-  sign_up, sweep_with, upload, with_server,
+  sweep_file, Link, copy_bytes, copy_in, damage, is_whole_everywhere, link_copy, operator, plenty,
+  remove_link, sign_up, sweep_with, upload, with_server,
 }
 
 test "only an operator can sweep, and a budget can't be negative" with scenarios {
@@ -11,6 +11,15 @@ test "only an operator can sweep, and a budget can't be negative" with scenarios
     expect sweep_with(sign_up("ann"), 1).status() == 403
     expect sweep_with(operator(), -1).status() == 400
     expect sweep_with(operator(), 0).json_at("resumes_at") == "null"
+  })
+}
+
+test "a budget may be a terabyte" with scenarios {
+  with_server(() => {
+    id = upload(sign_up("ann"), "contents")
+    for swept in [sweep_with(operator(), 1 << 40), sweep_file(operator(), id, 1 << 40)] {
+      expect swept.int_at("copies_finished") == 3 and copy_bytes(swept) == 3 * 8
+    }
   })
 }
 

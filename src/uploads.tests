@@ -6,8 +6,8 @@ import ./blocks { block_size }
 import ./records
 import ./samples { manifest_of, sample }
 import ./scenes {
-  folders, is_whole_everywhere, record_in, send_file, sign_up, upload, with_server, with_settings,
-  files_in, is_refused_as_away, listed_ids, marker, recover, send_in_halves,
+  set_denied, folders, is_whole_everywhere, record_in, send_file, sign_up, upload, with_server,
+  with_settings, files_in, is_refused_as_away, listed_ids, marker, recover, send_in_halves,
 }
 
 test "an upload and its record are in every mirror, even if the power fails right after it"
@@ -44,7 +44,7 @@ test "an upload whose record fails or hangs in one mirror is refused, and isn't 
         write_file("c/{id}.record", "")  // Only a file that's there can be stalled.
         set_disk_fault(:stalled("c/{id}.record"))
       } else {
-        main_host().edit_disk(disk => disk.denied = ["c/{id}.record"])
+        set_denied(["c/{id}.record"])
       }
     })
 
@@ -52,7 +52,7 @@ test "an upload whose record fails or hangs in one mirror is refused, and isn't 
     expect recover() == (0, 0, "[]") and listed_ids(ann).is_empty()
 
     set_disk_fault(:ok)
-    main_host().edit_disk(disk => disk.denied = [])
+    set_denied([])
     wait(2m)
     expect folders.all(folder => files_in(folder).keys() == [marker])
   })
