@@ -27,6 +27,17 @@ test "a lost catalog's files are no one's until they're assigned, and then are a
   })
 }
 
+test "an assignment finds the member whatever the case of their name" with scenarios {
+  with_two_mirrors(() => {
+    (x, old_id) = (upload(sign_up("ann"), sample(4 * block_size)), id_of("ann"))
+    lose_catalog()
+    _ = recover()
+    ann = sign_up("ann")
+    expect assign_with(operator(), old_id, "ANN").status() == 204
+    expect unclaimed().is_empty() and listed_ids(ann) == [x]
+  })
+}
+
 test "an assignment ignores the quota, and records go on naming the uploader" with scenarios {
   with_settings(["QUOTA=10"], () => {
     _ = upload(sign_up("ann"), "0123456789")

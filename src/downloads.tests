@@ -1,8 +1,8 @@
 import server/scenarios { Reply, TestClient, remove_file, wait, write_file }
 import ./samples { sample }
 import ./scenes {
-  from_each_mirror, damage, download, folders, operator, plenty, sign_up, sweep_with, upload,
-  with_server,
+  with_two_mirrors, from_each_mirror, damage, download, folders, operator, plenty, sign_up,
+  sweep_with, upload, with_server,
 }
 
 fn get_range(client: TestClient, id: Str, first: Int, upto: Int) -> Reply {
@@ -49,6 +49,21 @@ test "a range is exactly the bytes that were asked for" with scenarios {
     }
 
     expect get_range(ann, id, contents.size, contents.size + 1).status() == 416
+  })
+}
+
+test "a range may count from the end or run past it, and may depend on the version" with scenarios {
+  with_two_mirrors(() => {
+    (ann, contents) = (sign_up("ann"), sample(4 * block_size))
+    id = upload(ann, contents)
+    for (range, size) in [("bytes=-5", 5), ("bytes=262140-999999", 4)] {
+      reply = download(ann.with_header("range", range), id)
+      expect reply.status() == 206 and reply.bytes() == contents.last_items(size)
+    }
+
+    expect download(ann.with_header("if-match", `"other"`), id).status() == 412
+    whole = get_range(ann.with_header("if-range", `"other"`), id, 0, 5)
+    expect whole.status() == 200 and whole.bytes() == contents
   })
 }
 

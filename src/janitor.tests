@@ -4,8 +4,8 @@ import server/scenarios {
 }
 import ./samples { sample }
 import ./scenes {
-  MirrorIndex, set_denied, copies_in, has_only_note, log_in, folders, send_first_half, copy_in,
-  files_in, is_refused_as_away, marker, mount, unmount, restart_with, send_in_halves,
+  listed_ids, MirrorIndex, set_denied, copies_in, has_only_note, log_in, folders, send_first_half,
+  copy_in, files_in, is_refused_as_away, marker, mount, unmount, restart_with, send_in_halves,
   with_two_mirrors, copy_count, download, is_whole_everywhere, send_file, sign_up, upload,
   with_server, with_settings,
 }
@@ -66,8 +66,7 @@ test "whatever fails, an acknowledged upload is kept, and no partial or deleted 
     expect folders.all(folder => has_only_note(folder, doomed))
 
     // An upload that got no reply may have been stored too, but only whole.
-    listed = ann.get("/files")
-    ids = List.filled_by(listed.int_at("files.size"), at => listed.text_at("files.{at}.id"))
+    ids = listed_ids(ann)
     expect ids.all(id => is_whole_everywhere(id, "contents"))
     for reply in replies {
       if reply.end is :status(201) { expect ids.has(reply.text_at("id")) }

@@ -56,6 +56,19 @@ test "one good record is enough, and an unclaimed file is repaired" with scenari
   })
 }
 
+test "a file with only its records left is recovered, and then reported as lost" with scenarios {
+  with_two_mirrors(() => {
+    x = upload(sign_up("ann"), sample(4 * block_size))
+    for folder in ["a", "b"] { remove_file("{folder}/{x}") }
+    lose_catalog()
+    expect recover() == (1, 0, "[]")
+    _ = sweep_with(operator(), plenty)
+    report = operator().get("/report")
+    expect report.text_at("lost.0.file") == x
+    expect report.json_at("lost.0.ranges") == `[{"start":0,"end":262144}]`
+  })
+}
+
 test "copies with no good record are named, and left alone" with scenarios {
   with_two_mirrors(() => {
     ann = sign_up("ann")

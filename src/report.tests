@@ -2,8 +2,8 @@ import server/scenarios { day, move_clock, remove_file, write_file }
 import ./blocks { block_size }
 import ./samples { sample }
 import ./scenes {
-  from_each_mirror, copy_in, damage, download, folders, is_whole_everywhere, operator, plenty,
-  sign_up, sweep_with, upload, with_server,
+  mount, unmount, with_two_mirrors, from_each_mirror, copy_in, damage, download, folders,
+  is_whole_everywhere, operator, plenty, sign_up, sweep_with, upload, with_server,
 }
 
 test "lost bytes are reported to the operator and the owner until a good copy turns up"
@@ -29,6 +29,28 @@ test "lost bytes are reported to the operator and the owner until a good copy tu
     write_file("c/{id}", contents)
     _ = sweep_with(otto, plenty)
     expect is_whole_everywhere(id, contents) and otto.get("/report").json_at("lost") == "[]"
+  })
+}
+
+test "a loss that's listed while a mirror is away clears once it's back" with scenarios {
+  with_two_mirrors(() => {
+    (ann, otto, contents) = (sign_up("ann"), operator(), sample(4 * block_size))
+    id = upload(ann, contents)
+    damage("b", id, 1)
+    unmount("a")
+    swept = sweep_with(otto, plenty)
+    expect swept.int_at("files_with_losses") == 1 and swept.json_at("mirrors_away") == `["a"]`
+    ranges = `[{"start":65536,"end":131072}]`
+    expect ann.get("/files/{id}").json_at("lost") == ranges
+    refused = download(ann, id)
+    expect refused.status() == 500 and refused.text_at("error") == "lost_bytes"
+
+    mount("a")
+    expect download(ann, id).bytes() == contents
+    expect ann.get("/files/{id}").json_at("lost") == ranges
+    again = sweep_with(otto, plenty)
+    expect again.int_at("repairs.made") == 1 and again.int_at("files_with_losses") == 0
+    expect ann.get("/files/{id}").json_at("lost") == "[]"
   })
 }
 

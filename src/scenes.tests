@@ -39,10 +39,11 @@ pub fn sign_up(name: Str) -> TestClient {
   as_user(name).with_login(anonymous().post("/join", "name={name}&password={name}+password", :form))
 }
 
-pub fn log_in(name: Str) -> TestClient {
-  as_user(name)
-    .with_login(anonymous().post("/login", "name={name}&password={name}+password", :form))
+pub fn send_login(name: Str) -> Reply {
+  anonymous().post("/login", "name={name}&password={name}+password", :form)
 }
+
+pub fn log_in(name: Str) -> TestClient { as_user(name).with_login(send_login(name)) }
 
 pub fn send_file(client: TestClient, contents: [u8]) -> Reply {
   client.call_with_bytes("POST", "/files?name=sample", contents)
@@ -205,9 +206,7 @@ pub fn record_cost(id: Str) -> Int {
 // What a bad record costs on top of that.
 pub const note_cost = 46
 
-pub fn id_of(name: Str) -> Text {
-  anonymous().post("/login", "name={name}&password={name}+password", :form).text_at("id")
-}
+pub fn id_of(name: Str) -> Text { send_login(name).text_at("id") }
 
 // Stops the server, and puts those files in place of its catalog.
 pub fn restore(backup: Map<Text, List<u8>>) {
@@ -230,8 +229,9 @@ pub fn recover() -> (Int, Int, Text) {
   (reply.int_at("recovered"), reply.int_at("unlisted"), reply.json_at("unreadable"))
 }
 
-pub fn listed_ids(client: TestClient) -> List<Text> {
-  listed = client.get("/files?limit=200")
+pub fn listed_ids(client: TestClient) -> List<Text> { ids_in(client.get("/files?limit=200")) }
+
+pub fn ids_in(listed: Reply) -> List<Text> {
   List.filled_by(listed.int_at("files.size"), at => listed.text_at("files.{at}.id"))
 }
 

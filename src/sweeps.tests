@@ -1,8 +1,11 @@
-import server/scenarios { anonymous, kill, remove_file, set_disk_fault, start, wait, write_file }
+import io
+import server/scenarios {
+  main_host, anonymous, kill, remove_file, set_disk_fault, start, wait, write_file,
+}
 import ./samples { sample }
 import ./scenes {
-  sweep_file, Link, copy_bytes, copy_in, damage, is_whole_everywhere, link_copy, operator, plenty,
-  remove_link, sign_up, sweep_with, upload, with_server,
+  download, with_two_mirrors, sweep_file, Link, copy_bytes, copy_in, damage, is_whole_everywhere,
+  link_copy, operator, plenty, remove_link, sign_up, sweep_with, upload, with_server,
 }
 
 test "only an operator can sweep, and a budget can't be negative" with scenarios {
@@ -146,5 +149,21 @@ test "a sweep doesn't make the file that a broken link points to" with scenarios
     link_copy(:symbolic, "a", id, "nowhere")
     expect sweep_with(operator(), plenty).int_at("repairs.failed") > 0
     expect copy_in("a", "nowhere") is none
+  })
+}
+
+test "a folder in a copy's place fails its repairs until it's removed" with scenarios {
+  with_two_mirrors(() => {
+    (ann, otto, contents) = (sign_up("ann"), operator(), sample(4 * block_size))
+    id = upload(ann, contents)
+    remove_file("a/{id}")
+    main_host().run_function(() => io.make_folders("./a/{id}"))
+    swept = sweep_with(otto, plenty)
+    expect swept.int_at("copies_finished") == 2 and swept.int_at("files_with_losses") == 0
+    expect swept.json_at("repairs") == `{"made":0,"failed":5}`
+    expect download(ann, id).bytes() == contents
+
+    main_host().run_function(() => io.remove("./a/{id}"))
+    expect sweep_with(otto, plenty).int_at("repairs.made") == 4 and copy_in("a", id) == contents
   })
 }

@@ -6,8 +6,9 @@ import ./blocks { block_size }
 import ./records
 import ./samples { manifest_of, sample }
 import ./scenes {
-  set_denied, folders, is_whole_everywhere, record_in, send_file, sign_up, upload, with_server,
-  with_settings, files_in, is_refused_as_away, listed_ids, marker, recover, send_in_halves,
+  with_two_mirrors, set_denied, folders, is_whole_everywhere, record_in, send_file, sign_up, upload,
+  with_server, with_settings, files_in, is_refused_as_away, listed_ids, marker, recover,
+  send_in_halves,
 }
 
 test "an upload and its record are in every mirror, even if the power fails right after it"
@@ -65,6 +66,20 @@ test "an upload needs a member and a name" with scenarios {
     for query in ["", "?name=", "?name={"n".repeat(256)}"] {
       expect ann.call_with_bytes("POST", "/files{query}", "hi").status() == 400
     }
+  })
+}
+
+test "an upload can't have an idempotency key, and its name may have 255 bytes" with scenarios {
+  with_two_mirrors(() => {
+    ann = sign_up("ann")
+    keyed = send_file(ann.with_header("idempotency-key", "first"), "hi")
+    expect keyed.status() == 400 and keyed.text_at("error") == "odd_key"
+
+    statuses = ["n".repeat(255), "é".repeat(127), "é".repeat(128)].map(name => {
+      ann.call_with_bytes("POST", "/files?name={name.percent_encode()}", "hi").status()
+    })
+
+    expect statuses == [201, 201, 400]
   })
 }
 
