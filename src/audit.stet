@@ -17,14 +17,12 @@ pub type Audited =
   | unwritable
   | noted         // The file was deleted, which a restored catalog has yet to learn.
   | paused(Step)  // That read would cost more than is left.
-  | away
-  | hung
 
 pub fn Audited.repairs(self) -> Repairs {
   match self {
     :rewritten => Repairs { made: 1 }
     :unwritable => Repairs { failed: 1 }
-    :sound | :noted | :paused(_) | :away | :hung => Repairs {}
+    :sound | :noted | :paused(_) => Repairs {}
   }
 }
 
@@ -37,7 +35,7 @@ pub fn audit(
   is_first: Bool,
   from: Step,
   edit budget: Size,
-) -> Audited fails NotNow {
+) -> Audited fails Away | Hung | NotNow {
   claim record_bytes_read() == old budget - budget
 
   // A budget of a block or more always gets further.
@@ -48,16 +46,9 @@ pub fn audit(
   {
     if inspect(mirror, record, from, edit budget) is some(audited) { return audited }
     mirror.write_record(record)
-  } catch e {
-    match e {
-      Away(_) => return :away
-      Hung(_) => return :hung
-      NotNow(cause) => fail cause
-      io.Error(cause) => {
-        Log.line("can't repair a record: {cause}")
-        return :unwritable
-      }
-    }
+  } catch io.Error(cause) {
+    Log.line("can't repair a record: {cause}")
+    return :unwritable
   }
 
   if is_first { :sound } else { :rewritten }

@@ -1,6 +1,8 @@
 import server/rules
 import server/saved_state
-import server/scenarios { kill, main_host, power_loss, remove_file, start, write_file }
+import server/scenarios {
+  checkpoint, set_disk_fault, kill, main_host, power_loss, remove_file, start, write_file,
+}
 import ./samples { record_of, sample }
 import ./scenes {
   faults, Link, copy_bytes, copy_in, damage, link_copy, operator, plenty, record_cost, record_in,
@@ -71,6 +73,20 @@ test "a check that waits at its record doesn't count its copy's failure again" w
     (id, otto) = (upload(sign_up("ann"), ""), operator())
     link_copy(:symbolic, "a", id, "nowhere")
     expect List.filled_by(3, _ => sweep_with(otto, 1).int_at("repairs.failed")) == [1, 0, 0]
+  })
+}
+
+test "a check is given up alike whether it hangs on the copy or on the record" with scenarios {
+  (suffix, place) = each(("", "file"), (".record", "the record of"))
+  with_two_mirrors(() => {
+    (id, otto) = (upload(sign_up("ann"), "x"), operator())
+    set_disk_fault(:stalled("a/{id}{suffix}"))
+    since = checkpoint()
+    swept = sweep_with(otto, plenty)
+    expect swept.json_at("mirrors_away") == `["a"]` and swept.json_at("resumes_at") == "null"
+    expect swept.int_at("copies_finished") == 1 and faults(otto) == [1, 0]
+    expect since.was_logged("hung on {place}")
+    set_disk_fault(:ok)
   })
 }
 

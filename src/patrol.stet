@@ -265,25 +265,23 @@ pub spec fn Patrol.keeps_other_places(self, before: Patrol, file: Uuid) -> Bool 
 }
 
 // A finished check counts from when it began, since its first block has gone unchecked since then.
-pub fn Patrol.record_progress(edit self, check: Check, next: Position, is_done: Bool, now: Moment) {
-  claim if not is_done {
-    @place_in(check.file) is some(saved)
-      and saved.file == check.file
-      and saved.mirror == check.mirror
-      and saved.position == next
-      and saved.record == check.record
-  }
+pub fn Patrol.finish_check(edit self, check: Check, now: Moment) {
+  began = check.began else @take_turn(now)
+  @copies.put((check.file, check.mirror), began)
+  @end_check(check)
+}
 
-  if is_done {
-    began = check.began else @take_turn(now)
-    @copies.put((check.file, check.mirror), began)
-    @end_check(check)
-  } else if next == check.position {
-    @save_place(check)
-  } else {
-    began = check.began else @take_turn(now)
-    @save_place(Check { ..check, position: next, began })
-  }
+// Saves the place of a check that isn't finished.
+pub fn Patrol.record_progress(edit self, check: Check, next: Position, now: Moment) {
+  claim @place_in(check.file) is some(saved)
+    and saved.file == check.file
+    and saved.mirror == check.mirror
+    and saved.position == next
+    and saved.record == check.record
+
+  if next == check.position { return @save_place(check) }
+  began = check.began else @take_turn(now)
+  @save_place(Check { ..check, position: next, began })
 }
 
 pub fn Patrol.has_had_record(self, check: Check) -> Bool {

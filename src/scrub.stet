@@ -12,7 +12,7 @@ import ./survey { Survey }
 // The mirrors that were known to be away, or turned out to be, and those that hung just now.
 pub data Absences { away: List<Text>, hung: List<Text> = [] }
 
-fn Absences.add(edit self, mirror: Str, is_hung: Bool) {
+pub fn Absences.add(edit self, mirror: Str, is_hung: Bool) {
   claim every name: Text { @away.has(name) == (name == mirror or (old @away).has(name)) }
 
   @away.push_unique(mirror)

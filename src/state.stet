@@ -5,14 +5,14 @@ import server/private_rows { Private }
 import server/saved_state { Tx }
 import server/store
 import ./access
-import ./audit { Audited }
 import ./blocks { FileSize, Manifest }
 import ./losses { Losses }
 import ./mirrors { Leftover }
 import ./patrol { Check, Patrol }
 import ./records { Record, Uploader }
 import ./scrub { Scrubbed }
-import ./survey { Position, Survey }
+import ./stretches { Stretch }
+import ./survey { Survey }
 
 // The largest manifest takes half a megabyte, and a change has to be small and quick.
 pub const manifests_per_change = 32
@@ -79,14 +79,9 @@ pub spec fn State.is_lost(self, id: Uuid, index: Int) -> Bool {
 }
 
 // Saves what a sweep found and did in one stretch, unless the file was deleted meanwhile.
-pub fn State.record_stretch(
-  edit self,
-  check: Check,
-  scrubbed: Scrubbed,
-  audited: Audited?,
-  now: Moment,
-) {
-  require audited is none or scrubbed.found.stop is :end_of_copy
+pub fn State.record_stretch(edit self, stretch: Stretch, now: Moment) {
+  spec check = stretch.check
+  spec scrubbed = stretch.scrubbed
 
   // The blocks of the stretch are lost just if they were found to be, and no others change.
   claim if (old self).files.has(check.file) {
@@ -118,7 +113,7 @@ pub fn State.record_stretch(
 
   // So does the next read of its record.
   claim if (old self).files.has(check.file)
-      and audited is some(:paused(step))
+      and stretch.audited is some(:paused(step))
       and not scrubbed.absences.away.has(check.mirror) {
     @patrol.place_in(check.file) is some(saved)
       and saved.file == check.file
@@ -129,34 +124,26 @@ pub fn State.record_stretch(
 
   claim @patrol.keeps_other_places(old @patrol, check.file)
 
+  Stretch { check, scrubbed: Scrubbed { order, found, absences, .. }, audited } = stretch
   if not @files.has(check.file) { return }
-  Scrubbed { order, found, repairs, absences } = scrubbed
 
   // A block that's still lost isn't a fault again, or every mirror would stay suspect for good.
   newly_lost = @record_losses(check.file, found)
-  for at, mirror in order {
-    @patrol.record_faults(mirror.name, newly_lost, now)
-    @patrol.record_repairs(mirror.name, repairs[at], now)
+  for at, repairs in stretch.repairs() {
+    @patrol.record_faults(order[at].name, newly_lost, now)
+    @patrol.record_repairs(order[at].name, repairs, now)
   }
 
   for mirror in absences.hung { @patrol.record_hang(mirror, check, now) }
-  if absences.away.has(check.mirror) {
-    @patrol.end_check(check)
-  } else if audited is some(outcome) {
-    @record_audit(check, found.next, outcome, now)
-  } else {
-    @patrol.record_progress(check, found.next, found.stop is :end_of_copy, now)
+  if audited is some(:sound) and @awaits_first_record(check) {
+    @patrol.add_first_record(check, now)
   }
-}
 
-fn State.record_audit(edit self, check: Check, end: Position, audited: Audited, now: Moment) {
-  @patrol.record_repairs(check.mirror, audited.repairs(), now)
-  if audited is :sound and @awaits_first_record(check) { @patrol.add_first_record(check, now) }
-  if audited is :hung { @patrol.record_hang(check.mirror, check, now) }
-  match audited {
-    :sound | :rewritten | :unwritable | :noted => @patrol.record_progress(check, end, true, now)
-    :paused(step) => @patrol.record_progress(Check { ..check, record: step }, end, false, now)
-    :away | :hung => @patrol.end_check(check)
+  match stretch.ending() {
+    :finished => @patrol.finish_check(check, now)
+    :goes_on => @patrol.record_progress(check, found.next, now)
+    :paused(record) => @patrol.record_progress(Check { ..check, record }, found.next, now)
+    :given_up => @patrol.end_check(check)
   }
 }
 

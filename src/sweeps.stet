@@ -13,13 +13,15 @@ import ./access
 import ./audit { Audited, record_bytes_read }
 import ./blocks { block_size, FileSize }
 import ./janitor
-import ./mirrors { away_among, Copies, Mirror, Sidecars }
+import ./mirrors { Away, away_among, Copies, Mirror, NotNow, Sidecars }
+import ./patience { Hung }
 import ./patrol { Check, Patrol }
 import ./repair { Repairs }
-import ./scrub { Scrubbed }
+import ./scrub { Absences, Scrubbed }
 import ./search { bytes_read }
 import ./setup
 import ./state { database, State }
+import ./stretches { Stretch }
 
 const one_at_a_time = slots.Limit { name: "sweeps", max_per_key: 1 }
 
@@ -160,13 +162,13 @@ fn scrub_stretch(operator: Staff<Text>, check: Check, edit budget: Size, edit su
   }
 
   // It saves what it found, and nothing else.
-  claim before State.record_stretch(_, saving, scrubbed, _, _) {
-    saving == check and any scrub.scrub returned some(found) { found == scrubbed }
-  }
-
-  claim before State.record_stretch(_, _, scrubbed, saving, _) {
-    if scrubbed.found.stop is :end_of_copy and not scrubbed.absences.away.has(check.mirror) {
-      any audit_record(_, audited, _) returned outcome { audited == check and outcome == saving }
+  claim before State.record_stretch(_, stretch, _) {
+    stretch.check == check and any scrub.scrub returned some(scrubbed) {
+      if scrubbed.found.stop is :end_of_copy and not scrubbed.absences.away.has(check.mirror) {
+        adds_audit_to(scrubbed, stretch)
+      } else {
+        stretch.scrubbed == scrubbed and stretch.audited is none
+      }
     }
   }
 
@@ -183,10 +185,23 @@ fn scrub_stretch(operator: Staff<Text>, check: Check, edit budget: Size, edit su
     edit budget,
   ) else fail interrupted()
 
-  var audited: Audited? = none
-  if scrubbed.found.stop is :end_of_copy and not scrubbed.absences.away.has(check.mirror) {
+  for mirror in scrubbed.absences.hung { Log.line("mirror {mirror} hung on file {check.file}") }
+
+  // A check that's done with its copy goes on to the record.
+  var stretch = Stretch { check, scrubbed }
+  if stretch.ending() is :finished {
     before = budget
-    audited = audit_record(scrubbed.order[0], check, edit budget)
+    stretch.audited = audit_record(stretch.scrubbed.order[0], check, edit budget) catch e {
+      match e {
+        Away(_) => {}
+        Hung(_) => Log.line("mirror {check.mirror} hung on the record of {check.file}")
+        NotNow(_) => fail interrupted()
+      }
+
+      stretch.scrubbed.absences.add(check.mirror, is_hung: e is Hung(_))
+      none
+    }
+
     summary.record_bytes += before - budget
   }
 
@@ -195,15 +210,29 @@ fn scrub_stretch(operator: Staff<Text>, check: Check, edit budget: Size, edit su
   database.change(operator, (state, tx) => {
     claim State.record_stretch called
 
-    state.record_stretch(check, scrubbed, audited, tx.now)
+    state.record_stretch(stretch, tx.now)
   })
 
-  for mirror in scrubbed.absences.hung { Log.line("mirror {mirror} hung on file {check.file}") }
-  if audited is some(:hung) {
-    Log.line("mirror {check.mirror} hung on the record of {check.file}")
-  }
+  summary.add(stretch, manifest.size)
+}
 
-  summary.add(check, manifest.size, scrubbed, audited)
+// The stretch is what was scrubbed, along with what the check of its record returned, or else with
+// the absence that ended that.
+spec fn adds_audit_to(scrubbed: Scrubbed, stretch: Stretch) -> Bool {
+  (any audit_record(_, check, _) returned audited {
+    check == stretch.check and stretch.audited == audited and stretch.scrubbed == scrubbed
+  })
+    or any audit_record(_, check, _) failed cause {
+      check == stretch.check
+        and stretch.audited is none
+        and stretch.scrubbed == with_absence(scrubbed, check.mirror, cause is Hung(_))
+    }
+}
+
+spec fn with_absence(scrubbed: Scrubbed, mirror: Text, is_hung: Bool) -> Scrubbed {
+  Absences { away, hung } = scrubbed.absences
+  absences = Absences { away: away + [mirror], hung: if is_hung { hung + [mirror] } else { hung } }
+  Scrubbed { ..scrubbed, absences }
 }
 
 // Returns none if the file is being deleted.
@@ -216,26 +245,19 @@ fn audit_record(mirror: Mirror, check: Check, edit budget: Size) -> Audited? {
 
   record = try access.record_of(database.state(), database.members(), check.file)
   is_first = database.state().awaits_first_record(check)
-  audit.audit(mirror, record, is_first, check.record else :record(0), edit budget) catch _ {
-    fail interrupted()
-  }
+  audit.audit(mirror, record, is_first, check.record else :record(0), edit budget)
 }
 
-fn Summary.add(edit self, check: Check, size: FileSize, scrubbed: Scrubbed, audited: Audited?) {
-  Scrubbed { found, repairs, absences, .. } = scrubbed
-  for in_one_mirror in repairs { @repairs.add(in_one_mirror) }
-  if audited is some(outcome) { @repairs.add(outcome.repairs()) }
-  @mirrors_away = absences.away
-  if audited is some(:away | :hung) { @mirrors_away.push(check.mirror) }
-  if @mirrors_away.has(check.mirror) { return }  // The check was given up.
-
-  if found.stop is :over_budget or audited is some(:paused(_)) {
-    @resumes_at = Place {
-      file: check.file,
-      mirror: check.mirror,
-      offset: min(found.next.block * block_size, size),
+fn Summary.add(edit self, stretch: Stretch, size: FileSize) {
+  Stretch { check, scrubbed, .. } = stretch
+  for in_one_mirror in stretch.repairs() { @repairs.add(in_one_mirror) }
+  @mirrors_away = scrubbed.absences.away
+  match stretch.ending() {
+    :finished => @copies_finished += 1
+    :paused(_) => {
+      offset = min(scrubbed.found.next.block * block_size, size)
+      @resumes_at = Place { file: check.file, mirror: check.mirror, offset }
     }
-  } else if found.stop is :end_of_copy {
-    @copies_finished += 1
+    :goes_on | :given_up => {}
   }
 }
