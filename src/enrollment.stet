@@ -49,7 +49,7 @@ fn give_up_last_uploads() {
       for id in batch {
         state.give_up(
           id,
-          if state.loose.get(id) is some(:discarded) { :everything } else { :draft },
+          if state.loose.get(id) is some(:discarded) { :deleted_file } else { :draft },
         )
       }
     })

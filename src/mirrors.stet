@@ -6,6 +6,7 @@ import io
 import system
 import tasks
 import uuid { Uuid }
+import server/store
 import ./blocks { block_size, describes, GoodBlock, Manifest, ManifestBuilder, passes }
 import ./patience { glance, Hung, patiently }
 import ./records { Record }
@@ -33,23 +34,26 @@ fn plain_spelling(path: Str) -> Text {
   "{if path.starts_with("/") { "/" } else { "./" }}{parts.join("/")}"
 }
 
-fn Mirror.path_of(self, file: Uuid) -> Path { "{@folder}/{file}" }
+fn Mirror.copy_path(self, file: Uuid) -> Path { "{@folder}/{file}" }
 
 // An upload is written here, and only renamed once every mirror has all of it. So the mirrors show
 // which uploads can't have been acknowledged, even to a catalog that's restored from a backup.
-fn Mirror.draft_of(self, file: Uuid) -> Path { "{@folder}/{file}.part" }
+fn Mirror.draft_path(self, file: Uuid) -> Path { "{@folder}/{file}.part" }
 
-fn Mirror.record_of(self, file: Uuid) -> Path { "{@folder}/{file}.record" }
+fn Mirror.record_path(self, file: Uuid) -> Path { "{@folder}/{file}.record" }
 
-fn Mirror.note_of(self, file: Uuid) -> Path { "{@folder}/{file}.deleted" }
+fn Mirror.note_path(self, file: Uuid) -> Path { "{@folder}/{file}.deleted" }
 
-fn Mirror.marker(self) -> Path { "{@folder}/.mirror" }
+fn Mirror.marker_path(self) -> Path { "{@folder}/.mirror" }
 
 // Vouches for whatever is at the mirror's path, and makes the folder if need be.
 pub fn Mirror.mark(self) {
   patiently(() => {
     io.make_folders(@folder)
-    io.save(@marker(), "This folder is a mirror. Without this file, nothing is written here.\n")
+    io.save(
+      @marker_path(),
+      "This folder is a mirror. Without this file, nothing is written here.\n",
+    )
   })
 }
 
@@ -76,12 +80,12 @@ pub fn Mirror.make_linked_folder(self) {
 // Fails if the marker can't be looked at, which doesn't show that it's missing.
 pub fn Mirror.has_marker(self) -> Bool {
   claim if succeeds {
-    last io.exists(path) returned found and path == @marker() and found == result
+    last io.exists(path) returned found and path == @marker_path() and found == result
   }
 
   claim never uses files except [io.exists]
 
-  patiently(() => io.exists(@marker()))
+  patiently(() => io.exists(@marker_path()))
 }
 
 // A mirror's marker is missing.
@@ -93,7 +97,7 @@ fn Mirror.require_marker(self) {
 
 // The latest look for a marker was for this mirror's, and found it.
 spec fn Mirror.was_just_seen(self) -> Bool {
-  last io.exists(path) returned true and path == @marker()
+  last io.exists(path) returned true and path == @marker_path()
 }
 
 // This doesn't wait for a mirror that hangs, and says false if it can't tell. So it will do for
@@ -101,7 +105,7 @@ spec fn Mirror.was_just_seen(self) -> Bool {
 fn Mirror.is_away(self) -> Bool {
   claim never uses files except [io.exists]
 
-  glance(@name, () => io.exists(@marker())) == false
+  glance(@name, () => io.exists(@marker_path())) == false
 }
 
 // The names of those that are away.
@@ -111,11 +115,11 @@ pub fn away_among(mirrors: [Mirror]) -> List<Text> {
 
 // Whether that open file is this mirror's copy of `file`.
 pub spec fn Mirror.is_copy(self, opened: io.File, file: Uuid) -> Bool {
-  opened.name == @path_of(file).display()
+  opened.name == @copy_path(file).display()
 }
 
 spec fn Mirror.is_draft(self, opened: io.File, file: Uuid) -> Bool {
-  opened.name == @draft_of(file).display()
+  opened.name == @draft_path(file).display()
 }
 
 // If two mirrors are one folder, this fails for the second, whose draft is there already.
@@ -124,18 +128,18 @@ fn Mirror.create_draft(self, file: Uuid) -> io.File {
   claim before io.create_new { @was_just_seen() }
 
   @require_marker()
-  io.create_new(@draft_of(file), none) catch io.Error { reason: :exists, path, .. } {
+  io.create_new(@draft_path(file), none) catch io.Error { reason: :exists, path, .. } {
     fail io.Error { path: "{path} (it's also another mirror's)", reason: :denied }
   }
 }
 
 fn Mirror.finish_draft(self, file: Uuid) {
-  claim before io.rename(from, to, _) { from == @draft_of(file) and to == @path_of(file) }
+  claim before io.rename(from, to, _) { from == @draft_path(file) and to == @copy_path(file) }
   claim before io.rename { @was_just_seen() }
   claim if succeeds { io.rename(_, _, true) returned _ }
 
   @require_marker()
-  io.rename(@draft_of(file), @path_of(file))
+  io.rename(@draft_path(file), @copy_path(file))
 }
 
 // Creates the copy if it's missing.
@@ -143,7 +147,7 @@ fn Mirror.open_to_write(self, file: Uuid) -> io.File {
   claim if succeeds { @is_copy(result, file) }
   claim never uses files except [file_details.metadata, io.open_to_write]
 
-  open_unless_link(@path_of(file))
+  open_unless_link(@copy_path(file))
 }
 
 fn open_unless_link(path: Path) -> io.File {
@@ -169,12 +173,12 @@ pub fn Mirror.overlaps(self, other: Mirror) -> Bool {
 pub fn Mirror.require_own_copy(self, mirrors: [Mirror], file: Uuid) {
   claim never uses files except [io.is_same_file]
 
-  path = @path_of(file)
+  path = @copy_path(file)
   for other in mirrors {
     if other.name == @name { continue }
 
     // A copy that can't be looked at is left to its own check, and is no fault of this mirror.
-    if glance(other.name, () => io.is_same_file(path, other.path_of(file))) == true {
+    if glance(other.name, () => io.is_same_file(path, other.copy_path(file))) == true {
       fail io.Error {
         path: "{path.display()} (it's also the copy in {other.name})",
         reason: :denied,
@@ -229,7 +233,7 @@ pub fn write_copies<E>(mirrors: [Mirror], file: Uuid, source: fn() -> List<u8>? 
   // After all of that, every mirror still had its marker.
   claim if succeeds {
     after io.rename returned _ {
-      every mirror in mirrors { io.exists(mirror.marker()) returned true }
+      every mirror in mirrors { io.exists(mirror.marker_path()) returned true }
     }
   }
 
@@ -260,7 +264,7 @@ pub fn write_copies<E>(mirrors: [Mirror], file: Uuid, source: fn() -> List<u8>? 
 
 pub fn require_markers(mirrors: [Mirror]) {
   claim if succeeds {
-    every mirror in mirrors { io.exists(mirror.marker()) returned true }
+    every mirror in mirrors { io.exists(mirror.marker_path()) returned true }
   }
 
   for mirror in mirrors { mirror.require_marker() }
@@ -359,7 +363,7 @@ pub fn Mirror.has_wrong_end(self, file: Uuid, size: Size) -> Bool {
   claim never uses files except [Mirror.has_marker, io.stat]
 
   @require_marker()
-  if patiently(() => io.stat(@path_of(file))) is some(found) {
+  if patiently(() => io.stat(@copy_path(file))) is some(found) {
     found.kind is not :file or found.size > size
   } else {
     size == 0
@@ -386,7 +390,7 @@ pub fn Mirror.set_end(self, file: Uuid, size: Size) {
 // This writes in place, since a rename that hangs can't be given up. A write that's cut short
 // leaves a damaged record, where there was no good one anyway.
 pub fn Mirror.write_record(self, record: Record) {
-  claim before io.open_to_write(path, _, _) { path == @record_of(record.file) }
+  claim before io.open_to_write(path, _, _) { path == @record_path(record.file) }
   claim before io.open_to_write { @was_just_seen() }
   claim before io.File.write_at(_, at, bytes) {
     at == 0
@@ -408,7 +412,7 @@ pub fn Mirror.write_record(self, record: Record) {
     io.File.sync,
   ]
 
-  (path, sealed) = (@record_of(record.file), record.sealed())
+  (path, sealed) = (@record_path(record.file), record.sealed())
   @require_marker()
   patiently(() => {
     opened = open_unless_link(path)
@@ -430,7 +434,7 @@ pub fn write_records(mirrors: [Mirror], record: Record) {
 
   claim if succeeds {
     after io.File.sync returned _ {
-      every mirror in mirrors { io.exists(mirror.marker()) returned true }
+      every mirror in mirrors { io.exists(mirror.marker_path()) returned true }
     }
   }
 
@@ -438,41 +442,42 @@ pub fn write_records(mirrors: [Mirror], record: Record) {
   require_markers(mirrors)
 }
 
-// What's to be removed of a file: just its draft, or its copy and record too. `everything` is for a
-// deleted file, and leaves a note in their place.
-pub type Leftover = draft | failed_upload | everything
+// What's to be removed from a mirror.
+pub type Leftover = draft | failed_upload | deleted_file
+
+pub Leftover is store.Row { deleted_file as "everything" }
 
 // It's only known to be gone after `confirm_removals`.
 pub fn Mirror.remove(self, file: Uuid, leftover: Leftover) {
   claim before io.remove(path, _) {
-    path == @draft_of(file)
-      or ((path == @path_of(file) or path == @record_of(file)) and leftover is not :draft)
+    path == @draft_path(file)
+      or ((path == @copy_path(file) or path == @record_path(file)) and leftover is not :draft)
   }
 
   claim before io.remove { @was_just_seen() }
-  claim if succeeds { io.remove(@draft_of(file), _) returned _ }
+  claim if succeeds { io.remove(@draft_path(file), _) returned _ }
   claim if succeeds and leftover is not :draft {
-    io.remove(@path_of(file), _) returned _ and io.remove(@record_of(file), _) returned _
+    io.remove(@copy_path(file), _) returned _ and io.remove(@record_path(file), _) returned _
   }
 
   // A deleted file gets a note, and nothing else does.
-  claim before Mirror.write_note(_, noted) { noted == file and leftover is :everything }
+  claim before Mirror.write_note(_, noted) { noted == file and leftover is :deleted_file }
   claim before Mirror.write_note { @was_just_seen() }
-  claim if succeeds and leftover is :everything { Mirror.write_note returned _ }
+  claim if succeeds and leftover is :deleted_file { Mirror.write_note returned _ }
   claim never uses files except [Mirror.has_marker, Mirror.write_note, io.remove]
 
   @require_marker()
   patiently(() => {
     // The note comes first if it can, but a full disk only has room for it afterward.
     var lacks_note = false
-    if leftover is :everything {
+    if leftover is :deleted_file {
       @write_note(file) catch _ { lacks_note = true }
     }
 
-    io.remove(@draft_of(file), durable: false)
+    io.remove(@draft_path(file), durable: false)
     if leftover is not :draft {
-      io.remove(@record_of(file), durable: false)
-      io.remove(@path_of(file), durable: false)
+      io.remove(@record_path(file), durable: false)
+      io.remove(@copy_path(file), durable: false)
     }
 
     if lacks_note { @write_note(file) }
@@ -481,12 +486,12 @@ pub fn Mirror.remove(self, file: Uuid, leftover: Leftover) {
 
 // If a good note is there already, it stays good throughout.
 fn Mirror.write_note(self, file: Uuid) {
-  claim before io.create_new(path, _) { path == @note_of(file) }
-  claim before io.open_to_write(path, _, _) { path == @note_of(file) }
+  claim before io.create_new(path, _) { path == @note_path(file) }
+  claim before io.open_to_write(path, _, _) { path == @note_path(file) }
   claim if succeeds { io.File.write_at returned _ }
   claim never uses files except [io.create_new, open_unless_link, io.File.resize, io.File.write_at]
 
-  (path, note) = (@note_of(file), records.note_for(file))
+  (path, note) = (@note_path(file), records.note_for(file))
   opened = io.create_new(path, none) catch io.Error { reason: :exists, .. } {
     earlier = open_unless_link(path)
     earlier.resize(note.size)
@@ -497,15 +502,15 @@ fn Mirror.write_note(self, file: Uuid) {
 }
 
 pub fn Mirror.confirm_removals(self, removed: [(Uuid, Leftover)]) {
-  notes = removed.filter_map(((file, leftover)) => if leftover is :everything {
-    @note_of(file)
+  notes = removed.filter_map(((file, leftover)) => if leftover is :deleted_file {
+    @note_path(file)
   } else {
     none
   })
 
   patiently(() => {
     io.sync_all(notes)
-    io.sync_parent(@marker())
+    io.sync_parent(@marker_path())
   })
 
   @require_marker()  // A copy would seem to be gone if its disk had just been unmounted.
@@ -514,10 +519,10 @@ pub fn Mirror.confirm_removals(self, removed: [(Uuid, Leftover)]) {
 // What a mirror may have about a file, apart from its bytes.
 pub type Sidecar = record | note
 
-fn Mirror.sidecar_of(self, file: Uuid, sidecar: Sidecar) -> Path {
+fn Mirror.sidecar_path(self, file: Uuid, sidecar: Sidecar) -> Path {
   match sidecar {
-    :record => @record_of(file)
-    :note => @note_of(file)
+    :record => @record_path(file)
+    :note => @note_path(file)
   }
 }
 
@@ -541,12 +546,12 @@ pub fn Mirror.holdings(self) -> Holdings {
   }
 }
 
-pub fn Mirror.has_copy(self, file: Uuid) -> Bool { patiently(() => io.exists(@path_of(file))) }
+pub fn Mirror.has_copy(self, file: Uuid) -> Bool { patiently(() => io.exists(@copy_path(file))) }
 
 // Reads all of it, for a recovery, which has no budget. Returns none if it's missing or unreadable.
 pub fn Mirror.read_sidecar(self, file: Uuid, sidecar: Sidecar) -> List<u8>? fails Hung | NotNow {
   patiently(
-    () => io.read(@sidecar_of(file, sidecar), records.max_record_size)
+    () => io.read(@sidecar_path(file, sidecar), records.max_record_size)
   ) catch io.Error(cause) {
     if is_ours(cause) { fail NotNow {} }
     return none
@@ -579,14 +584,14 @@ pub SidecarsOnDisk is Sidecars {
   ) -> Sidecars.read {
     claim io.File.read_at.calls.size <= 1
     claim before io.File.read_at(opened, at, into) {
-      opened.name == mirror.sidecar_of(file, sidecar).display()
+      opened.name == mirror.sidecar_path(file, sidecar).display()
         and at == offset
         and into.size == size
     }
 
     claim never uses files except [io.open, io.File.read_at]
 
-    found = patiently(() => read_range(mirror.sidecar_of(file, sidecar), offset, size)) catch e {
+    found = patiently(() => read_range(mirror.sidecar_path(file, sidecar), offset, size)) catch e {
       io.Error(cause) = e else return :hung
       return if is_ours(cause) { :not_now } else { :unreadable }
     }
@@ -633,7 +638,7 @@ pub CopiesOnDisk is Copies {
     claim if result is :unreadable { io.open failed _ or io.File.read_at failed _ }
 
     if not tasks.yield_now() { return :not_now }
-    found = patiently(() => read_range(mirror.path_of(file), offset, size)) catch e {
+    found = patiently(() => read_range(mirror.copy_path(file), offset, size)) catch e {
       io.Error(cause) = e else return :hung
       return if is_ours(cause) { :not_now } else { :unreadable }
     }

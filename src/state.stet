@@ -179,7 +179,7 @@ pub fn State.remove_file(edit self, owner: Str, id: Uuid) {
   @files.remove(id)
   @losses.remove(id)
   @unclaimed.remove((owner, id))
-  for mirror in @patrol.remove_file(id) { @leftovers.put((mirror, id), :everything) }
+  for mirror in @patrol.remove_file(id) { @leftovers.put((mirror, id), :deleted_file) }
 }
 
 // Whether the catalog has the file neither as stored, nor as arriving, nor as due to be removed.
@@ -232,7 +232,7 @@ pub fn State.recover_deletions(edit self, ids: [Uuid]) -> Int {
       unlisted += 1
     }
 
-    for mirror in @first_listed.all().keys() { @leftovers.put((mirror, id), :everything) }
+    for mirror in @first_listed.all().keys() { @leftovers.put((mirror, id), :deleted_file) }
   }
 
   unlisted

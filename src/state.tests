@@ -14,7 +14,7 @@ fn broken_by(user_id: Str, make_edit: fn(edit State)) -> Text? {
   before.add_file("ann", record_of(stored, "dear diary"))
   before.loose.insert(arriving, :arriving)
   before.first_listed.insert("a", Moment.epoch())
-  before.leftovers.insert(("a", deleted), :everything)
+  before.leftovers.insert(("a", deleted), :deleted_file)
   role = if user_id == "otto" { access.operator_role } else { 0 }
   var after = copy before, tx = saved_state.fake_tx(user_id, Moment.epoch(), role)
   make_edit(edit after)
@@ -48,7 +48,7 @@ test "a listed file keeps its checksums" {
 
 test "a stored file is never loose, and is always patrolled" {
   expect breaks("janitor", "", state => state.loose.put(stored, :discarded))
-  expect breaks("janitor", "", state => state.leftovers.put(("a", stored), :everything))
+  expect breaks("janitor", "", state => state.leftovers.put(("a", stored), :deleted_file))
   expect breaks("janitor", "ann", state => {
     state.add_file("ann", record_of(Uuid { high: 0, low: 3 }, "never announced"))
   })
