@@ -83,9 +83,9 @@ fn inspect(mirror: Mirror, record: Record, from: Step, edit budget: Size) -> Aud
 // Returns none if it's missing or unreadable.
 fn read_part(mirror: Mirror, file: Uuid, sidecar: Sidecar, offset: Size, size: Size) -> List<u8>? {
   match take Sidecars.read(mirror, file, sidecar, offset, size) {
-    :bytes(bytes) => bytes
-    :unreadable => none
-    :hung => fail Hung {}
-    :not_now | :timed_out | :canceled | :malformed => fail NotNow {}
+    :ok(:bytes(bytes)) => bytes
+    :ok(:unreadable) => none
+    :ok(:hung) => fail Hung {}
+    :ok(:not_now) | :timed_out | :canceled | :malformed => fail NotNow {}
   }
 }

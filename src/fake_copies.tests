@@ -13,8 +13,8 @@ pub shared type FakeCopies {
 
 pub FakeCopies is Copies {
   fn read(self, mirror: Mirror, _file: Uuid, offset: Size, size: Size) -> Copies.read {
-    if @hung.has(mirror.name) { return :hung }
-    bytes = @by_mirror.get(mirror.name) else return :unreadable
-    :bytes(copy bytes[min(offset, bytes.size)..].first_items(size))
+    if @hung.has(mirror.name) { return :ok(:hung) }
+    bytes = @by_mirror.get(mirror.name) else return :ok(:unreadable)
+    :ok(:bytes(copy bytes[min(offset, bytes.size)..].first_items(size)))
   }
 }

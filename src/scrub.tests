@@ -37,7 +37,7 @@ test "a lost block is left as it is, even where the copy is short" {
 
 test "a read that's interrupted ends it, with nothing found" {
   store_copies(["g00d", "good", "good"])
-  Copies.read.answer_next(:not_now)
+  Copies.read.answer_next(:ok(:not_now))
   expect scrub_copy_in("a") is none and stored_copies() == ["g00d", "good", "good"]
 }
 

@@ -46,7 +46,7 @@ pub fn find_block(
   }
 
   claim every Copies.read returned answer {
-    if answer is :bytes(bytes) and passes(manifest, index, bytes) { result is :good(_) }
+    if answer is :ok(:bytes(bytes)) and passes(manifest, index, bytes) { result is :good(_) }
   }
 
   // The good block came from the first mirror that hasn't failed.
@@ -69,13 +69,13 @@ pub fn find_block(
     if budget < size { return :over_budget }
     budget -= size
     match take Copies.read(mirror, file, index * block_size, size) {
-      :bytes(bytes) => if manifest.verify(index, bytes) is some(block) { return :good(block) }
-      :unreadable => {}
-      :hung => {
+      :ok(:bytes(bytes)) => if manifest.verify(index, bytes) is some(block) { return :good(block) }
+      :ok(:unreadable) => {}
+      :ok(:hung) => {
         failed.push(mirror.name)
         return :hung(mirror.name)
       }
-      :not_now | :timed_out | :canceled | :malformed => return :interrupted
+      :ok(:not_now) | :timed_out | :canceled | :malformed => return :interrupted
     }
 
     failed.push(mirror.name)
@@ -86,12 +86,13 @@ pub fn find_block(
 
 // A read ended without showing anything about its copy.
 pub spec fn was_interrupted() -> Bool {
-  any Copies.read returned answer { answer is not :bytes(_) | :unreadable | :hung }
+  any Copies.read returned answer { answer is not :ok(:bytes(_) | :unreadable | :hung) }
 }
 
 // Whether an answer shows that a copy of that block is bad. An interrupted read shows nothing.
 pub spec fn is_bad(answer: Copies.read, manifest: Manifest, index: Int) -> Bool {
-  answer is :unreadable | :hung or (answer is :bytes(bytes) and not passes(manifest, index, bytes))
+  answer is :ok(:unreadable | :hung)
+    or (answer is :ok(:bytes(bytes)) and not passes(manifest, index, bytes))
 }
 
 // The whole of that block was asked of the mirror with that name, and what came back didn't pass.
@@ -111,7 +112,7 @@ pub spec fn was_read_good(name: Str, file: Uuid, manifest: Manifest, index: Size
     mirror.name == name
       and id == file
       and offset == index * block_size
-      and answer is :bytes(bytes)
+      and answer is :ok(:bytes(bytes))
       and passes(manifest, index, bytes)
   }
 }

@@ -26,14 +26,14 @@ test "a block that's wrong, short or missing in each mirror is lost" {
 }
 
 test "a read that the server couldn't make isn't held against the mirror" {
-  Copies.read.answer_next(each(:not_now, :canceled))
+  Copies.read.answer_next(each(:ok(:not_now), :canceled))
   var failed = List<Text>()
   expect search(edit failed, 100) is :interrupted and failed.is_empty()
 }
 
 test "a read that hangs is paid for and held against the mirror, and the search can go on" {
   Copies.by_mirror["b"] = copy "good".bytes
-  Copies.read.answer_next(:hung)
+  Copies.read.answer_next(:ok(:hung))
   var failed = List<Text>(), left: Size = 8
   outcome = find_block(three_mirrors(), file, manifest_of("good"), 0, edit failed, edit left)
   expect outcome is :hung("a") and failed == ["a"] and left == 4
