@@ -1,4 +1,6 @@
 // The catalog: all that the service knows about its files, apart from their bytes.
+part state/rules
+
 import bytes { Bytes }
 import uuid { Uuid }
 import server/private_rows { Private }
@@ -50,11 +52,10 @@ pub type State {
   pub first_listed: store.Table<Text, Moment> = store.Table(),
   // The recovered files whose owner is an account that this catalog lacks, each with its name.
   pub unclaimed: store.Table<(Text, Uuid), Text> = store.Table(),
-  // A change that adds to this is a recovery or an assignment, which the rules treat differently.
-  recovery_steps: Int = 0,
+  privileged_changes: Int = 0,  // see `mark_privileged`
 }
 
-pub State is store.Tables
+pub State is store.Tables { privileged_changes as "recovery_steps" }
 
 pub const database = saved_state.Database<State>.new()
 
@@ -199,7 +200,7 @@ pub fn State.recover_files(
   missing: Set<(Uuid, Text)>,
   has_account: fn(Str) -> Bool,
 ) -> Int {
-  @recovery_steps += 1
+  @mark_privileged()
   var added = List<Uuid>()
   for Record { file: id, uploader, listing, manifest } in found {
     invariant every file: Uuid {
@@ -224,7 +225,7 @@ pub fn State.recover_files(
 
 // Acts on those files' deletion notes, and returns how many of them were listed.
 pub fn State.recover_deletions(edit self, ids: [Uuid]) -> Int {
-  @recovery_steps += 1
+  @mark_privileged()
   var unlisted = 0
   for id in ids {
     if @files.has(id) {
@@ -240,7 +241,7 @@ pub fn State.recover_deletions(edit self, ids: [Uuid]) -> Int {
 
 // Gives the member a batch of that owner's unclaimed files.
 pub fn State.assign_some(edit self, owner: Str, member: Str) {
-  @recovery_steps += 1
+  @mark_privileged()
   for (_, id) in @unclaimed.all().under(owner).limit(manifests_per_change).keys() {
     listing = @listings.get((owner, id)) else panic("an unclaimed file is listed")
     if @owner_of(id) != owner { panic("a file is listed under its owner") }
@@ -269,114 +270,4 @@ pub fn State.leftover(self, mirror: Str, id: Uuid) -> Leftover? {
 pub fn State.remove_some_files(edit self, edit tx: Tx, _member_id: Str) -> Bool {
   for (owner, id) in @listings.all().under(tx.user_id).limit(500).keys() { @remove_file(owner, id) }
   @listings.count_under(tx.user_id) > 0
-}
-
-pub State is saved_state.Stored {
-  keeps_members = true
-
-  fn rules(before: State, after: State, edit tx: Tx) {
-    // A new table won't compile until it's listed here.
-    State {
-      listings,
-      files,
-      loose,
-      leftovers,
-      losses,
-      patrol: _,
-      first_listed: _,
-      unclaimed: _,
-      recovery_steps,
-    } = after
-
-    is_recovery = recovery_steps != before.recovery_steps
-    by_operator = not is_recovery or access.is_operator(tx.role)
-    tx.guard_rule("only an operator recovers or assigns files", by_operator)
-
-    only_own = is_recovery
-      or listings.all_changes(before.listings, ((owner, _), _, _) => owner == tx.user_id)
-    kept_only_own = tx.keeps_rule("a member can change only their own files", only_own)
-    proved require kept_only_own
-
-    true_owner = if is_recovery {
-      files.all_changes(before.files, (id, was, now) => match (was, now) {
-        (_, none) => true
-        (none, some(recovered)) => recovered.uploader?.id == recovered.owner
-        (some(assigned), some(_)) => before.unclaimed.has((assigned.owner, id))
-      })
-    } else {
-      listings.all_new_values(before.listings, row => row.owner, id => id == tx.user_id)
-        and files.all_new_values(before.files, file => file.owner, id => id == tx.user_id)
-    }
-
-    kept_true_owner = tx.keeps_rule(
-      "a file belongs to the member who uploaded it, unless it's unclaimed",
-      true_owner,
-    )
-    proved require kept_true_owner
-
-    // Were a checksum ever replaced, a damaged block could pass it.
-    is_fixed = files.all_changes(before.files, (_, was, now) => {
-      was is none
-        or now is none
-        or (was?.manifest == now?.manifest and was?.uploader == now?.uploader)
-    })
-
-    kept_is_fixed = tx.keeps_rule("a file's checksums and uploader never change", is_fixed)
-    proved require kept_is_fixed
-
-    in_step = if is_recovery {
-      listings.all_changes(before.listings, ((owner, id), _, now) => {
-        is_owner = files.read(id, file => file.owner) == owner
-        if now is some(row) { is_owner and row.owner == owner } else { not is_owner }
-      })
-        and files.all_changes(before.files, (id, was, now) => {
-          (was is not some(gone) or not listings.has((gone.owner, id)))
-            and (now is not some(file) or listings.has((file.owner, id)))
-        })
-    } else {
-      listings.all_changes(before.listings, ((_, id), _, now) => files.has(id) == (now is not none))
-        and files.all_changes(
-          before.files,
-          (id, _, now) => listings.has((tx.user_id, id)) == (now is not none)
-            and before.listings.has((tx.user_id, id)) == before.files.has(id),
-        )
-    }
-
-    kept_in_step = tx.keeps_rule("a file has checksums for as long as it's listed", in_step)
-    proved require kept_in_step
-
-    never_loose = loose.all_changes(before.loose, (id, _, now) => now is none or not files.has(id))
-      and leftovers.all_changes(
-        before.leftovers,
-        ((_, id), _, now) => now is none or not files.has(id),
-      )
-      and files.all_changes(before.files, (id, _, now) => {
-        now is none
-          or (is_recovery and (before.files.has(id) or before.is_unknown(id)))
-          or (before.loose.get(id) is some(:arriving)
-            and not loose.has(id)
-            and after.patrol.mirrors.all().keys().all(mirror => not leftovers.has((mirror, id))))
-      })
-
-    // This can't be proved, since it's what stops an upload whose random id is taken, or one that
-    // the janitor has given up.
-    tx.guard_rule("the janitor never gets a stored file's copies", never_loose)
-
-    // Otherwise the report could list bytes that no file has.
-    losses_fit = losses.all_changes(before.losses, (id, was, now) => {
-      size = was?.size else files.read(id, file => file.manifest.size)
-      now is none or (files.has(id) and now?.size == size)
-    }) and files.all_changes(before.files, (id, _, now) => now is not none or not losses.has(id))
-
-    kept_losses_fit =
-      tx.keeps_rule("losses are only listed for a stored file, at its size", losses_fit)
-    proved require kept_losses_fit
-
-    is_patrolled = files.all_changes(
-      before.files,
-      (id, was, now) => was is not none or now is none or after.patrol.covers(id),
-    )
-    kept_is_patrolled = tx.keeps_rule("every copy of a new file is due a check", is_patrolled)
-    proved require kept_is_patrolled
-  }
 }
