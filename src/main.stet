@@ -50,9 +50,9 @@ claim never uses Mirror.make_linked_folder except [adoption.adopt]
 // Only these add a file to the catalog, assign it, act on a note, give up an upload, or record
 // losses.
 claim never uses State.add_file except [uploads.store_file]
-claim never uses State.recover_files except [recovery.recover_batch]
+claim never uses State.recover_files except [recovery.Recovery.recover_batch]
 claim never uses State.assign_some except [assignment.assign]
-claim never uses State.recover_deletions except [recovery.recover_batch]
+claim never uses State.recover_deletions except [recovery.Recovery.recover_batch]
 
 claim never uses State.give_up except [
   janitor.give_up_failed_uploads,

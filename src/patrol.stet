@@ -2,6 +2,7 @@
 import uuid { Uuid }
 import server/store
 import ./audit
+import ./last_check { LastCheck }
 import ./repair { Repairs }
 import ./schedule { Candidate, Need }
 import ./survey { Position }
@@ -11,29 +12,6 @@ pub data Health {
   last_fault_at: Moment? = none,
   repairs: Repairs = Repairs {},
 }
-
-// When a copy was uploaded, or its last whole check began. One that's recovered or in a new mirror
-// has had neither. If a check has hung since, the turn is the one that sent it to the back of the
-// queue.
-pub data LastCheck {
-  turn: Size = 0,
-  at: Moment? = none,
-  has_hung: Bool = false,
-  is_missing: Bool? = none,  // for one that has had neither, unless an earlier release queued it
-}
-
-fn LastCheck.need(self) -> Need {
-  if @at is not none { return :recheck }
-  is_missing = @is_missing else return :maybe_fill
-  if is_missing { :fill } else { :first_check }
-}
-
-// Those that have yet to get a turn come first, in order of their need.
-fn LastCheck.place_in_queue(self) -> Int {
-  if @turn == 0 { -@need().rank } else { @turn }
-}
-
-fn LastCheck.unchecked_since(self) -> Moment { @at else Moment.epoch() }
 
 // A check of one copy, which may take several sweeps. It has no `began` until it has read
 // something.
@@ -81,7 +59,7 @@ pub fn Patrol.new() -> Patrol { Patrol {} }
 
 fn Patrol.take_turn(edit self, now: Moment) -> LastCheck {
   @turn += 1
-  LastCheck { turn: @turn, at: now }
+  LastCheck(@turn, now)
 }
 
 pub fn Patrol.add_file(edit self, file: Uuid, now: Moment) {
@@ -92,19 +70,22 @@ pub fn Patrol.add_file(edit self, file: Uuid, now: Moment) {
 }
 
 // Queues files whose copies have never been checked, in those mirrors as well as the listed ones.
-// `missing` has the copies that weren't found, by file and mirror.
-pub fn Patrol.add_unchecked(edit self, files: [Uuid], others: [Text], missing: Set<(Uuid, Text)>) {
+pub fn Patrol.add_unchecked(
+  edit self,
+  files: [Uuid],
+  others: [Text],
+  need_of: fn(Uuid, Str) -> Need,
+) {
   claim every file in files {
     every mirror: Text {
       if @mirrors.row(mirror) is not none { @copies.row((file, mirror)) is not none }
     }
   }
 
-  listed = @mirrors.all().keys()
+  mirrors = @mirrors.all().keys() + others.filter(mirror => not @mirrors.has(mirror))
   for file in files {
-    for mirror in others { @copies.put((file, mirror), LastCheck { is_missing: true }) }
-    for mirror in listed {
-      @copies.put((file, mirror), LastCheck { is_missing: missing.has((file, mirror)) })
+    for mirror in mirrors {
+      @copies.put((file, mirror), LastCheck.unchecked(need_of(file, mirror)))
     }
   }
 }
@@ -129,7 +110,7 @@ pub fn Patrol.covers(self, file: Uuid) -> Bool {
 pub fn Patrol.queue_in(edit self, mirror: Str, files: [Uuid]) {
   @give_up_check_in(mirror)  // What it has passed so far was on the old disk.
   for file in files {
-    @copies.put((file, mirror), LastCheck { is_missing: true })
+    @copies.put((file, mirror), LastCheck.unchecked(:fill))
     _ = @errands.update(file, errand => {
       if errand.check.mirror == mirror { errand.check = Check { file, mirror } }
     })
@@ -200,10 +181,7 @@ pub fn Patrol.record_hang(edit self, mirror: Str, check: Check, now: Moment) {
   if mirror != check.mirror { return }
   @turn += 1
   turn = @turn
-  _ = @copies.update((check.file, check.mirror), last => {
-    last.turn = turn
-    last.has_hung = true
-  })
+  _ = @copies.update((check.file, check.mirror), last => last.record_hang(turn))
 }
 
 // Returns none if the mirror has no copies, or one that has never been checked.

@@ -124,8 +124,13 @@ test "whatever was recovered, added or adopted, copies are made before any is on
 test "a copy that an earlier release queued comes after one that's missing, and before one that was found" {
   var patrol = Patrol.new()
   for mirror in ["a", "b", "c"] { patrol.add_mirror(mirror) }
-  patrol.add_unchecked([file_id(1)], [], Set.of([(file_id(1), "c")]))
-  patrol.copies.put((file_id(1), "b"), LastCheck {})
+  patrol.add_unchecked([file_id(1)], [], (_, mirror) => if mirror == "c" {
+    :fill
+  } else {
+    :first_check
+  })
+
+  patrol.copies.put((file_id(1), "b"), LastCheck.unchecked(:maybe_fill))
   for mirror in ["c", "b", "a"] {
     expect patrol.next_copy(patrol.turn, [], noon)?.mirror == mirror
     patrol.remove_mirror(mirror)

@@ -7,11 +7,12 @@ import tasks
 import uuid { Uuid }
 import server/http { Request, Response, Staff }
 import server/verbs { Verbs }
+import ./janitor
 import ./mirrors { Away, Mirror, NotNow, require_markers }
 import ./patience { Hung }
 import ./records { Record }
+import ./schedule { Need }
 import ./setup
-import ./janitor
 import ./state { database, manifests_per_change, State }
 import ./sweeps
 import ./uploads
@@ -46,61 +47,66 @@ fn run(operator: Staff<Text>, request: Request) -> Response {
   http.json_of(200, summary)
 }
 
+// What one recovery has learned so far.
+type Recovery {
+  mirrors: List<Mirror>,
+  copied: Map<Text, Set<Uuid>> = Map(),  // by mirror, the unlisted files that have a copy there
+  hung: Set<Text> = Set(),               // the mirrors in which a record has hung
+  summary: Summary = Summary {},
+}
+
 fn recover_all(operator: Staff<Text>, mirrors: [Mirror]) -> Summary {
-  var ids = Set<Uuid>(), copies = Map<Text, Set<Uuid>>()
-  for mirror in mirrors {
+  var recovery = Recovery { mirrors }
+  ids = recovery.list_mirrors()
+  for batch in ids.chunks(manifests_per_change) { recovery.recover_batch(operator, batch) }
+  recovery.summary
+}
+
+// Returns, in order, the ids about which the mirrors and the catalog may disagree.
+fn Recovery.list_mirrors(edit self) -> List<Uuid> {
+  var ids = Set<Uuid>()
+  for mirror in @mirrors {
     held = mirror.holdings()
     state = database.state()
-    copies[mirror.name] = Set.of(held.copied.filter(id => not state.files.has(id)))
-    ids.add_all(copies[mirror.name])
+    @copied[mirror.name] = Set.of(held.copied.filter(id => not state.files.has(id)))
+    ids.add_all(@copied[mirror.name])
     ids.extend(held.recorded.filter(id => not state.files.has(id)))
     ids.extend(held.noted.filter(id => state.files.has(id)))
   }
 
-  var summary = Summary {}, hung = Set<Text>()
-  in_order = ids.keys().sorted()
-  for batch in in_order.chunks(manifests_per_change) {
-    recover_batch(operator, mirrors, copies, batch, edit hung, edit summary)
-  }
-
-  summary
+  ids.keys().sorted()
 }
 
-// `copies` says, for each mirror, which of the unlisted files have a copy there.
-fn recover_batch(
-  operator: Staff<Text>,
-  mirrors: [Mirror],
-  copies: Map<Text, Set<Uuid>>,
-  ids: [Uuid],
-  edit hung: Set<Text>,
-  edit summary: Summary,
-) {
+// A copy that wasn't found has to be made. That goes for a mirror that's off the list too.
+fn Recovery.need_of(self, file: Uuid, mirror: Str) -> Need {
+  if @copied.get(mirror) is some(ids) and ids.has(file) { :first_check } else { :fill }
+}
+
+fn Recovery.recover_batch(edit self, operator: Staff<Text>, ids: [Uuid]) {
   var found = List<Record>(), deleted = List<Uuid>()
   for id in ids {
-    match take examine(operator, mirrors, id, edit hung) {
+    match take examine(operator, @mirrors, id, edit @hung) {
       :recoverable(record) => found.push(record)
       :deleted => deleted.push(id)
-      :unreadable => summary.unreadable.push(id)
+      :unreadable => @summary.unreadable.push(id)
       :settled => {}
     }
   }
 
-  require_markers(mirrors)  // A disk that had just been unmounted would seem to have no notes.
+  require_markers(@mirrors)  // A disk that had just been unmounted would seem to have no notes.
   if not found.is_empty() {
-    var missing = Set<(Uuid, Text)>()
-    for mirror, held in copies {
-      for record in found {
-        if not held.has(record.file) { missing.add((record.file, mirror)) }
-      }
-    }
-
-    summary.recovered += database.change(operator, (state, tx) => {
-      state.recover_files(found, missing, id => tx.members.get(id) is not none)
-    })
+    @summary.recovered += database.change(
+      operator,
+      (state, tx) => state.recover_files(
+        found,
+        need_of: (file, mirror) => @need_of(file, mirror),
+        has_account: id => tx.members.get(id) is not none,
+      ),
+    )
   }
 
   if not deleted.is_empty() {
-    summary.unlisted += database.change(operator, (state, _) => state.recover_deletions(deleted))
+    @summary.unlisted += database.change(operator, (state, _) => state.recover_deletions(deleted))
     janitor.wake()
   }
 }
@@ -150,6 +156,8 @@ fn examine(operator: Staff<Text>, mirrors: [Mirror], id: Uuid, edit hung: Set<Te
       every at in 0..done { was_record_asked_for(order[at], id) }
     }
 
+    // Even with a good record in hand it reads the rest, so that one which hangs counts as a fault
+    // of its mirror, wherever that is in the list. It only skips a mirror that has hung already.
     if good is not none and hung.has(mirror.name) { continue }
     stored = read_record(operator, mirror, id, edit hung) else continue
     if good is none { good = records.unseal(id, stored) }

@@ -409,6 +409,16 @@ test "a mirror whose records all hang costs a recovery one wait" with scenarios 
   })
 }
 
+test "a record that hangs is a fault even if an earlier mirror's is good" with scenarios {
+  with_two_mirrors(() => {
+    x = upload(sign_up("ann"), "x")
+    lose_catalog()
+    set_disk_fault(:stalled("b/{x}.record"))
+    expect recover() == (1, 0, "[]") and faults(operator()) == [0, 1]
+    set_disk_fault(:ok)
+  })
+}
+
 test "a file whose only good record hangs is unreadable until that answers" with scenarios {
   with_two_mirrors(() => {
     ann = sign_up("ann")

@@ -12,6 +12,7 @@ import ./losses { Losses }
 import ./mirrors { Leftover }
 import ./patrol { Check, Patrol }
 import ./records { Record, Uploader }
+import ./schedule { Need }
 import ./scrub { Scrubbed }
 import ./stretches { Stretch }
 import ./survey { Survey }
@@ -193,11 +194,11 @@ pub fn State.is_unknown(self, id: Uuid) -> Bool {
 }
 
 // Lists again those that the catalog doesn't know, each under its uploader's id. Returns how many.
-// `missing` has the copies that weren't found, by file and mirror.
+// `need_of` says what a file's copy in a mirror is waiting for.
 pub fn State.recover_files(
   edit self,
   found: [Record],
-  missing: Set<(Uuid, Text)>,
+  need_of: fn(Uuid, Str) -> Need,
   has_account: fn(Str) -> Bool,
 ) -> Int {
   @mark_privileged()
@@ -215,7 +216,7 @@ pub fn State.recover_files(
   }
 
   // A mirror that's off the list may have copies too, which a deletion has to reach.
-  @patrol.add_unchecked(added, @first_listed.all().keys(), missing)
+  @patrol.add_unchecked(added, @first_listed.all().keys(), need_of)
   prove every file: Uuid {
     if @files.has(file) and not (old @files).has(file) { @patrol.covers(file) }
   }

@@ -72,29 +72,29 @@ test "a file counts against its uploader's quota, and no one else's" {
   })
 }
 
+fn recover(edit state: State, found: Record) {
+  _ = state.recover_files([found], need_of: (_, _) => :first_check, has_account: _ => true)
+}
+
 test "only an operator recovers a file, and only for its uploader" {
   found = record_of(Uuid { high: 0, low: 3 }, "found")
-  expect broken_by("otto", state => _ = state.recover_files([found], Set(), _ => true)) is none
-  expect breaks(
-    "only an operator",
-    "ann",
-    state => _ = state.recover_files([found], Set(), _ => true),
-  )
+  expect broken_by("otto", state => recover(edit state, found)) is none
+  expect breaks("only an operator", "ann", state => recover(edit state, found))
   expect breaks("only their own", "otto", state => state.remove_file("ann", stored))
   for id in [found.file, stored] {
     expect breaks("belongs to", "otto", state => {
-      _ = state.recover_files([found], Set(), _ => true)
+      recover(edit state, found)
       _ = state.files.update(id, file => file.owner = "bo")
     })
   }
 
   expect breaks("as long as it's listed", "otto", state => {
-    _ = state.recover_files([found], Set(), _ => true)
+    recover(edit state, found)
     state.listings.put(("bo", found.file), Private("bo", listing))
   })
 
   expect breaks("janitor", "otto", state => {
     state.leftovers.remove(("a", deleted))
-    _ = state.recover_files([record_of(deleted, "gone")], Set(), _ => true)
+    recover(edit state, record_of(deleted, "gone"))
   })
 }
