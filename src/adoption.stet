@@ -4,10 +4,10 @@ import json { Json }
 import server/http { Staff }
 import server/verbs { Verbs }
 import ./enrollment
+import ./locks
 import ./mirrors { Mirror }
 import ./patience { Hung }
 import ./setup
-import ./sweeps
 
 pub fn add_routes(edit router: http.Router<Text>) {
   // This queues every file of the store, in batches, so no limit on a request would fit them all.
@@ -22,7 +22,7 @@ data Adoption is Json { name: Text }
 fn adopt(_: Staff<Text>, wanted: Adoption) {
   mirror =
     error.found(copy setup.current().mirrors.first_where(listed => listed.is_at(wanted.name)))
-  sweeps.with_patrol_held(() => {
+  locks.with_patrol_held(() => {
     vouch_for(mirror) catch Hung(_) { fail error.unavailable("the mirror isn't answering") }
   }) else fail error.unavailable("the adoption was interrupted")
 }

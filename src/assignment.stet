@@ -2,9 +2,9 @@
 import error
 import json { Json }
 import server/http { Staff }
-import server/slots
 import server/verbs { Verbs }
 import ./access
+import ./locks
 import ./state { database }
 
 pub fn add_routes(edit router: http.Router<Text>) {
@@ -18,8 +18,7 @@ pub fn add_routes(edit router: http.Router<Text>) {
 data Assignment is Json { owner: Text, to: Text }
 
 fn assign(operator: Staff<Text>, wanted: Assignment) {
-  // Two at once could split one person's files between two members.
-  slots.run_when_free("assignments", () => 1, forever, f: () => assign_all(operator, wanted))
+  locks.with_unclaimed_held(() => assign_all(operator, wanted))
     else fail error.unavailable("the assignment was interrupted")
 }
 

@@ -6,7 +6,7 @@ import io
 import tasks
 import uuid { Uuid }
 import server/rules
-import server/slots
+import ./locks
 import ./mirrors { Away, Leftover, Mirror }
 import ./patience { Hung }
 import ./setup
@@ -18,12 +18,6 @@ const look_again_after = 10s
 const removals_per_change = 1_000
 
 pub fn wake() { work_added.wake_all() }
-
-// Runs `f` while nothing else writes or removes that file's copies. Returns none, without running
-// it, if they're still in use after `wait`.
-pub fn with_copies_held<R, E>(file: Uuid, wait: Duration, f: fn() -> R fails E) -> R? fails E {
-  slots.run_when_free("copies of {file}", () => 1, wait, f: f)
-}
 
 // Each mirror has a task of its own, so that one that's failing, away or hung holds up no other.
 pub fn run() {
@@ -55,7 +49,7 @@ fn repeat(round: fn() -> RoundEnd fails error.Error) {
 fn give_up_failed_uploads() -> RoundEnd {
   loose_ids = database.state().loose.all().keys()
   for id in loose_ids {
-    _ = with_copies_held(id, 0s, () => {
+    _ = locks.with_copies_held(id, 0s, () => {
       database.change(rules.no_caller(), (state, tx) => {
         tx.allow_when_full()
         state.give_up(id, :failed_upload)
@@ -134,7 +128,7 @@ fn clear(mirror: Mirror, ids: [Uuid]) {
 // A sweep may still be repairing a file that was just deleted, but none will begin on it again. So
 // the hold needn't be kept for the removal, where it would make one mirror wait for another.
 fn is_in_use(id: Uuid) -> Bool {
-  with_copies_held(id, 0s, () => {}) is none
+  locks.with_copies_held(id, 0s, () => {}) is none
 }
 
 fn forget(mirror: Mirror, removed: [(Uuid, Leftover)]) {

@@ -8,13 +8,13 @@ import uuid { Uuid }
 import server/http { Request, Response, Staff }
 import server/verbs { Verbs }
 import ./janitor
+import ./locks
 import ./mirrors { Away, Mirror, NotNow, require_markers }
 import ./patience { Hung }
 import ./records { Record }
 import ./schedule { Need }
 import ./setup
 import ./state { database, manifests_per_change, State }
-import ./sweeps
 import ./uploads
 
 pub fn add_routes(edit router: http.Router<Text>) {
@@ -32,9 +32,8 @@ pub fn add_routes(edit router: http.Router<Text>) {
 data Summary is Json { recovered: Int = 0, unlisted: Int = 0, unreadable: List<Uuid> = [] }
 
 fn run(operator: Staff<Text>, request: Request) -> Response {
-  summary = sweeps.run_alone(() => {
-    sweeps.with_patrol_held(() => recover_all(operator, setup.current().mirrors))
-      else fail NotNow {}
+  summary = locks.run_alone(() => {
+    locks.with_patrol_held(() => recover_all(operator, setup.current().mirrors)) else fail NotNow {}
   }) catch e {
     match e {
       Away(_) | Hung(_) => return uploads.mirror_away(request)

@@ -7,12 +7,11 @@ import tasks
 import uuid { Uuid }
 import server/http { Staff }
 import server/saved_state
-import server/slots
 import server/verbs { Verbs }
 import ./access
 import ./audit { Audited, record_bytes_read }
 import ./blocks { block_size, FileSize }
-import ./janitor
+import ./locks
 import ./mirrors { Away, away_among, Copies, Mirror, NotNow, Sidecars }
 import ./patience { Hung }
 import ./patrol { Check, Patrol }
@@ -23,25 +22,11 @@ import ./setup
 import ./state { database, State }
 import ./stretches { Stretch }
 
-const one_at_a_time = slots.Limit { name: "sweeps", max_per_key: 1 }
-
 pub fn add_routes(edit router: http.Router<Text>) {
   // A large sweep hashes for hours, far past any CPU limit that a request can have. Only an
   // operator can start one, its budget bounds it, and it lets other requests run before each read.
   options = http.Options { time_limit: forever, cancel_on_disconnect: true }
   router.any_cpu(unlimited => unlimited.with(options, group => group.write("POST /sweeps", run)))
-}
-
-// Runs `f` while no stretch or recovery is under way, so that what one found on a mirror's old disk
-// is never saved as true of its replacement. Returns none if it's canceled first.
-pub fn with_patrol_held<R, E>(f: fn() -> R fails E) -> R? fails E {
-  slots.run_when_free("patrol", () => 1, forever, f: f)
-}
-
-// Fails with 409, without running `f`, if a sweep or a recovery is under way.
-pub inline fn run_alone<R, E>(f: fn() -> R fails E | error.Error) -> R fails E | error.Error {
-  slots.try_run(one_at_a_time, "", f)
-    else fail error.conflict("A sweep or a recovery is running.", code: "sweep_running")
 }
 
 data NewSweep is Json { budget_bytes: Size, file: Uuid? = none }
@@ -88,7 +73,7 @@ fn run(operator: Staff<Text>, new: NewSweep) -> Summary {
   claim before Mirror.require_own_copy(_, _, id) { new.covers(id) }
 
   if new.file is some(file) { require_stored(database.state(), file) }
-  run_alone(() => sweep(operator, new.file, new.budget_bytes))
+  locks.run_alone(() => sweep(operator, new.file, new.budget_bytes))
 }
 
 pub fn require_stored(state: State, file: Uuid) {
@@ -117,7 +102,7 @@ fn sweep(operator: Staff<Text>, only: Uuid?, budget: Size) -> Summary {
     invariant bytes_read() + record_bytes_read() == budget - left
     invariant summary.record_bytes == record_bytes_read()
 
-    found_check = with_patrol_held(() => {
+    found_check = locks.with_patrol_held(() => {
       for name in away_among(setup.current().mirrors) { summary.mirrors_away.push_unique(name) }
       check = database.state().patrol.next_check(only, due_by, summary.mirrors_away, Clock.now())
         else return false
@@ -128,7 +113,7 @@ fn sweep(operator: Staff<Text>, only: Uuid?, budget: Size) -> Summary {
       }
 
       // Without the hold, a repair could bring back a copy that the janitor has just removed.
-      janitor.with_copies_held(check.file, 1m, () => {
+      locks.with_copies_held(check.file, 1m, () => {
         scrub_stretch(operator, check, edit left, edit summary)
       }) else fail interrupted()
 

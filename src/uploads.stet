@@ -8,6 +8,7 @@ import server/verbs { Verbs }
 import ./blocks
 import ./files
 import ./janitor
+import ./locks
 import ./mirrors { Away, away_among }
 import ./patience { Hung }
 import ./records { Record, Uploader }
@@ -31,7 +32,7 @@ fn receive(caller: SignedIn<Text>, edit out: http.Stream, request: Request, new:
 
   id = uuid.v7(Clock.now(), Random.bytes(16))
   response = slots.try_run(uploads_per_member, caller.id, () => {
-    janitor.with_copies_held(id, 0s, () => store_file(caller, edit out, request, id, new.name))
+    locks.with_copies_held(id, 0s, () => store_file(caller, edit out, request, id, new.name))
       else fail error.unavailable("the upload was interrupted")
   }) catch e {
     janitor.wake()
