@@ -7,14 +7,12 @@ import ./enrollment
 import ./locks
 import ./mirrors { Mirror }
 import ./patience { Hung }
+import ./routes
 import ./setup
 
 pub fn add_routes(edit router: http.Router<Text>) {
   // This queues every file of the store, in batches, so no limit on a request would fit them all.
-  options = http.Options { time_limit: forever }
-  router.any_cpu(unlimited => {
-    unlimited.with(options, group => group.write("POST /mirrors/adopt", adopt))
-  })
+  routes.without_time_limit(edit router, add: group => group.write("POST /mirrors/adopt", adopt))
 }
 
 data Adoption is Json { name: Text }

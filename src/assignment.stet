@@ -5,14 +5,12 @@ import server/http { Staff }
 import server/verbs { Verbs }
 import ./access
 import ./locks
+import ./routes
 import ./state { database }
 
 pub fn add_routes(edit router: http.Router<Text>) {
   // This moves any number of files, in batches, so no limit on a request would fit them all.
-  options = http.Options { time_limit: forever }
-  router.any_cpu(unlimited => {
-    unlimited.with(options, group => group.write("POST /recovery/assign", assign))
-  })
+  routes.without_time_limit(edit router, add: group => group.write("POST /recovery/assign", assign))
 }
 
 data Assignment is Json { owner: Text, to: Text }

@@ -6,6 +6,7 @@ import server/verbs { Verbs }
 import ./access { Viewer }
 import ./janitor
 import ./losses { ByteRange }
+import ./routes { PageWanted }
 import ./state { database, Listing, State }
 
 pub fn add_routes(edit router: http.Router<Text>) {
@@ -35,9 +36,6 @@ pub fn view_of(state: State, id: Uuid, listing: Listing) -> FileView {
 
 data FilePage { files: List<FileView>, next: Text? }
 FilePage is Json { writes_null = true }
-
-pub type PageSize = Int where 1 <= it <= 200
-pub data PageWanted is http.Query { from: Text = "", limit: PageSize = 50 }
 
 fn list(caller: SignedIn<Text>, request: Request, wanted: PageWanted) -> FilePage {
   database.read(request, state => own_page(state, access.viewer_for(caller), wanted))

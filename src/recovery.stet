@@ -12,21 +12,16 @@ import ./locks
 import ./mirrors { Away, Mirror, NotNow, require_markers }
 import ./patience { Hung }
 import ./records { Record }
+import ./routes
 import ./schedule { Need }
 import ./setup
 import ./state { database, manifests_per_change, State }
-import ./uploads
 
 pub fn add_routes(edit router: http.Router<Text>) {
   // This lists each mirror's whole folder, and reads a record for every file of the store, so no
   // limit on a request would fit them all.
-  options = http.Options {
-    time_limit: forever,
-    memory: system.no_limit,
-    cancel_on_disconnect: true,
-  }
-
-  router.any_cpu(unlimited => unlimited.with(options, group => group.write("POST /recovery", run)))
+  options = http.Options { memory: system.no_limit, cancel_on_disconnect: true }
+  routes.without_time_limit(edit router, options, group => group.write("POST /recovery", run))
 }
 
 data Summary is Json { recovered: Int = 0, unlisted: Int = 0, unreadable: List<Uuid> = [] }
@@ -36,7 +31,7 @@ fn run(operator: Staff<Text>, request: Request) -> Response {
     locks.with_patrol_held(() => recover_all(operator, setup.current().mirrors)) else fail NotNow {}
   }) catch e {
     match e {
-      Away(_) | Hung(_) => return uploads.mirror_away(request)
+      Away(_) | Hung(_) => return routes.mirror_away(request)
       NotNow(_) => fail error.unavailable("the recovery was interrupted")
       io.Error(cause) => fail cause
       error.Error(other) => fail other

@@ -4,10 +4,10 @@ import json { Json }
 import uuid { Uuid }
 import server/http { Request, Staff }
 import server/verbs { Verbs }
-import ./files { PageWanted }
 import ./losses { ByteRange }
 import ./mirrors { away_among }
 import ./repair { Repairs }
+import ./routes { PageWanted }
 import ./schedule
 import ./setup
 import ./state { database, State }

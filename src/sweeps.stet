@@ -16,6 +16,7 @@ import ./mirrors { Away, away_among, Copies, Mirror, NotNow, Sidecars }
 import ./patience { Hung }
 import ./patrol { Check, Patrol }
 import ./repair { Repairs }
+import ./routes
 import ./scrub { Absences, Scrubbed }
 import ./search { bytes_read }
 import ./setup
@@ -25,8 +26,8 @@ import ./stretches { Stretch }
 pub fn add_routes(edit router: http.Router<Text>) {
   // A large sweep hashes for hours, far past any CPU limit that a request can have. Only an
   // operator can start one, its budget bounds it, and it lets other requests run before each read.
-  options = http.Options { time_limit: forever, cancel_on_disconnect: true }
-  router.any_cpu(unlimited => unlimited.with(options, group => group.write("POST /sweeps", run)))
+  options = http.Options { cancel_on_disconnect: true }
+  routes.without_time_limit(edit router, options, group => group.write("POST /sweeps", run))
 }
 
 data NewSweep is Json { budget_bytes: Size, file: Uuid? = none }

@@ -12,6 +12,7 @@ import ./locks
 import ./mirrors { Away, away_among }
 import ./patience { Hung }
 import ./records { Record, Uploader }
+import ./routes { mirror_away }
 import ./setup
 import ./state { database, FileName, Listing, State }
 
@@ -110,13 +111,6 @@ fn store_file(
 }
 
 fn is_any_mirror_away() -> Bool { not away_among(setup.current().mirrors).is_empty() }
-
-// This isn't a failure, which the library would turn into a 500 once the request had saved
-// anything.
-pub fn mirror_away(request: Request) -> Response {
-  refusal = error.unavailable(code: "mirror_away")
-  http.coded_errors(request, error.with_client_message(refusal, "A mirror is away. Try later."))
-}
 
 fn require_room(state: State, member: Str, size: Int) {
   is_within_quota = state.files.sum_by(it => it.owner, member) + size <= setup.current().quota
