@@ -1,45 +1,19 @@
 #!/usr/bin/env python3
 """Takes the largest file through the built server: upload, recovery, damage, sweeps, deletion."""
 import hashlib
-import http.client
-import json
 import os
 import random
 import shutil
-import subprocess
-import sys
 import time
+
+from harness import call, join, lose_catalog, operator, send, serving, skip
 
 BLOCK = 65_536
 SIZE = 1 << 30
 PIECE = 1 << 20
-PASSWORD = "a long password"
 
 if shutil.disk_usage(".").free < 3 * SIZE:
-    with open(os.environ["SKIP_FILE"], "w") as reason:
-        reason.write("this needs 3 GiB of free disk")
-    sys.exit(0)
-
-
-def start():
-    settings = dict(os.environ, OPERATOR_NAME="otto", OPERATOR_PASSWORD=PASSWORD)
-    command = [os.environ["PROGRAM"], "--mirror", "a", "--mirror", "b"]
-    started = subprocess.Popen(command, env=settings, stdout=subprocess.PIPE)
-    assert started.stdout.readline(), "the server didn't start"
-    return started
-
-
-def send(method, path, token=None, body=None, headers={}):
-    connection = http.client.HTTPConnection("127.0.0.1", int(os.environ["PORT"]), timeout=300)
-    login = {"authorization": f"Bearer {token}"} if token else {}
-    connection.request(method, path, body, {**login, **headers})
-    return connection.getresponse()
-
-
-def call(method, path, token=None, body=None):
-    reply = send(method, path, token, body and json.dumps(body), {"content-type": "application/json"})
-    assert reply.status < 300, (path, reply.status, reply.read())
-    return json.loads(reply.read() or "null")
+    skip("this needs 3 GiB of free disk")
 
 
 def pieces():
@@ -72,22 +46,17 @@ def sweep(budget, **more):
     return summary
 
 
-server = start()
-try:
-    ann = call("POST", "/join", body={"name": "ann", "password": PASSWORD})["token"]
-    otto = call("POST", "/login", body={"name": "otto", "password": PASSWORD})["token"]
+with serving():
+    ann = join("ann")
     too_large = send("POST", "/files?name=large", ann, headers={"content-length": str(SIZE + 1)})
     assert too_large.status == 413
-    file = json.load(send("POST", "/files?name=large", ann, pieces()))["id"]
+    file = call("POST", "/files?name=large", ann, pieces())["id"]
     expected = digest(pieces())
 
-    # The catalog is lost, so all that follows goes by the checksums in the record.
-    server.kill()
-    server.wait()
-    shutil.rmtree(os.environ.get("DATA", "data"))
-    server = start()
-    ann = call("POST", "/join", body={"name": "ann", "password": PASSWORD})["token"]
-    otto = call("POST", "/login", body={"name": "otto", "password": PASSWORD})["token"]
+# The catalog is lost, so all that follows goes by the checksums in the record.
+lose_catalog()
+with serving():
+    ann, otto = join("ann"), operator()
     assert call("POST", "/recovery", otto) == {"recovered": 1, "unlisted": 0, "unreadable": []}
     owner = call("GET", "/report", otto)["unclaimed"][0]["owner"]
     call("POST", "/recovery/assign", otto, {"owner": owner, "to": "ann"})
@@ -98,9 +67,8 @@ try:
     damage("b", range(1, count, 16))
     assert digest_of(send("GET", f"/files/{file}/content", ann)) == expected
     first = sweep(SIZE // 2)
-    server.kill()
-    server.wait()
-    server = start()
+
+with serving() as server:
     assert sweep(0)["resumes_at"] == first["resumes_at"]
     rest = sweep(4 * SIZE)
     assert rest["resumes_at"] is None
@@ -146,5 +114,3 @@ try:
 
     server.terminate()
     assert server.wait(30) == 0
-finally:
-    server.kill()

@@ -2,58 +2,31 @@
 """Holds up the built server, and its disks by way of strace, and sees which mirror is blamed."""
 import contextlib
 import glob
-import http.client
-import json
 import os
 import shutil
 import signal
 import subprocess
-import sys
 import time
 from concurrent.futures import ThreadPoolExecutor
 
-PASSWORD = "a long password"
+from harness import begin, call, join, lose_catalog, operator, serving, skip
+
 STALL = 35
 
 if not shutil.which("strace"):
-    with open(os.environ["SKIP_FILE"], "w") as reason:
-        reason.write("this needs strace")
-    sys.exit(0)
+    skip("this needs strace")
 
 background = ThreadPoolExecutor()
 
 
-def connect():
-    return http.client.HTTPConnection("127.0.0.1", int(os.environ["PORT"]), timeout=600)
-
-
-def call(method, path, token=None, body=None):
-    connection = connect()
-    login = {"authorization": f"Bearer {token}"} if token else {}
-    sent = json.dumps(body) if isinstance(body, dict) else body
-    connection.request(method, path, sent, {**login, "content-type": "application/json"})
-    reply = connection.getresponse()
-    assert reply.status < 300, (path, reply.status, reply.read())
-    return json.load(reply)
-
-
 @contextlib.contextmanager
-def serving():
+def fresh_server():
     """Runs the server with a fresh catalog, and gives its process and ann's and otto's tokens."""
-    shutil.rmtree(os.environ.get("DATA", "data"), ignore_errors=True)
+    lose_catalog()
 
     # On one core, an upload that stalls is sure to hold up the other requests.
-    settings = dict(os.environ, OPERATOR_NAME="otto", OPERATOR_PASSWORD=PASSWORD)
-    settings.setdefault("STET_CORES", "1")
-    command = [os.environ["PROGRAM"], "--mirror", "a", "--mirror", "b"]
-    with subprocess.Popen(command, env=settings, stdout=subprocess.PIPE) as server:
-        try:
-            assert server.stdout.readline(), "the server didn't start"
-            ann = call("POST", "/join", body={"name": "ann", "password": PASSWORD})["token"]
-            otto = call("POST", "/login", body={"name": "otto", "password": PASSWORD})["token"]
-            yield server, ann, otto
-        finally:
-            server.kill()
+    with serving(STET_CORES="1") as server:
+        yield server, join("ann"), operator()
 
 
 @contextlib.contextmanager
@@ -83,13 +56,11 @@ def faults(otto):
 
 
 def uploads_stall_in_a():
-    with serving() as (server, ann, otto):
+    with fresh_server() as (server, ann, otto):
         file = upload_large(ann)
         os.remove(f"a/{file}")
-        uploads = [connect() for _ in range(8)]
-        for upload in uploads:
-            headers = {"authorization": f"Bearer {ann}", "content-length": "10"}
-            upload.request("POST", "/files?name=small", b"01234", headers)
+        headers = {"content-length": "10"}
+        uploads = [begin("POST", "/files?name=small", ann, b"01234", headers) for _ in range(8)]
 
         time.sleep(1)
         with stalling(server, "pwrite64", glob.glob("a/*.part"), which="1"):
@@ -105,7 +76,7 @@ def uploads_stall_in_a():
 
 
 def the_server_is_paused():
-    with serving() as (server, ann, otto):
+    with fresh_server() as (server, ann, otto):
         sweep = begin_sweep(otto, upload_large(ann))
         time.sleep(0.1)
         server.send_signal(signal.SIGSTOP)
@@ -118,7 +89,7 @@ def the_server_is_paused():
 
 
 def reads_hang_in_a():
-    with serving() as (server, ann, otto):
+    with fresh_server() as (server, ann, otto):
         file = upload_large(ann)
         with stalling(server, "preadv2", [f"a/{file}"]):
             sweep = begin_sweep(otto, file)
@@ -128,11 +99,12 @@ def reads_hang_in_a():
 
 
 def records_hang_in_a():
-    with serving() as (_, ann, _):
+    with fresh_server() as (_, ann, _):
         for _ in range(40):
             call("POST", "/files?name=small", ann, b"x")
 
-    with serving() as (server, _, otto), stalling(server, "read,preadv2", glob.glob("a/*.record")):
+    records = glob.glob("a/*.record")
+    with fresh_server() as (server, _, otto), stalling(server, "read,preadv2", records):
         recovery = background.submit(call, "POST", "/recovery", otto)
         assert recovery.result(timeout=60)["recovered"] == 40 and faults(otto) == [1, 0]
 
