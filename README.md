@@ -1,23 +1,22 @@
 # Mirrored store
 
-An HTTP file store that keeps a copy of every file in each of several directories, its *mirrors*,
-with a SHA-256 checksum for each 64 KiB block. An operator runs *sweeps*, which check the copies
-within a byte budget and repair each bad block from any copy in which it's still good. A report
-lists the byte ranges that survive nowhere. If the catalog is lost, it can be recovered from the
-mirrors.
+Files that are kept for years can go bad without anyone noticing. This is an HTTP file store that
+finds such damage and repairs it.
+
+Members upload files, and the store keeps a copy of each in several folders, its *mirrors*. Its
+*catalog* has the accounts, the list of files and a SHA-256 checksum for each 64 KiB block. An
+operator runs *sweeps*, which check the copies within a budget of bytes, and repair each bad block
+from any copy in which it's still good. A report lists the bytes that survive nowhere.
 
 ## Run it
+
+Build the server, and start it with two mirrors or more. In real use, give each a disk of its own.
 
     stet build
     OPERATOR_NAME=otto OPERATOR_PASSWORD='a long password' \
       tmp/main --mirror mirrors/a --mirror mirrors/b --mirror mirrors/c
 
-Give two mirrors or more, each on a disk of its own. `HOST` and `PORT` say where it listens
-(127.0.0.1:8080), `DATA` where it keeps its catalog (data), and `QUOTA` how much each member may
-store (100GiB). **Only the catalog has the accounts, so back it up.** It's also held
-in memory, at about half a gigabyte for each terabyte stored.
-
-In another shell, store a file, spoil one copy, and sweep:
+In another shell in the same folder, store a file, spoil one of its copies, and run a sweep:
 
     field() { python3 -c "import json, sys; print(json.load(sys.stdin)['$1'])"; }
     api=127.0.0.1:8080
@@ -30,6 +29,15 @@ In another shell, store a file, spoil one copy, and sweep:
     curl -s $api/report --oauth2-bearer $otto
     curl -s $api/files/$id/content --oauth2-bearer $ann
 
+The sweep's reply has `"repairs":{"made":1,"failed":0}`, the report counts one fault in mirrors/a,
+and the last command prints SPEC.md whole.
+
+`HOST` and `PORT` say where the server listens (127.0.0.1:8080), `DATA` where it keeps its catalog
+(data), and `QUOTA` how much each member may store (100GiB). **Only the catalog has the accounts, so
+back it up.** It's also held in memory, at about half a gigabyte for each terabyte stored.
+
+## Everyday use
+
 | Who | Route | What it does |
 |-|-|-|
 | Anyone | `POST /join`, `POST /login` | Take a `name` and a `password`, and return a `token` |
@@ -40,16 +48,23 @@ In another shell, store a file, spoil one copy, and sweep:
 | Member | `DELETE /files/:id` | Deletes the file |
 | Member | `POST /logout`, `DELETE /me` | End the session, or the account with all of its files |
 | Operator | `POST /sweeps` | Runs a sweep of `budget_bytes`, of the store or of one `file`, and replies when it ends |
-| Operator | `POST /mirrors/adopt` | Vouches for a replacement for the mirror of that `name` |
-| Operator | `POST /recovery` | Brings the catalog up to date from the mirrors' records and notes |
-| Operator | `POST /recovery/assign` | Gives that `owner`'s unclaimed files `to` a member |
 | Operator | `GET /report` | Shows each mirror's faults and repairs, unclaimed files, and lost ranges |
+| Operator | `POST /mirrors/adopt` | Vouches for a replacement for the mirror of that `name` |
+| Operator | `POST /recovery` | Brings the catalog up to date from the mirrors |
+| Operator | `POST /recovery/assign` | Gives that `owner`'s unclaimed files `to` a member |
 
-A sweep's reply has `resumes_at`, which is null if it checked every copy, apart from those in its
-`mirrors_away`. Its `record_bytes` is the part of `spent_bytes` that went on checking records.
-A range runs from `start` up to but not including `end`. `GET /files` and
-`GET /report` come in pages: pass a reply's `next` as `?from=`, and up to 200 as `?limit=`. NOTES.md
-has the finer rules.
+`GET /files` and `GET /report` come in pages. Pass a reply's `next` as `?from=`, and from 1 to 200
+as `?limit=`. NOTES.md has the finer rules.
+
+### Sweeping
+
+Each sweep goes on from where the last one stopped, which its reply gives as `resumes_at`. That's
+null if it checked every copy, apart from those in its `mirrors_away`. A sweep also checks the
+*record* that a mirror keeps beside each copy, for a recovery to read, and `record_bytes` is the
+part of `spent_bytes` that went on those.
+
+A lost range runs from `start` up to but not including `end`. **A loss that's listed while a mirror
+is away may clear once it's back, so a member shouldn't delete the file yet.**
 
 ### Sweeping one file
 
@@ -57,88 +72,43 @@ If you know that a file is in trouble, or have put a copy back by hand, name it:
 
     curl -s $api/sweeps --oauth2-bearer $otto --json "{\"budget_bytes\": 1000000, \"file\": \"$id\"}"
 
-That checks and repairs every copy of the file and its record, in order of the mirrors' names and
-however lately they were checked, and no other file. Each copy then goes to the back of its mirror's
-queue. The reply is the usual one, and its `files_with_losses` counts the whole store. An unclaimed
-file can be named too. An id that isn't a stored file's gets 404, and a `file` that isn't an id gets
-400, even while another sweep runs.
+That checks and repairs every copy and record of that file alone, in order of the mirrors' names,
+however lately they were checked.
 
-Allow the file's size for each mirror, and more for records and repairs. If the budget runs out,
-**the same request goes on from `resumes_at`,** so send it until that's null. After that it starts
-from the top again. A sweep with no `file` keeps its own place meanwhile, unless that was in the
-named file. Once it has finished that copy, it finishes any named file that was left partway.
+Allow the file's size for each mirror, and more for records and repairs. If the budget runs out, or
+the sweep is cut short, **the same request goes on from where it stopped,** so send it until
+`resumes_at` is null. After that it starts from the top again.
 
-A sweep of the file that was cut short by a hang-up or a stop is resumed too. **A resumed sweep
-doesn't look again at the part that's done,** so it can miss a copy that you put back in between.
-And if a copy hung, only that sweep's reply has its mirror in `mirrors_away`. To be sure of a file,
-name it once more after `resumes_at` was null.
+A resumed sweep doesn't look again at the part that's done, so it can miss a copy that you put back
+in between. And if a copy hung, only that one reply has its mirror in `mirrors_away`. To be sure of
+a file, name it once more after `resumes_at` was null.
 
-An earlier release can't open the catalog after this one has, so back it up before you upgrade.
+### When a disk goes away, or is replaced
 
-### Disks that go away
-
-A mirror gets a marker file, `.mirror`, when it's first listed. The mirrors of an existing store get
-theirs at the first start after the upgrade that lists them. **The disks must be mounted at those
-times,** or the empty folder underneath is marked instead. An earlier release can't open the catalog
-after that, so back it up first.
+A mirror gets a marker file, `.mirror`, when it's first listed. **Its disk must be mounted then,**
+or the empty folder underneath is marked instead.
 
 From then on, a listed mirror without its marker is *away*, and the report says `is_away`. Nothing
 is made, written or removed there, sweeps leave it out, and uploads get 503 `mirror_away`. It's back
-as soon as its marker is. All markers are alike, so they don't tell one disk from another. The
-marker is looked for just before a write (every 10 ms during an upload), and again before an upload
-is listed, so a disk that goes in that instant may still get one.
-
-Deleted files, failed uploads and closed accounts leave a mirror that was away, or off the list,
-within two minutes of its return. That doesn't cover what an earlier release had already forgotten.
-A backlog of 100,000 files can take a little longer, now that each leaves a note.
+as soon as its marker is. Deleted files, failed uploads and closed accounts leave a mirror that was
+away, or off the list, within two minutes of its return, or a little longer for 100,000 files.
 
 To replace a disk, mount the new one and send `{"name": "mirrors/a"}` to `POST /mirrors/adopt`. That
-makes the folder if need be, marks it and gives 204, and sweeps then fill it as a new mirror. A name
-that isn't listed gets 404, and a mirror that has its marker gets 409.
+makes the folder if need be and marks it, and sweeps then fill it as a new mirror.
 
-If the mirror is a symbolic link, an adoption makes the folder that it leads to, and nothing else
-does. The server can't follow a link to nowhere that's higher up in the mirror's path, nor a chain
-of links whose end lacks the folder above it too. There the adoption gets 500 until you make that.
+### If the only operator closes their account
 
-### How a mirror is named
+Start the server with a new `OPERATOR_NAME` and an `OPERATOR_PASSWORD`, which makes another
+operator. The old name doesn't come back, and anyone may join under it as an ordinary member.
 
-Paths that differ only by trailing or repeated slashes, or by `.` parts, are one mirror: `a`, `a/`
-and `./a`, say. It keeps the name that it was first listed under, and an adoption takes any of them.
+## Recovering the catalog
 
-**Any other change of path makes a new mirror,** even one that leads to the same folder, as an
-absolute path, a `..` or a link may. That start marks whatever is there, even the empty folder under
-an unmounted disk, and the removals that are due under the old name wait until it's listed again.
-If an earlier release has listed two spellings of one path, the catalog keeps both, each with its
-own removals, and uses whichever you give.
-
-### Disks that hang
-
-A read that's unanswered after 30 seconds is a fault of its mirror. A download goes on from the
-others. A sweep pays for the read, and treats the mirror as away until it ends. The copy whose
-check hung goes to the back of its mirror's queue. An upload gets 503 `mirror_away` if it waits that
-long for a marker or a record. Other threads make the reads, so that they can be given up,
-which adds about two seconds for each GiB.
-
-Time in which the server itself is held up counts against no mirror. So if its process is paused, or
-another disk stalls an upload, a mirror still gets its 30 seconds.
-
-**Some hangs can't be interrupted:**
-- One that begins while an upload is creating, writing, syncing, renaming or closing its copy. It
-  holds up that upload, and may hold up every request on the same core, until the disk answers.
-- One that begins just as a new marker is renamed into place, at a start or an adoption.
-- One of the disk that has the catalog.
-- The system call itself, which is only abandoned. Each keeps a thread until the disk answers, and a
-  repair, record or note may still be written then. So take a mirror that stays hung off the list.
-
-### Recovering the catalog
-
-Beside each copy `ID`, a mirror keeps the file's *record*, `ID.record`. It has the file's id, name,
+Beside each copy `ID`, a mirror keeps the file's record, `ID.record`. It has the file's id, name,
 size, upload time and checksums, its uploader's id and name, and a checksum of its own. It isn't
 encrypted. When a deleted file leaves a mirror, a *deletion note*, `ID.deleted`, takes the record's
-place for good. It tells only the id.
+place for good, and tells only the id. A lost catalog can be recovered from these.
 
-1. Stop the server, and **mount every disk.** A catalog marks any mirror that it doesn't know, even
-   the empty folder under an unmounted disk.
+1. Stop the server, and **mount every disk,** since a catalog marks any mirror that it doesn't know.
 2. Move the damaged `DATA` aside, and put a backup in its place if you have one.
 3. Start the server with every mirror listed, and with `OPERATOR_NAME` and `OPERATOR_PASSWORD`. If
    there's no backup, leave `DATA_THERE` unset, or it won't start.
@@ -149,35 +119,84 @@ place for good. It tells only the id.
 5. Read `unclaimed` in the report. Those files' accounts aren't in this catalog, so they're no
    one's, whoever joins under the old name. Have each person join, make sure who they are, and send
    `{"owner": OLD_ID, "to": "ann"}` to `POST /recovery/assign`. If that's cut short, send it again.
-6. Sweep, since the recovered copies count as never checked. Those that were missing are made first,
-   as are those of a mirror that you add or adopt.
+6. Sweep, since the recovered copies count as never checked.
 
 **Recover before you sweep a restored catalog.** Only a recovery unlists a file, so until then a
 sweep may report a file that was deleted since the backup as lost.
 
-**Its limits:**
-- A deletion that no mirror had yet noted, or whose notes are all damaged or off the list, is
-  undone. Sweeps don't check notes, or copy them to a new disk. Earlier releases left none.
-- A file from an earlier release has no record until it's checked, so **run a full sweep after the
-  upgrade.** An earlier release can't open the catalog afterward, so back it up first.
-- Accounts, assignments, counts of faults and known losses aren't recovered. Nor is an adoption
-  since the backup, so to have that mirror filled first, remove its marker and adopt it again.
-- A record that hangs counts as damaged for that recovery, and as a fault of its mirror. From then
-  on, that recovery only reads the mirror's records for files with no good one elsewhere, and each
-  may take another 30 seconds. A marker, folder or deletion note that hangs gets 503 `mirror_away`.
-- A mirror that's off the list isn't read, so recover again when it's back.
+## Upgrading
+
+1. **Back up the catalog.** An earlier release may be unable to open it once a later one has.
+2. **Mount every disk.** If the old release had no markers, each mirror gets one at the first start
+   that lists it.
+3. **Run a full sweep.** A file from before there were records has none until it's checked, and so
+   can't be recovered.
+
+An upgrade can't make up for what an earlier release didn't keep:
+- A copy whose removal it had forgotten stays in its mirror.
+- If it left no deletion notes, a recovery may undo its deletions.
+- If it had no `.part` files, a recovery calls an upload that it left unfinished `unreadable`, whole
+  or not.
+- If it listed two spellings of one path, the catalog keeps both, each with its own removals, and
+  uses whichever you give.
+
+## Limits
+
+### Paths, links and markers
+- Paths that differ only by trailing or repeated slashes, or by `.` parts, are one mirror, as `a`,
+  `a/` and `./a` are. It keeps the name that it was first listed under, and an adoption takes any of
+  them.
+- **Any other change of path makes a new mirror,** even one that leads to the same folder, as an
+  absolute path, a `..` or a link may. That start marks whatever is there, and the removals that are
+  due under the old name wait until it's listed again.
+- If a mirror is a symbolic link, only an adoption makes the folder that it leads to. The server
+  can't follow a link to nowhere that's higher up in the mirror's path, nor a chain of links whose
+  end lacks the folder above it too. There the adoption gets 500 until you make that folder.
+- All markers are alike, so they don't tell one disk from another.
+- A disk that goes just after its marker was looked for may still get a write.
+
+### Disks that hang or hide damage
+
+A sweep reads through the system's cache, so a block that's still in memory can hide damage on the
+disk until a later sweep.
+
+A read that's unanswered after 30 seconds is a fault of its mirror. A download goes on from the
+other mirrors. A sweep pays for the read, and treats the mirror as away until it ends. An upload
+gets 503 `mirror_away` if it waits that long for a marker or a record. Other threads make the reads,
+so that they can be given up, which adds about two seconds for each GiB.
+
+Some hangs can't be interrupted:
+- A hang that begins while an upload is creating, writing, syncing, renaming or closing its copy
+  holds up that upload until the disk answers, and may hold up every request on the same core.
+- The server also has to wait out a hang of the catalog's disk, and one that begins just as a start
+  or an adoption renames a new marker into place.
+- A call that's given up keeps a thread until the disk answers, and a repair, record or note may
+  still be written then. So take a mirror that stays hung off the list.
+
+### What a recovery can't do
+- It undoes a deletion that no mirror had yet noted, or whose notes are all damaged or off the list.
+  Sweeps don't check notes, or copy them to a new disk.
+- It doesn't bring back accounts, assignments, counts of faults or known losses. Nor does it know of
+  an adoption since the backup, so remove that mirror's marker and adopt it again to have it filled
+  first.
+- It doesn't read a mirror that's off the list, so recover again when that's back.
+- It can't get past a marker, folder or deletion note that hangs, and gets 503 `mirror_away`.
 - It lists one mirror's folder at a time, which takes about 150 MB of memory for each million
   entries, and counts as a hang after 30 seconds. A stored file has two entries, and a deleted one
   has one.
-- **A crash can't be told from a restore.** An upload is written as `ID.part`, renamed once every
+- **It can't tell a crash from a restore.** An upload is written as `ID.part`, renamed once every
   mirror has all of it, and then given its records. If the server stops before the catalog has its
   outcome, whole copies stay. A recovery then lists it if it has a record, even if it was never
-  acknowledged, and otherwise calls it `unreadable`. So it does with an upload that a release
-  without `.part` files left unfinished, whole or not.
-- A start only removes the `.part` files that its catalog knows of. Remove any others while the
-  server is stopped.
+  acknowledged, and otherwise calls it `unreadable`.
+- It doesn't clear away unfinished uploads, and a start only removes the `.part` files that its
+  catalog knows of. Remove any others while the server is stopped.
 
 ## What's proved
+
+In short, it's proved that a block which fails its checksum is never served or used for a repair,
+and that a sweep never reads past its budget. That sweeps restore each file whose blocks all survive
+is only tested. The sections below give what's proved in bold, and say what's only tested beside it.
+`stet prove` runs the proofs.
 
 The proofs take the libraries' word for the store, files, sign-in and HTTP. They're about the calls
 that the program makes, so what a disk keeps after a crash is only tested. They know a copy by
@@ -281,27 +300,18 @@ its next check. The time limits are only tested.
 
 ## What's tested
 
-Tests run the whole server on a simulated disk. They compare runs of small sweeps, of the store and
-of one file, with a plain model, under generated damage, deletions and power cuts. They try
-resuming, hang-ups, races, a mirror that fails or comes back, links between copies and between
-mirrors, and crashes, power cuts and full disks during uploads, deletions and sweeps. They call
-every route as the wrong member, and compare what others are sent with and without a member's file.
-They compare what an operator is sent on naming files that differ in name and contents.
+`stet test` runs the whole server on a simulated disk.
+- Small sweeps, the order of checks and recovery are each compared with a plain model, after
+  generated events such as damage, deletions, backups, adoptions and power cuts.
+- Uploads, deletions, sweeps and recoveries meet races, crashes, power cuts and full disks, and
+  callers hang up on sweeps. A backup is restored from a generated moment of an upload.
+- Mirrors fail, go away, hang, leave the list and come back, and the server is paused while it waits
+  for one. They're also reached through links, and under other spellings.
+- Every route is called as the wrong member. What others are sent is compared with and without a
+  member's file, and for files that differ in name and contents.
 
-Other tests draw runs of calls and restarts while mirrors are away, off the list or hung, and
-restore a catalog that was backed up at a drawn moment of an upload. Recovery is compared with a
-plain model, after drawn uploads, deletions, backups, damage to records and notes, and records that
-hang. It's also tried under crashes, and while members upload and delete.
-
-The server is paused at drawn moments while it waits for a mirror. The order of checks is compared
-with a model, after drawn recoveries, adoptions and new mirrors. A mirror's path is spelled in drawn
-ways from one start to the next, and mirrors are adopted through several shapes of link.
-
-A sweep reads through the system's cache, so a block that's still in memory can hide damage on the
-disk until a later sweep.
-
-Three scripts run the built program. slow/largest_file.py takes a 1 GiB file through it,
-slow/many_notes.py recovers from a mirror with four million entries, and slow/stalls.py pauses it
-and stalls its disks, which needs strace. Each can take over a minute, so the gate doesn't run them.
-To run one, set `PROGRAM` to the built server and `PORT` to a free port, and start it in an empty
-folder.
+Three scripts run the built program, by way of slow/harness.py. slow/largest_file.py takes a 1 GiB
+file through it, slow/many_notes.py recovers from a mirror with four million entries, and
+slow/stalls.py pauses it and stalls its disks, which needs strace. Each can take over a minute, so
+the gate doesn't run them. To run one, set `PROGRAM` to the built server and `PORT` to a free port,
+and start it in an empty folder.
